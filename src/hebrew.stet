@@ -1,0 +1,101 @@
+// Hebrew as a crossword sees it: 22 letters, with no final forms, vowel points or spaces.
+import unicode
+
+pub const letter_count = 22
+
+// A position in the alphabet, from alef to tav.
+pub type Letter = u8 where it < letter_count
+pub type Word = List<Letter>
+
+const alphabet: List<Char> = "אבגדהוזחטיכלמנסעפצקרשת".char_list()
+
+pub data NotHebrew { char: Char }
+
+NotHebrew is Shown {
+  fn text(self) -> LogLine { "U+{Int(@char).hex(4).upper_ascii()} isn't a Hebrew letter" }
+}
+
+pub table letter_of(char: Char) -> Letter? {
+  'א'        => 0
+  'ב'        => 1
+  'ג'        => 2
+  'ד'        => 3
+  'ה'        => 4
+  'ו'        => 5
+  'ז'        => 6
+  'ח'        => 7
+  'ט'        => 8
+  'י'        => 9
+  'כ' or 'ך' => 10
+  'ל'        => 11
+  'מ' or 'ם' => 12
+  'נ' or 'ן' => 13
+  'ס'        => 14
+  'ע'        => 15
+  'פ' or 'ף' => 16
+  'צ' or 'ץ' => 17
+  'ק'        => 18
+  'ר'        => 19
+  'ש'        => 20
+  'ת'        => 21
+  else       => none
+}
+
+// Unicode has the 27 forms in a row, with each final form just before its ordinary one.
+pub proof fn final_forms_are_ordinary(first: Char, second: Char) {
+  require 'א' <= first < second <= 'ת'
+
+  claim letter_of(first) is not none and letter_of(second) is not none
+  claim (letter_of(first) == letter_of(second))
+    == (first is 'ך' | 'ם' | 'ן' | 'ף' | 'ץ' and Int(second) == Int(first) + 1)
+}
+
+// Removes what an editor adds to Hebrew text unseen, such as direction marks and a byte-order mark.
+pub fn without_invisibles(text: Str) -> Text {
+  var visible = ""
+  for char in text.chars {
+    if not unicode.is_default_ignorable(char) { visible.push_char(char) }
+  }
+
+  visible
+}
+
+// Vowel points, spaces, hyphens and the marks in an abbreviation are written, but fill no square.
+fn takes_no_square(char: Char) -> Bool {
+  char is ' ' | '-' | '־' | '\'' | '"' | '׳' | '\u{05f4}' | '’' | '”'
+    or unicode.category(char).label == "Mn"
+}
+
+// Returns the letters that a word or a phrase puts in the grid.
+pub fn read(spelling: Str) -> Word {
+  var word = Word()
+
+  // Decomposing separates a letter from a point that shares its character.
+  for char in unicode.nfkd(spelling).chars {
+    if letter_of(char) is some(letter) {
+      word.push(letter)
+    } else if not takes_no_square(char) {
+      fail NotHebrew { char }
+    }
+  }
+
+  word
+}
+
+// Writes the letters in their ordinary forms.
+pub fn write(letters: [Letter]) -> Text {
+  var text = ""
+  for letter in letters { text.push_char(alphabet[letter]) }
+  text
+}
+
+expect write(read("ךםןףץ")) == "כמנפצ"
+expect write(read("שָׁלוֹם")) == "שלומ"
+expect write(read("\u{fb2a}יר")) == "שיר"
+expect write(read("בית־ספר")) == "ביתספר"
+expect write(read("ראש השנה")) == "ראשהשנה"
+expect write(read("צה\"ל")) == "צהל"
+expect read("שלוm") fails NotHebrew { char: 'm' }
+expect without_invisibles("\u{feff}\u{200f}אב\u{202c}") == "אב"
+
+test "what is written reads back the same" (word: Word) { expect read(write(word)) == word }
