@@ -20,6 +20,8 @@ pub fn WordList.parse(text: Str) -> WordList {
   WordList { spellings }
 }
 
+pub fn WordList.has(self, word: [Letter]) -> Bool { @spellings.has(word) }
+
 pub fn WordList.words(self) -> List<Word> { @spellings.keys() }
 
 // Returns the word as the list spells it, with its final letters and spaces.

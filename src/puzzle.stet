@@ -1,0 +1,81 @@
+// What counts as a fill, and when two fills differ enough. Solvers only propose: these checks
+// decide.
+import ./grid { Slot }
+import ./hebrew { Letter, Word }
+import ./word_list { WordList }
+
+pub data Puzzle { square_count: Size, slots: List<Slot>, words: Frozen<WordList> }
+
+// A letter for each white square, so entries can't disagree where they cross.
+pub type Fill = List<Letter>
+
+pub spec fn entry_in(slot: Slot, fill: [Letter]) -> [Letter] {
+  slot.squares.map(square => fill.get(square) else 0)
+}
+
+// A slot holds its theme entry if it has one, and otherwise a listed word.
+pub spec fn may_hold(words: WordList, slot: Slot, word: [Letter]) -> Bool {
+  if slot.theme is some(theme) { word == theme.word } else { words.has(word) }
+}
+
+pub spec fn is_fill(puzzle: Puzzle, fill: [Letter]) -> Bool {
+  fill.size == puzzle.square_count
+    and (every slot in puzzle.slots { may_hold(puzzle.words, slot, entry_in(slot, fill)) })
+    and every later in 0..puzzle.slots.size {
+      every earlier in 0..later {
+        entry_in(puzzle.slots[earlier], fill) != entry_in(puzzle.slots[later], fill)
+      }
+    }
+}
+
+// How many entries of `fill` are nowhere in `other`. Moving a word to another slot isn't a change.
+pub spec fn changes(puzzle: Puzzle, fill: [Letter], other: [Letter]) -> Int {
+  puzzle.slots.count(slot => {
+    not puzzle.slots.any(place => entry_in(place, other) == entry_in(slot, fill))
+  })
+}
+
+pub fn entry(slot: Slot, fill: [Letter]) -> Word {
+  claim result == entry_in(slot, fill)
+
+  slot.squares.map(square => fill[square])
+}
+
+pub fn Puzzle.entries(self, fill: [Letter]) -> List<Word> {
+  claim result.size == @slots.size
+  claim every at in 0..@slots.size { result[at] == entry_in(@slots[at], fill) }
+
+  @slots.map(slot => entry(slot, fill))
+}
+
+pub fn Puzzle.accepts(self, fill: [Letter]) -> Bool {
+  claim result == is_fill(self, fill)
+
+  if fill.size != @square_count { return false }
+  entries = @entries(fill)
+  for at, slot in @slots {
+    word = entries[at]
+    is_allowed = if slot.theme is some(theme) { word == theme.word } else { @words.has(word) }
+    if not is_allowed or entries[..at].has(word) { return false }
+  }
+
+  true
+}
+
+pub fn Puzzle.count_changes(self, fill: [Letter], other: [Letter]) -> Int {
+  claim result == changes(self, fill, other)
+
+  taken = @entries(other)
+  @slots.count(slot => not taken.has(entry(slot, fill)))
+}
+
+pub type Percent = Int where 1 <= it <= 100
+
+// How many changes it takes to replace that share of the entries outside the theme.
+pub fn Puzzle.changes_for(self, share: Percent) -> Size {
+  spec open_slots = @slots.count(slot => slot.theme is none)
+  claim result >= 1 and result * 100 >= open_slots * share
+  claim result == 1 or (result - 1) * 100 < open_slots * share
+
+  max((@slots.count(slot => slot.theme is none) * share).ceil_div(100), 1)
+}

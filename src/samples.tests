@@ -1,0 +1,72 @@
+// Small puzzles for the tests, and a slow model of the spec to compare the real code with.
+import ./grid { Grid }
+import ./hebrew { Letter, Word }
+import ./puzzle { Fill, Puzzle }
+import ./word_list { WordList }
+
+// `words` has spaces between them.
+pub fn puzzle_of(grid_text: Str, words: Str) -> Puzzle {
+  layout = Grid.parse(grid_text) catch e { panic("bad grid: {e.problem}") }
+  list = WordList.parse(words.replace(" ", "\n")) catch e { panic("bad word: {e.problem}") }
+  Puzzle { square_count: layout.squares.size, slots: layout.slots, words: Frozen.of(list) }
+}
+
+pub fn letters(text: Str) -> Word {
+  hebrew.read(text) catch e { panic("{e}") }
+}
+
+pub table Shape | text: Str {
+  block         | "..\n.."
+  themed_block  | "...\n...\nacross 1 1 אבג"
+  wide_block    | "...\n..."
+  hook          | "...\n.##\n..#"
+  two_corners   | "..#.\n.##."
+  two_themes    | "..\n..\nacross 1 1 אב\ndown 1 2 בב"
+}
+
+// A puzzle over only three letters, so that words often cross and often clash. The flags say which
+// of the words of two and three letters are listed.
+pub data Sample { shape: Shape, short_words: [Bool; 9], long_words: [Bool; 27] }
+
+// Every sequence of `size` letters from alef, bet and gimel.
+pub fn sequences(size: Size) -> List<Word> {
+  List.filled_by(3.pow(size), n => List.filled_by(size, at => Letter(n / 3.pow(at) % 3)))
+}
+
+pub fn Sample.words(self) -> List<Text> {
+  var words = List<Text>()
+  for at, word in sequences(2) {
+    if not @short_words[at] { words.push(hebrew.write(word)) }
+  }
+
+  for at, word in sequences(3) {
+    if @long_words[at] { words.push(hebrew.write(word)) }
+  }
+
+  words
+}
+
+pub fn Sample.puzzle(self) -> Puzzle { puzzle_of(@shape.text, @words().join(" ")) }
+
+pub fn model_entries(puzzle: Puzzle, fill: Fill) -> List<Word> {
+  puzzle.slots.map(slot => slot.squares.map(square => fill[square]))
+}
+
+// Tries every way to letter the grid.
+pub fn Sample.all_fills(self) -> List<Fill> {
+  sample = @puzzle()
+  listed = Set.of(@words().map(word => letters(word)))
+  sequences(sample.square_count).filter(fill => {
+    entries = model_entries(sample, fill)
+    for at, slot in sample.slots {
+      if slot.theme is some(theme) and entries[at] != theme.word { return false }
+      if slot.theme is none and not listed.has(entries[at]) { return false }
+    }
+
+    Set.of(entries).size == entries.size
+  })
+}
+
+pub fn model_changes(puzzle: Puzzle, fill: Fill, other: Fill) -> Int {
+  Set.of(model_entries(puzzle, fill)).difference(Set.of(model_entries(puzzle, other))).size
+}
