@@ -1,0 +1,101 @@
+// Narrows each slot's candidates to the words that agree with some candidate of each crossing slot.
+import ./grid { Slot }
+import ./hebrew { Letter, Word }
+import ./letter_set { LetterSet, all_letters, no_letters }
+import ./puzzle { Puzzle, entry_in, is_fill, may_hold }
+import ./region { Region, is_in, is_within }
+
+pub type Narrowed =
+  | open(List<LetterSet>)  // The letters that each square may still hold.
+  | stuck(Size)            // This slot has no candidate left.
+
+pub fn narrow(puzzle: Puzzle, piece: Region) -> Narrowed {
+  // No fill of the piece is lost, so a stuck piece has none.
+  claim every fill: [Letter] {
+    if is_fill(puzzle, fill) and is_in(fill, piece) {
+      result is :open(bounds) and is_within(fill, bounds)
+    }
+  }
+
+  var bounds = List.filled(puzzle.square_count, all_letters)
+  piece.tighten(edit bounds)
+
+  // Each slot's pattern after it was last narrowed. It has nothing to add until that changes.
+  var settled = List.filled(puzzle.slots.size, List<LetterSet>()), is_changing = true
+  while is_changing {
+    is_changing = false
+    for at, slot in puzzle.slots {
+      if pattern_of(slot, bounds) == settled[at] { continue }
+      if not narrow_slot(puzzle, slot, edit bounds) { return :stuck(at) }
+      settled[at] = pattern_of(slot, bounds)
+      is_changing = true
+    }
+  }
+
+  :open(bounds)
+}
+
+// Keeps only the letters that some candidate of the slot has. Returns false if it has no candidate.
+fn narrow_slot(puzzle: Puzzle, slot: Slot, edit bounds: [LetterSet]) -> Bool {
+  claim every fill: [Letter] {
+    if may_hold(puzzle.words, slot, entry_in(slot, fill)) and is_within(fill, old bounds) {
+      result and is_within(fill, bounds)
+    }
+  }
+
+  pattern = pattern_of(slot, bounds)
+  used = if slot.theme is some(theme) {
+    letters_used([theme.word], pattern)
+  } else {
+    letters_used(puzzle.words.of_size(pattern.size), pattern)
+  }
+
+  if used.any(letters => letters.is_empty()) { return false }
+  for at, square in slot.squares { bounds[square] = used[at] }
+  true
+}
+
+// The letters that the words which fit the pattern have, at each position.
+fn letters_used(words: [Word], pattern: [LetterSet]) -> List<LetterSet> {
+  claim result.size == pattern.size
+  claim every word in words {
+    if is_within(word, pattern) { is_within(word, result) }
+  }
+
+  var used = List.filled(pattern.size, no_letters)
+  for word in words {
+    if fits(word, pattern) { add_letters(word, edit used) }
+  }
+
+  used
+}
+
+fn add_letters(word: [Letter], edit used: [LetterSet]) {
+  require word.size == used.size
+  claim every at in 0..used.size { used[at] == (old used)[at].union(LetterSet.only(word[at])) }
+
+  for at, letter in word { used[at] = used[at].union(LetterSet.only(letter)) }
+}
+
+fn pattern_of(slot: Slot, bounds: [LetterSet]) -> List<LetterSet> {
+  slot.squares.map(square => bounds[square])
+}
+
+fn fits(word: [Letter], pattern: [LetterSet]) -> Bool {
+  claim result == is_within(word, pattern)
+
+  word.size == pattern.size and every at in 0..word.size { pattern[at].has(word[at]) }
+}
+
+// Visits each word that the slot may hold within the bounds.
+pub fn each_candidate(puzzle: Puzzle, slot: Slot, bounds: [LetterSet], visit: fn(Word)) {
+  pattern = pattern_of(slot, bounds)
+  if slot.theme is some(theme) {
+    if fits(theme.word, pattern) { visit(theme.word) }
+    return
+  }
+
+  for word in puzzle.words.of_size(pattern.size) {
+    if fits(word, pattern) { visit(word) }
+  }
+}
