@@ -1,0 +1,156 @@
+// The record of a search: the pieces that are still open, the dead ends, and the fills so far.
+// It starts no solver and reads no clock, and nothing but its methods can rule a piece out.
+import ./crossing
+import ./hebrew { Letter }
+import ./letter_set { LetterSet }
+import ./narrowing
+import ./puzzle { Fill, Puzzle, changes, is_fill }
+import ./region { Region, is_in, is_within }
+
+pub type PieceId = distinct Int
+
+pub data Piece {
+  id: PieceId,
+  region: Region,
+  bounds: List<LetterSet>,  // The letters that narrowing left in each square.
+  time_limit: Duration,     // How long a solver may work on it.
+}
+
+pub type Search {
+  pub readonly puzzle: Puzzle,
+  pub readonly min_changes: Size,
+  pub readonly pieces: List<Piece> = [],  // Oldest first.
+  // Regions in which a solver said that no fill differs enough from the ones that were found.
+  pub readonly dead_ends: List<Region> = [],
+  pub readonly fills: List<Fill> = [],
+  pub readonly stuck_counts: List<Int>,  // How often each slot has run out of candidates.
+  pieces_made: Int = 0,
+}
+  claim every fill in @fills { is_fill(@puzzle, fill) }
+  claim are_varied(@puzzle, @fills, @min_changes)
+
+  // Only a solver's own word can make the search overlook a fill.
+  claim every fill: [Letter] {
+    if is_fill(@puzzle, fill) { is_open(fill, @pieces) or is_dead(fill, @dead_ends) }
+  }
+
+  claim are_apart(@pieces)
+  claim every piece in @pieces { is_bounded(@puzzle, piece) }
+
+pub spec fn is_open(fill: [Letter], pieces: [Piece]) -> Bool {
+  any piece in pieces { is_in(fill, piece.region) }
+}
+
+pub spec fn is_dead(fill: [Letter], dead_ends: [Region]) -> Bool {
+  any dead_end in dead_ends { is_in(fill, dead_end) }
+}
+
+spec fn are_varied(puzzle: Puzzle, fills: [Fill], min_changes: Int) -> Bool {
+  every later in 0..fills.size {
+    every earlier in 0..later { changes(puzzle, fills[later], fills[earlier]) >= min_changes }
+  }
+}
+
+// No fill is in two pieces.
+spec fn are_apart(pieces: [Piece]) -> Bool {
+  every fill: [Letter] { pieces.count(piece => is_in(fill, piece.region)) <= 1 }
+}
+
+spec fn is_bounded(puzzle: Puzzle, piece: Piece) -> Bool {
+  every fill: [Letter] {
+    if is_fill(puzzle, fill) and is_in(fill, piece.region) { is_within(fill, piece.bounds) }
+  }
+}
+
+// Begins with one piece that has every fill, or with none if narrowing shows that there's no fill.
+pub fn Search.new(take puzzle: Puzzle, min_changes: Size, time_limit: Duration) -> Search {
+  claim identical(result.puzzle, old puzzle) and result.min_changes == min_changes
+  claim result.dead_ends.is_empty() and result.fills.is_empty()
+
+  var stuck_counts = List.filled(puzzle.slots.size, 0), pieces = List<Piece>()
+  match narrowing.narrow(puzzle, Region {}) {
+    :open(bounds) => pieces.push(Piece { id: PieceId(0), region: Region {}, bounds, time_limit })
+    :stuck(slot) => stuck_counts[slot] += 1
+  }
+
+  Search { puzzle, min_changes, pieces, stuck_counts, pieces_made: 1 }
+}
+
+// Replaces a piece with its halves, which go to the back of the line with the given time limit. A
+// half is left out only if narrowing shows that it has no fill.
+pub fn Search.split(edit self, id: PieceId, time_limit: Duration) {
+  // This is all that a timeout does, and it rules out nothing.
+  claim every fill: [Letter] {
+    if is_fill(@puzzle, fill) { is_open(fill, @pieces) == is_open(fill, old @pieces) }
+  }
+
+  claim @dead_ends == old @dead_ends and @fills == old @fills
+
+  at = @pieces.find_where(piece => piece.id == id) else return
+  parent = @pieces.remove(at)
+  cut = crossing.choose_cut(@puzzle, parent.bounds) else {
+    @pieces.push(Piece { ..parent, time_limit })
+    return
+  }
+
+  (first, second) = parent.region.split(cut)
+  for half in [first, second] {
+    match narrowing.narrow(@puzzle, half) {
+      :open(bounds) => {
+        @pieces.push(Piece { id: PieceId(@pieces_made), region: half, bounds, time_limit })
+        @pieces_made += 1
+      }
+      :stuck(slot) => @stuck_counts[slot] += 1
+    }
+  }
+}
+
+// Takes a solver's word for a dead end, and rules out each piece that lies wholly inside it.
+pub fn Search.add_dead_end(edit self, dead_end: Region) {
+  claim @dead_ends == old @dead_ends + [dead_end] and @fills == old @fills
+
+  @dead_ends.push(dead_end)
+  @pieces.retain(piece => not dead_end.covers(piece.bounds))
+}
+
+// The dead ends that could save work in this piece, whichever piece they were found in.
+pub fn Search.dead_ends_in(self, piece: Piece) -> List<Region> {
+  @dead_ends.filter(dead_end => dead_end.touches(piece.bounds))
+}
+
+pub fn Search.add_stuck(edit self, slot: Size, count: u32) { @stuck_counts[slot] += count }
+
+pub type Judgment =
+  | kept
+  | invalid
+  | too_close(Size)  // The first of `fills` that it's too much like.
+
+// Keeps a solver's fill if it's valid and differs enough from every fill so far.
+pub fn Search.offer(edit self, fill: Fill) -> Judgment {
+  claim (result is :kept)
+    == (is_fill(@puzzle, fill)
+      and every other in old @fills { changes(@puzzle, fill, other) >= @min_changes })
+
+  claim @fills == if result is :kept { old @fills + [fill] } else { old @fills }
+
+  if not @puzzle.accepts(fill) { return :invalid }
+  for at, other in @fills {
+    if @puzzle.count_changes(fill, other) < @min_changes { return :too_close(at) }
+  }
+
+  @fills.push(fill)
+  :kept
+}
+
+pub fn Search.is_impossible(self) -> Bool {
+  claim result == (@pieces.is_empty() and @fills.is_empty())
+
+  // If the grid does have a fill, then some solver reported a dead end that wasn't one.
+  claim if result {
+    every fill: [Letter] {
+      if is_fill(@puzzle, fill) { is_dead(fill, @dead_ends) }
+    }
+  }
+
+  @pieces.is_empty() and @fills.is_empty()
+}

@@ -1,0 +1,67 @@
+import ./region { Limit }
+import ./samples { Sample, letters, model_changes, puzzle_of, sequences }
+
+fn limit(square: Size, allowed: Str) -> Limit {
+  Limit { square, letters: LetterSet.of(letters(allowed)) }
+}
+
+fn two_corners() -> Search { Search.new(puzzle_of("..#...", "אב בא גא אאא בבב"), 2, 1s) }
+
+test "a dead end from one piece rules out another, and is shared with those that it touches" {
+  var search = two_corners()
+  search.split(search.pieces[0].id, 2s)
+  expect search.pieces.map(piece => piece.region.limits)
+    == [[limit(2, "א")], [limit(2, "בגדהוזחטיכלמנסעפצקרשת")]]
+
+  near = Region { limits: [limit(3, "א"), limit(0, "ג")] }
+  search.add_dead_end(near)
+  expect search.pieces.map(piece => search.dead_ends_in(piece)) == [[near], []]
+
+  search.add_dead_end(Region { limits: [limit(4, "ב")] })
+  expect search.pieces.size == 1 and not search.is_impossible()
+  search.add_dead_end(search.pieces[0].region)
+  expect search.is_impossible()
+}
+
+test "a fill is kept only if it's valid and differs enough" {
+  var search = two_corners()
+  expect search.offer(letters("אא אאא")) == :invalid
+  expect search.offer(letters("אב אאא")) == :kept
+  expect search.offer(letters("בא אאא")) == :too_close(0)
+  expect search.offer(letters("בא בבב")) == :kept
+  expect search.offer(letters("גא בבב")) == :too_close(1)
+}
+
+test "a piece with one fill left only gets more time" {
+  var search = Search.new(puzzle_of("..", "אב"), 1, 1s)
+  search.split(search.pieces[0].id, 2s)
+  expect search.pieces.map(piece => piece.time_limit) == [2s]
+}
+
+test "after any splits, each fill is in exactly one piece" (sample: Sample, picks: [u8; 8]) {
+  var search = Search.new(sample.puzzle(), 1, 1s)
+  for pick in picks {
+    if search.pieces.is_empty() { break }
+    search.split(search.pieces[Int(pick) % search.pieces.size].id, 1s)
+  }
+
+  for fill in sample.all_fills() {
+    expect search.pieces.count(piece => piece.region.has(fill)) == 1
+  }
+
+  // A solver that says that each piece has no fill leaves none open.
+  for piece in copy search.pieces { search.add_dead_end(piece.region) }
+  expect search.is_impossible()
+}
+
+test "the fills that are kept differ both ways" (sample: Sample) {
+  var search = Search.new(sample.puzzle(), 2, 1s)
+  for fill in sequences(search.puzzle.square_count) { _ = search.offer(fill) }
+  expect search.fills.is_empty() == sample.all_fills().is_empty()
+  for at, fill in search.fills {
+    for other in search.fills[..at] {
+      expect model_changes(search.puzzle, fill, other) >= 2
+      expect model_changes(search.puzzle, other, fill) >= 2
+    }
+  }
+}
