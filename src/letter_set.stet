@@ -34,6 +34,8 @@ pub fn LetterSet.complement(self) -> LetterSet {
   LetterSet { bits: @bits ^ all_bits }
 }
 
+pub fn LetterSet.without(self, other: LetterSet) -> LetterSet { @intersection(other.complement()) }
+
 pub fn LetterSet.is_empty(self) -> Bool {
   claim if result {
     every letter: Letter { not @has(letter) }
