@@ -1,14 +1,10 @@
 import ./region { Region }
-import ./samples { Sample, letters, puzzle_of }
+import ./samples { Sample, limit, puzzle_of }
 
 fn cut_of(grid: Str, words: Str) -> Limit? {
   small = puzzle_of(grid, words)
   :open(bounds) = narrowing.narrow(small, Region {}) else panic("it isn't stuck")
   choose_cut(small, bounds)
-}
-
-fn limit(square: Size, allowed: Str) -> Limit {
-  Limit { square, letters: LetterSet.of(letters(allowed)) }
 }
 
 test "the cut is on the crossing that the fewest pairs fit, and evens out the halves" {

@@ -1,4 +1,4 @@
-import ./samples { Sample, letters, puzzle_of }
+import ./samples { Sample, limit, puzzle_of }
 
 fn candidates(puzzle: Puzzle, slot: Slot, bounds: [LetterSet]) -> List<Word> {
   var words = List<Word>()
@@ -15,7 +15,7 @@ test "a theme entry narrows the slots that it doesn't cross, through those that 
 
 test "a slot with no candidate is named" {
   expect narrow(puzzle_of("..#...", "אב"), Region {}) == :stuck(1)
-  piece = Region { limits: [region.Limit { square: 0, letters: LetterSet.of(letters("ב")) }] }
+  piece = Region { limits: [limit(0, "ב")] }
   expect narrow(puzzle_of("..", "אב"), piece) == :stuck(0)
 }
 

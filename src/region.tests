@@ -1,9 +1,5 @@
 import ./letter_set { all_letters }
-import ./samples { letters, sequences }
-
-fn limit(square: Square, allowed: Str) -> Limit {
-  Limit { square, letters: LetterSet.of(letters(allowed)) }
-}
+import ./samples { limit, sequences }
 
 test "the halves of a split share out their parent's fills" {
   parent = Region { limits: [limit(0, "אב")] }

@@ -1,7 +1,9 @@
 // Small puzzles for the tests, and a slow model of the spec to compare the real code with.
 import ./grid { Grid }
 import ./hebrew { Letter, Word }
+import ./letter_set { LetterSet }
 import ./puzzle { Fill, Puzzle }
+import ./region { Limit }
 import ./word_list { WordList }
 
 // `words` has spaces between them.
@@ -13,6 +15,10 @@ pub fn puzzle_of(grid_text: Str, words: Str) -> Puzzle {
 
 pub fn letters(text: Str) -> Word {
   hebrew.read(text) catch e { panic("{e}") }
+}
+
+pub fn limit(square: Size, allowed: Str) -> Limit {
+  Limit { square, letters: LetterSet.of(letters(allowed)) }
 }
 
 pub table Shape | text: Str {

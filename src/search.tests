@@ -1,9 +1,4 @@
-import ./region { Limit }
-import ./samples { Sample, letters, model_changes, puzzle_of, sequences }
-
-fn limit(square: Size, allowed: Str) -> Limit {
-  Limit { square, letters: LetterSet.of(letters(allowed)) }
-}
+import ./samples { Sample, letters, limit, model_changes, puzzle_of, sequences }
 
 fn two_corners() -> Search { Search.new(puzzle_of("..#...", "אב בא גא אאא בבב"), 2, 1s) }
 
