@@ -2,7 +2,8 @@
 import ./grid { Square }
 import ./hebrew { Word }
 import ./letter_set { LetterSet }
-import ./puzzle { Fill }
+import ./narrowing
+import ./puzzle { Fill, Puzzle }
 import ./region { Limit, Region }
 import ./word_list { BadLine }
 
@@ -23,6 +24,19 @@ pub data Job {
 }
 
 pub type Reply = fill(Fill) | no_fill | dead_end(Region) | stuck(slot: Size, count: u32)
+
+// The board has only the words that some slot may hold within the bounds. A theme entry is among
+// them, and no other slot can take it, since that would be a repeat.
+pub fn Board.of(puzzle: Puzzle, bounds: [LetterSet]) -> Board {
+  var words = Set<Word>()
+  for slot in puzzle.slots {
+    narrowing.each_candidate(puzzle, slot, bounds, word => if not words.has(word) {
+      words.add(word)
+    })
+  }
+
+  Board { squares: bounds, slots: puzzle.slots.map(slot => slot.squares), words: words.keys() }
+}
 
 pub fn Board.write(self) -> Text {
   var text = ""
@@ -86,7 +100,7 @@ fn read_job_line(line: Str, edit board: Board, edit job: Job) -> Understood? {
     }
     ["word", word] => board.words.push(try read_word(word))
     ["seed", number] => job.seed = try number.to_int()
-    ["differ", number] => job.min_changes = try Size.of(try number.to_int())
+    ["differ", number] => job.min_changes = try read_index(number, board.slots.size + 1)
     ["unlike", ..] => job.earlier_fills.push(try read_all(fields[1..], read_word))
     ["piece", ..] => job.piece = try read_region(fields[1..], square_count)
     ["dead", ..] => job.dead_ends.push(try read_region(fields[1..], square_count))

@@ -49,9 +49,12 @@ pub fn Trail.explain(self, state: Region, slots: [List<Square>]) -> Region {
   for limit in state.limits { ask_why(edit unexplained, limit) }
   for Change { limit, before, cause } in reverse @changes {
     if not before.without(limit.letters).overlaps(unexplained[limit.square]) { continue }
-    unexplained[limit.square] = unexplained[limit.square].intersection(limit.letters)
     match cause {
-      :assumed => assumptions.push(limit)
+      :assumed => {
+        // An assumption also accounts for letters that were gone before it. Narrowing doesn't.
+        unexplained[limit.square] = unexplained[limit.square].intersection(limit.letters)
+        assumptions.push(limit)
+      }
       :narrowed(slot) => for square in slots[slot] {
         if square != limit.square { unexplained[square] = all_letters }
       }

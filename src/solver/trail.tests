@@ -16,3 +16,11 @@ test "a contradiction is traced to the assumptions behind it, and to no others" 
   trail.undo_to(1)
   expect trail.letters == [limit(0, "אב").letters] + List.filled(4, all_letters)
 }
+
+test "narrowing doesn't explain the letters that an assumption had taken" {
+  var trail = Trail.new(List.filled(2, all_letters))
+  trail.impose(limit(0, "אב"), :assumed)
+  trail.impose(limit(0, "א"), :narrowed(0))
+  slots: List<List<Square>> = [[0, 1]]
+  expect trail.explain(trail.state_of([0]), slots).limits == [limit(0, "אב")]
+}

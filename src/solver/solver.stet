@@ -1,0 +1,89 @@
+// The built-in solver. It guesses a letter at a time, and after a contradiction goes straight back
+// to the latest guess that had a part in it.
+import random
+import /src/grid { Square }
+import /src/hebrew { Letter, letter_count }
+import /src/letter_set { LetterSet }
+import /src/protocol { Board, Job, Reply }
+import /src/region { Limit, Region }
+import ./state { Contradiction, Mark, State }
+
+type Guess { limit: Limit, before: Mark }
+
+type Solver { state: State, rng: random.Rng, guesses: List<Guess> = [] }
+
+// Sends replies until one of them is a fill or `no_fill`.
+pub fn solve<E>(board: Board, job: Job, send: fn(Reply) fails E) {
+  var solver = Solver { state: State.new(board, job), rng: random.new(job.seed) }
+  solver.search(job) catch Contradiction(contradiction) {
+    // This may rely on only some of the piece's limits, and then it rules out other pieces too.
+    send(:dead_end(solver.explain(contradiction)))
+    send(:no_fill)
+    return
+  }
+
+  // A square that's in no slot may have several letters left, and any of them will do.
+  fill = solver.state.trail.letters.map(it => it.iter().first() else panic("no square is empty"))
+  send(:fill(fill))
+}
+
+// Returns when every slot has one word. Fails with a Contradiction that no guess is to blame for.
+fn Solver.search(edit self, job: Job) {
+  @state.narrow_all()
+  for limit in job.piece.limits { @state.assume(limit) }
+  while @choose_square() is some(square) {
+    limit = Limit { square, letters: LetterSet.only(@choose_letter(square)) }
+    @guesses.push(Guess { limit, before: @state.mark() })
+    @state.assume(limit) catch contradiction { @back_out(contradiction) }
+  }
+}
+
+fn Solver.explain(self, contradiction: Contradiction) -> Region {
+  @state.trail.explain(contradiction.state, @state.slots)
+}
+
+// Takes back guesses and rules out their letters, until that leads to no contradiction.
+fn Solver.back_out(edit self, take first: Contradiction) {
+  var contradiction = first
+  loop {
+    dead_end = @explain(contradiction)
+    depth =
+      @guesses.find_last_where(it => it.limit == dead_end.limits.last()) else fail contradiction
+    Guess { limit, before } = @guesses[depth]
+    @guesses.truncate(depth)
+    @state.undo_to(before)
+    @state.avoid(limit, dead_end) catch next {
+      contradiction = next
+      continue
+    }
+
+    return
+  }
+}
+
+// Picks an undecided square in the slot that has the fewest candidates for how often it was stuck.
+fn Solver.choose_square(self) -> Square? {
+  var best: Int? = none, lowest = F64.infinity()
+  for slot, candidates in @state.candidates {
+    score = F64(candidates.count) / F64(1 + @state.stuck_counts[slot])
+    if candidates.count >= 2 and score < lowest { (best, lowest) = (slot, score) }
+  }
+
+  undecided = @state.slots[try best].filter(square => @state.trail.letters[square].count() >= 2)
+  undecided.min_by(square => F64(@state.trail.letters[square].count()) / @trouble_at(square))
+}
+
+fn Solver.trouble_at(self, square: Square) -> F64 {
+  F64(@state.places[square].sum(place => 1 + @state.stuck_counts[place.slot]))
+}
+
+// Favors the letters that leave the most words, with enough chance that seeds give different fills.
+fn Solver.choose_letter(edit self, square: Square) -> Letter {
+  var ways = [1.0; letter_count]
+  for place in @state.places[square] {
+    for letter, count in @state.letter_counts(place) { ways[letter] *= F64(count) }
+  }
+
+  for edit score in ways { score *= 0.25 + @rng.float() }
+  Letter(ways.find_max_by(score => score) else panic("the alphabet isn't empty"))
+}

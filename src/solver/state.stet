@@ -1,0 +1,145 @@
+// The built-in solver's partly filled grid, which works out what follows from each assumption.
+import /src/grid { Square }
+import /src/hebrew { Letter, Word, letter_count }
+import /src/protocol { Board, Job }
+import /src/region { Limit, Region }
+import ./candidates { Candidates, Shelf }
+import ./trail { Trail }
+
+// Limits that all hold now, and that no fill meets.
+pub data Contradiction { state: Region }
+
+// A position in a slot.
+pub data Place { slot: Int, at: Int }
+
+// A state that `undo_to` can return to.
+pub type Mark { change_count: Int, replaced_count: Int }
+
+pub type State {
+  pub readonly slots: List<List<Square>>,
+  pub readonly places: List<List<Place>>,  // Where each square is.
+  pub readonly trail: Trail,
+  pub readonly candidates: List<Candidates>,
+  pub readonly stuck_counts: List<Int>,  // How many contradictions each slot has met.
+  shelves: Map<Size, Shelf>,
+  earlier_fills: List<Set<Word>>,
+  min_changes: Size,
+  replaced: List<(Int, Candidates)> = [],  // What slots had before they were narrowed, for undoing.
+  followed: Int = 0,                       // How many of the trail's changes have been followed up.
+}
+
+pub fn State.new(board: Board, job: Job) -> State {
+  var shelves = Map<Size, Shelf>(), places = List.filled(board.squares.size, List<Place>())
+  for slot, squares in board.slots {
+    if not shelves.has(squares.size) {
+      shelves[squares.size] = Shelf.new(squares.size, board.words)
+    }
+
+    for at, square in squares { places[square].push(Place { slot, at }) }
+  }
+
+  State {
+    slots: board.slots,
+    places,
+    trail: Trail.new(board.squares),
+    candidates: board.slots.map(squares => shelves[squares.size].every_word()),
+    stuck_counts: List.filled(board.slots.size, 0),
+    shelves,
+    earlier_fills: job.earlier_fills.map(entries => Set.of(entries)),
+    min_changes: job.min_changes,
+  }
+}
+
+// Works out what follows from the board alone. This and the next two fail with a Contradiction.
+pub fn State.narrow_all(edit self) {
+  for slot in 0..@slots.size { @narrow(slot) }
+  @follow_changes()
+}
+
+pub fn State.assume(edit self, limit: Limit) {
+  @trail.impose(limit, :assumed)
+  if @trail.letters[limit.square].is_empty() {
+    fail Contradiction { state: @trail.state_of([limit.square]) }
+  }
+
+  @follow_changes()
+}
+
+// Rules out `last`, which is the only limit of the dead end that doesn't hold.
+pub fn State.avoid(edit self, last: Limit, dead_end: Region) {
+  @trail.avoid(last, Frozen.of(dead_end))
+  @follow_changes()
+}
+
+pub fn State.mark(self) -> Mark {
+  Mark { change_count: @trail.changes.size, replaced_count: @replaced.size }
+}
+
+pub fn State.undo_to(edit self, mark: Mark) {
+  @trail.undo_to(mark.change_count)
+  @followed = mark.change_count
+  while @replaced.size > mark.replaced_count and @replaced.pop() is some((slot, earlier)) {
+    @candidates[slot] = earlier
+  }
+}
+
+// How many of the slot's candidates have each letter there.
+pub fn State.letter_counts(self, place: Place) -> [Int; letter_count] {
+  @candidates[place.slot].letter_counts(@shelves[@slots[place.slot].size], place.at)
+}
+
+fn State.follow_changes(edit self) {
+  while @followed < @trail.changes.size {
+    square = @trail.changes[@followed].limit.square
+    @followed += 1
+    for index in 0..@places[square].size {
+      Place { slot, at } = @places[square][index]
+      if not @candidates[slot].letters[at].is_within(@trail.letters[square]) { @narrow(slot) }
+    }
+  }
+}
+
+fn State.narrow(edit self, slot: Int) {
+  pattern = @slots[slot].map(square => @trail.letters[square])
+  left = @candidates[slot].narrowed(@shelves[pattern.size], pattern)
+  if left.count == 0 { fail @blame([slot]) }
+  for at, square in @slots[slot] {
+    @trail.impose(Limit { square, letters: left.letters[at] }, :narrowed(slot))
+  }
+
+  @replaced.push((slot, replace(edit @candidates[slot], left)))
+  if @clash_with(slot) is some(slots) { fail @blame(slots) }
+}
+
+// The slot's word, once it has only one candidate.
+fn State.word_in(self, slot: Int) -> [Letter]? {
+  index = try @candidates[slot].only()
+  @shelves[@slots[slot].size].words[index]
+}
+
+// If the slot's word is a repeat, or one too many from an earlier fill, returns the slots involved.
+fn State.clash_with(self, slot: Int) -> List<Int>? {
+  word = try @word_in(slot)
+  for other, squares in @slots {
+    if other != slot and squares.size == word.size and @word_in(other) == word {
+      return [slot, other]
+    }
+  }
+
+  for entries in @earlier_fills {
+    if not entries.has(word) { continue }
+    var unchanged = List<Int>()
+    for other in 0..@slots.size {
+      if @word_in(other) is some(entry) and entries.has(entry) { unchanged.push(other) }
+    }
+
+    if @slots.size - unchanged.size < @min_changes { return unchanged }
+  }
+
+  none
+}
+
+fn State.blame(edit self, slots: [Int]) -> Contradiction {
+  for slot in slots { @stuck_counts[slot] += 1 }
+  Contradiction { state: @trail.state_of(slots.flat_map(slot => @slots[slot])) }
+}
