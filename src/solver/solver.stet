@@ -1,21 +1,39 @@
 // The built-in solver. It guesses a letter at a time, and after a contradiction goes straight back
-// to the latest guess that had a part in it.
+// to the latest guess that had a part in it. It restarts at growing intervals, and then reports
+// the dead ends that sum up its work, so that little is lost if it's stopped.
 import random
 import /src/grid { Square }
 import /src/hebrew { Letter, letter_count }
 import /src/letter_set { LetterSet }
 import /src/protocol { Board, Job, Reply }
 import /src/region { Limit, Region }
-import ./state { Contradiction, Mark, State }
+import ./state { Mark, State }
+import ./trail { Contradiction }
 
 type Guess { limit: Limit, before: Mark }
 
-type Solver { state: State, rng: random.Rng, guesses: List<Guess> = [] }
+type Solver {
+  state: State,
+  rng: random.Rng,
+  guesses: List<Guess> = [],
+  // The dead ends that rule out letters now, each with the number of guesses that it comes after.
+  learned: List<(Int, Region)> = [],
+  reported_stuck: List<Int>,  // How much of each slot's stuck count has been sent.
+}
+
+const first_restart_after = 4  // Contradictions.
 
 // Sends replies until one of them is a fill or `no_fill`.
 pub fn solve<E>(board: Board, job: Job, send: fn(Reply) fails E) {
-  var solver = Solver { state: State.new(board, job), rng: random.new(job.seed) }
-  solver.search(job) catch Contradiction(contradiction) {
+  var solver = Solver {
+    state: State.new(board, job),
+    rng: random.new(job.seed),
+    reported_stuck: List.filled(board.slots.size, 0),
+  }
+
+  solver.search(job, send) catch Contradiction(contradiction) {
+    solver.report_stuck(send)
+
     // This may rely on only some of the piece's limits, and then it rules out other pieces too.
     send(:dead_end(solver.explain(contradiction)))
     send(:no_fill)
@@ -28,13 +46,44 @@ pub fn solve<E>(board: Board, job: Job, send: fn(Reply) fails E) {
 }
 
 // Returns when every slot has one word. Fails with a Contradiction that no guess is to blame for.
-fn Solver.search(edit self, job: Job) {
+fn Solver.search<E>(edit self, job: Job, send: fn(Reply) fails E) {
   @state.narrow_all()
   for limit in job.piece.limits { @state.assume(limit) }
+  for dead_end in job.dead_ends { @state.add_dead_end(dead_end) }
+
+  var restart_after = first_restart_after, contradictions = 0
   while @choose_square() is some(square) {
     limit = Limit { square, letters: LetterSet.only(@choose_letter(square)) }
     @guesses.push(Guess { limit, before: @state.mark() })
-    @state.assume(limit) catch contradiction { @back_out(contradiction) }
+    @state.assume(limit) catch contradiction {
+      @back_out(contradiction)
+      contradictions += 1
+    }
+
+    if contradictions == restart_after {
+      @restart(send)
+      (restart_after, contradictions) = (restart_after * 3 / 2, 0)
+    }
+  }
+}
+
+fn Solver.restart<E>(edit self, send: fn(Reply) fails E) {
+  if @guesses.first() is some(guess) { @state.undo_to(guess.before) }
+  @guesses.clear()
+  @report_stuck(send)
+  for (_, dead_end) in replace(edit @learned, []) {
+    send(:dead_end(dead_end))
+    @state.add_dead_end(dead_end)
+  }
+}
+
+fn Solver.report_stuck<E>(edit self, send: fn(Reply) fails E) {
+  for slot, count in @state.stuck_counts {
+    while @reported_stuck[slot] < count {
+      news = min(count - @reported_stuck[slot], u32.max_value())
+      send(:stuck(slot, u32(news)))
+      @reported_stuck[slot] += news
+    }
   }
 }
 
@@ -52,6 +101,8 @@ fn Solver.back_out(edit self, take first: Contradiction) {
     Guess { limit, before } = @guesses[depth]
     @guesses.truncate(depth)
     @state.undo_to(before)
+    @learned.retain(((guess_count, _)) => guess_count <= depth)
+    @learned.push((depth, dead_end))
     @state.avoid(limit, dead_end) catch next {
       contradiction = next
       continue

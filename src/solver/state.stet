@@ -4,10 +4,8 @@ import /src/hebrew { Letter, Word, letter_count }
 import /src/protocol { Board, Job }
 import /src/region { Limit, Region }
 import ./candidates { Candidates, Shelf }
-import ./trail { Trail }
-
-// Limits that all hold now, and that no fill meets.
-pub data Contradiction { state: Region }
+import ./dead_ends { DeadEnds }
+import ./trail { Contradiction, Trail }
 
 // A position in a slot.
 pub data Place { slot: Int, at: Int }
@@ -22,6 +20,7 @@ pub type State {
   pub readonly candidates: List<Candidates>,
   pub readonly stuck_counts: List<Int>,  // How many contradictions each slot has met.
   shelves: Map<Size, Shelf>,
+  dead_ends: DeadEnds,
   earlier_fills: List<Set<Word>>,
   min_changes: Size,
   replaced: List<(Int, Candidates)> = [],  // What slots had before they were narrowed, for undoing.
@@ -45,12 +44,13 @@ pub fn State.new(board: Board, job: Job) -> State {
     candidates: board.slots.map(squares => shelves[squares.size].every_word()),
     stuck_counts: List.filled(board.slots.size, 0),
     shelves,
+    dead_ends: DeadEnds.new(board.squares.size),
     earlier_fills: job.earlier_fills.map(entries => Set.of(entries)),
     min_changes: job.min_changes,
   }
 }
 
-// Works out what follows from the board alone. This and the next two fail with a Contradiction.
+// Works out what follows from the board alone. This and the next three fail with a Contradiction.
 pub fn State.narrow_all(edit self) {
   for slot in 0..@slots.size { @narrow(slot) }
   @follow_changes()
@@ -68,6 +68,12 @@ pub fn State.assume(edit self, limit: Limit) {
 // Rules out `last`, which is the only limit of the dead end that doesn't hold.
 pub fn State.avoid(edit self, last: Limit, dead_end: Region) {
   @trail.avoid(last, Frozen.of(dead_end))
+  @follow_changes()
+}
+
+// Steers clear of a dead end from now on. Nothing that holds at this point may be undone later.
+pub fn State.add_dead_end(edit self, dead_end: Region) {
+  @dead_ends.add(dead_end, edit @trail)
   @follow_changes()
 }
 
@@ -92,6 +98,7 @@ fn State.follow_changes(edit self) {
   while @followed < @trail.changes.size {
     square = @trail.changes[@followed].limit.square
     @followed += 1
+    @dead_ends.follow(square, edit @trail)
     for index in 0..@places[square].size {
       Place { slot, at } = @places[square][index]
       if not @candidates[slot].letters[at].is_within(@trail.letters[square]) { @narrow(slot) }

@@ -9,6 +9,9 @@ pub type Cause =
   | narrowed(slot: Int)      // No candidate of this slot had the other letters.
   | avoided(Frozen<Region>)  // The other letters would have completed this dead end.
 
+// Limits that all hold now, and that no fill meets.
+pub data Contradiction { state: Region }
+
 pub data Change { limit: Limit, before: LetterSet, cause: Cause }
 
 pub type Trail { pub readonly letters: List<LetterSet>, pub readonly changes: List<Change> = [] }
