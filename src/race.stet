@@ -1,0 +1,192 @@
+// Runs solvers on the pieces of a search, several at once. One loop owns all the state and hears
+// from every solver, so their answers are handled one at a time.
+import children { Children, Event }
+import exec
+import streams
+import system
+import tasks
+import ./hebrew { Letter }
+import ./pool { Pool, SolverId }
+import ./protocol { Board, Job, Reply }
+import ./puzzle { Fill, Puzzle, is_fill }
+import ./search { Piece, Search, is_open }
+
+pub data Plan {
+  fills: Size,  // How many to look for.
+  min_changes: Size,
+  jobs: Size,            // How many solvers run at once.
+  piece_time: Duration,  // The time limit of the first pieces.
+}
+
+type JobId = Int
+
+type Running { solver: SolverId, piece: Piece, lines: streams.LineReader }
+
+type Race {
+  plan: Plan,
+  search: Search,
+  board: Text,
+  processes: Children<JobId>,
+  running: Map<JobId, Running> = Map(),  // Nothing is heard from a job that has left this.
+  jobs_started: Int = 0,
+}
+
+// Searches until there are enough fills, no piece is open, no solver is left, or the task is
+// canceled. Calls `on_fill` with all the fills so far, each time that one is added.
+pub fn run<E>(puzzle: Puzzle, plan: Plan, edit pool: Pool, on_fill: fn([Fill]) fails E) -> Search {
+  claim if succeeds {
+    identical(result.puzzle, puzzle) and result.min_changes == plan.min_changes
+  }
+
+  search = Search.new(puzzle, plan.min_changes, plan.piece_time)
+  whole = search.pieces.first() else return search
+  board = Board.of(puzzle, whole.bounds).write()
+  var race = Race { plan, search, board, processes: Children<JobId>.new(system.no_limit) }
+  race.make_first_pieces()
+  while race.is_undecided() and not pool.is_empty() and not tasks.is_canceled() {
+    race.start_jobs(edit pool)
+    race.processes.wait()
+    while race.is_undecided() and race.processes.next() is some(event) {
+      fills_before = race.search.fills.size
+      race.handle(event, edit pool)
+      if race.search.fills.size > fills_before { on_fill(race.search.fills) }
+    }
+  }
+
+  race.processes.stop_all()
+  race.search
+}
+
+fn Race.is_undecided(self) -> Bool {
+  @search.fills.size < @plan.fills and not @search.pieces.is_empty()
+}
+
+// Aims at a piece for each job.
+fn Race.make_first_pieces(edit self) {
+  for _ in 1..@plan.jobs {
+    if not tasks.yield_now() { return }
+    oldest = @search.pieces.first()?.id else return
+    @search.split(oldest, @plan.piece_time)
+  }
+}
+
+// When there are more jobs than pieces, several solvers race on one piece, with different seeds.
+fn Race.start_jobs(edit self, edit pool: Pool) {
+  while @running.size < @plan.jobs and not tasks.is_canceled() {
+    solver = pool.choose(@running.map((_, job) => job.solver)) else return
+    piece =
+      @search.pieces.min_by(it => @running.count((_, job) => job.piece.id == it.id)) else return
+    job = Job {
+      seed: Random.below(1 << 31),
+      min_changes: @search.min_changes,
+      earlier_fills: @search.fills.map(fill => @search.puzzle.entries(fill)),
+      piece: piece.region,
+      dead_ends: @search.dead_ends_in(piece),
+    }
+
+    id = @jobs_started
+    @jobs_started += 1
+    if not @processes.add(id, pool.start(solver), timeout: piece.time_limit) {
+      panic("each job has a new id")
+    }
+
+    // If the solver didn't start or won't read this, its exit says so.
+    _ = @processes.send(id, @board + job.write())
+    @processes.close(id)
+    @running[id] = Running { solver, piece, lines: streams.LineReader.new(system.no_limit) }
+  }
+}
+
+fn Race.handle(edit self, take event: Event<JobId>, edit pool: Pool) {
+  match event {
+    :output(id, bytes) => @read_output(id, bytes, edit pool)
+    :exited(id, result) => @handle_exit(id, result.status, edit pool)
+    :error(_, _) | :writable(_) => {}
+  }
+}
+
+// An unfinished last line is never read. Half of a dead end would rule out more than the whole.
+fn Race.read_output(edit self, id: JobId, take output: List<u8>, edit pool: Pool) {
+  var unread = output
+  while edit @running.get(id) is some(job) {
+    has_line = job.lines.next_from_buffer(edit unread, false) catch _ {
+      panic("a line has no limit")
+    }
+
+    if not has_line { return }
+    line = job.lines.line().utf8_lossy()
+    solver = job.solver
+    puzzle = @search.puzzle
+    if protocol.read_reply(line, puzzle.square_count, puzzle.slots.size) is some(reply) {
+      @handle_reply(id, reply, edit pool)
+    } else {
+      @stop(id)
+      pool.note_failure(solver, "sent a line that isn't a reply: {line.first_bytes(60)}")
+    }
+
+    @stop_needless_jobs(edit pool)
+  }
+}
+
+fn Race.handle_reply(edit self, id: JobId, reply: Reply, edit pool: Pool) {
+  solver = @running[id].solver
+  match reply {
+    :stuck(slot, count) => @search.add_stuck(slot, count)
+    :dead_end(dead_end) => @search.add_dead_end(dead_end)
+    :no_fill => @search.add_dead_end(@running[id].piece.region)
+    :fill(fill) => {
+      // The piece stays open, since it may have more fills.
+      @stop(id)
+      match @search.offer(fill) {
+        :kept | :too_close(_) => pool.note_success(solver)
+        :invalid => pool.note_failure(solver, "sent a wrong fill")
+      }
+    }
+  }
+}
+
+// Handles a solver that ended without an answer.
+fn Race.handle_exit(edit self, id: JobId, status: exec.ExitStatus, edit pool: Pool) {
+  // Neither a timeout nor a crash rules anything out.
+  claim @search.dead_ends == (old @search).dead_ends
+  claim every fill: [Letter] {
+    if is_fill(@search.puzzle, fill) and is_open(fill, (old @search).pieces) {
+      is_open(fill, @search.pieces)
+    }
+  }
+
+  Running { solver, piece, .. } = @running.swap_remove(id) else return
+  if tasks.is_canceled() { return }
+  match status {
+    :timed_out => {
+      // With twice the time, the search gets on even if a solver is slow just to start.
+      @search.split(piece.id, piece.time_limit * 2)
+      pool.note_success(solver)
+    }
+    :exited(code) => pool.note_failure(solver, "exited with code {code} and no answer")
+    :killed(signal) => pool.note_failure(solver, "was killed by signal {signal}")
+    :not_runnable => pool.drop(solver, "isn't a program")
+    :failed(:missing) => pool.drop(solver, "wasn't found")
+    :failed(cause) => pool.note_failure(solver, "couldn't be run ({cause})")
+    :needs_terminal | :too_large | :canceled => pool.note_failure(solver, "had to be stopped")
+  }
+
+  @stop_needless_jobs(edit pool)
+}
+
+// Stops each job whose piece has been split or ruled out, or whose solver has been dropped.
+fn Race.stop_needless_jobs(edit self, edit pool: Pool) {
+  for id in @running.keys() {
+    solver = @running[id].solver
+    piece_id = @running[id].piece.id
+    if not pool.has(solver) or not @search.pieces.any(piece => piece.id == piece_id) {
+      @stop(id)
+      pool.note_success(solver)
+    }
+  }
+}
+
+fn Race.stop(edit self, id: JobId) {
+  @processes.stop(id)
+  _ = @running.swap_remove(id)
+}

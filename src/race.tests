@@ -1,0 +1,90 @@
+import exec { FakeExec, FakeStreams, Script, ScriptStep, Scripts }
+import system { FakeLog }
+import ./samples { letters, puzzle_of }
+
+with Exec, Scripts = FakeExec.new(), Net = FakeStreams.new(), Log = FakeLog.new()
+
+// The next solver to start reads its job, takes these steps and exits.
+fn next_solver(steps: [ScriptStep], code: Int = 0) {
+  Exec.register_once("/proc/self/exe", Script { steps: [ScriptStep.read_to_end] + steps, code })
+}
+
+// The others never answer.
+fn race_for(time: Duration, jobs: Size = 2, fills: Size = 1) -> Search {
+  Exec.register("/proc/self/exe", Script { steps: [:read_to_end, :sleep(24h)] })
+  small = puzzle_of("..#...", "אב בא גא אאא בבב")
+  plan = Plan { fills, min_changes: 2, jobs, piece_time: 10s }
+  var solvers = Pool.new([:built_in])
+  tasks.limit_waits(time, () => run(small, plan, edit solvers, _ => {}))
+}
+
+fn open_count(search: Search) -> Int {
+  ["אבאאא", "באאאא", "גאאאא", "אבבבב", "באבבב", "גאבבב"].count(
+    fill => search.pieces.any(piece => piece.region.has(letters(fill)))
+  )
+}
+
+test "solvers work on different pieces at once, and the first fill ends the race" {
+  next_solver([:sleep(5s), :stdout("fill אבאאא\n")])
+  next_solver([:sleep(1s), :stdout("fill גא"), :sleep(1s), :stdout("בבב\n")])
+  expect race_for(1m).fills == [letters("גאבבב")]
+  expect Exec.calls.size == 2
+  expect Exec.stdin_of(0).contains("\npiece 2=א\n") and Exec.stdin_of(1).contains("\npiece 2=בג")
+}
+
+test "a grid is impossible once every piece is ruled out, and not before" {
+  answers = each(1, 2)
+  for _ in 0..answers { next_solver([:sleep(1s), :stdout("none\n")]) }
+  search = race_for(5s)
+  expect search.is_impossible() == (answers == 2)
+  expect open_count(search) == if answers == 2 { 0 } else { 3 }
+}
+
+test "a piece that takes too long is split again, and nothing is ruled out" {
+  search = race_for(15s)
+  expect search.pieces.map(piece => piece.time_limit) == [20s, 20s, 20s, 20s]
+  expect open_count(search) == 6 and search.dead_ends.is_empty()
+}
+
+test "an hour of timeouts rules out nothing" {
+  search = race_for(1h)
+  expect search.pieces.size == 6 and open_count(search) == 6 and not search.is_impossible()
+}
+
+test "a line that a timeout or a crash cuts short rules out nothing" {
+  next_solver([:stdout(each("dead", "dead 2=א", "none")), :sleep(each(0s, 1h))], code: 1)
+  search = race_for(15s)
+  expect open_count(search) == 6 and search.dead_ends.is_empty()
+}
+
+test "a dead end outlasts a timeout, and goes to the halves that it touches" {
+  next_solver([:stdout("dead 0=ג 2=א\nstuck 1 7\n"), :sleep(1h)])
+  search = race_for(1m, jobs: 1)
+  expect search.stuck_counts == [0, 7]
+  expect Exec.stdin_of(1).contains("\ndead 0=ג 2=א\n") and not Exec.stdin_of(2).contains("dead")
+}
+
+test "one solver's dead end stops another whose piece it covers" {
+  next_solver([:sleep(1s), :stdout("dead 4=ב\n"), :sleep(1h)])
+  next_solver([:sleep(2s), :stdout("fill אבבבב\n")])
+  search = race_for(5s)
+  expect search.fills.is_empty() and open_count(search) == 3
+
+  // The idle job joins the race on the piece that's left.
+  expect Exec.calls.size == 3 and Exec.stdin_of(2).contains("\npiece 2=א\n")
+}
+
+test "of two alike fills that are found at once, one is kept, and later jobs are told of it" {
+  next_solver([:sleep(1s), :stdout("fill אבאאא\n")])
+  next_solver([:sleep(1s), :stdout("fill אבבבב\n")])
+  search = race_for(5s, fills: 2)
+  expect search.fills.size == 1 and open_count(search) == 6
+  expect Exec.stdin_of(3).contains("\nunlike אב ")
+}
+
+test "a solver that keeps failing is dropped, and rules out nothing" {
+  output = each("", "segfault\n", "dead 9=א\n")
+  for _ in 0..3 { next_solver([:stdout(output)]) }
+  search = race_for(1h, jobs: 1)
+  expect Exec.calls.size == 3 and open_count(search) == 6
+}
