@@ -47,7 +47,7 @@ pub fn Pool.start(edit self, solver: SolverId) -> exec.StartResult {
   }
 
   match @members[solver].program {
-    :built_in => exec.start("/proc/self/exe --solve", options)
+    :built_in => exec.start("/proc/self/exe solve", options)
     :outside(program) => exec.start("{program.setting()}", options)
   }
 }

@@ -12,9 +12,9 @@ import ./puzzle { Fill, Puzzle, is_fill }
 import ./search { Piece, Search, is_open }
 
 pub data Plan {
-  fills: Size,  // How many to look for.
+  fills: Int,  // How many to look for.
   min_changes: Size,
-  jobs: Size,            // How many solvers run at once.
+  jobs: Int,             // How many solvers run at once.
   piece_time: Duration,  // The time limit of the first pieces.
 }
 

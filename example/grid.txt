@@ -1,0 +1,7 @@
+.....
+.#.#.
+...#.
+.##..
+...#.
+
+across 1 1 משפחה
