@@ -135,3 +135,12 @@ test "bad input is refused" with scenarios {
     }
   })
 }
+
+test "the other solvers search what a wrong one had ruled out" with scenarios {
+  with_two_corners(() => {
+    Exec.register("wrong", Script { steps: [:read_to_end, :stdout("dead 2=א\nfill אאאאא\n")] })
+    result = fill_with("--solver wrong --solver built-in --jobs 1 --differ 100")
+    expect result.stderr == "crossfill: solver wrong sent a wrong fill, so it won't be used again\n"
+    expect result.stdout.contains("across 1 4 אאא") and result.stdout.contains("across 1 4 בבב")
+  })
+}

@@ -20,7 +20,12 @@ pub data Plan {
 
 type JobId = Int
 
-type Running { solver: SolverId, piece: Piece, lines: streams.LineReader }
+type Running {
+  solver: SolverId,
+  piece: Piece,
+  fills_known: Size,  // How many fills had been found when it started.
+  lines: streams.LineReader,
+}
 
 type Race {
   plan: Plan,
@@ -93,7 +98,12 @@ fn Race.start_jobs(edit self, edit pool: Pool) {
     // If the solver didn't start or won't read this, its exit says so.
     _ = @processes.send(id, @board + job.write())
     @processes.close(id)
-    @running[id] = Running { solver, piece, lines: streams.LineReader.new(system.no_limit) }
+    @running[id] = Running {
+      solver,
+      piece,
+      fills_known: job.earlier_fills.size,
+      lines: streams.LineReader.new(system.no_limit),
+    }
   }
 }
 
@@ -129,20 +139,33 @@ fn Race.read_output(edit self, id: JobId, take output: List<u8>, edit pool: Pool
 }
 
 fn Race.handle_reply(edit self, id: JobId, reply: Reply, edit pool: Pool) {
-  solver = @running[id].solver
   match reply {
     :stuck(slot, count) => @search.add_stuck(slot, count)
     :dead_end(dead_end) => @search.add_dead_end(dead_end)
     :no_fill => @search.add_dead_end(@running[id].piece.region)
-    :fill(fill) => {
-      // The piece stays open, since it may have more fills.
-      @stop(id)
-      match @search.offer(fill) {
-        :kept | :too_close(_) => pool.note_success(solver)
-        :invalid => pool.note_failure(solver, "sent a wrong fill")
-      }
-    }
+    :fill(fill) => @handle_fill(id, fill, edit pool)
   }
+}
+
+// The piece stays open, since it may have more fills.
+fn Race.handle_fill(edit self, id: JobId, fill: Fill, edit pool: Pool) {
+  (solver, fills_known) = (@running[id].solver, @running[id].fills_known)
+  @stop(id)
+  is_wrong = match @search.offer(fill) {
+    :kept => false
+    :invalid => true
+    :too_close(other) => other < fills_known  // It couldn't know of one that was found meanwhile.
+  }
+
+  if not is_wrong {
+    pool.note_success(solver)
+    return
+  }
+
+  // Its dead ends may be wrong too, and so may those that other solvers built on them.
+  pool.drop(solver, "sent a wrong fill")
+  @search.reopen(@plan.piece_time)
+  @make_first_pieces()
 }
 
 // Handles a solver that ended without an answer.

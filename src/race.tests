@@ -88,3 +88,17 @@ test "a solver that keeps failing is dropped, and rules out nothing" {
   search = race_for(1h, jobs: 1)
   expect Exec.calls.size == 3 and open_count(search) == 6
 }
+
+test "a wrong fill reopens what its solver had ruled out" {
+  next_solver([:sleep(1s), :stdout("none\n")])
+  next_solver([:sleep(2s), :stdout("fill {each("אאבבב", "אב", "אבבבבב")}\n")])
+  search = race_for(1h)
+  expect search.fills.is_empty() and search.dead_ends.is_empty() and open_count(search) == 6
+  expect Exec.calls.size == 3
+}
+
+test "a fill is wrong if it's too like one that the job listed" {
+  for _ in 0..2 { next_solver([:stdout("fill אבאאא\n")]) }
+  expect race_for(1h, jobs: 1, fills: 2).fills.size == 1
+  expect Exec.calls.size == 2
+}

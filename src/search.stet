@@ -118,6 +118,17 @@ pub fn Search.dead_ends_in(self, piece: Piece) -> List<Region> {
   @dead_ends.filter(dead_end => dead_end.touches(piece.bounds))
 }
 
+// Forgets every dead end, and opens the whole puzzle again as one piece. The fills are kept.
+pub fn Search.reopen(edit self, time_limit: Duration) {
+  claim @dead_ends.is_empty() and @fills == old @fills
+
+  fresh = Search.new(@puzzle, @min_changes, time_limit)
+  @pieces = fresh.pieces.map(whole => Piece { ..whole, id: PieceId(@pieces_made) })
+  @pieces_made += 1
+  @dead_ends.clear()
+  @stuck_counts = fresh.stuck_counts
+}
+
 pub fn Search.add_stuck(edit self, slot: Size, count: u32) { @stuck_counts[slot] += count }
 
 pub type Judgment =
