@@ -11,7 +11,8 @@ import ./pool { Pool, Program }
 import ./protocol
 import ./puzzle { Percent, Puzzle }
 import ./race { Plan }
-import ./report { Interruption }
+import ./report
+import ./session
 import ./solver/solver
 import ./word_list { BadLine, WordList }
 
@@ -71,26 +72,17 @@ fn fill(grid_file: cli.File, words_file: cli.File, options: Options) -> Exit {
   }
 
   var solvers = Pool.new(programs(options.solver))
-  search = tasks.limit_waits(deadline - Clock.monotonic(), () => {
-    race.run(puzzle, plan, edit solvers, fills => {
-      print(report.fill_text(grid, words, fills.size, fills[fills.size - 1]))
-    })
+  outcome = session.run(puzzle, plan, deadline, edit solvers, fills => {
+    print(report.fill_text(grid, words, fills.size, fills[fills.size - 1]))
   })
 
-  verdict = report.verdict_on(search, plan.fills, interruption(solvers))
-  print(report.summary(search, verdict))
-  if verdict is :impossible { return :impossible }
-  if search.fills.is_empty() { :undecided } else { :filled }
-}
-
-fn interruption(solvers: Pool) -> Interruption {
-  if solvers.is_empty() {
-    :no_solvers
-  } else if tasks.is_canceled() {
-    :signal
-  } else {
-    :out_of_time
+  print(report.summary(outcome.search, outcome.verdict))
+  if not outcome.corner.is_empty() {
+    print(report.corner_text(grid, words, outcome.verdict, outcome.corner))
   }
+
+  if outcome.verdict is :impossible { return :impossible }
+  if outcome.search.fills.is_empty() { :undecided } else { :filled }
 }
 
 // What has been found is printed even after the deadline or a signal.

@@ -76,9 +76,13 @@ test "when time runs out, the grid isn't called impossible" with scenarios {
     Exec.register("silent", silence())
     result = fill_with("--solver silent --jobs 2")
     expect result.exit_code == 3
-    expect result.stdout.starts_with(
-      "Found 0 fills. Time ran out with 6 pieces still open, so the grid may have"
-    )
+    expect result.stdout == """
+      Found 0 fills. Time ran out with 6 pieces still open, so the grid may have a fill.
+      This corner was the hardest, though it hasn't been ruled out:
+      ? ? # . . .
+      across 1 1 (3 listed words of 2 letters)
+
+      """
   })
 }
 
@@ -142,5 +146,33 @@ test "the other solvers search what a wrong one had ruled out" with scenarios {
     result = fill_with("--solver wrong --solver built-in --jobs 1 --differ 100")
     expect result.stderr == "crossfill: solver wrong sent a wrong fill, so it won't be used again\n"
     expect result.stdout.contains("across 1 4 אאא") and result.stdout.contains("across 1 4 בבב")
+  })
+}
+
+test "an impossible grid's corner is shown, though narrowing alone can't find it" with scenarios {
+  // Both entries that hang from the theme can only be אב, and that would be a repeat.
+  with_puzzle("...#...\n.#.###.\nacross 1 1 אגא", "אב בג גב בבב גגג", () => {
+    expect fill_with("") == CommandResult {
+      exit_code: 1,
+      stdout: """
+        The grid is impossible: every piece has been ruled out.
+        This corner can't be filled, whatever the rest of the grid holds:
+        א ג א # . . .
+        ? # ? # # # .
+        across 1 1 אגא
+        down 1 1 (3 listed words of 2 letters)
+        down 1 3 (3 listed words of 2 letters)
+
+        """,
+    }
+  })
+}
+
+test "a solver that's caught out over the corner loses its word on the grid" with scenarios {
+  with_two_corners(() => {
+    Exec.register_once("wrong", Script { steps: [:read_to_end, :stdout("none\n")] })
+    Exec.register("wrong", Script { steps: [:read_to_end, :stdout("fill תתתתת\n")] })
+    result = fill_with("--solver wrong --jobs 1")
+    expect result.exit_code == 3 and result.stdout.starts_with("Found 0 fills. Every solver failed")
   })
 }

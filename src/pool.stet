@@ -16,7 +16,7 @@ type Member {
 
 pub type SolverId = Size
 
-pub type Pool { members: List<Member> }
+pub type Pool { members: List<Member>, pub readonly wrong_fills: Int = 0 }
 
 pub fn Pool.new(programs: [Program]) -> Pool {
   Pool { members: programs.map(program => Member { program }) }
@@ -62,6 +62,11 @@ pub fn Pool.note_failure(edit self, solver: SolverId, what: Str) {
   } else {
     @drop(solver, "{what}, which makes {max_failures_in_a_row} failures in a row")
   }
+}
+
+pub fn Pool.note_wrong_fill(edit self, solver: SolverId) {
+  @wrong_fills += 1
+  @drop(solver, "sent a wrong fill")
 }
 
 pub fn Pool.drop(edit self, solver: SolverId, what: Str) {

@@ -163,7 +163,7 @@ fn Race.handle_fill(edit self, id: JobId, fill: Fill, edit pool: Pool) {
   }
 
   // Its dead ends may be wrong too, and so may those that other solvers built on them.
-  pool.drop(solver, "sent a wrong fill")
+  pool.note_wrong_fill(solver)
   @search.reopen(@plan.piece_time)
   @make_first_pieces()
 }

@@ -3,6 +3,7 @@ import ./grid { Grid, Slot, Square }
 import ./hebrew { Letter }
 import ./puzzle
 import ./search { Search }
+import ./session { Verdict }
 import ./word_list { WordList }
 
 // Makes a row run from right to left, even if it begins or ends with black squares.
@@ -20,29 +21,36 @@ fn spelling_in(slot: Slot, words: WordList, fill: [Letter]) -> Text {
   words.spelling(puzzle.entry(slot, fill)) else panic("a checked fill has only listed words")
 }
 
+// Marks the corner's squares with `?`, or with their letters if they're in a theme entry.
+pub fn corner_text(grid: Grid, words: WordList, verdict: Verdict, corner: [Slot]) -> Text {
+  var marks = List.filled(grid.squares.size, Text(".")), entries = ""
+  for slot in corner {
+    for at, square in slot.squares {
+      if slot.theme is some(theme) {
+        marks[square] = hebrew.write([theme.word[at]])
+      } else if marks[square] == "." {
+        marks[square] = "?"
+      }
+    }
+
+    size = slot.squares.size
+    listed = words.of_size(size).size.with_noun("listed word", "listed words")
+    entries.add("{slot.name()} {slot.theme?.spelling else "({listed} of {size} letters)"}\n")
+  }
+
+  heading = if verdict is :impossible {
+    "This corner can't be filled, whatever the rest of the grid holds:"
+  } else {
+    "This corner was the hardest, though it hasn't been ruled out:"
+  }
+
+  "{heading}\n{picture(grid, square => marks[square])}{entries}"
+}
+
 fn picture(grid: Grid, mark: fn(Square) -> Text) -> Text {
   var rows: List<List<Text>> = List.filled(grid.rows, List.filled(grid.columns, Text("#")))
   for square, position in grid.squares { rows[position.row][position.column] = mark(square) }
   rows.map(row => "{right_to_left_mark}{row.join(" ")}{right_to_left_mark}\n").join("")
-}
-
-// Why a search stopped while it was still undecided.
-pub table Interruption | text: Str {
-  out_of_time          | "Time ran out"
-  signal               | "The search was stopped"
-  no_solvers           | "Every solver failed"
-}
-
-pub type Verdict = enough_fills | no_more_fills | impossible | undecided(Interruption)
-
-pub fn verdict_on(search: Search, fills_wanted: Int, interruption: Interruption) -> Verdict {
-  claim (result is :impossible) == (search.pieces.is_empty() and search.fills.is_empty())
-  claim if result is :no_more_fills { search.pieces.is_empty() }
-  claim if result is :enough_fills { search.fills.size >= fills_wanted }
-
-  if search.is_impossible() { return :impossible }
-  if search.fills.size >= fills_wanted { return :enough_fills }
-  if search.pieces.is_empty() { :no_more_fills } else { :undecided(interruption) }
 }
 
 pub fn summary(search: Search, verdict: Verdict) -> Text {

@@ -1,0 +1,32 @@
+import ./samples { Sample, puzzle_of, sequences }
+
+fn names(slots: [Slot]) -> List<Text> { slots.map(slot => slot.name()) }
+
+fn has_no_fill(small: Puzzle) -> Bool {
+  not sequences(small.square_count).any(fill => small.accepts(fill))
+}
+
+test "an impossible corner has no fill, and would have one without any of its slots" (
+  sample: Sample,
+) {
+  small = sample.puzzle()
+  if not sample.all_fills().is_empty() { return }
+  slots = smallest_impossible(Search.new(small, 1, 1s), has_no_fill)
+  expect has_no_fill(Puzzle { ..small, slots })
+  for left_out in slots {
+    expect not has_no_fill(Puzzle { ..small, slots: slots.filter(slot => slot != left_out) })
+  }
+}
+
+test "a slot stays in the corner unless the others are known to be impossible" {
+  small = puzzle_of("..#...", "אב")
+  expect names(smallest_impossible(Search.new(small, 1, 1s), has_no_fill)) == ["across 1 4"]
+  expect smallest_impossible(Search.new(small, 1, 1s), _ => false) == small.slots
+}
+
+test "the hardest corner is around the slot that was stuck most, or else the tightest" {
+  var search = Search.new(puzzle_of("..#...\n.####.", "אב אג בא גב אאא"), 1, 1s)
+  expect names(hardest(search)) == ["across 1 4", "down 1 6"]
+  search.add_stuck(2, 5)
+  expect names(hardest(search)) == ["across 1 1", "down 1 1"]
+}

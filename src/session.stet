@@ -1,0 +1,88 @@
+// One whole run: the search, the verdict on it, and if there's no fill, the corner to blame.
+import tasks
+import ./corner
+import ./grid { Slot }
+import ./hebrew { Letter }
+import ./pool { Pool }
+import ./puzzle { Fill, Puzzle, is_fill }
+import ./race { Plan }
+import ./search { Search, is_dead }
+
+// Why a search stopped while it was still undecided.
+pub table Interruption | text: Str {
+  out_of_time          | "Time ran out"
+  signal               | "The search was stopped"
+  no_solvers           | "Every solver failed"
+}
+
+pub type Verdict = enough_fills | no_more_fills | impossible | undecided(Interruption)
+
+pub data Outcome { search: Search, verdict: Verdict, corner: List<Slot> = [] }
+
+pub fn run<E>(
+  puzzle: Puzzle,
+  plan: Plan,
+  deadline: MonotonicTime,
+  edit pool: Pool,
+  on_fill: fn([Fill]) fails E,
+) -> Outcome {
+  claim if succeeds {
+    every fill in result.search.fills { is_fill(puzzle, fill) }
+  }
+
+  claim if succeeds and result.verdict is :impossible { result.search.pieces.is_empty() }
+
+  // A grid that has a fill is called impossible only if a solver reported a false dead end.
+  claim if succeeds and result.verdict is :impossible {
+    every fill: [Letter] {
+      if is_fill(puzzle, fill) { is_dead(fill, result.search.dead_ends) }
+    }
+  }
+
+  loop {
+    started = Clock.monotonic()
+    search = tasks.limit_waits(deadline - started, () => race.run(puzzle, plan, edit pool, on_fill))
+    verdict = verdict_on(search, plan.fills, interruption(pool))
+    if not search.fills.is_empty() or verdict is :undecided(:no_solvers) {
+      return Outcome { search, verdict }
+    }
+
+    if verdict is not :impossible {
+      return Outcome { corner: corner.hardest(search), search, verdict }
+    }
+
+    now = Clock.monotonic()
+    wrong_fills = pool.wrong_fills
+    budget = min(max(now - started, plan.piece_time), deadline - now)
+    slots = impossible_corner(search, plan, budget, edit pool)
+
+    // If a solver has just been caught out, its word that the grid is impossible can't stand.
+    if pool.wrong_fills == wrong_fills { return Outcome { search, verdict, corner: slots } }
+  }
+}
+
+// Races the solvers on parts of the grid. No part may take up much of the time.
+fn impossible_corner(search: Search, plan: Plan, budget: Duration, edit pool: Pool) -> List<Slot> {
+  trial = Plan { ..plan, fills: 1, min_changes: 1 }
+  tasks.limit_waits(budget, () => corner.smallest_impossible(search, part => {
+    tasks.yield_now()
+      and tasks
+        .limit_waits(budget / 4, () => race.run(part, trial, edit pool, _ => {}))
+        .is_impossible()
+  }))
+}
+
+fn interruption(pool: Pool) -> Interruption {
+  if pool.is_empty() { return :no_solvers }
+  if tasks.is_canceled() { :signal } else { :out_of_time }
+}
+
+fn verdict_on(search: Search, fills_wanted: Int, interruption: Interruption) -> Verdict {
+  claim (result is :impossible) == (search.pieces.is_empty() and search.fills.is_empty())
+  claim if result is :no_more_fills { search.pieces.is_empty() }
+  claim if result is :enough_fills { search.fills.size >= fills_wanted }
+
+  if search.is_impossible() { return :impossible }
+  if search.fills.size >= fills_wanted { return :enough_fills }
+  if search.pieces.is_empty() { :no_more_fills } else { :undecided(interruption) }
+}
