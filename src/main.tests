@@ -176,3 +176,18 @@ test "a solver that's caught out over the corner loses its word on the grid" wit
     expect result.exit_code == 3 and result.stdout.starts_with("Found 0 fills. Every solver failed")
   })
 }
+
+test "whatever fails or is late, no fill is wrong and none is ruled out" with scenarios {
+  with_two_corners(() => {
+    result = simulate(() => {
+      run_command("fill grid words --jobs 3 --differ 100 --piece-time 20ms --time 1m")
+    })
+
+    small = samples.puzzle_of("..#...", "אב בא גא אאא בבב")
+    found = printed_fills(result.stdout)
+    expect not result.stdout.contains("impossible") and result.exit_code != 1
+    expect found.all(printed => small.accepts(printed)) and found.size <= 2
+    if found.size == 2 { expect model_changes(small, found[0], found[1]) == 2 }
+    if result.stdout.contains("No other fill") { expect found.size == 2 }
+  })
+}
