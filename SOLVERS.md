@@ -2,6 +2,7 @@
 A solver is a program that's started with no arguments, once for each job. It reads the job from
 standard input, and writes its replies to standard output. Both are lines of UTF-8, with spaces
 between the fields, and with letters in their ordinary forms. Its standard error is the user's.
+example/solver.py is a small one.
 
 ## The job
 | Line | Meaning |
@@ -18,7 +19,8 @@ between the fields, and with letters in their ordinary forms. Its standard error
 
 A fill gives each square one of its letters, so that each slot holds a word, no word is used twice,
 and it differs enough from every `unlike` line. The theme needs no care: its squares have one letter
-each. A `piece` or `dead` line may limit a square more than once, or have no limits at all.
+each. A `piece` or `dead` line may limit a square more than once, or have no limits at all. When
+the command is looking for the corner at fault, it leaves slots out, so a square may be in none.
 
 ## The replies
 | Line | Meaning |
@@ -30,7 +32,8 @@ each. A `piece` or `dead` line may limit a square more than once, or have no lim
 
 Only `fill` and `none` are needed. A fill is checked, but `none` and `dead` are believed, so never
 send one because time ran out. If a dead end relies on some of the piece's limits, it has to include
-them. The fewer limits it has, the more pieces it helps.
+them. The fewer limits it has, the more pieces it helps. Dead ends go to each job that starts later
+and that they could help.
 
 A line counts only once its newline has arrived. A solver is killed without warning when its time is
 up or its piece is settled, so flush each line.

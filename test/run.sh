@@ -31,6 +31,14 @@ expect_exit 0 fill_example
 expect_text out 'across 1 1 משפחה'
 expect_text out 'Found 3 fills.'
 
+expect_exit 0 fill_example --solver "$example/solver.py"
+expect_text out 'Found 3 fills.'
+
+# Only one listed word of five letters begins with tet, and this grid needs two.
+printf '.....\n.###.\n.###.\n.###.\n.###.\nacross 1 1 טאאאט\n' > grid
+expect_exit 1 "$PROGRAM" fill grid "$example/words.txt" --solver "$example/solver.py"
+expect_text out "This corner can't be filled"
+
 # This one would say "none" if it were asked to stop, and it starts a process of its own.
 solver slow 'trap "echo none; exit" TERM; sleep 60 & echo $! >> helpers; wait'
 expect_exit 3 fill_example --solver ./slow --jobs 2 --piece-time 200ms --time 2s

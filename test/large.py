@@ -1,0 +1,100 @@
+#!/usr/bin/env python3
+"""Runs the built program on a full-size grid and made-up word lists, and checks what it prints."""
+import os
+import random
+import subprocess
+import time
+
+GRID = """\
+....#.....#....
+....#.....#....
+....#.....#....
+.......#.......
+###...#....#...
+.....#....#....
+....#.....#....
+...#.......#...
+....#.....#....
+....#....#.....
+...#....#...###
+.......#.......
+....#.....#....
+....#.....#....
+....#.....#....
+"""
+THEME = {("across", 1, 6): "הקדוש"}
+ALPHABET = "אבגדהוזחטיכלמנסעפצקרשת"
+ORDINARY = str.maketrans("ךםןףץ", "כמנפצ", " ")
+FINAL = str.maketrans("כמנפצ", "ךםןףץ")
+
+
+def made_up_words(count):
+    """Puts random roots into Hebrew's patterns, so that the letters fall roughly as they do there."""
+    rng = random.Random(1)
+    weights = [4, 5, 2, 3, 3, 2, 2, 4, 2, 2, 3, 6, 5, 4, 3, 4, 4, 2, 4, 8, 5, 3]
+    roots = [rng.choices(ALPHABET, weights, k=3) for _ in range(3000)]
+    patterns = "123 12ו3 12י3 1ו23 1י23 מ123 ה12י3 ת12ו3 הת123 נ123 מ1ו23 י12ו3 12 1ו3".split()
+    prefixes = [""] * 8 + "ו ה ב ל מ ש כ וה שה וב".split()
+    suffixes = [""] * 5 + "ה ת י ו ימ ות נו תי יה ית יהמ ותי כמ".split()
+    words = set()
+    while len(words) < count:
+        stem = rng.choice(patterns).translate(dict(zip(b"123", rng.choice(roots))))
+        word = rng.choice(prefixes) + stem + rng.choice(suffixes)
+        words.add(word[:-1] + word[-1].translate(FINAL))
+    return sorted(words)
+
+
+def fill(grid, words, *options):
+    for name, text in [("grid", grid), ("words", "\n".join(words))]:
+        with open(name, "w", encoding="utf-8") as file:
+            file.write(text)
+    command = [os.environ["PROGRAM"], "fill", "grid", "words", *options]
+    return subprocess.run(command, stdout=subprocess.PIPE, encoding="utf-8")
+
+
+def entries_of(printed):
+    """Reads the entries off the picture of a fill, and not from the list below it."""
+    rows = [line.strip("\u200f").replace(" ", "") for line in printed.split("\n") if "\u200f" in line]
+    assert [[mark == "#" for mark in row] for row in rows] == [
+        [mark == "#" for mark in row] for row in GRID.split()
+    ]
+    entries = {}
+    for direction, lines in [("across", rows), ("down", map("".join, zip(*rows)))]:
+        for number, line in enumerate(lines, 1):
+            start = 1
+            for run in line.split("#"):
+                place = (number, start) if direction == "across" else (start, number)
+                if len(run) >= 2:
+                    entries[(direction, *place)] = run
+                start += len(run) + 1
+    return entries
+
+
+words = made_up_words(500_000)
+listed = {word.translate(ORDINARY) for word in words}
+themed = GRID + "".join(f"{way} {row} {column} {text}\n" for (way, row, column), text in THEME.items())
+
+result = fill(themed, words, "--fills", "5", "--differ", "80", "--time", "50s")
+assert result.returncode == 0 and result.stdout.endswith("Found 5 fills.\n"), result.stdout
+fills = [entries_of(printed) for printed in result.stdout.split("Fill ")[1:]]
+assert len(fills) == 5
+for number, entries in enumerate(fills):
+    for place, word in entries.items():
+        assert word == THEME[place].translate(ORDINARY) if place in THEME else word in listed
+    assert len(set(entries.values())) == len(entries)
+    for other in fills[:number]:
+        changes = len(set(entries.values()) - set(other.values()))
+        assert changes * 100 >= 80 * (len(entries) - len(THEME))
+
+# With a hundredth of the words, the long entries that lie side by side can't be filled.
+result = fill(themed, words[::100])
+assert result.returncode == 1 and "This corner can't be filled" in result.stdout, result.stdout
+
+# With 22^4 random words, an open block of eight by eight is expected to have about one fill. That's
+# far too hard to find or to rule out, so the pieces time out and are split.
+rng = random.Random(2)
+words = ["".join(rng.choices(ALPHABET, k=8)) for _ in range(22**4)]
+started = time.monotonic()
+result = fill("........\n" * 8, words, "--time", "5s", "--piece-time", "300ms", "--jobs", "2")
+assert result.returncode == 3 and "Time ran out" in result.stdout, result.stdout
+assert time.monotonic() - started < 15
