@@ -45,7 +45,7 @@ pub spec fn is_dead(fill: [Letter], dead_ends: [Region]) -> Bool {
   any dead_end in dead_ends { is_in(fill, dead_end) }
 }
 
-spec fn are_varied(puzzle: Puzzle, fills: [Fill], min_changes: Int) -> Bool {
+pub spec fn are_varied(puzzle: Puzzle, fills: [Fill], min_changes: Int) -> Bool {
   every later in 0..fills.size {
     every earlier in 0..later { changes(puzzle, fills[later], fills[earlier]) >= min_changes }
   }

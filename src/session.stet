@@ -6,7 +6,7 @@ import ./hebrew { Letter }
 import ./pool { Pool }
 import ./puzzle { Fill, Puzzle, is_fill }
 import ./race { Plan }
-import ./search { Search, is_dead }
+import ./search { Search, are_varied, is_dead }
 
 // Why a search stopped while it was still undecided.
 pub table Interruption | text: Str {
@@ -30,6 +30,7 @@ pub fn run<E>(
     every fill in result.search.fills { is_fill(puzzle, fill) }
   }
 
+  claim if succeeds { are_varied(puzzle, result.search.fills, plan.min_changes) }
   claim if succeeds and result.verdict is :impossible { result.search.pieces.is_empty() }
 
   // A grid that has a fill is called impossible only if a solver reported a false dead end.
