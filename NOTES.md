@@ -19,3 +19,23 @@
 5. Narrowing never throws away a word that some fill could use.
 6. My grid is called impossible only when every piece has been ruled out.
 7. A solver that runs out of time, or crashes, rules out nothing by that.
+
+## Other rules
+- A slot is a run of two or more white squares. A white square that's in no slot is an error.
+- A line of the word list that isn't Hebrew is an error, and isn't skipped.
+- Spellings with the same letters are one word, which is printed as the list first spells it. The
+  picture of a fill has only ordinary forms, and each row has a right-to-left mark at both ends.
+- Two theme entries that clash or repeat make the grid impossible, and are shown as its corner.
+- The share in `--differ` is rounded up, to at least one entry.
+- "No other fill differs enough" is about the fills that were printed. Another run may find more,
+  since each run has new seeds.
+- If there are more jobs than pieces, several solvers work on one piece, and the first answer counts.
+- The dead ends that a solver reported before its time ran out still count.
+- A solver is dropped if it's missing, or if three times in a row it ends without an answer or
+  sends a line that isn't a reply. Its piece stays open.
+- A solver that sends a wrong fill is dropped at once, and all that any solver ruled out is reopened.
+- An impossible grid's corner has no fill even on its own. Making it small gets as long as the search
+  took or `--piece-time`, whichever is longer, within `--time`. So it may not be the smallest.
+- If the search is undecided and has no fill, the corner is the slot that ran out of words most
+  often, with those that cross it. If every solver failed, no corner is shown.
+- After Ctrl-C, SIGTERM or SIGHUP, the command prints how far it got, and ends by that signal.
