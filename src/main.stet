@@ -60,6 +60,14 @@ fn programs(names: [cli.Setting]) -> List<Program> {
 
 // Prints each fill as it's found, and then how the search ended.
 fn fill(grid_file: cli.File, words_file: cli.File, options: Options) -> Exit {
+  // A fill counts as a success however the search ended, and an open piece is never "impossible".
+  claim if succeeds {
+    last session.run returned outcome
+      and (result is :filled) == (not outcome.search.fills.is_empty())
+      and (result is :impossible) == (outcome.verdict is :impossible)
+      and result is :filled | :impossible | :undecided
+  }
+
   deadline = Clock.monotonic() + options.time
   grid = read(grid_file, text => Grid.parse(text))
   words = Frozen.of(read(words_file, text => WordList.parse(text)))

@@ -19,6 +19,8 @@ fn fill_with(options: Str) -> CommandResult {
 
 fn silence() -> Script { Script { steps: [:read_to_end, :sleep(24h)] } }
 
+fn answer(line: Str) -> Script { Script { steps: [:read_to_end, :stdout("{line}\n")] } }
+
 test "a fill keeps the theme, and crosses final letters with ordinary ones" with scenarios {
   with_puzzle("....\n.##.\nacross 1 1 יד רם", "ים מן אב", () => {
     expect fill_with("") == CommandResult {
@@ -86,6 +88,20 @@ test "when time runs out, the grid isn't called impossible" with scenarios {
   })
 }
 
+test "a run that found a fill succeeds, however it then ends" with scenarios {
+  with_two_corners(() => {
+    (afterward, reason) =
+      each((silence(), "Time ran out"), (Script { runnable: false }, "Every solver failed"))
+    Exec.register("once", afterward)
+    Exec.register_once("once", answer("fill אבאאא"))
+    result = fill_with("--solver once --jobs 1 --time 5s")
+    expect result.exit_code == 0 and result.stdout.starts_with("Fill 1\n")
+    expect result.stdout.ends_with(
+      "Found 1 fill. {reason} with 1 piece still open, so there may be more.\n"
+    )
+  })
+}
+
 test "a solver that never answers doesn't hold up one that does" with scenarios {
   with_two_corners(() => {
     Exec.register("silent", silence())
@@ -104,18 +120,28 @@ test "a solver that can't be run is dropped" with scenarios {
   })
 }
 
-test "Ctrl-C keeps the fills so far, and says that the search is undecided" with scenarios {
+test "a signal keeps the fills so far, and says that the search is undecided" with scenarios {
   with_two_corners(() => {
+    (signal, exit_code) = each((unix.SignalKind.int, 130), (:term, 143), (:hup, 129))
     Exec.register("silent", silence())
     Exec.register_once("silent", Script { steps: [:read_to_end, :stdout("fill אבאאא\n")] })
     process = start_command("fill grid words --solver silent --jobs 2")
     scenarios.wait(5s)
     expect process.stdout().contains("across 1 4 אאא")
-    process.signal(:int)
-    expect process.wait_for_exit(5s) == 130
+    process.signal(signal)
+    expect process.wait_for_exit(5s) == exit_code
     expect process.stdout().ends_with(
       "Found 1 fill. The search was stopped with 2 pieces still open, so there may be more.\n"
     )
+  })
+}
+
+test "a fill that couldn't be printed isn't a success" with scenarios {
+  with_two_corners(() => {
+    process = start_command("fill grid words", has_piped_output: true)
+    process.close_output()
+    expect process.wait_for_exit(5s) == 4
+    expect process.stderr().starts_with("crossfill: output was lost: ")
   })
 }
 
