@@ -1,6 +1,7 @@
 // These tests run the real main on a simulated machine, where it starts itself as its solver.
 import exec { Script }
 import server/scenarios { CommandResult, run_command, start_command, write_file }
+import ./hebrew
 import ./samples { Sample, letters, model_changes }
 
 fn with_puzzle(grid_text: Str, words: Str, scene: fn()) {
@@ -70,6 +71,45 @@ test "the command agrees with trying every fill" (sample: Sample, differ: Percen
     }
 
     expect found.size == 4 or left.is_empty()
+  })
+}
+
+test "by default, 30 of 100 entries have to differ" with scenarios {
+  words = samples.sequences(5).map(word => hebrew.write(word))
+  with_puzzle(".....\n#####\n".repeat(100), words.join(" "), () => {
+    changed = each(29, 30)
+    Exec.register_once("mine", answer("fill {words[..100].join("")}"))
+    Exec.register("mine", answer("fill {words[changed..changed + 100].join("")}"))
+    result = run_command("fill grid words --solver mine --jobs 1 --fills 2")
+    expect printed_fills(result.stdout).size == if changed == 30 { 2 } else { 1 }
+  })
+}
+
+test "by default, it looks for three fills" with scenarios {
+  with_puzzle("..", "אב אג אד אה", () => {
+    result = run_command("fill grid words")
+    expect printed_fills(result.stdout).size == 3 and result.stdout.ends_with("\nFound 3 fills.\n")
+  })
+}
+
+test "by default, a piece gets ten seconds and the search gets an hour" with scenarios {
+  with_two_corners(() => {
+    Exec.register("silent", silence())
+    process = start_command("fill grid words --solver silent --jobs 1")
+    scenarios.wait(9.5s)
+    expect Exec.calls.size == 1
+    scenarios.wait(1s)
+    expect Exec.calls.size == 2
+    expect process.wait_for_exit(1h - 11s) is none
+    expect process.wait_for_exit(1s) == 3
+  })
+}
+
+test "by default, there's a job for each core" with scenarios {
+  with_two_corners(() => {
+    Exec.register("silent", silence())
+    expect fill_with("--solver silent --time 5s").exit_code == 3
+    expect Exec.calls.size == Process.cpu_count() > 1
   })
 }
 
