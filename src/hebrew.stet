@@ -50,6 +50,10 @@ pub proof fn final_forms_are_ordinary(first: Char, second: Char) {
     == (first is 'ך' | 'ם' | 'ן' | 'ף' | 'ץ' and Int(second) == Int(first) + 1)
 }
 
+pub proof fn nothing_else_is_a_letter(char: Char) {
+  claim (letter_of(char) is not none) == ('א' <= char <= 'ת')
+}
+
 // Removes what an editor adds to Hebrew text unseen, such as direction marks and a byte-order mark.
 pub fn without_invisibles(text: Str) -> Text {
   var visible = ""
@@ -62,7 +66,7 @@ pub fn without_invisibles(text: Str) -> Text {
 
 // Vowel points, spaces, hyphens and the marks in an abbreviation are written, but fill no square.
 fn takes_no_square(char: Char) -> Bool {
-  char is ' ' | '-' | '־' | '\'' | '"' | '׳' | '\u{05f4}' | '’' | '”'
+  char is ' ' | '-' | '\u{2010}' | '־' | '\'' | '"' | '׳' | '\u{05f4}' | '’' | '”'
     or unicode.category(char).label == "Mn"
 }
 
@@ -99,3 +103,31 @@ expect read("שלוm") fails NotHebrew { char: 'm' }
 expect without_invisibles("\u{feff}\u{200f}אב\u{202c}") == "אב"
 
 test "what is written reads back the same" (word: Word) { expect read(write(word)) == word }
+
+test "a space, a hyphen, a geresh or gershayim takes no square, however it's typed" {
+  spaces = " \u{00a0}\u{2009}"
+  hyphens = "-\u{05be}\u{2010}\u{2011}"
+  geresh = "'\u{05f3}\u{2019}"
+  gershayim = "\"\u{05f4}\u{201d}"
+  for mark in "{spaces}{hyphens}{geresh}{gershayim}".chars { expect read("א{mark}ב") == [0, 1] }
+}
+
+test "every vowel point and cantillation mark takes no square" {
+  for code in 0x0591..=0x05c7 {
+    mark = Char.of(u32(code)) else panic("it's in the Hebrew block")
+    if mark is '\u{05c0}' | '\u{05c3}' | '\u{05c6}' {  // These three are punctuation.
+      expect read("א{mark}ב") fails NotHebrew { .. }
+    } else {
+      expect read("א{mark}ב") == [0, 1]
+    }
+  }
+}
+
+// Skipping one would join two words, or put a word in the list that the columnist never wrote.
+test "any other ASCII character is refused" {
+  for byte in u8(0)..128 {
+    if byte is not ' ' | '-' | '\'' | '"' { expect read("א{Char(byte)}ב") fails NotHebrew { .. } }
+  }
+}
+
+expect read("אבגדהוזחטיכלמנסעפצקרשת") == List.filled_by(letter_count, at => Letter(at))
