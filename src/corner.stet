@@ -8,19 +8,20 @@ import ./search { Search }
 // leaving out ever smaller groups, and keeps any group unless `is_impossible` is sure of the
 // others.
 pub fn smallest_impossible(search: Search, is_impossible: fn(Puzzle) -> Bool) -> List<Slot> {
-  var kept = most_suspect_first(search), group_size = kept.size
+  var corner = copy search.puzzle.slots, kept = most_suspect_first(search), group_size = kept.size
   while group_size > 1 {
     group_size = min(group_size, kept.size).ceil_div(2)
     var end = kept.size
     while end > 0 {
       start = max(end - group_size, 0)
       rest = kept[..start] + kept[end..]
-      if not rest.is_empty() and is_impossible(part_of(search.puzzle, rest)) { kept = rest }
+      part = part_of(search.puzzle, rest)
+      if not rest.is_empty() and is_impossible(part) { (corner, kept) = (part.slots, rest) }
       end = start
     }
   }
 
-  part_of(search.puzzle, kept).slots
+  corner
 }
 
 fn part_of(puzzle: Puzzle, kept: [Int]) -> Puzzle {

@@ -234,6 +234,24 @@ test "an impossible grid's corner is shown, though narrowing alone can't find it
   })
 }
 
+test "a part that only ran out of time, or whose solver crashed, isn't the corner" with scenarios {
+  // Either slot can be filled on its own, and only together do they need a second word.
+  with_puzzle("..#..", "אב", () => {
+    Exec.register_once("once", answer("none"))
+    Exec.register("once", each(silence(), Script { code: 1 }))
+    result = fill_with("--solver once --jobs 1")
+    expect result.exit_code == 1 and Exec.calls.size >= 3
+    expect result.stdout == """
+      The grid is impossible: every piece has been ruled out.
+      This corner can't be filled, whatever the rest of the grid holds:
+      ? ? # ? ?
+      across 1 1 (1 listed word of 2 letters)
+      across 1 4 (1 listed word of 2 letters)
+
+      """
+  })
+}
+
 test "a solver that's caught out over the corner loses its word on the grid" with scenarios {
   with_two_corners(() => {
     Exec.register_once("wrong", Script { steps: [:read_to_end, :stdout("none\n")] })

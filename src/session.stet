@@ -40,6 +40,11 @@ pub fn run<E>(
     }
   }
 
+  // An impossible grid's corner has been ruled out on its own.
+  claim if succeeds and result.verdict is :impossible {
+    was_ruled_out(Puzzle { ..puzzle, slots: result.corner })
+  }
+
   loop {
     started = Clock.monotonic()
     search = tasks.limit_waits(deadline - started, () => race.run(puzzle, plan, edit pool, on_fill))
@@ -62,8 +67,18 @@ pub fn run<E>(
   }
 }
 
+// Whether a search of just this puzzle has ended with no fill and no open piece.
+spec fn was_ruled_out(puzzle: Puzzle) -> Bool {
+  any race.run returned search {
+    identical(search.puzzle, puzzle) and search.pieces.is_empty() and search.fills.is_empty()
+  }
+}
+
 // Races the solvers on parts of the grid. No part may take up much of the time.
 fn impossible_corner(search: Search, plan: Plan, budget: Duration, edit pool: Pool) -> List<Slot> {
+  // A part that only ran out of time is never shown as the corner.
+  claim result == search.puzzle.slots or was_ruled_out(Puzzle { ..search.puzzle, slots: result })
+
   trial = Plan { ..plan, fills: 1, min_changes: 1 }
   tasks.limit_waits(budget, () => corner.smallest_impossible(search, part => {
     tasks.yield_now()
