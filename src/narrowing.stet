@@ -99,3 +99,31 @@ pub fn each_candidate(puzzle: Puzzle, slot: Slot, bounds: [LetterSet], visit: fn
     if fits(word, pattern) { visit(word) }
   }
 }
+
+// Adds each word that the slot may hold within the bounds.
+pub fn add_candidates(puzzle: Puzzle, slot: Slot, bounds: [LetterSet], edit words: Set<Word>) {
+  claim every word in old words { words.has(word) }
+  claim every fill: [Letter] {
+    if may_hold(puzzle.words, slot, entry_in(slot, fill)) and is_within(fill, bounds) {
+      words.has(entry_in(slot, fill))
+    }
+  }
+
+  pattern = pattern_of(slot, bounds)
+  if slot.theme is some(theme) {
+    add_fitting([theme.word], pattern, edit words)
+  } else {
+    add_fitting(puzzle.words.of_size(pattern.size), pattern, edit words)
+  }
+}
+
+fn add_fitting(words: [Word], pattern: [LetterSet], edit added: Set<Word>) {
+  claim every word in old added { added.has(word) }
+  claim every word in words {
+    if is_within(word, pattern) { added.has(word) }
+  }
+
+  for word in words {
+    if fits(word, pattern) and not added.has(word) { added.add(word) }
+  }
+}

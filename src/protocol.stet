@@ -1,10 +1,10 @@
 // The lines that a solver is sent and the lines that it answers with. SOLVERS.md describes them.
 import ./grid { Square }
-import ./hebrew { Word }
+import ./hebrew { Letter, Word }
 import ./letter_set { LetterSet }
 import ./narrowing
-import ./puzzle { Fill, Puzzle }
-import ./region { Limit, Region }
+import ./puzzle { Fill, Puzzle, is_fill }
+import ./region { Limit, Region, is_within }
 import ./word_list { BadLine }
 
 // The whole puzzle, which is the same in every job. So a dead end from one job holds in the others.
@@ -25,16 +25,32 @@ pub data Job {
 
 pub type Reply = fill(Fill) | no_fill | dead_end(Region) | stuck(slot: Size, count: u32)
 
+// A fill as SOLVERS.md defines it. A solver knows nothing of the theme or the columnist's list.
+pub spec fn is_board_fill(board: Board, fill: [Letter]) -> Bool {
+  is_within(fill, board.squares)
+    and (every slot in board.slots {
+      any word in board.words { word == word_at(slot, fill) }
+    })
+    and every later in 0..board.slots.size {
+      every earlier in 0..later {
+        word_at(board.slots[earlier], fill) != word_at(board.slots[later], fill)
+      }
+    }
+}
+
+spec fn word_at(squares: [Square], fill: [Letter]) -> [Letter] {
+  squares.map(square => fill.get(square) else 0)
+}
+
 // The board has only the words that some slot may hold within the bounds. A theme entry is among
 // them, and no other slot can take it, since that would be a repeat.
 pub fn Board.of(puzzle: Puzzle, bounds: [LetterSet]) -> Board {
-  var words = Set<Word>()
-  for slot in puzzle.slots {
-    narrowing.each_candidate(puzzle, slot, bounds, word => if not words.has(word) {
-      words.add(word)
-    })
+  claim every fill: [Letter] {
+    if is_fill(puzzle, fill) and is_within(fill, bounds) { is_board_fill(result, fill) }
   }
 
+  var words = Set<Word>()
+  for slot in puzzle.slots { narrowing.add_candidates(puzzle, slot, bounds, edit words) }
   Board { squares: bounds, slots: puzzle.slots.map(slot => slot.squares), words: words.keys() }
 }
 

@@ -1,3 +1,7 @@
+import ./hebrew { Letter }
+import ./letter_set
+import ./samples { Sample, puzzle_of, sequences }
+
 const sample_job = """
   square אב
   square ג
@@ -18,6 +22,36 @@ test "a job reads back as it was written" {
   expect board.slots == [[0, 1]] and board.words == [[0, 2], [1, 2]]
   expect job.seed == 7 and job.dead_ends[0].limits.size == 2
   expect board.write() + job.write() == sample_job
+}
+
+// What a solver reads, when it's sent this puzzle.
+fn board_as_read(puzzle: Puzzle) -> Board? {
+  :open(bounds) = narrowing.narrow(puzzle, Region {}) else return none
+  (board, _) = read_job(Board.of(puzzle, bounds).write() + Job {}.write())
+  board
+}
+
+test "the board that a solver reads has the puzzle's fills, and no others" (sample: Sample) {
+  board = board_as_read(sample.puzzle()) else return
+  board_fills = sequences(board.squares.size).filter(fill => {
+    entries = board.slots.map(slot => slot.map(square => fill[square]))
+    (every square in 0..fill.size { board.squares[square].has(fill[square]) })
+      and entries.all(entry => board.words.has(entry))
+      and Set.of(entries).size == entries.size
+  })
+
+  expect board_fills == sample.all_fills()
+}
+
+test "a board keeps words of every length, with every letter" {
+  size = each(2..=25)
+  words = List.filled_by(22, first => List.filled_by(size, at => Letter((first + at) % 22)))
+  row = puzzle_of(".".repeat(size), words.map(word => hebrew.write(word)).join(" "))
+  expect board_as_read(row) == Board {
+    squares: List.filled(size, letter_set.all_letters),
+    slots: [List.filled_by(size, square => Square(square))],
+    words,
+  }
 }
 
 test "a job that was cut short is refused" {

@@ -7,7 +7,7 @@ import system
 import tasks
 import ./hebrew { Letter }
 import ./pool { Pool, SolverId }
-import ./protocol { Board, Job, Reply }
+import ./protocol { Board, Job, Reply, is_board_fill }
 import ./puzzle { Fill, Puzzle, is_fill }
 import ./search { Piece, Search, is_open }
 
@@ -41,6 +41,14 @@ type Race {
 pub fn run<E>(puzzle: Puzzle, plan: Plan, edit pool: Pool, on_fill: fn([Fill]) fails E) -> Search {
   claim if succeeds {
     identical(result.puzzle, puzzle) and result.min_changes == plan.min_changes
+  }
+
+  // Solvers are sent a board that has every fill of the puzzle, so an honest one hides none.
+  claim before send_job(_, _, board, _) { Board.write returned board }
+  claim before Board.write(board) {
+    every fill: [Letter] {
+      if is_fill(puzzle, fill) { is_board_fill(board, fill) }
+    }
   }
 
   search = Search.new(puzzle, plan.min_changes, plan.piece_time)
@@ -95,9 +103,7 @@ fn Race.start_jobs(edit self, edit pool: Pool) {
       panic("each job has a new id")
     }
 
-    // If the solver didn't start or won't read this, its exit says so.
-    _ = @processes.send(id, @board + job.write())
-    @processes.close(id)
+    send_job(edit @processes, id, @board, job)
     @running[id] = Running {
       solver,
       piece,
@@ -105,6 +111,12 @@ fn Race.start_jobs(edit self, edit pool: Pool) {
       lines: streams.LineReader.new(system.no_limit),
     }
   }
+}
+
+// If the solver didn't start or won't read this, its exit says so.
+fn send_job(edit processes: Children<JobId>, id: JobId, board: Str, job: Job) {
+  _ = processes.send(id, board + job.write())
+  processes.close(id)
 }
 
 fn Race.handle(edit self, take event: Event<JobId>, edit pool: Pool) {
