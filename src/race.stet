@@ -9,6 +9,7 @@ import ./hebrew { Letter }
 import ./pool { Pool, SolverId }
 import ./protocol { Board, Job, Reply, is_board_fill }
 import ./puzzle { Fill, Puzzle, is_fill }
+import ./region { Region }
 import ./search { Piece, Search, is_open }
 
 pub data Plan {
@@ -36,12 +37,41 @@ type Race {
   jobs_started: Int = 0,
 }
 
+// Whether a solver sent this as a dead end, or was sent it as a piece and answered `none`.
+pub spec fn was_reported(region: Region) -> Bool {
+  any reply_from(id, _, _) returned reply {
+    (reply is some(:dead_end(dead_end)) and dead_end == region)
+      or (reply is some(:no_fill) and was_sent(id, region))
+  }
+}
+
+spec fn was_sent(id: JobId, piece: Region) -> Bool {
+  any send_job(_, to, _, job) returned _ { to == id and job.piece == piece }
+}
+
+spec fn is_working_on(running: Map<JobId, Running>, id: JobId, piece: Region) -> Bool {
+  running.get(id) is some(job) and job.piece.region == piece
+}
+
+// No job has been added, or has had its piece changed.
+spec fn are_among(running: Map<JobId, Running>, earlier: Map<JobId, Running>) -> Bool {
+  every id, job in running { is_working_on(earlier, id, job.piece.region) }
+}
+
 // Searches until there are enough fills, no piece is open, no solver is left, or the task is
 // canceled. Calls `on_fill` with all the fills so far, each time that one is added.
 pub fn run<E>(puzzle: Puzzle, plan: Plan, edit pool: Pool, on_fill: fn([Fill]) fails E) -> Search {
   claim if succeeds {
     identical(result.puzzle, puzzle) and result.min_changes == plan.min_changes
   }
+
+  // Nothing but a solver's own word is recorded as a dead end.
+  claim if succeeds {
+    every dead_end in result.dead_ends { was_reported(dead_end) }
+  }
+
+  // An id names one job, so an answer can't be taken for another piece's.
+  claim before send_job(_, id, _, _) { send_job(id: id) never called }
 
   // Solvers are sent a board that has every fill of the puzzle, so an honest one hides none.
   claim before send_job(_, _, board, _) { Board.write returned board }
@@ -57,9 +87,15 @@ pub fn run<E>(puzzle: Puzzle, plan: Plan, edit pool: Pool, on_fill: fn([Fill]) f
   var race = Race { plan, search, board, processes: Children<JobId>.new(system.no_limit) }
   race.make_first_pieces()
   while race.is_undecided() and not pool.is_empty() and not tasks.is_canceled() {
+    invariant every dead_end in race.search.dead_ends { was_reported(dead_end) }
+    invariant every id, job in race.running { was_sent(id, job.piece.region) }
+
     race.start_jobs(edit pool)
     race.processes.wait()
     while race.is_undecided() and race.processes.next() is some(event) {
+      invariant every dead_end in race.search.dead_ends { was_reported(dead_end) }
+      invariant every id, job in race.running { was_sent(id, job.piece.region) }
+
       fills_before = race.search.fills.size
       race.handle(event, edit pool)
       if race.search.fills.size > fills_before { on_fill(race.search.fills) }
@@ -76,6 +112,8 @@ fn Race.is_undecided(self) -> Bool {
 
 // Aims at a piece for each job.
 fn Race.make_first_pieces(edit self) {
+  claim @search.dead_ends == (old @search).dead_ends
+
   for _ in 1..@plan.jobs {
     if not tasks.yield_now() { return }
     oldest = @search.pieces.first()?.id else return
@@ -85,6 +123,10 @@ fn Race.make_first_pieces(edit self) {
 
 // When there are more jobs than pieces, several solvers race on one piece, with different seeds.
 fn Race.start_jobs(edit self, edit pool: Pool) {
+  claim every id, job in @running {
+    is_working_on(old @running, id, job.piece.region) or was_sent(id, job.piece.region)
+  }
+
   while @running.size < @plan.jobs and not tasks.is_canceled() {
     solver = pool.choose(@running.map((_, job) => job.solver)) else return
     piece =
@@ -129,6 +171,14 @@ fn Race.handle(edit self, take event: Event<JobId>, edit pool: Pool) {
 
 // An unfinished last line is never read. Half of a dead end would rule out more than the whole.
 fn Race.read_output(edit self, id: JobId, take output: List<u8>, edit pool: Pool) {
+  claim are_among(@running, old @running)
+  claim every dead_end in @search.dead_ends {
+    (old @search).dead_ends.has(dead_end) or any reply_from(from, _, _) returned reply {
+      (reply is some(:dead_end(sent)) and sent == dead_end)
+        or (reply is some(:no_fill) and is_working_on(old @running, from, dead_end))
+    }
+  }
+
   var unread = output
   while edit @running.get(id) is some(job) {
     has_line = job.lines.next_from_buffer(edit unread, false) catch _ {
@@ -138,8 +188,7 @@ fn Race.read_output(edit self, id: JobId, take output: List<u8>, edit pool: Pool
     if not has_line { return }
     line = job.lines.line().utf8_lossy()
     solver = job.solver
-    puzzle = @search.puzzle
-    if protocol.read_reply(line, puzzle.square_count, puzzle.slots.size) is some(reply) {
+    if reply_from(id, line, @search.puzzle) is some(reply) {
       @handle_reply(id, reply, edit pool)
     } else {
       @stop(id)
@@ -150,7 +199,19 @@ fn Race.read_output(edit self, id: JobId, take output: List<u8>, edit pool: Pool
   }
 }
 
+// The id is for `was_reported`, which needs to know which job said what.
+fn reply_from(_id: JobId, line: Str, puzzle: Puzzle) -> Reply? {
+  protocol.read_reply(line, puzzle.square_count, puzzle.slots.size)
+}
+
 fn Race.handle_reply(edit self, id: JobId, reply: Reply, edit pool: Pool) {
+  claim are_among(@running, old @running)
+  claim every dead_end in @search.dead_ends {
+    (old @search).dead_ends.has(dead_end)
+      or (reply is :dead_end(sent) and sent == dead_end)
+      or (reply is :no_fill and is_working_on(old @running, id, dead_end))
+  }
+
   match reply {
     :stuck(slot, count) => @search.add_stuck(slot, count)
     :dead_end(dead_end) => @search.add_dead_end(dead_end)
@@ -211,6 +272,8 @@ fn Race.handle_exit(edit self, id: JobId, status: exec.ExitStatus, edit pool: Po
 
 // Stops each job whose piece has been split or ruled out, or whose solver has been dropped.
 fn Race.stop_needless_jobs(edit self, edit pool: Pool) {
+  claim are_among(@running, old @running)
+
   for id in @running.keys() {
     solver = @running[id].solver
     piece_id = @running[id].piece.id

@@ -5,7 +5,7 @@ import ./grid { Slot }
 import ./hebrew { Letter }
 import ./pool { Pool }
 import ./puzzle { Fill, Puzzle, is_fill }
-import ./race { Plan }
+import ./race { Plan, was_reported }
 import ./search { Search, are_varied, is_dead }
 
 // Why a search stopped while it was still undecided.
@@ -33,11 +33,15 @@ pub fn run<E>(
   claim if succeeds { are_varied(puzzle, result.search.fills, plan.min_changes) }
   claim if succeeds and result.verdict is :impossible { result.search.pieces.is_empty() }
 
-  // A grid that has a fill is called impossible only if a solver reported a false dead end.
-  claim if succeeds and result.verdict is :impossible {
+  // A grid is called impossible, or out of fills, only if solvers ruled out each fill that it has.
+  claim if succeeds and result.verdict is :impossible | :no_more_fills {
     every fill: [Letter] {
       if is_fill(puzzle, fill) { is_dead(fill, result.search.dead_ends) }
     }
+  }
+
+  claim if succeeds {
+    every dead_end in result.search.dead_ends { was_reported(dead_end) }
   }
 
   // An impossible grid's corner has been ruled out on its own.
