@@ -215,6 +215,18 @@ test "the other solvers search what a wrong one had ruled out" with scenarios {
   })
 }
 
+test "a job that may have built on a wrong solver's dead ends isn't believed" with scenarios {
+  // This piece can't be split, so the two jobs share it, and it's the same piece when it's
+  // reopened.
+  with_puzzle("..", "אב", () => {
+    Exec.register("wrong", Script { steps: [:read_to_end, :sleep(1s), :stdout("fill בב\n")] })
+    Exec.register_once("misled", Script { steps: [:read_to_end, :sleep(2s), :stdout("none\n")] })
+    Exec.register("misled", Script { steps: [:read_to_end, :sleep(3s), :stdout("fill אב\n")] })
+    result = fill_with("--solver wrong --solver misled --jobs 2 --fills 1")
+    expect result.exit_code == 0 and result.stdout.ends_with("Found 1 fill.\n")
+  })
+}
+
 test "an impossible grid's corner is shown, though narrowing alone can't find it" with scenarios {
   // Both entries that hang from the theme can only be אב, and that would be a repeat.
   with_puzzle("...#...\n.#.###.\nacross 1 1 אגא", "אב בג גב בבב גגג", () => {

@@ -13,6 +13,11 @@ pub spec fn entry_in(slot: Slot, fill: [Letter]) -> [Letter] {
   slot.squares.map(square => fill.get(square) else 0)
 }
 
+pub spec fn are_entries(words: [Word], puzzle: Puzzle, fill: [Letter]) -> Bool {
+  words.size == puzzle.slots.size
+    and every at in 0..puzzle.slots.size { words[at] == entry_in(puzzle.slots[at], fill) }
+}
+
 // A slot holds its theme entry if it has one, and otherwise a listed word.
 pub spec fn may_hold(words: WordList, slot: Slot, word: [Letter]) -> Bool {
   if slot.theme is some(theme) { word == theme.word } else { words.has(word) }
@@ -42,8 +47,7 @@ pub fn entry(slot: Slot, fill: [Letter]) -> Word {
 }
 
 pub fn Puzzle.entries(self, fill: [Letter]) -> List<Word> {
-  claim result.size == @slots.size
-  claim every at in 0..@slots.size { result[at] == entry_in(@slots[at], fill) }
+  claim are_entries(result, self, fill)
 
   @slots.map(slot => entry(slot, fill))
 }

@@ -8,7 +8,7 @@ import tasks
 import ./hebrew { Letter }
 import ./pool { Pool, SolverId }
 import ./protocol { Board, Job, Reply, is_board_fill }
-import ./puzzle { Fill, Puzzle, is_fill }
+import ./puzzle { Fill, Puzzle, are_entries, is_fill }
 import ./region { Region }
 import ./search { Piece, Search, is_open }
 
@@ -123,6 +123,17 @@ fn Race.make_first_pieces(edit self) {
 
 // When there are more jobs than pieces, several solvers race on one piece, with different seeds.
 fn Race.start_jobs(edit self, edit pool: Pool) {
+  // A job that asked for more than the search does would make an honest solver miss fills.
+  spec search = old @search
+  claim before send_job(_, _, _, job) {
+    job.min_changes == search.min_changes
+      and job.earlier_fills.size == search.fills.size
+      and (every at, fill in search.fills {
+        are_entries(job.earlier_fills[at], search.puzzle, fill)
+      })
+      and every dead_end in job.dead_ends { search.dead_ends.has(dead_end) }
+  }
+
   claim every id, job in @running {
     is_working_on(old @running, id, job.piece.region) or was_sent(id, job.piece.region)
   }
@@ -222,6 +233,9 @@ fn Race.handle_reply(edit self, id: JobId, reply: Reply, edit pool: Pool) {
 
 // The piece stays open, since it may have more fills.
 fn Race.handle_fill(edit self, id: JobId, fill: Fill, edit pool: Pool) {
+  // Once a solver has sent what isn't a fill, nothing stays ruled out.
+  claim if not is_fill((old @search).puzzle, fill) { @search.dead_ends.is_empty() }
+
   (solver, fills_known) = (@running[id].solver, @running[id].fills_known)
   @stop(id)
   is_wrong = match @search.offer(fill) {
