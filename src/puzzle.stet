@@ -40,6 +40,38 @@ pub spec fn changes(puzzle: Puzzle, fill: [Letter], other: [Letter]) -> Int {
   })
 }
 
+// Neither fill repeats a word, so each has as many entries of its own as the other has.
+pub proof fn changes_are_mutual(puzzle: Puzzle, fill: [Letter], other: [Letter]) {
+  require is_fill(puzzle, fill), is_fill(puzzle, other)
+
+  claim changes(puzzle, fill, other) == changes(puzzle, other, fill)
+
+  ours = puzzle.slots.map(slot => entry_in(slot, fill))
+  theirs = puzzle.slots.map(slot => entry_in(slot, other))
+  shared_at_most(ours, theirs)
+  shared_at_most(theirs, ours)
+  changes_by_entries(puzzle, fill, other)
+  changes_by_entries(puzzle, other, fill)
+}
+
+proof fn changes_by_entries(puzzle: Puzzle, fill: [Letter], other: [Letter]) {
+  spec ours = puzzle.slots.map(slot => entry_in(slot, fill))
+  spec theirs = puzzle.slots.map(slot => entry_in(slot, other))
+  claim changes(puzzle, fill, other) == ours.size - ours.count(word => theirs.has(word))
+}
+
+proof fn shared_at_most(ours: [[Letter]], theirs: [[Letter]]) {
+  require ours.all_distinct(word => word)
+
+  claim ours.count(word => theirs.has(word)) <= theirs.count(word => ours.has(word))
+
+  pigeonhole(
+    ours.filter(word => theirs.has(word)),
+    word => word,
+    theirs.filter(word => ours.has(word)),
+  )
+}
+
 pub fn entry(slot: Slot, fill: [Letter]) -> Word {
   claim result == entry_in(slot, fill)
 

@@ -4,7 +4,7 @@ import ./crossing
 import ./hebrew { Letter }
 import ./letter_set { LetterSet }
 import ./narrowing
-import ./puzzle { Fill, Puzzle, changes, is_fill }
+import ./puzzle { Fill, Puzzle, changes, changes_are_mutual, is_fill }
 import ./region { Region, is_in, is_within }
 
 pub type PieceId = distinct Int
@@ -45,9 +45,12 @@ pub spec fn is_dead(fill: [Letter], dead_ends: [Region]) -> Bool {
   any dead_end in dead_ends { is_in(fill, dead_end) }
 }
 
+// Any two of the fills differ enough, whichever of them is compared with the other.
 pub spec fn are_varied(puzzle: Puzzle, fills: [Fill], min_changes: Int) -> Bool {
-  every later in 0..fills.size {
-    every earlier in 0..later { changes(puzzle, fills[later], fills[earlier]) >= min_changes }
+  every one in 0..fills.size {
+    every other in 0..fills.size {
+      one == other or changes(puzzle, fills[one], fills[other]) >= min_changes
+    }
   }
 }
 
@@ -147,6 +150,10 @@ pub fn Search.offer(edit self, fill: Fill) -> Judgment {
   if not @puzzle.accepts(fill) { return :invalid }
   for at, other in @fills {
     if @puzzle.count_changes(fill, other) < @min_changes { return :too_close(at) }
+  }
+
+  prove every other in @fills { changes(@puzzle, other, fill) >= @min_changes } by {
+    changes_are_mutual(@puzzle, fill, other)
   }
 
   @fills.push(fill)
