@@ -9,7 +9,7 @@ import unix
 import ./grid { Grid }
 import ./pool { Pool, Program }
 import ./protocol
-import ./puzzle { Percent, Puzzle }
+import ./puzzle { Percent, Puzzle, is_fill }
 import ./race { Plan }
 import ./report
 import ./session
@@ -66,6 +66,19 @@ fn fill(grid_file: cli.File, words_file: cli.File, options: Options) -> Exit {
       and (result is :filled) == (not outcome.search.fills.is_empty())
       and (result is :impossible) == (outcome.verdict is :impossible)
       and result is :filled | :impossible | :undecided
+  }
+
+  // Only a fill of this grid, from this list, is ever printed.
+  claim before report.fill_text(grid, words, _, printed) {
+    is_fill(
+      Puzzle { square_count: grid.squares.size, slots: grid.slots, words: Frozen.of(words) },
+      printed,
+    )
+  }
+
+  // The search is asked for at least the share that the columnist chose.
+  claim before session.run(puzzle, plan, _, _, _) {
+    plan.min_changes * 100 >= puzzle.slots.count(slot => slot.theme is none) * options.differ
   }
 
   deadline = Clock.monotonic() + options.time
