@@ -2,6 +2,10 @@ fn slots_of(text: Str) -> List<Text> {
   Grid.parse(text).slots.map(slot => "{slot.name()} {slot.squares}")
 }
 
+fn rows_of(cells: [[Bool; 4]; 4]) -> Text {
+  cells.map(row => row.map(is_white => if is_white { "." } else { "#" }).join("")).join("\n")
+}
+
 fn problem_in(text: Str) -> Text {
   _ = Grid.parse(text) catch e { return "{e.number}: {e.problem}" }
   ""
@@ -19,6 +23,22 @@ test "a theme line fills the slot that starts there" {
   expect grid.slots[2].theme?.word == hebrew.read("מנ")
 }
 
+test "a theme line fills no other slot, wherever it starts" (cells: [[Bool; 4]; 4]) {
+  rows = rows_of(cells)
+  empty = Grid.parse(rows) catch _ { return }
+  for at, slot in empty.slots {
+    spelling = ["א", "ב", "ג", "ד"][..slot.squares.size].join(" ")
+    start = empty.squares[slot.squares[0]]
+    is_across = empty.squares[slot.squares[1]].row == start.row
+    for direction in if is_across { ["across", "מאוזן"] } else { ["down", "מאונך"] } {
+      var expected = copy empty
+      expected.slots[at].theme = Theme { word: hebrew.read(spelling), spelling }
+      line = "{direction} {start.row + 1} {start.column + 1} {spelling}"
+      expect Grid.parse("{rows}\n{line}") == expected
+    }
+  }
+}
+
 test problem_in {
   ""                                 => "1: the grid has no white square"
   "##"                               => "1: the grid has no white square"
@@ -26,6 +46,7 @@ test problem_in {
   ".x"                               => "1: a row has only . for white and # for black"
   "..#\n##."                         => "2: the white square in column 3 is in no entry"
   "..\nacross 1 2 אב"                => "2: no across entry starts there"
+  "..\nacross 2 1 אב"                => "2: no across entry starts there"
   "..\ndown 1 1 אב"                  => "2: no down entry starts there"
   "..\nacross 1 1 אבא"               => "2: the entry has 3 letters, and its slot has 2 squares"
   "..\nacross 1 1 ab"                => "2: U+0061 isn't a Hebrew letter"
@@ -38,7 +59,7 @@ test "a theme line needs a direction, a place and words" {
 }
 
 test "two white squares side by side are next to each other in one slot" (cells: [[Bool; 4]; 4]) {
-  text = cells.map(row => row.map(is_white => if is_white { "." } else { "#" }).join("")).join("\n")
+  text = rows_of(cells)
   grid = Grid.parse(text) catch _ { return }
   var expected = Set<(Position, Position)>(), found = List<(Position, Position)>()
   for a in grid.squares {

@@ -88,7 +88,8 @@ test "by default, 30 of 100 entries have to differ" with scenarios {
 test "by default, it looks for three fills" with scenarios {
   with_puzzle("..", "אב אג אד אה", () => {
     result = run_command("fill grid words")
-    expect printed_fills(result.stdout).size == 3 and result.stdout.ends_with("\nFound 3 fills.\n")
+    expect result.stdout.lines().filter(line => line.starts_with("F"))
+      == ["Fill 1", "Fill 2", "Fill 3", "Found 3 fills."]
   })
 }
 

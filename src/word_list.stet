@@ -48,6 +48,16 @@ test "spellings of the same letters are one word" {
   expect list.spelling(hebrew.read("בית")) is none
 }
 
+test "a list has the words of its file, and no others" (words: List<Word>, other: Word) {
+  list = WordList.parse(words.map(word => "\u{00a0}{hebrew.write(word)}\t").join("\n"))
+  for word in words + [other] {
+    is_listed = words.has(word) and not word.is_empty()
+    expect list.has(word) == is_listed
+    expect list.of_size(word.size).count(it => it == word) == Int(is_listed)
+    if is_listed { expect list.spelling(word) == hebrew.write(word) }
+  }
+}
+
 expect WordList.parse("אב\n\nאב;50") fails BadLine {
   number: 3,
   problem: "U+003B isn't a Hebrew letter",
