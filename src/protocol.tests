@@ -1,3 +1,4 @@
+import random
 import ./hebrew { Letter }
 import ./letter_set
 import ./samples { Sample, puzzle_of, sequences }
@@ -22,6 +23,52 @@ test "a job reads back as it was written" {
   expect board.slots == [[0, 1]] and board.words == [[0, 2], [1, 2]]
   expect job.seed == 7 and job.dead_ends[0].limits.size == 2
   expect board.write() + job.write() == sample_job
+}
+
+// These draw values as large as a full-size grid's, since a limit that's lost from a long dead end
+// makes it rule out too much.
+const many_squares = 400
+
+fn random_word(edit rng: random.Rng) -> Word {
+  rng.bytes(rng.between(1, 25)).map(byte => Letter(byte % 22))
+}
+
+fn random_region(edit rng: random.Rng) -> Region {
+  Region {
+    limits: List.filled_by(rng.below(100), _ => {
+      Limit { square: rng.below(many_squares), letters: LetterSet.of(random_word(edit rng)[1..]) }
+    }),
+  }
+}
+
+test "any board and job read back the same" (seed: u32) {
+  var rng = random.new(seed)
+  board = Board {
+    squares: List.filled_by(many_squares, _ => LetterSet.of(random_word(edit rng))),
+    slots: List.filled_by(150, at => List.filled_by(2 + at % 24, step => Square(at + step * 10))),
+    words: List.filled_by(rng.below(2000), _ => random_word(edit rng)),
+  }
+
+  job = Job {
+    seed,
+    min_changes: rng.between(1, 150),
+    earlier_fills: List.filled_by(
+      rng.below(12),
+      _ => List.filled_by(150, _ => random_word(edit rng)),
+    ),
+    piece: random_region(edit rng),
+    dead_ends: List.filled_by(rng.below(20), _ => random_region(edit rng)),
+  }
+
+  expect read_job(board.write() + job.write()) == (board, job)
+}
+
+test "any reply reads back the same" (seed: u32, slot: u8, count: u32) {
+  var rng = random.new(seed)
+  fill = List.filled_by(many_squares, _ => Letter(rng.below(22)))
+  for reply in [Reply.fill(fill), :dead_end(random_region(edit rng)), :stuck(slot, count)] {
+    expect read_reply(reply.write().trim_suffix("\n"), many_squares, 256) == reply
+  }
 }
 
 // What a solver reads, when it's sent this puzzle.
