@@ -48,6 +48,46 @@ test "the solver agrees with trying every fill" (sample: Sample, seed: u32) {
   }
 }
 
+// Runs the solver, and checks all that it says against the fills that it should be looking for.
+fn checked_replies(board: Board, job: Job, wanted: [Fill]) -> List<Reply> {
+  replies = replies_to(board, job)
+  for reply in replies {
+    if reply is :dead_end(dead_end) { expect not wanted.any(fill => dead_end.has(fill)) }
+  }
+
+  if replies.last() is some(:fill(found)) {
+    expect wanted.has(found) and job.piece.has(found)
+  } else {
+    expect replies.last() == :no_fill and not wanted.any(fill => job.piece.has(fill))
+  }
+
+  replies
+}
+
+// The limits overlap and often share a square, as those of a piece that was split many times do.
+fn loose_region(edit rng: random.Rng, square_count: Size) -> Region {
+  Region {
+    limits: List.filled_by(rng.between(1, 6), _ => {
+      limit(rng.below(square_count), ["אב", "אג", "בג", "א", "ב", "ג"][rng.below(6)])
+    }),
+  }
+}
+
+test "whatever dead ends it's given, the solver rules out no fill but theirs" (
+  sample: Sample,
+  seed: u32,
+) {
+  small = sample.puzzle()
+  board = board_of(small) else return
+  var rng = random.new(seed)
+  fills = sample.all_fills()
+  for round in 0..30 {
+    dead_ends = List.filled_by(round, _ => loose_region(edit rng, small.square_count))
+    job = Job { seed, piece: loose_region(edit rng, small.square_count), dead_ends }
+    _ = checked_replies(board, job, fills.filter(fill => not dead_ends.any(it => it.has(fill))))
+  }
+}
+
 test "a dead end leaves out the limits that had no part in it" {
   board = board_of(puzzle_of("..#...", "אב בא אאא בבב")) else panic("it has fills")
   piece = Region { limits: [limit(2, "א"), limit(0, "א"), limit(1, "א")] }
@@ -57,47 +97,119 @@ test "a dead end leaves out the limits that had no part in it" {
     .contains("dead 0=א 1=א\nnone\n")
 }
 
-// Words of four letters out of seven. Some of these lists can fill a block of four by four.
-fn square_words(edit rng: random.Rng) -> List<Word> {
+fn random_words(edit rng: random.Rng, count: Size, size: Size, alphabet_size: u8) -> List<Word> {
   var words = Set<Word>()
-  while words.size < 62 { words.add(rng.bytes(4).map(byte => Letter(byte % 7))) }
+  while words.size < count {
+    words.add(rng.bytes(size).map(byte => Letter(byte % alphabet_size)))
+  }
+
   words.keys()
+}
+
+// Returns a square block that's as wide as the words, and all of its fills.
+fn block_of(words: [Word]) -> (Puzzle, List<Fill>) {
+  size = words[0].size
+  beginnings = Set.of(words.flat_map(word => List.filled_by(size + 1, end => copy word[..end])))
+  rows = "{".".repeat(size)}\n".repeat(size)
+  block = puzzle_of(rows, words.map(word => hebrew.write(word)).join(" "))
+  (block, word_squares(words, beginnings, []))
 }
 
 // Tries each word in each row, as long as the columns begin some word.
 fn word_squares(words: [Word], beginnings: Set<Word>, rows: [Word]) -> List<Fill> {
-  columns = List.filled_by(4, at => rows.map(row => row[at]))
+  size = words[0].size
+  columns = List.filled_by(size, at => rows.map(row => row[at]))
   if not columns.all(column => beginnings.has(column)) { return [] }
-  if rows.size < 4 {
+  if rows.size < size {
     return words.flat_map(word => word_squares(words, beginnings, rows + [word]))
   }
 
-  if Set.of(rows + columns).size == 8 { [rows.flat_map(row => row)] } else { [] }
+  if Set.of(rows + columns).size == 2 * size { [rows.flat_map(row => row)] } else { [] }
 }
 
 test "on a grid that takes restarts, shared dead ends hide no fill" (seed: u32) {
   var rng = random.new(seed)
-  words = square_words(edit rng)
-  beginnings = Set.of(words.flat_map(word => List.filled_by(5, size => copy word[..size])))
-  fills = word_squares(words, beginnings, [])
-  block = puzzle_of("....\n".repeat(4), words.map(word => hebrew.write(word)).join(" "))
+
+  // Some of these lists can fill the block, and some can't.
+  (block, fills) = block_of(random_words(edit rng, 62, 4, 7))
   board = board_of(block) else return
 
   var dead_ends = List<Region>()
   for round in 0..6 {
     piece = if round == 5 { Region {} } else { random_region(edit rng, 16, 7) }
-    replies = replies_to(board, Job { seed: round, piece, dead_ends })
+    for reply in checked_replies(board, Job { seed: round, piece, dead_ends }, fills) {
+      if reply is :dead_end(dead_end) { dead_ends.push(dead_end) }
+    }
+  }
+}
+
+fn only(fill: Fill) -> Region {
+  Region {
+    limits: List.filled_by(fill.size, at => Limit {
+      square: at,
+      letters: LetterSet.only(fill[at]),
+    }),
+  }
+}
+
+test "told to avoid each fill that it has found, the solver finds them all" {
+  var rng = random.new(each(0..6))
+  (block, fills) = block_of(random_words(edit rng, 48, 5, 4))
+  board = board_of(block) else panic("these lists have fills")
+  var left = copy fills, dead_ends = List<Region>(), restart_reports = 0
+  for seed in 0..=fills.size {
+    replies = checked_replies(board, Job { seed, dead_ends }, left)
     for reply in replies {
       if reply is :dead_end(dead_end) { dead_ends.push(dead_end) }
     }
 
-    expect not dead_ends.any(dead_end => fills.any(fill => dead_end.has(fill)))
     if replies.last() is some(:fill(found)) {
-      expect fills.has(found) and piece.has(found)
-    } else {
-      expect replies.last() == :no_fill and not fills.any(fill => piece.has(fill))
+      restart_reports += replies.count(reply => reply is :dead_end(_))
+      left.retain(fill => fill != found)
+      dead_ends.push(only(found))
     }
   }
+
+  expect left.is_empty() and restart_reports > 0
+}
+
+const newspaper_grid = """
+  ....#......
+  ....#......
+  ...........
+  ###...#....
+  .....#...##
+  ....###....
+  ##...#.....
+  ....#...###
+  ...........
+  ......#....
+  ......#....
+  """
+
+// This takes many more guesses than a grid whose fills can all be listed.
+test "a fill that's hidden among other words is never ruled out" {
+  var rng = random.new(each(0..12))
+  empty = puzzle_of(newspaper_grid, "")
+  var hidden = Fill()
+  while hidden.is_empty() or Set.of(empty.entries(hidden)).size < empty.slots.size {
+    hidden = rng.bytes(empty.square_count).map(byte => Letter(byte % 6))
+  }
+
+  var words = empty.entries(hidden)
+  for (count, size) in [(30, 3), (100, 4), (200, 5), (500, 6), (1500, 11)] {
+    words.append(random_words(edit rng, count, size, 6))
+  }
+
+  large = puzzle_of(newspaper_grid, words.map(word => hebrew.write(word)).join(" "))
+  replies = replies_to(board_of(large) else panic("it has a fill"), Job {})
+  expect replies.last() is some(:fill(found)) and large.accepts(found)
+  expect not replies.any(reply => reply is :dead_end(dead_end) and dead_end.has(hidden))
+}
+
+test "different seeds give different fills" {
+  board = board_of(puzzle_of("..", "אב אג בא גא")) else panic("it has fills")
+  expect Set.of(List.filled_by(20, seed => replies_to(board, Job { seed })[0].write())).size > 1
 }
 
 test "a dead end that the job lists is steered clear of" {
