@@ -46,6 +46,18 @@ test "a piece that takes too long is split again, and nothing is ruled out" {
   expect open_count(search) == 6 and search.dead_ends.is_empty()
 }
 
+test "a solver gets twice as long for a half as it had for the whole" {
+  (time, jobs_started) = each((9s, 1), (11s, 2), (29s, 2), (31s, 3))
+  _ = race_for(time, jobs: 1)
+  expect Exec.calls.size == jobs_started
+}
+
+test "each job has a seed of its own" {
+  _ = race_for(1s, jobs: 8)
+  seeds = List.filled_by(8, at => protocol.read_job(Exec.stdin_of(at)).1.seed)
+  expect Set.of(seeds).size == 8
+}
+
 test "an hour of timeouts rules out nothing" {
   search = race_for(1h)
   expect search.pieces.size == 6 and open_count(search) == 6 and not search.is_impossible()
@@ -87,6 +99,15 @@ test "a solver that keeps failing is dropped, and rules out nothing" {
   for _ in 0..3 { next_solver([:stdout(output)]) }
   search = race_for(1h, jobs: 1)
   expect Exec.calls.size == 3 and open_count(search) == 6
+}
+
+test "a fill, a piece with none or a timeout ends a row of failures" {
+  next_solver([:sleep(1h)])  // This splits the puzzle, so there's a piece left after a `none`.
+  for _ in 0..2 { next_solver([], code: 1) }
+  next_solver([each(ScriptStep.stdout("fill אבאאא\n"), :stdout("none\n"), :sleep(1h))])
+  for _ in 0..2 { next_solver([], code: 1) }
+  _ = race_for(1m, jobs: 1, fills: 2)
+  expect Exec.calls.size >= 7
 }
 
 test "a wrong fill reopens what its solver had ruled out" {

@@ -34,6 +34,10 @@ pub type Search {
     if is_fill(@puzzle, fill) { is_open(fill, @pieces) or is_dead(fill, @dead_ends) }
   }
 
+  // An id is never given out twice, so a job can't be mistaken for one on a newer piece.
+  claim every piece in @pieces { Int(piece.id) < @pieces_made }
+  claim @pieces.all_distinct(piece => piece.id)
+
   claim are_apart(@pieces)
   claim every piece in @pieces { is_bounded(@puzzle, piece) }
 
@@ -124,6 +128,7 @@ pub fn Search.dead_ends_in(self, piece: Piece) -> List<Region> {
 // Forgets every dead end, and opens the whole puzzle again as one piece. The fills are kept.
 pub fn Search.reopen(edit self, time_limit: Duration) {
   claim @dead_ends.is_empty() and @fills == old @fills
+  claim every piece in @pieces { Int(piece.id) >= old @pieces_made }
 
   fresh = Search.new(@puzzle, @min_changes, time_limit)
   @pieces = fresh.pieces.map(whole => Piece { ..whole, id: PieceId(@pieces_made) })

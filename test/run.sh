@@ -19,6 +19,10 @@ expect_text() {
   grep -qF -- "$2" "$1" || { echo "expected '$2' in $1, but got: $(cat "$1")"; exit 1; }
 }
 
+expect_lines() {
+  [ "$(grep -cF -- "$2" "$1")" = "$3" ] || { echo "expected '$2' $3 times in: $(cat "$1")"; exit 1; }
+}
+
 fill_example() { "$PROGRAM" fill "$example/grid.txt" "$example/words.txt" "$@"; }
 
 # Writes a solver whose body is a shell script.
@@ -54,6 +58,23 @@ expect_exit 3 fill_example --solver ./crash --solver ./missing
 expect_text out 'Every solver failed'
 expect_text err "wasn't found"
 expect_text err 'was killed by signal 9'
+
+# A crash is forgiven twice, and a missing solver isn't tried again.
+expect_exit 3 fill_example --solver ./crash --solver ./missing --jobs 1
+expect_lines err 'was killed by signal 9' 3
+expect_lines err "wasn't found" 1
+
+# The first job stays on after its fill. The second waits until that one is gone, and then says so.
+printf '..\n' > grid
+printf 'אב\nאג\n' > words
+solver lingering '
+if [ ! -e pid ]; then echo $$ > pid; echo "fill אב"; exec sleep 60; fi
+while kill -0 "$(cat pid)" 2> /dev/null; do sleep 0.05; done
+echo "the first has gone" >&2
+echo "fill אג"'
+expect_exit 0 "$PROGRAM" fill grid words --solver ./lingering --jobs 1 --fills 2 --time 9s
+expect_text out 'Found 2 fills.'
+expect_text err 'the first has gone'
 
 expect_exit 2 "$PROGRAM" fill missing missing
 expect_text err 'no such file or folder'
