@@ -30,3 +30,8 @@ test "the hardest corner is around the slot that was stuck most, or else the tig
   search.add_stuck(2, 5)
   expect names(hardest(search)) == ["across 1 1", "down 1 1"]
 }
+
+test "a theme entry isn't the hardest just because it has one candidate" {
+  search = Search.new(puzzle_of("..#...\nacross 1 1 אב", "אאא בבב"), 1, 1s)
+  expect names(hardest(search)) == ["across 1 4"]
+}

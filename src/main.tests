@@ -156,7 +156,9 @@ test "a solver that can't be run is dropped" with scenarios {
   with_two_corners(() => {
     Exec.register("broken", Script { runnable: false })
     result = fill_with("--solver broken --jobs 2")
-    expect result.exit_code == 3 and result.stdout.starts_with("Found 0 fills. Every solver failed")
+    expect result.exit_code == 3
+    expect result.stdout
+      == "Found 0 fills. Every solver failed with 2 pieces still open, so the grid may have a fill.\n"
     expect result.stderr == "crossfill: solver broken isn't a program, so it won't be used again\n"
   })
 }
@@ -262,6 +264,24 @@ test "a part that only ran out of time, or whose solver crashed, isn't the corne
       across 1 4 (1 listed word of 2 letters)
 
       """
+  })
+}
+
+test "the corner gets as long as the search took or --piece-time, within --time" with scenarios {
+  // Twelve slots need the one word, so there are more parts to try than there's time for.
+  with_puzzle("..\n##\n".repeat(12), "אב", () => {
+    (options, total) = each(
+      ("--piece-time 20s", 35s),
+      ("--piece-time 10s", 50s),  // The first job times out, so the search takes 25s.
+      ("--piece-time 20s --time 18s", 18s),
+    )
+
+    if total == 50s { Exec.register_once("slow", silence()) }
+    Exec.register_once("slow", Script { steps: [:read_to_end, :sleep(15s), :stdout("none\n")] })
+    Exec.register("slow", silence())
+    process = start_command("fill grid words --solver slow --jobs 1 {options}")
+    expect process.wait_for_exit(total - 500ms) is none
+    expect process.wait_for_exit(1s) == 1
   })
 }
 

@@ -18,6 +18,18 @@ test "a dead end from one piece rules out another, and is shared with those that
   expect search.is_impossible()
 }
 
+test "a slot counts as stuck when narrowing empties it, until the search is reopened" {
+  expect Search.new(puzzle_of("..#...", "אב"), 1, 1s).stuck_counts == [0, 1]
+
+  // Every corner has words for both letters, but no choice works all the way round the ring.
+  ring = puzzle_of("...#\n.#.#\n.#..\n.##.\n....", "אב בא אגב בגא אגגב בגגא אגגגא בגגגב")
+  var search = Search.new(ring, 1, 1s)
+  search.split(search.pieces[0].id, 1s)
+  expect search.pieces.is_empty() and search.stuck_counts.sum() == 2
+  search.reopen(1s)
+  expect search.stuck_counts.sum() == 0
+}
+
 test "a fill is kept only if it's valid and differs enough" {
   var search = two_corners()
   expect search.offer(letters("אא אאא")) == :invalid
