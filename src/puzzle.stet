@@ -50,8 +50,10 @@ pub proof fn changes_are_mutual(puzzle: Puzzle, fill: [Letter], other: [Letter])
   theirs = puzzle.slots.map(slot => entry_in(slot, other))
   shared_at_most(ours, theirs)
   shared_at_most(theirs, ours)
+
+  // So they share the same number of entries, and each one's changes are the rest of its entries.
   changes_by_entries(puzzle, fill, other)
-  changes_by_entries(puzzle, other, fill)
+  changes_by_entries(puzzle, other, fill)  // The same, the other way round.
 }
 
 proof fn changes_by_entries(puzzle: Puzzle, fill: [Letter], other: [Letter]) {
