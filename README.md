@@ -42,21 +42,41 @@ The word list has a word or a phrase on each line. Final letters count as their 
 vowel points, spaces, hyphens, geresh and gershayim take no square. Both files are UTF-8.
 
 ## What's proved
-- Every fill that the search returns keeps the theme entries, has a listed word in every other slot,
-  and repeats none. Each has the required number of entries that aren't in any one fill before it.
-  Solvers aren't relied on for this: each fill is checked, and the check is proved to be exact.
+The proofs start from the slots and the words as they were read. They hold whatever a solver does.
+
+- Every fill that's printed keeps the theme entries, has a listed word in every other slot, and
+  repeats none. Each fill from a solver is checked, and the check is proved to be exact.
+- Any two fills that the search keeps differ by at least the `--differ` share, both ways round.
+  That each of them is printed once is only tested.
 - The two halves of a split cover their parent exactly, and no two open pieces ever overlap.
-- Narrowing loses no fill.
-- Each possible fill is always in an open piece or in a recorded dead end, and a grid is called
-  impossible only when no piece is open.
+- Narrowing loses no fill, and nor does the board that solvers are sent. That the board has no other
+  fills is only tested.
+- A job asks for the search's own `differ`, lists the fills so far, and has only recorded dead ends.
+- Each possible fill is always in an open piece or in a recorded dead end. A grid is called
+  impossible, or out of fills, only when no piece is open.
+- Each recorded dead end is one that a solver sent, or the piece of a job that it answered `none`
+  for. After a solver sends something that isn't a valid fill, none stays recorded.
 - Handling a solver's timeout or crash records no dead end, and leaves every open fill open.
-- Each final letter reads as its ordinary form, and no other two letters read alike.
+- An impossible grid's corner was searched on its own, and that search left no fill and no open
+  piece. So a part that only ran out of time is never shown as one that can't be filled.
+- Unless the input is bad, the output is lost or a signal comes, the command exits with 0 just when
+  it found a fill, and with 1 just when the grid is called impossible. The proof covers which
+  outcome is chosen, and the numbers themselves are tested.
+- Each final letter reads as its ordinary form, no other two letters read alike, and nothing else
+  counts as a letter. That's proved of one character, and reading whole words is only tested.
 
 ## What's only tested, or believed
-- **A solver is believed when it reports a dead end or a piece with no fill.** So "impossible" is as
-  reliable as the solvers. The built-in one is tested against exhaustive search on small grids.
-- Reading the files and finding the slots, the lines to and from solvers, and what's printed.
-- Finding the corner, choosing the crossing, sharing dead ends, and starting and stopping solvers.
-  The whole command is compared with exhaustive search, and run under simulated failures.
+- **A solver is believed when it reports a dead end or a piece with no fill.** So "impossible", its
+  corner and "No other fill differs enough" are as reliable as the solvers. The built-in one is
+  tested against exhaustive search on grids of up to 5 by 5, and on 11 by 11 grids with a known fill.
+- The lines to and from solvers. The proofs stop at the board and the job before they're written, and
+  start again at a reply once it's been read. Full-size ones are tested to read back the same, and a
+  line that's cut short is tested to count for nothing.
+- Reading the files, finding the slots, the options' defaults, and the text that's printed.
+- How small the corner is, the hardest corner of an undecided search, choosing the crossing, which
+  dead ends are shared, the time limits, and starting, stopping and dropping solvers. The whole
+  command is compared with exhaustive search, and run under simulated failures.
+- That the search ends, or finds a fill when there is one. Nor is it proved never to panic: indexes
+  and sums are checked at run time.
 - test/large.py fills a 15 by 15 grid from 500,000 made-up words. It hasn't been tried on a full
   Hebrew dictionary.
