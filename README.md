@@ -55,7 +55,7 @@ The proofs start from the slots and the words as they were read. They hold whate
 - Each possible fill is always in an open piece or in a recorded dead end. A grid is called
   impossible, or out of fills, only when no piece is open.
 - Each recorded dead end is one that a solver sent, or the piece of a job that it answered `none`
-  for. After a solver sends something that isn't a valid fill, none stays recorded.
+  for. When a solver's fill turns out to be invalid, none stays recorded.
 - Handling a solver's timeout or crash records no dead end, and leaves every open fill open.
 - An impossible grid's corner was searched on its own, and that search left no fill and no open
   piece. So a part that only ran out of time is never shown as one that can't be filled.

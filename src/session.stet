@@ -31,7 +31,9 @@ pub fn run<E>(
   }
 
   claim if succeeds { are_varied(puzzle, result.search.fills, plan.min_changes) }
-  claim if succeeds and result.verdict is :impossible { result.search.pieces.is_empty() }
+  claim if succeeds and result.verdict is :impossible | :no_more_fills {
+    result.search.pieces.is_empty()
+  }
 
   // A grid is called impossible, or out of fills, only if solvers ruled out each fill that it has.
   claim if succeeds and result.verdict is :impossible | :no_more_fills {
