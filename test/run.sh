@@ -51,6 +51,14 @@ for helper in $(cat helpers); do
   if kill -0 "$helper" 2> /dev/null; then echo "process $helper was left running"; exit 1; fi
 done
 
+# This one says "none" when its engine ends without a fill. `timeout` gives the part that says so a
+# process group of its own, so it's killed a moment after the engine.
+solver adapter 'sleep 60 | timeout 60 sh -c "read -r fill && echo \$fill || echo none"'
+printf '..\n' > grid
+printf 'אב\n' > words
+expect_exit 3 "$PROGRAM" fill grid words --solver ./adapter --jobs 4 --piece-time 50ms --time 2s
+expect_text out 'Time ran out'
+
 solver crash 'kill -9 $$'
 expect_exit 0 fill_example --solver ./crash --solver ./missing --solver built-in --jobs 3
 expect_text out 'Found 3 fills.'
