@@ -70,6 +70,11 @@ pub fn run<E>(puzzle: Puzzle, plan: Plan, edit pool: Pool, on_fill: fn([Fill]) f
     every dead_end in result.dead_ends { was_reported(dead_end) }
   }
 
+  // A solver that's being killed may say anything. So only this loop ever kills one, with no timer
+  // that could do it sooner, and from then on none of its lines is read.
+  claim before Children.add(timeout: timeout) { timeout == forever }
+  claim before reply_from(id, _, _) { Children<JobId>.stop(key: id) never called }
+
   // An id names one job, so an answer can't be taken for another piece's.
   claim before send_job(_, id, _, _) { send_job(id: id) never called }
 
