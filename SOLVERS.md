@@ -36,4 +36,4 @@ them. The fewer limits it has, the more pieces it helps. Dead ends go to each jo
 and that they could help.
 
 A line counts only once its newline has arrived. A solver is killed without warning when its time is
-up or its piece is settled, so flush each line.
+up or its piece is settled, so flush each line. Nothing that it writes while it's being killed is read.

@@ -25,6 +25,7 @@ type Running {
   solver: SolverId,
   piece: Piece,
   fills_known: Size,  // How many fills had been found when it started.
+  deadline: MonotonicTime,
   lines: streams.LineReader,
 }
 
@@ -47,6 +48,15 @@ pub spec fn was_reported(region: Region) -> Bool {
 
 spec fn was_sent(id: JobId, piece: Region) -> Bool {
   any send_job(_, to, _, job) returned _ { to == id and job.piece == piece }
+}
+
+spec fn was_stopped(id: JobId) -> Bool { Children<JobId>.stop(key: id) called }
+
+// Each job that has been stopped has left `running`.
+spec fn have_stopped_jobs_left(running: Map<JobId, Running>, earlier: Map<JobId, Running>) -> Bool {
+  every id: JobId {
+    if was_stopped(id) { earlier.has(id) and not running.has(id) }
+  }
 }
 
 spec fn is_working_on(running: Map<JobId, Running>, id: JobId, piece: Region) -> Bool {
@@ -73,7 +83,7 @@ pub fn run<E>(puzzle: Puzzle, plan: Plan, edit pool: Pool, on_fill: fn([Fill]) f
   // A solver that's being killed may say anything. So only this loop ever kills one, with no timer
   // that could do it sooner, and from then on none of its lines is read.
   claim before Children.add(timeout: timeout) { timeout == forever }
-  claim before reply_from(id, _, _) { Children<JobId>.stop(key: id) never called }
+  claim before reply_from(id, _, _) { not was_stopped(id) }
 
   // An id names one job, so an answer can't be taken for another piece's.
   claim before send_job(_, id, _, _) { send_job(id: id) never called }
@@ -94,17 +104,26 @@ pub fn run<E>(puzzle: Puzzle, plan: Plan, edit pool: Pool, on_fill: fn([Fill]) f
   while race.is_undecided() and not pool.is_empty() and not tasks.is_canceled() {
     invariant every dead_end in race.search.dead_ends { was_reported(dead_end) }
     invariant every id, job in race.running { was_sent(id, job.piece.region) }
+    invariant every id, _ in race.running { id < race.jobs_started and not was_stopped(id) }
+    invariant every id: JobId { id < race.jobs_started or not was_stopped(id) }
 
     race.start_jobs(edit pool)
-    race.processes.wait()
+    tasks.limit_waits(race.time_to_next_deadline(), () => race.processes.wait())
+
+    // Printing a fill may take long, and nothing is read meanwhile.
+    heard_until = Clock.monotonic()
     while race.is_undecided() and race.processes.next() is some(event) {
       invariant every dead_end in race.search.dead_ends { was_reported(dead_end) }
       invariant every id, job in race.running { was_sent(id, job.piece.region) }
+      invariant every id, _ in race.running { id < race.jobs_started and not was_stopped(id) }
+      invariant every id: JobId { id < race.jobs_started or not was_stopped(id) }
 
       fills_before = race.search.fills.size
       race.handle(event, edit pool)
       if race.search.fills.size > fills_before { on_fill(race.search.fills) }
     }
+
+    race.stop_late_jobs(heard_until, edit pool)
   }
 
   race.processes.stop_all()
@@ -113,6 +132,11 @@ pub fn run<E>(puzzle: Puzzle, plan: Plan, edit pool: Pool, on_fill: fn([Fill]) f
 
 fn Race.is_undecided(self) -> Bool {
   @search.fills.size < @plan.fills and not @search.pieces.is_empty()
+}
+
+fn Race.time_to_next_deadline(self) -> Duration {
+  deadline = @running.map((_, job) => job.deadline).min() else return forever
+  deadline - Clock.monotonic()
 }
 
 // Aims at a piece for each job.
@@ -157,15 +181,13 @@ fn Race.start_jobs(edit self, edit pool: Pool) {
 
     id = @jobs_started
     @jobs_started += 1
-    if not @processes.add(id, pool.start(solver), timeout: piece.time_limit) {
-      panic("each job has a new id")
-    }
-
+    if not @processes.add(id, pool.start(solver)) { panic("each job has a new id") }
     send_job(edit @processes, id, @board, job)
     @running[id] = Running {
       solver,
       piece,
       fills_known: job.earlier_fills.size,
+      deadline: Clock.monotonic() + piece.time_limit,
       lines: streams.LineReader.new(system.no_limit),
     }
   }
@@ -187,7 +209,7 @@ fn Race.handle(edit self, take event: Event<JobId>, edit pool: Pool) {
 
 // An unfinished last line is never read. Half of a dead end would rule out more than the whole.
 fn Race.read_output(edit self, id: JobId, take output: List<u8>, edit pool: Pool) {
-  claim are_among(@running, old @running)
+  claim are_among(@running, old @running) and have_stopped_jobs_left(@running, old @running)
   claim every dead_end in @search.dead_ends {
     (old @search).dead_ends.has(dead_end) or any reply_from(from, _, _) returned reply {
       (reply is some(:dead_end(sent)) and sent == dead_end)
@@ -197,6 +219,8 @@ fn Race.read_output(edit self, id: JobId, take output: List<u8>, edit pool: Pool
 
   var unread = output
   while edit @running.get(id) is some(job) {
+    invariant are_among(@running, old @running)
+
     has_line = job.lines.next_from_buffer(edit unread, false) catch _ {
       panic("a line has no limit")
     }
@@ -262,7 +286,7 @@ fn Race.handle_fill(edit self, id: JobId, fill: Fill, edit pool: Pool) {
 
 // Handles a solver that ended without an answer.
 fn Race.handle_exit(edit self, id: JobId, status: exec.ExitStatus, edit pool: Pool) {
-  // Neither a timeout nor a crash rules anything out.
+  // A crash rules out nothing.
   claim @search.dead_ends == (old @search).dead_ends
   claim every fill: [Letter] {
     if is_fill(@search.puzzle, fill) and is_open(fill, (old @search).pieces) {
@@ -270,20 +294,41 @@ fn Race.handle_exit(edit self, id: JobId, status: exec.ExitStatus, edit pool: Po
     }
   }
 
-  Running { solver, piece, .. } = @running.swap_remove(id) else return
+  Running { solver, .. } = @running.swap_remove(id) else return
   if tasks.is_canceled() { return }
   match status {
-    :timed_out => {
-      // With twice the time, the search gets on even if a solver is slow just to start.
-      @search.split(piece.id, piece.time_limit * 2)
-      pool.note_success(solver)
-    }
     :exited(code) => pool.note_failure(solver, "exited with code {code} and no answer")
     :killed(signal) => pool.note_failure(solver, "was killed by signal {signal}")
     :not_runnable => pool.drop(solver, "isn't a program")
     :failed(:missing) => pool.drop(solver, "wasn't found")
     :failed(cause) => pool.note_failure(solver, "couldn't be run ({cause})")
-    :needs_terminal | :too_large | :canceled => pool.note_failure(solver, "had to be stopped")
+    :needs_terminal | :too_large | :timed_out | :canceled =>
+      pool.note_failure(solver, "had to be stopped")
+  }
+
+  @stop_needless_jobs(edit pool)
+}
+
+// Stops each job whose time was up by `time`, and splits its piece.
+fn Race.stop_late_jobs(edit self, time: MonotonicTime, edit pool: Pool) {
+  // A timeout rules out nothing.
+  claim @search.dead_ends == (old @search).dead_ends
+  claim every fill: [Letter] {
+    if is_fill(@search.puzzle, fill) and is_open(fill, (old @search).pieces) {
+      is_open(fill, @search.pieces)
+    }
+  }
+
+  claim are_among(@running, old @running) and have_stopped_jobs_left(@running, old @running)
+
+  for id in @running.keys() {
+    if @running[id].deadline > time or tasks.is_canceled() { continue }
+    (solver, piece) = (@running[id].solver, @running[id].piece)
+    @stop(id)
+    pool.note_success(solver)
+
+    // With twice the time, the search gets on even if a solver is slow just to start.
+    @search.split(piece.id, piece.time_limit * 2)
   }
 
   @stop_needless_jobs(edit pool)
@@ -291,7 +336,7 @@ fn Race.handle_exit(edit self, id: JobId, status: exec.ExitStatus, edit pool: Po
 
 // Stops each job whose piece has been split or ruled out, or whose solver has been dropped.
 fn Race.stop_needless_jobs(edit self, edit pool: Pool) {
-  claim are_among(@running, old @running)
+  claim are_among(@running, old @running) and have_stopped_jobs_left(@running, old @running)
 
   for id in @running.keys() {
     solver = @running[id].solver

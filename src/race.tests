@@ -1,4 +1,5 @@
 import exec { FakeExec, FakeStreams, Script, ScriptStep, Scripts }
+import sim
 import system { FakeLog }
 import ./samples { letters, puzzle_of }
 
@@ -10,12 +11,14 @@ fn next_solver(steps: [ScriptStep], code: Int = 0) {
 }
 
 // The others never answer.
-fn race_for(time: Duration, jobs: Size = 2, fills: Size = 1) -> Search {
+fn race_for(time: Duration, jobs: Size = 2, fills: Size = 1, print_time: Duration = 0s) -> Search {
   Exec.register("/proc/self/exe", Script { steps: [:read_to_end, :sleep(24h)] })
   small = puzzle_of("..#...", "אב בא גא אאא בבב")
   plan = Plan { fills, min_changes: 2, jobs, piece_time: 10s }
   var solvers = Pool.new([:built_in])
-  tasks.limit_waits(time, () => run(small, plan, edit solvers, _ => {}))
+  tasks.limit_waits(time, () => run(small, plan, edit solvers, _ => {
+    _ = tasks.sleep(print_time)
+  }))
 }
 
 fn open_count(search: Search) -> Int {
@@ -67,6 +70,14 @@ test "a line that a timeout or a crash cuts short rules out nothing" {
   next_solver([:stdout(each("dead", "dead 2=א", "none")), :sleep(each(0s, 1h))], code: 1)
   search = race_for(15s)
   expect open_count(search) == 6 and search.dead_ends.is_empty()
+}
+
+test "an answer that came in time counts, though a slow print kept it from being read" {
+  // A wait whose time is up still polls, which on a real pipe takes no time.
+  sim.set_max_delay(0ms)
+  next_solver([:sleep(1s), :stdout("fill אבאאא\n")])
+  next_solver([:sleep(2s), :stdout("fill גאבבב\n"), :sleep(1h)])
+  expect race_for(1m, fills: 2, print_time: 20s).fills.size == 2
 }
 
 test "a dead end outlasts a timeout, and goes to the halves that it touches" {
