@@ -87,6 +87,14 @@ test "a dead end outlasts a timeout, and goes to the halves that it touches" {
   expect Exec.stdin_of(1).contains("\ndead 0=ג 2=א\n") and not Exec.stdin_of(2).contains("dead")
 }
 
+test "a half that was ruled out before the timeout isn't searched again" {
+  next_solver([:stdout("dead 2=א\n"), :sleep(1h)])
+  next_solver([:stdout("none\n")])
+  search = race_for(1m, jobs: 1)
+  expect Exec.stdin_of(1).contains("\npiece 2=בג")
+  expect search.is_impossible() and Exec.calls.size == 2
+}
+
 test "one solver's dead end stops another whose piece it covers" {
   next_solver([:sleep(1s), :stdout("dead 4=ב\n"), :sleep(1h)])
   next_solver([:sleep(2s), :stdout("fill אבבבב\n")])
