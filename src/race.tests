@@ -1,7 +1,9 @@
 import exec { FakeExec, FakeStreams, Script, ScriptStep, Scripts }
+import random
 import sim
 import system { FakeLog }
-import ./samples { letters, puzzle_of }
+import ./narrowing
+import ./samples { letters, limit, puzzle_of }
 
 with Exec, Scripts = FakeExec.new(), Net = FakeStreams.new(), Log = FakeLog.new()
 
@@ -93,6 +95,27 @@ test "a half that was ruled out before the timeout isn't searched again" {
   search = race_for(1m, jobs: 1)
   expect Exec.stdin_of(1).contains("\npiece 2=בג")
   expect search.is_impossible() and Exec.calls.size == 2
+}
+
+test "no piece inside a dead end gets a job or stays open, whichever came first" (seed: u32) {
+  var rng = random.new(seed)
+  for _ in 0..4 {
+    limits = List.filled_by(rng.between(1, 2), _ => limit(rng.below(5), ["א", "ב"][rng.below(2)]))
+    delay = Duration.from_seconds(rng.below(12))
+    next_solver([:sleep(delay), :stdout(Reply.dead_end(Region { limits }).write()), :sleep(1h)])
+  }
+
+  search = race_for(2m, jobs: rng.between(1, 3))
+  for piece in search.pieces {
+    expect not search.dead_ends.any(it => it.covers(piece.bounds))
+  }
+
+  for at in 0..Exec.calls.size {
+    if not Exec.stdin_of(at).ends_with("end\n") { continue }  // It was stopped as it started.
+    job = protocol.read_job(Exec.stdin_of(at)).1
+    expect narrowing.narrow(search.puzzle, job.piece) is :open(bounds)
+      and not job.dead_ends.any(it => it.covers(bounds))
+  }
 }
 
 test "one solver's dead end stops another whose piece it covers" {
