@@ -56,8 +56,9 @@ The proofs start from the slots and the words as they were read. They hold whate
   impossible, or out of fills, only when no piece is open.
 - Each recorded dead end is one that a solver sent, or the piece of a job that it answered `none`
   for. When a solver's fill turns out to be invalid, none stays recorded.
-- Handling a solver's timeout or crash records no dead end, and leaves every open fill open. No
-  line is read from a solver once the command has begun to kill it.
+- Handling a solver's timeout or crash records no dead end, and leaves every open fill open. A half
+  is then ruled out only if a solver's earlier dead end covers it. No line is read from a solver
+  once the command has begun to kill it.
 - An impossible grid's corner was searched on its own, and that search left no fill and no open
   piece. So a part that only ran out of time is never shown as one that can't be filled.
 - Unless the input is bad, the output is lost or a signal comes, the command exits with 0 just when

@@ -123,7 +123,10 @@ pub fn run<E>(puzzle: Puzzle, plan: Plan, edit pool: Pool, on_fill: fn([Fill]) f
       if race.search.fills.size > fills_before { on_fill(race.search.fills) }
     }
 
-    race.stop_late_jobs(heard_until, edit pool)
+    if race.running.any((_, job) => job.deadline <= heard_until) {
+      race.stop_late_jobs(heard_until, edit pool)
+      race.search.rule_out_dead_halves()
+    }
   }
 
   race.processes.stop_all()

@@ -120,6 +120,13 @@ pub fn Search.add_dead_end(edit self, dead_end: Region) {
   @pieces.retain(piece => not dead_end.covers(piece.bounds))
 }
 
+// A split is exact, so it may make a half that lies wholly inside an earlier dead end.
+pub fn Search.rule_out_dead_halves(edit self) {
+  claim @dead_ends == old @dead_ends and @fills == old @fills
+
+  @pieces.retain(piece => not @dead_ends.any(dead_end => dead_end.covers(piece.bounds)))
+}
+
 // The dead ends that could save work in this piece, whichever piece they were found in.
 pub fn Search.dead_ends_in(self, piece: Piece) -> List<Region> {
   @dead_ends.filter(dead_end => dead_end.touches(piece.bounds))
