@@ -143,6 +143,17 @@ test "a solver that keeps failing is dropped, and rules out nothing" {
   expect Exec.calls.size == 3 and open_count(search) == 6
 }
 
+test "a line that's over a MiB isn't a reply, even if it never ends" {
+  for _ in 0..3 { next_solver([:stdout(".".repeat(1_100_000)), :sleep(1h)]) }
+  search = race_for(5s, jobs: 1)
+  expect Exec.calls.size == 3 and open_count(search) == 6
+}
+
+test "a line of a MiB is read" {
+  next_solver([:stdout("none".pad_start(1 << 20) + "\n")])
+  expect race_for(5s, jobs: 1).is_impossible()
+}
+
 test "a fill, a piece with none or a timeout ends a row of failures" {
   next_solver([:sleep(1h)])  // This splits the puzzle, so there's a piece left after a `none`.
   for _ in 0..2 { next_solver([], code: 1) }
