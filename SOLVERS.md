@@ -35,5 +35,6 @@ send one because time ran out. If a dead end relies on some of the piece's limit
 them. The fewer limits it has, the more pieces it helps. Dead ends go to each job that starts later
 and that they could help.
 
-A line counts only once its newline has arrived. A solver is killed without warning when its time is
-up or its piece is settled, so flush each line. Nothing that it writes while it's being killed is read.
+A line counts only once its newline has arrived, and one that's over a MiB isn't a reply. A solver is
+killed without warning when its time is up or its piece is settled, so flush each line. Nothing that
+it writes while it's being killed is read.

@@ -19,6 +19,9 @@ pub data Plan {
   piece_time: Duration,  // The time limit of the first pieces.
 }
 
+// That's room for a dead end that lists every letter in each square of a 100 by 100 grid.
+const max_line_bytes = 1 << 20
+
 type JobId = Int
 
 type Running {
@@ -191,7 +194,7 @@ fn Race.start_jobs(edit self, edit pool: Pool) {
       piece,
       fills_known: job.earlier_fills.size,
       deadline: Clock.monotonic() + piece.time_limit,
-      lines: streams.LineReader.new(system.no_limit),
+      lines: streams.LineReader.new_fail_fast(max_line_bytes + 1),  // It counts the newline.
     }
   }
 }
@@ -224,13 +227,16 @@ fn Race.read_output(edit self, id: JobId, take output: List<u8>, edit pool: Pool
   while edit @running.get(id) is some(job) {
     invariant are_among(@running, old @running)
 
+    solver = job.solver
     has_line = job.lines.next_from_buffer(edit unread, false) catch _ {
-      panic("a line has no limit")
+      @stop(id)
+      pool.note_failure(solver, "sent a line that's too long to be a reply")
+      @stop_needless_jobs(edit pool)
+      return
     }
 
     if not has_line { return }
     line = job.lines.line().utf8_lossy()
-    solver = job.solver
     if reply_from(id, line, @search.puzzle) is some(reply) {
       @handle_reply(id, reply, edit pool)
     } else {
