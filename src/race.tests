@@ -128,6 +128,14 @@ test "one solver's dead end stops another whose piece it covers" {
   expect Exec.calls.size == 3 and Exec.stdin_of(2).contains("\npiece 2=א\n")
 }
 
+test "past a job's first MiB, a dead end is kept only if it rules out a piece" {
+  chatter = "dead 0=ג 1=ב".pad_end(1023) + "\n"
+  next_solver([:stdout(chatter.repeat(2000) + "dead 4=ב\n"), :sleep(1h)])
+  search = race_for(5s)
+  expect search.dead_ends.size == (1 << 20) / chatter.size + 1
+  expect open_count(search) == 3
+}
+
 test "of two alike fills that are found at once, one is kept, and later jobs are told of it" {
   next_solver([:sleep(1s), :stdout("fill אבאאא\n")])
   next_solver([:sleep(1s), :stdout("fill אבבבב\n")])
