@@ -136,6 +136,16 @@ test "past a job's first MiB, a dead end is kept only if it rules out a piece" {
   expect open_count(search) == 3
 }
 
+test "whatever a solver pours out, the next job gets at most a MiB of it, and is itself heard" {
+  line =
+    each("dead 0=ג 1=ב\n", "dead{" 0=ג 1=ב".repeat(40_000)}\n", "stuck 0 1\ndead 0=\n", "dead ")
+  next_solver([:stdout(line.repeat(3_000_000 / line.size))])
+  next_solver([:stdout("dead 0=ב 1=ב\n"), :sleep(1h)])
+  search = race_for(5s, jobs: 1)
+  expect Exec.stdin_of(1).size <= Exec.stdin_of(0).size + (1 << 20) + 10  // Seeds vary in length.
+  expect search.dead_ends.last() == Region { limits: [limit(0, "ב"), limit(1, "ב")] }
+}
+
 test "of two alike fills that are found at once, one is kept, and later jobs are told of it" {
   next_solver([:sleep(1s), :stdout("fill אבאאא\n")])
   next_solver([:sleep(1s), :stdout("fill אבבבב\n")])
