@@ -33,7 +33,8 @@ the command is looking for the corner at fault, it leaves slots out, so a square
 Only `fill` and `none` are needed. A fill is checked, but `none` and `dead` are believed, so never
 send one because time ran out. If a dead end relies on some of the piece's limits, it has to include
 them. The fewer limits it has, the more pieces it helps. Dead ends go to each job that starts later
-and that they could help.
+and that they could help. After the first MiB of a job's replies, one is kept only if it rules out a
+whole piece, so send those that sum up the most work.
 
 A line counts only once its newline has arrived, and one that's over a MiB isn't a reply. A solver is
 killed without warning when its time is up or its piece is settled, so flush each line. Nothing that

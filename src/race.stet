@@ -22,6 +22,10 @@ pub data Plan {
 // That's room for a dead end that lists every letter in each square of a 100 by 100 grid.
 const max_line_bytes = 1 << 20
 
+// Dead ends are shared from this much of each job's output, so that a flood can't fill memory. The
+// built-in solver writes about 40 KB in its first minute, and ever less after that.
+const max_shared_bytes = 1 << 20
+
 type JobId = Int
 
 type Running {
@@ -263,7 +267,12 @@ fn Race.handle_reply(edit self, id: JobId, reply: Reply, edit pool: Pool) {
 
   match reply {
     :stuck(slot, count) => @search.add_stuck(slot, count)
-    :dead_end(dead_end) => @search.add_dead_end(dead_end)
+    :dead_end(dead_end) => {
+      has_room = @running[id].lines.at <= max_shared_bytes
+      if has_room or @search.pieces.any(piece => dead_end.covers(piece.bounds)) {
+        @search.add_dead_end(dead_end)
+      }
+    }
     :no_fill => @search.add_dead_end(@running[id].piece.region)
     :fill(fill) => @handle_fill(id, fill, edit pool)
   }
