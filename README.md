@@ -51,7 +51,8 @@ The proofs start from the slots and the words as they were read. They hold whate
 - The two halves of a split cover their parent exactly, and no two open pieces ever overlap.
 - Narrowing loses no fill, and nor does the board that solvers are sent. That the board has no other
   fills is only tested.
-- A job asks for the search's own `differ`, lists the fills so far, and has only recorded dead ends.
+- The search asks for just the `--differ` share, rounded up. A job asks for the search's own
+  `differ`, lists the fills so far, and has only recorded dead ends.
 - Each possible fill is always in an open piece or in a recorded dead end. A grid is called
   impossible, or out of fills, only when no piece is open.
 - Each recorded dead end is one that a solver sent, or the piece of a job that it answered `none`
@@ -61,6 +62,7 @@ The proofs start from the slots and the words as they were read. They hold whate
   once the command has begun to kill it.
 - An impossible grid's corner was searched on its own, and that search left no fill and no open
   piece. So a part that only ran out of time is never shown as one that can't be filled.
+- The verdict and the corner that are reported are the ones that the search came to.
 - Unless the input is bad, the output is lost or a signal comes, the command exits with 0 just when
   it found a fill, and with 1 just when the grid is called impossible. The proof covers which
   outcome is chosen, and the numbers themselves are tested.

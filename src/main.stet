@@ -81,6 +81,22 @@ fn fill(grid_file: cli.File, words_file: cli.File, options: Options) -> Exit {
     plan.min_changes * 100 >= puzzle.slots.count(slot => slot.theme is none) * options.differ
   }
 
+  // Nor for more, or "No other fill differs enough" could be false.
+  claim before session.run(puzzle, plan, _, _, _) {
+    plan.min_changes == 1
+      or (plan.min_changes - 1) * 100
+        < puzzle.slots.count(slot => slot.theme is none) * options.differ
+  }
+
+  // The verdict and the corner that are printed are the ones that the search came to.
+  claim before report.summary(_, verdict) {
+    last session.run returned outcome and outcome.verdict == verdict
+  }
+
+  claim before report.corner_text(_, _, verdict, corner) {
+    last session.run returned outcome and outcome.verdict == verdict and outcome.corner == corner
+  }
+
   deadline = Clock.monotonic() + options.time
   grid = read(grid_file, text => Grid.parse(text))
   words = Frozen.of(read(words_file, text => WordList.parse(text)))
