@@ -7,9 +7,15 @@
   and answers in a few lines of text, and one comes with the command. A SAT solver would need an
   adapter.
 - **Is a solver believed when it says that a piece has no fill?** Yes, since checking that is as
-  much work as finding it. A fill is always checked.
+  much work as finding it. A fill is always checked. So one faulty solver can make a grid
+  "impossible", even in a race with a sound one, and is still believed after a fill turns up inside
+  one of its dead ends. The alternative is to have the built-in solver confirm each such answer,
+  which would make ruling out only as fast as that solver is.
 - **How different is "enough"?** Here, 30% of the entries other than the theme have to be words that
   the other fill doesn't have anywhere. The columnist can choose another share.
+- **Should more marks be accepted in a word?** An en dash, an opening quote (“ or ‘) or a Yiddish
+  ligature such as װ is refused, with its line. The first two could take no square, and a ligature
+  two.
 
 ## Rules that must always hold
 1. Every fill that I get keeps my theme entries, uses only listed words, and repeats none.
@@ -22,7 +28,8 @@
 
 ## Other rules
 - A slot is a run of two or more white squares. A white square that's in no slot is an error.
-- A line of the word list that isn't Hebrew is an error, and isn't skipped.
+- A line of the word list that isn't Hebrew is an error, and isn't skipped. One that has only marks
+  which take no square, such as `---`, counts as blank.
 - Spellings with the same letters are one word, which is printed as the list first spells it. The
   picture of a fill has only ordinary forms, and each row has a right-to-left mark at both ends.
 - Two theme entries that clash or repeat make the grid impossible, and are shown as its corner.
@@ -32,7 +39,8 @@
 - If there are more jobs than pieces, several solvers work on one piece, and the first answer counts.
 - The dead ends that a solver reported before its time ran out still count.
 - A solver is dropped if it's missing, or if three times in a row it ends without an answer or
-  sends a line that isn't a reply. Its piece stays open.
+  sends a line that isn't a reply. Its piece stays open. Jobs that fail together each count, and one
+  that runs out of time or is no longer needed ends the row.
 - A solver that sends a wrong fill is dropped at once, and all that any solver ruled out is reopened.
 - An impossible grid's corner has no fill even on its own. Making it small gets as long as the search
   took or `--piece-time`, whichever is longer, within `--time`. So it may not be the smallest.

@@ -78,8 +78,9 @@ The proofs start from the slots and the words as they were read. They hold whate
   line that's cut short is tested to count for nothing.
 - Reading the files, finding the slots, the options' defaults, and the text that's printed.
 - How small the corner is, the hardest corner of an undecided search, choosing the crossing, which
-  dead ends are shared, the time limits, and starting, stopping and dropping solvers. The whole
-  command is compared with exhaustive search, and run under simulated failures.
+  dead ends are kept and shared, that a ruled-out piece gets no more jobs, the time limits, and
+  starting, stopping and dropping solvers. The whole command is compared with exhaustive search, and
+  run under simulated failures.
 - That the search ends, or finds a fill when there is one. Nor is it proved never to panic: indexes
   and sums are checked at run time.
 - test/large.py fills a 15 by 15 grid from 500,000 made-up words. It hasn't been tried on a full
