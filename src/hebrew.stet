@@ -100,6 +100,8 @@ expect write(read("בית־ספר")) == "ביתספר"
 expect write(read("ראש השנה")) == "ראשהשנה"
 expect write(read("צה\"ל")) == "צהל"
 expect read("שלוm") fails NotHebrew { char: 'm' }
+expect read("קפé") fails NotHebrew { char: 'é' }
+expect read("אבל…") fails NotHebrew { char: '…' }
 expect without_invisibles("\u{feff}\u{200f}אב\u{202c}") == "אב"
 
 test "what is written reads back the same" (word: Word) { expect read(write(word)) == word }

@@ -209,6 +209,25 @@ test "bad input is refused" with scenarios {
   })
 }
 
+test "an error shows the character that's in the file, unless it's a control" with scenarios {
+  (grid_text, words, message) = each(
+    ("..", "אב קפé", `words:2: "é" (U+00E9)`),
+    ("...\nacross 1 1 אבל…", "אבל", `grid:2: "…" (U+2026)`),
+    ("..", "אב מה?", `words:2: "?" (U+003F)`),
+    ("..", "אב קפe\u{0301}", `words:2: "e" (U+0065)`),
+    ("..", "אב א\\ב", `words:2: "\" (U+005C)`),
+    ("..", "אב א😀", `words:2: "😀" (U+1F600)`),
+    ("..", "אב א\tב", "words:2: U+0009"),
+    ("..", "אב א\u{009b}ב", "words:2: U+009B"),
+    ("..", "אב א\u{2028}ב", "words:2: U+2028"),
+  )
+
+  with_puzzle(grid_text, words, () => {
+    expect fill_with("")
+      == CommandResult { exit_code: 2, stderr: "crossfill: {message} isn't a Hebrew letter\n" }
+  })
+}
+
 test "the other solvers search what a wrong one had ruled out" with scenarios {
   with_two_corners(() => {
     Exec.register("wrong", Script { steps: [:read_to_end, :stdout("dead 2=א\nfill אאאאא\n")] })
