@@ -72,6 +72,9 @@ fn takes_no_square(char: Char) -> Bool {
 
 // Returns the letters that a word or a phrase puts in the grid.
 pub fn read(spelling: Str) -> Word {
+  // A refusal names a character that the columnist typed.
+  claim if fails NotHebrew { char: named } { spelling.char_list().has(named) }
+
   var word = Word()
 
   // Decomposing separates a letter from a point that shares its character.
