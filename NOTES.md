@@ -30,6 +30,8 @@
 - A slot is a run of two or more white squares. A white square that's in no slot is an error.
 - A line of the word list that isn't Hebrew is an error, and isn't skipped. One that has only marks
   which take no square, such as `---`, counts as blank.
+- That error shows the character as it is in the file, with its code. A control character, or a line
+  or paragraph separator, gets its code alone.
 - Spellings with the same letters are one word, which is printed as the list first spells it. The
   picture of a fill has only ordinary forms, and each row has a right-to-left mark at both ends.
 - Two theme entries that clash or repeat make the grid impossible, and are shown as its corner.

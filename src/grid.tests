@@ -49,7 +49,7 @@ test problem_in {
   "..\nacross 2 1 אב"                => "2: no across entry starts there"
   "..\ndown 1 1 אב"                  => "2: no down entry starts there"
   "..\nacross 1 1 אבא"               => "2: the entry has 3 letters, and its slot has 2 squares"
-  "..\nacross 1 1 ab"                => "2: U+0061 isn't a Hebrew letter"
+  "..\nacross 1 1 ab"                => `2: "a" (U+0061) isn't a Hebrew letter`
   "..\nacross 1 1 אב\nacross 1 1 אם" => "3: that slot already has a theme entry"
 }
 

@@ -12,7 +12,11 @@ const alphabet: List<Char> = "אבגדהוזחטיכלמנסעפצקרשת".char
 pub data NotHebrew { char: Char }
 
 NotHebrew is Shown {
-  fn text(self) -> LogLine { "U+{Int(@char).hex(4).upper_ascii()} isn't a Hebrew letter" }
+  fn text(self) -> Text {
+    code = "U+{Int(@char).hex(4).upper_ascii()}"
+    name = if @char.is_unsafe_to_print() { code } else { "\"{@char}\" ({code})" }
+    "{name} isn't a Hebrew letter"
+  }
 }
 
 pub table letter_of(char: Char) -> Letter? {
@@ -76,14 +80,22 @@ pub fn read(spelling: Str) -> Word {
   claim if fails NotHebrew { char: named } { spelling.char_list().has(named) }
 
   var word = Word()
-
-  // Decomposing separates a letter from a point that shares its character.
-  for char in unicode.nfkd(spelling).chars {
+  for char in spelling.chars {
     if letter_of(char) is some(letter) {
       word.push(letter)
     } else if not takes_no_square(char) {
-      fail NotHebrew { char }
+      word.append(decomposed(char) else fail NotHebrew { char })
     }
+  }
+
+  word
+}
+
+// The letters in a character that stands for others, such as a letter together with its point.
+fn decomposed(char: Char) -> Word? {
+  var word = Word()
+  for part in unicode.nfkd("{char}").chars {
+    if not takes_no_square(part) { word.push(try letter_of(part)) }
   }
 
   word

@@ -193,7 +193,7 @@ test "bad input is refused" with scenarios {
     write_file("latin", "אב\nab\n")
     expect run_command("fill grid latin") == CommandResult {
       exit_code: 2,
-      stderr: "crossfill: latin:2: U+0061 isn't a Hebrew letter\n",
+      stderr: "crossfill: latin:2: \"a\" (U+0061) isn't a Hebrew letter\n",
     }
 
     expect run_command("fill nowhere words")

@@ -60,5 +60,5 @@ test "a list has the words of its file, and no others" (words: List<Word>, other
 
 expect WordList.parse("אב\n\nאב;50") fails BadLine {
   number: 3,
-  problem: "U+003B isn't a Hebrew letter",
+  problem: `";" (U+003B) isn't a Hebrew letter`,
 }
