@@ -18,6 +18,10 @@ fn fill_with(options: Str) -> CommandResult {
   CommandResult { ..result, stdout: result.stdout.replace("\u{200f}", "") }
 }
 
+fn only_fill(lines: Str) -> CommandResult {
+  CommandResult { stdout: "Fill 1\n{lines}\n\nFound 1 fill. No other fill differs enough.\n" }
+}
+
 fn silence() -> Script { Script { steps: [:read_to_end, :sleep(24h)] } }
 
 fn answer(line: Str) -> Script { Script { steps: [:read_to_end, :stdout("{line}\n")] } }
@@ -34,6 +38,45 @@ test "a fill keeps the theme, and crosses final letters with ordinary ones" with
         down 1 4 מן
 
         Found 1 fill. No other fill differs enough.
+
+        """,
+    }
+  })
+}
+
+test "dashes and opening quotes take no square, and are printed as spelled" with scenarios {
+  with_puzzle("......", "תל–אביב — שלום", () => {
+    expect fill_with("") == only_fill("ת ל א ב י ב\nacross 1 1 תל–אביב")
+  })
+
+  with_puzzle("...\n.##\n.##\nacross 1 1 צה“ל", "צ‘יפ „ים” דוב", () => {
+    expect fill_with("") == only_fill("צ ה ל\nי # #\nפ # #\nacross 1 1 צה“ל\ndown 1 1 צ‘יפ")
+  })
+}
+
+test "a ligature is two letters in a length and a crossing, and is printed as spelled"
+    with scenarios {
+  with_puzzle("....\n##.#\n##.#", "צװת ידע ורד", () => {
+    expect fill_with("") == only_fill("צ ו ו ת\n# # ר #\n# # ד #\nacross 1 1 צװת\ndown 1 3 ורד")
+  })
+
+  with_puzzle("...\n##.\n##.\nacross 1 1 נױ", "ורד ײן יין", () => {
+    expect fill_with("") == only_fill("נ ו י\n# # י\n# # נ\nacross 1 1 נױ\ndown 1 3 ײן")
+  })
+}
+
+test "a word with a ligature repeats the one with its two letters" with scenarios {
+  with_puzzle("...\n###\n...", "ײן יין", () => {
+    expect fill_with("") == CommandResult {
+      exit_code: 1,
+      stdout: """
+        The grid is impossible: every piece has been ruled out.
+        This corner can't be filled, whatever the rest of the grid holds:
+        ? ? ?
+        # # #
+        ? ? ?
+        across 1 1 (1 listed word of 3 letters)
+        across 3 1 (1 listed word of 3 letters)
 
         """,
     }
