@@ -147,4 +147,31 @@ test "any other ASCII character is refused" {
   }
 }
 
+test "each character is read as the letters that it stands for, or else refused" {
+  typeset = Map.of_pairs([
+    ('\u{2013}', ""),
+    ('\u{2014}', ""),
+    ('\u{2018}', ""),
+    ('\u{201c}', ""),
+    ('\u{201e}', ""),
+    ('\u{05f0}', "וו"),
+    ('\u{05f1}', "וי"),
+    ('\u{05f2}', "יי"),
+    ('\u{fb1f}', "יי"),  // This is U+05F2 with a vowel point.
+  ])
+
+  marks = " -\u{05be}\u{2010}'\u{05f3}\u{2019}\"\u{05f4}\u{201d}".char_list()
+  for code in u32(0)..=0x10ffff {
+    char = Char.of(code) else continue
+    parts = unicode.nfkd(typeset.get(char) else "{char}")
+      .char_list()
+      .filter(part => not marks.has(part) and unicode.category(part).label != "Mn")
+    if parts.all(part => 'א' <= part <= 'ת') {
+      expect read("{char}") == parts.filter_map(part => letter_of(part))
+    } else {
+      expect read("{char}") fails NotHebrew { char }
+    }
+  }
+}
+
 expect read("אבגדהוזחטיכלמנסעפצקרשת") == List.filled_by(letter_count, at => Letter(at))
