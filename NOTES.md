@@ -13,9 +13,8 @@
   which would make ruling out only as fast as that solver is.
 - **How different is "enough"?** Here, 30% of the entries other than the theme have to be words that
   the other fill doesn't have anywhere. The columnist can choose another share.
-- **Should more marks be accepted in a word?** An en dash, an opening quote (“ or ‘) or a Yiddish
-  ligature such as װ is refused, with its line. The first two could take no square, and a ligature
-  two.
+- **Is U+FB1F one of the ligatures?** Unicode defines it as ײ with a vowel point, so here it's two
+  letters too. The small and vertical dashes (U+FE58, U+FE31 and U+FE32) are refused.
 
 ## Rules that must always hold
 1. Every fill that I get keeps my theme entries, uses only listed words, and repeats none.

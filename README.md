@@ -39,7 +39,9 @@ entries are printed in that form too, so paste one into the grid's file to keep 
     across 1 1 משפחה
 
 The word list has a word or a phrase on each line. Final letters count as their ordinary forms, and
-vowel points, spaces, hyphens, geresh and gershayim take no square. Both files are UTF-8.
+vowel points, spaces, hyphens, en and em dashes, geresh, gershayim and the quotes `‘ ’ “ ” „` take no
+square. The ligatures װ, ױ and ײ are two letters each. The same goes for a theme entry. Both files
+are UTF-8.
 
 ## What's proved
 The proofs start from the slots and the words as they were read. They hold whatever a solver does.

@@ -74,6 +74,11 @@ fn takes_no_square(char: Char) -> Bool {
     or unicode.category(char).label == "Mn"
 }
 
+// These fill no square either, but the small and vertical forms that decompose to them are refused.
+fn is_dash_or_opening_quote(char: Char) -> Bool {
+  char is '\u{2013}' | '\u{2014}' | '\u{2018}' | '\u{201c}' | '\u{201e}'
+}
+
 // Returns the letters that a word or a phrase puts in the grid.
 pub fn read(spelling: Str) -> Word {
   // A refusal names a character that the columnist typed.
@@ -83,7 +88,7 @@ pub fn read(spelling: Str) -> Word {
   for char in spelling.chars {
     if letter_of(char) is some(letter) {
       word.push(letter)
-    } else if not takes_no_square(char) {
+    } else if not takes_no_square(char) and not is_dash_or_opening_quote(char) {
       word.append(decomposed(char) else fail NotHebrew { char })
     }
   }
@@ -95,10 +100,22 @@ pub fn read(spelling: Str) -> Word {
 fn decomposed(char: Char) -> Word? {
   var word = Word()
   for part in unicode.nfkd("{char}").chars {
-    if not takes_no_square(part) { word.push(try letter_of(part)) }
+    if ligature_letters(part) is some(pair) {
+      for letter in pair.chars { word.push(try letter_of(letter)) }
+    } else if not takes_no_square(part) {
+      word.push(try letter_of(part))
+    }
   }
 
   word
+}
+
+// Unicode doesn't decompose the Yiddish ligatures.
+table ligature_letters(char: Char) -> Str? {
+  '\u{05f0}' => "וו"
+  '\u{05f1}' => "וי"
+  '\u{05f2}' => "יי"
+  else       => none
 }
 
 // Writes the letters in their ordinary forms.
