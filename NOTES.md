@@ -24,6 +24,7 @@
 5. Narrowing never throws away a word that some fill could use.
 6. My grid is called impossible only when every piece has been ruled out.
 7. A solver that runs out of time, or crashes, rules out nothing by that.
+8. A job is stopped for lateness when its own time is up, and neither sooner nor later.
 
 ## Other rules
 - A slot is a run of two or more white squares. A white square that's in no slot is an error.
@@ -38,6 +39,7 @@
 - "No other fill differs enough" is about the fills that were printed. Another run may find more,
   since each run has new seeds.
 - If there are more jobs than pieces, several solvers work on one piece, and the first answer counts.
+  When one of them is late and the piece is split, the others are stopped as no longer needed.
 - The dead ends that a solver reported before its time ran out still count.
 - A solver is dropped if it's missing, or if three times in a row it ends without an answer or
   sends a line that isn't a reply. Its piece stays open. Jobs that fail together each count, and one

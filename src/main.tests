@@ -4,6 +4,9 @@ import server/scenarios { CommandResult, run_command, start_command, write_file 
 import ./hebrew
 import ./samples { Sample, letters, model_changes }
 
+const example_grid: Str = embed "../example/grid.txt"
+const example_words: Str = embed "../example/words.txt"
+
 fn with_puzzle(grid_text: Str, words: Str, scene: fn()) {
   lines = words.replace(" ", "\n")
   files: [(Str, [u8])] = [("grid", grid_text), ("words", lines)]
@@ -146,6 +149,21 @@ test "by default, a piece gets ten seconds and the search gets an hour" with sce
     expect Exec.calls.size == 2
     expect process.wait_for_exit(1h - 11s) is none
     expect process.wait_for_exit(1s) == 3
+  })
+}
+
+test "a job that replaces a crashed one has a deadline of its own" with scenarios {
+  with_puzzle(example_grid, example_words, () => {
+    Exec.register_once("silent", Script { steps: [:read_to_end, :sleep(1s)], code: 1 })
+    Exec.register("silent", silence())
+    _ = start_command("fill grid words --solver silent --jobs 2 --piece-time 2s --time 4s")
+
+    // How many jobs have been stopped, just before and just after 2s and 3s.
+    for (pause, stopped) in [(1.9s, 0), (200ms, 1), (800ms, 1), (200ms, 2)] {
+      scenarios.wait(pause)
+      expect Exec.signals.size == stopped
+      expect Exec.calls.size == 3 + stopped
+    }
   })
 }
 

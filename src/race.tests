@@ -57,6 +57,25 @@ test "a solver gets twice as long for a half as it had for the whole" {
   expect Exec.calls.size == jobs_started
 }
 
+type Tenths = Int where 0 <= it < 100
+
+test "a job is heard until its own time is up and no longer, whenever it started" (
+  crashes: [Tenths; 2],
+) {
+  // Slot 0 counts the lines that come just in time, and slot 1 those that come just too late.
+  timed: List<ScriptStep> = [
+    :sleep(9.95s),
+    :stdout("stuck 0 1\n"),
+    :sleep(100ms),
+    :stdout("stuck 1 1\n"),
+    :sleep(1h),
+  ]
+  next_solver(timed)
+  for tenths in crashes { next_solver([:sleep(100ms * tenths)], code: 1) }
+  for _ in crashes { next_solver(timed) }
+  expect race_for(25s, jobs: 3).stuck_counts == [3, 0]
+}
+
 test "each job has a seed of its own" {
   _ = race_for(1s, jobs: 8)
   seeds = List.filled_by(8, at => protocol.read_job(Exec.stdin_of(at)).1.seed)
