@@ -374,6 +374,40 @@ test "a solver that's caught out over the corner loses its word on the grid" wit
   })
 }
 
+const caught_lying = "crossfill: solver liar ruled out a fill, so it won't be used again\n"
+
+test "a solver that only says none can't make a good grid impossible" with scenarios {
+  with_puzzle(example_grid, example_words, () => {
+    Exec.register("liar", answer(each("none", "dead")))
+    result = fill_with("--solver liar --jobs 2")
+    expect result.exit_code == 0 and result.stderr == caught_lying
+    expect result.stdout.starts_with("Fill 1\n")
+      and result.stdout.ends_with(
+        "Found 1 fill. Every solver failed with 2 pieces still open, so there may be more.\n"
+      )
+  })
+}
+
+test "a solver that only says none can't hide fills from the built-in one" with scenarios {
+  with_puzzle(example_grid, example_words, () => {
+    Exec.register("liar", answer("none"))
+    result = fill_with("--solver built-in --solver liar --jobs {each(1, 2, 4)}")
+    expect result.exit_code == 0 and result.stdout.ends_with("Found 3 fills.\n")
+  })
+}
+
+test "a solver that's right about the grid can't blame a corner that has a fill" with scenarios {
+  // Either slot can be filled on its own, and only together do they need a second word.
+  with_puzzle("..#..", "אב", () => {
+    Exec.register("liar", answer("none"))
+    expect fill_with("--solver liar --jobs 1") == CommandResult {
+      exit_code: 3,
+      stdout: "Found 0 fills. Every solver failed with 1 piece still open, so the grid may have a fill.\n",
+      stderr: caught_lying,
+    }
+  })
+}
+
 test "whatever fails or is late, no fill is wrong and none is ruled out" with scenarios {
   with_two_corners(() => {
     result = simulate(() => {

@@ -59,6 +59,16 @@ printf 'אב\n' > words
 expect_exit 3 "$PROGRAM" fill grid words --solver ./adapter --jobs 4 --piece-time 50ms --time 2s
 expect_text out 'Time ran out'
 
+# An adapter whose engine isn't installed says "none" to everything.
+solver broken 'no-such-engine | grep fill || echo none'
+expect_exit 0 fill_example --solver ./broken
+expect_text out 'Found 1 fill. Every solver failed'
+expect_text err 'broken ruled out a fill'
+for _ in $(seq 20); do
+  expect_exit 0 fill_example --solver ./broken --solver built-in
+  [ "$(tail -n 1 out)" = 'Found 3 fills.' ] || { echo "it ended with: $(tail -n 1 out)"; exit 1; }
+done
+
 solver crash 'kill -9 $$'
 expect_exit 0 fill_example --solver ./crash --solver ./missing --solver built-in --jobs 3
 expect_text out 'Found 3 fills.'
