@@ -1,5 +1,6 @@
 // These tests run the real main on a simulated machine, where it starts itself as its solver.
-import exec { Script }
+import exec { Script, ScriptStep }
+import random
 import server/scenarios { CommandResult, run_command, start_command, write_file }
 import ./hebrew
 import ./samples { Sample, letters, model_changes }
@@ -404,6 +405,64 @@ test "a solver that's right about the grid can't blame a corner that has a fill"
       exit_code: 3,
       stdout: "Found 0 fills. Every solver failed with 1 piece still open, so the grid may have a fill.\n",
       stderr: caught_lying,
+    }
+  })
+}
+
+const warning = "That rests on the word of an outside solver.\n"
+
+// One job of a solver that makes things up. Every sample has at least four squares.
+fn made_up_replies(edit rng: random.Rng) -> Script {
+  var steps: List<ScriptStep> = [:read_to_end, :sleep(100ms * rng.below(2))]
+  for _ in 0..rng.below(3) {
+    steps.push(:stdout("dead {rng.below(4)}={["א", "ב", "בג", "אבג"][rng.below(4)]}\n"))
+  }
+
+  if rng.below(4) > 0 {
+    steps.push(if rng.below(4) > 0 { :stdout("none\n") } else { :sleep(1h) })
+  }
+
+  Script { steps }
+}
+
+test "whatever outside solvers say, what's printed is true or is said to rest on their word" (
+  sample: Sample,
+  differ: Percent,
+  jobs: Jobs,
+  seed: u32,
+) with scenarios {
+  var rng = random.new(seed)
+  small = sample.puzzle()
+  open_slots = small.slots.count(slot => slot.theme is none)
+  with_puzzle(sample.shape.text, sample.words().join(" "), () => {
+    for name in ["one", "two"] {
+      for _ in 0..rng.below(6) { Exec.register_once(name, made_up_replies(edit rng)) }
+      Exec.register(name, answer("none"))
+    }
+
+    is_built_in_stuck = rng.below(4) == 0
+    if is_built_in_stuck { Exec.register("/proc/self/exe", silence()) }
+    others = ["", "--solver two", "--solver built-in", "--solver two --solver built-in"]
+    options = "--differ {differ} --jobs {jobs} --solver one {others[rng.below(4)]}"
+    result = run_command("fill grid words --fills 4 {options}")
+    expect not result.stderr.contains("built-in")
+
+    var left = sample.all_fills()
+    found = printed_fills(result.stdout)
+    for printed in found {
+      expect left.has(printed)
+      left.retain(other => model_changes(small, other, printed) * 100 >= open_slots * differ)
+    }
+
+    if result.stdout.ends_with(warning) {
+      expect is_built_in_stuck
+    } else if result.stdout.contains("No other fill") {
+      expect left.is_empty()
+    } else if result.stdout.contains("impossible") {
+      slots = small.slots.filter(slot => result.stdout.contains("\n{slot.name()} "))
+      corner = Puzzle { ..small, slots }
+      expect left.is_empty()
+      expect not samples.sequences(small.square_count).any(it => corner.accepts(it))
     }
   })
 }
