@@ -10,7 +10,7 @@ import ./pool { Pool, SolverId }
 import ./protocol { Board, Job, Reply, is_board_fill }
 import ./puzzle { Fill, Puzzle, are_entries, is_fill }
 import ./region { Region }
-import ./search { Piece, Search, is_open }
+import ./search { DeadEnd, Piece, Search, is_open }
 
 pub data Plan {
   fills: Int,  // How many to look for.
@@ -45,16 +45,24 @@ type Race {
   jobs_started: Int = 0,
 }
 
-// Whether a solver sent this as a dead end, or was sent it as a piece and answered `none`.
-pub spec fn was_reported(region: Region) -> Bool {
+// Whether its solver sent this as a dead end, or was sent it as a piece and answered `none`.
+pub spec fn was_reported(dead_end: DeadEnd) -> Bool {
   any reply_from(id, _, _) returned reply {
-    (reply is some(:dead_end(dead_end)) and dead_end == region)
-      or (reply is some(:no_fill) and was_sent(id, region))
+    any start_job(_, _, solver, started, _, job) returned _ {
+      started == id and solver == dead_end.solver and rules_out(reply, job.piece, dead_end.region)
+    }
   }
 }
 
-spec fn was_sent(id: JobId, piece: Region) -> Bool {
-  any send_job(_, to, _, job) returned _ { to == id and job.piece == piece }
+spec fn rules_out(reply: Reply?, piece: Region, region: Region) -> Bool {
+  (reply is some(:dead_end(sent)) and sent == region)
+    or (reply is some(:no_fill) and piece == region)
+}
+
+spec fn was_started(id: JobId, running: Running) -> Bool {
+  any start_job(_, _, solver, started, _, job) returned _ {
+    started == id and solver == running.solver and job.piece == running.piece.region
+  }
 }
 
 spec fn was_stopped(id: JobId) -> Bool { Children<JobId>.stop(key: id) called }
@@ -66,13 +74,22 @@ spec fn have_stopped_jobs_left(running: Map<JobId, Running>, earlier: Map<JobId,
   }
 }
 
-spec fn is_working_on(running: Map<JobId, Running>, id: JobId, piece: Region) -> Bool {
-  running.get(id) is some(job) and job.piece.region == piece
+spec fn is_among(id: JobId, job: Running, earlier: Map<JobId, Running>) -> Bool {
+  earlier.get(id) is some(same)
+    and same.solver == job.solver
+    and same.piece.region == job.piece.region
 }
 
-// No job has been added, or has had its piece changed.
+// No job has been added, or has had its solver or its piece changed.
 spec fn are_among(running: Map<JobId, Running>, earlier: Map<JobId, Running>) -> Bool {
-  every id, job in running { is_working_on(earlier, id, job.piece.region) }
+  every id, job in running { is_among(id, job, earlier) }
+}
+
+// Whether this reply, from this one of the running jobs, reports the dead end.
+spec fn reports(running: Map<JobId, Running>, id: JobId, reply: Reply?, dead_end: DeadEnd) -> Bool {
+  running.get(id) is some(job)
+    and job.solver == dead_end.solver
+    and rules_out(reply, job.piece.region, dead_end.region)
 }
 
 // Searches until there are enough fills, no piece is open, no solver is left, or the task is
@@ -93,10 +110,10 @@ pub fn run<E>(puzzle: Puzzle, plan: Plan, edit pool: Pool, on_fill: fn([Fill]) f
   claim before reply_from(id, _, _) { not was_stopped(id) }
 
   // An id names one job, so an answer can't be taken for another piece's.
-  claim before send_job(_, id, _, _) { send_job(id: id) never called }
+  claim before start_job(id: id) { start_job(id: id) never called }
 
   // Solvers are sent a board that has every fill of the puzzle, so an honest one hides none.
-  claim before send_job(_, _, board, _) { Board.write returned board }
+  claim before start_job(board: board) { Board.write returned board }
   claim before Board.write(board) {
     every fill: [Letter] {
       if is_fill(puzzle, fill) { is_board_fill(board, fill) }
@@ -110,7 +127,7 @@ pub fn run<E>(puzzle: Puzzle, plan: Plan, edit pool: Pool, on_fill: fn([Fill]) f
   race.make_first_pieces()
   while race.is_undecided() and not pool.is_empty() and not tasks.is_canceled() {
     invariant every dead_end in race.search.dead_ends { was_reported(dead_end) }
-    invariant every id, job in race.running { was_sent(id, job.piece.region) }
+    invariant every id, job in race.running { was_started(id, job) }
     invariant every id, _ in race.running { id < race.jobs_started and not was_stopped(id) }
     invariant every id: JobId { id < race.jobs_started or not was_stopped(id) }
 
@@ -121,7 +138,7 @@ pub fn run<E>(puzzle: Puzzle, plan: Plan, edit pool: Pool, on_fill: fn([Fill]) f
     heard_until = Clock.monotonic()
     while race.is_undecided() and race.processes.next() is some(event) {
       invariant every dead_end in race.search.dead_ends { was_reported(dead_end) }
-      invariant every id, job in race.running { was_sent(id, job.piece.region) }
+      invariant every id, job in race.running { was_started(id, job) }
       invariant every id, _ in race.running { id < race.jobs_started and not was_stopped(id) }
       invariant every id: JobId { id < race.jobs_started or not was_stopped(id) }
 
@@ -164,18 +181,16 @@ fn Race.make_first_pieces(edit self) {
 fn Race.start_jobs(edit self, edit pool: Pool) {
   // A job that asked for more than the search does would make an honest solver miss fills.
   spec search = old @search
-  claim before send_job(_, _, _, job) {
+  claim before start_job(job: job) {
     job.min_changes == search.min_changes
       and job.earlier_fills.size == search.fills.size
       and (every at, fill in search.fills {
         are_entries(job.earlier_fills[at], search.puzzle, fill)
       })
-      and every dead_end in job.dead_ends { search.dead_ends.has(dead_end) }
+      and every region in job.dead_ends { search.dead_ends.any(it => it.region == region) }
   }
 
-  claim every id, job in @running {
-    is_working_on(old @running, id, job.piece.region) or was_sent(id, job.piece.region)
-  }
+  claim every id, job in @running { is_among(id, job, old @running) or was_started(id, job) }
 
   while @running.size < @plan.jobs and not tasks.is_canceled() {
     solver = pool.choose(@running.map((_, job) => job.solver)) else return
@@ -191,8 +206,7 @@ fn Race.start_jobs(edit self, edit pool: Pool) {
 
     id = @jobs_started
     @jobs_started += 1
-    if not @processes.add(id, pool.start(solver)) { panic("each job has a new id") }
-    send_job(edit @processes, id, @board, job)
+    start_job(edit @processes, edit pool, solver, id, @board, job)
     @running[id] = Running {
       solver,
       piece,
@@ -204,7 +218,15 @@ fn Race.start_jobs(edit self, edit pool: Pool) {
 }
 
 // If the solver didn't start or won't read this, its exit says so.
-fn send_job(edit processes: Children<JobId>, id: JobId, board: Str, job: Job) {
+fn start_job(
+  edit processes: Children<JobId>,
+  edit pool: Pool,
+  solver: SolverId,
+  id: JobId,
+  board: Str,
+  job: Job,
+) {
+  if not processes.add(id, pool.start(solver)) { panic("each job has a new id") }
   _ = processes.send(id, board + job.write())
   processes.close(id)
 }
@@ -221,10 +243,8 @@ fn Race.handle(edit self, take event: Event<JobId>, edit pool: Pool) {
 fn Race.read_output(edit self, id: JobId, take output: List<u8>, edit pool: Pool) {
   claim are_among(@running, old @running) and have_stopped_jobs_left(@running, old @running)
   claim every dead_end in @search.dead_ends {
-    (old @search).dead_ends.has(dead_end) or any reply_from(from, _, _) returned reply {
-      (reply is some(:dead_end(sent)) and sent == dead_end)
-        or (reply is some(:no_fill) and is_working_on(old @running, from, dead_end))
-    }
+    (old @search).dead_ends.has(dead_end)
+      or any reply_from(from, _, _) returned reply { reports(old @running, from, reply, dead_end) }
   }
 
   var unread = output
@@ -260,20 +280,19 @@ fn reply_from(_id: JobId, line: Str, puzzle: Puzzle) -> Reply? {
 fn Race.handle_reply(edit self, id: JobId, reply: Reply, edit pool: Pool) {
   claim are_among(@running, old @running)
   claim every dead_end in @search.dead_ends {
-    (old @search).dead_ends.has(dead_end)
-      or (reply is :dead_end(sent) and sent == dead_end)
-      or (reply is :no_fill and is_working_on(old @running, id, dead_end))
+    (old @search).dead_ends.has(dead_end) or reports(old @running, id, reply, dead_end)
   }
 
+  solver = @running[id].solver
   match reply {
     :stuck(slot, count) => @search.add_stuck(slot, count)
-    :dead_end(dead_end) => {
+    :dead_end(region) => {
       has_room = @running[id].lines.at <= max_shared_bytes
-      if has_room or @search.pieces.any(piece => dead_end.covers(piece.bounds)) {
-        @search.add_dead_end(dead_end)
+      if has_room or @search.pieces.any(piece => region.covers(piece.bounds)) {
+        @search.add_dead_end(DeadEnd { region, solver })
       }
     }
-    :no_fill => @search.add_dead_end(@running[id].piece.region)
+    :no_fill => @search.add_dead_end(DeadEnd { region: @running[id].piece.region, solver })
     :fill(fill) => @handle_fill(id, fill, edit pool)
   }
 }

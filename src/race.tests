@@ -126,7 +126,7 @@ test "no piece inside a dead end gets a job or stays open, whichever came first"
 
   search = race_for(2m, jobs: rng.between(1, 3))
   for piece in search.pieces {
-    expect not search.dead_ends.any(it => it.covers(piece.bounds))
+    expect not search.dead_ends.any(it => it.region.covers(piece.bounds))
   }
 
   for at in 0..Exec.calls.size {
@@ -162,7 +162,7 @@ test "whatever a solver pours out, the next job gets at most a MiB of it, and is
   next_solver([:stdout("dead 0=ב 1=ב\n"), :sleep(1h)])
   search = race_for(5s, jobs: 1)
   expect Exec.stdin_of(1).size <= Exec.stdin_of(0).size + (1 << 20) + 10  // Seeds vary in length.
-  expect search.dead_ends.last() == Region { limits: [limit(0, "ב"), limit(1, "ב")] }
+  expect search.dead_ends.last()?.region == Region { limits: [limit(0, "ב"), limit(1, "ב")] }
 }
 
 test "of two alike fills that are found at once, one is kept, and later jobs are told of it" {

@@ -4,6 +4,7 @@ import ./crossing
 import ./hebrew { Letter }
 import ./letter_set { LetterSet }
 import ./narrowing
+import ./pool { SolverId }
 import ./puzzle { Fill, Puzzle, changes, changes_are_mutual, is_fill }
 import ./region { Region, is_in, is_within }
 
@@ -16,12 +17,14 @@ pub data Piece {
   time_limit: Duration,     // How long a solver may work on it.
 }
 
+// A region in which a solver said that no fill differs enough from the ones that were found.
+pub data DeadEnd { region: Region, solver: SolverId }
+
 pub type Search {
   pub readonly puzzle: Puzzle,
   pub readonly min_changes: Size,
-  pub readonly pieces: List<Piece> = [],  // Oldest first.
-  // Regions in which a solver said that no fill differs enough from the ones that were found.
-  pub readonly dead_ends: List<Region> = [],
+  pub readonly pieces: List<Piece> = [],       // Oldest first.
+  pub readonly dead_ends: List<DeadEnd> = [],  // Oldest first.
   pub readonly fills: List<Fill> = [],
   pub readonly stuck_counts: List<Int>,  // How often each slot has run out of candidates.
   pieces_made: Int = 0,
@@ -45,8 +48,8 @@ pub spec fn is_open(fill: [Letter], pieces: [Piece]) -> Bool {
   any piece in pieces { is_in(fill, piece.region) }
 }
 
-pub spec fn is_dead(fill: [Letter], dead_ends: [Region]) -> Bool {
-  any dead_end in dead_ends { is_in(fill, dead_end) }
+pub spec fn is_dead(fill: [Letter], dead_ends: [DeadEnd]) -> Bool {
+  any dead_end in dead_ends { is_in(fill, dead_end.region) }
 }
 
 // Any two of the fills differ enough, whichever of them is compared with the other.
@@ -113,23 +116,30 @@ pub fn Search.split(edit self, id: PieceId, time_limit: Duration) {
 }
 
 // Takes a solver's word for a dead end, and rules out each piece that lies wholly inside it.
-pub fn Search.add_dead_end(edit self, dead_end: Region) {
+pub fn Search.add_dead_end(edit self, dead_end: DeadEnd) {
   claim @dead_ends == old @dead_ends + [dead_end] and @fills == old @fills
 
   @dead_ends.push(dead_end)
-  @pieces.retain(piece => not dead_end.covers(piece.bounds))
+  @pieces.retain(piece => not dead_end.region.covers(piece.bounds))
 }
 
 // A split is exact, so it may make a half that lies wholly inside an earlier dead end.
 pub fn Search.rule_out_dead_halves(edit self) {
   claim @dead_ends == old @dead_ends and @fills == old @fills
 
-  @pieces.retain(piece => not @dead_ends.any(dead_end => dead_end.covers(piece.bounds)))
+  @pieces.retain(piece => not @dead_ends.any(dead_end => dead_end.region.covers(piece.bounds)))
 }
 
 // The dead ends that could save work in this piece, whichever piece they were found in.
 pub fn Search.dead_ends_in(self, piece: Piece) -> List<Region> {
-  @dead_ends.filter(dead_end => dead_end.touches(piece.bounds))
+  @dead_ends.filter(dead_end => dead_end.region.touches(piece.bounds)).map(it => it.region)
+}
+
+// A later dead end may have been built on an earlier one, so only the first is surely at fault.
+pub fn Search.first_to_rule_out(self, fill: Fill) -> SolverId? {
+  claim (result is not none) == is_dead(fill, @dead_ends)
+
+  @dead_ends.first_where(dead_end => dead_end.region.has(fill))?.solver
 }
 
 // Forgets every dead end, and opens the whole puzzle again as one piece. The fills are kept.

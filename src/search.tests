@@ -2,6 +2,10 @@ import ./samples { Sample, letters, limit, model_changes, puzzle_of, sequences }
 
 fn two_corners() -> Search { Search.new(puzzle_of("..#...", "אב בא גא אאא בבב"), 2, 1s) }
 
+fn Search.rule_out(edit self, region: Region, solver: SolverId = 0) {
+  @add_dead_end(DeadEnd { region, solver })
+}
+
 test "a dead end from one piece rules out another, and is shared with those that it touches" {
   var search = two_corners()
   search.split(search.pieces[0].id, 2s)
@@ -9,13 +13,23 @@ test "a dead end from one piece rules out another, and is shared with those that
     == [[limit(2, "א")], [limit(2, "בגדהוזחטיכלמנסעפצקרשת")]]
 
   near = Region { limits: [limit(3, "א"), limit(0, "ג")] }
-  search.add_dead_end(near)
+  search.rule_out(near)
   expect search.pieces.map(piece => search.dead_ends_in(piece)) == [[near], []]
 
-  search.add_dead_end(Region { limits: [limit(4, "ב")] })
+  search.rule_out(Region { limits: [limit(4, "ב")] })
   expect search.pieces.size == 1 and not search.is_impossible()
-  search.add_dead_end(search.pieces[0].region)
+  search.rule_out(search.pieces[0].region)
   expect search.is_impossible()
+}
+
+test "a fill is blamed on the first solver whose dead end has it" {
+  var search = two_corners()
+  search.rule_out(Region { limits: [limit(0, "ג")] }, solver: 2)
+  search.rule_out(Region { limits: [limit(2, "א")] }, solver: 1)
+  expect search.first_to_rule_out(letters("אב בבב")) is none
+  search.rule_out(Region {}, solver: 0)
+  expect ["גא אאא", "אב אאא", "אב בבב"].map(it => search.first_to_rule_out(letters(it)))
+    == [2, 1, 0]
 }
 
 test "a slot counts as stuck when narrowing empties it, until the search is reopened" {
@@ -57,7 +71,7 @@ test "after any splits, each fill is in exactly one piece" (sample: Sample, pick
   }
 
   // A solver that says that each piece has no fill leaves none open.
-  for piece in copy search.pieces { search.add_dead_end(piece.region) }
+  for piece in copy search.pieces { search.rule_out(piece.region) }
   expect search.is_impossible()
 }
 
