@@ -12,6 +12,7 @@ import ./protocol
 import ./puzzle { Percent, Puzzle, is_fill }
 import ./race { Plan }
 import ./report
+import ./search { Search }
 import ./session
 import ./solver/solver
 import ./word_list { BadLine, WordList }
@@ -77,15 +78,15 @@ fn fill(grid_file: cli.File, words_file: cli.File, options: Options) -> Exit {
   }
 
   // The search is asked for at least the share that the columnist chose.
-  claim before session.run(puzzle, plan, _, _, _) {
-    plan.min_changes * 100 >= puzzle.slots.count(slot => slot.theme is none) * options.differ
+  claim before session.run(start, _, _, _, _) {
+    start.min_changes * 100 >= start.puzzle.slots.count(slot => slot.theme is none) * options.differ
   }
 
   // Nor for more, or "No other fill differs enough" could be false.
-  claim before session.run(puzzle, plan, _, _, _) {
-    plan.min_changes == 1
-      or (plan.min_changes - 1) * 100
-        < puzzle.slots.count(slot => slot.theme is none) * options.differ
+  claim before session.run(start, _, _, _, _) {
+    start.min_changes == 1
+      or (start.min_changes - 1) * 100
+        < start.puzzle.slots.count(slot => slot.theme is none) * options.differ
   }
 
   // The verdict and the corner that are printed are the ones that the search came to.
@@ -101,15 +102,15 @@ fn fill(grid_file: cli.File, words_file: cli.File, options: Options) -> Exit {
   grid = read(grid_file, text => Grid.parse(text))
   words = Frozen.of(read(words_file, text => WordList.parse(text)))
   puzzle = Puzzle { square_count: grid.squares.size, slots: grid.slots, words }
+  search = Search.new(puzzle, puzzle.changes_for(options.differ), options.piece_time)
   plan = Plan {
     fills: options.fills,
-    min_changes: puzzle.changes_for(options.differ),
     jobs: options.jobs else Process.cpu_count(),
     piece_time: options.piece_time,
   }
 
   var solvers = Pool.new(programs(options.solver))
-  outcome = session.run(puzzle, plan, deadline, edit solvers, fills => {
+  outcome = session.run(search, plan, deadline, edit solvers, fills => {
     print(report.fill_text(grid, words, fills.size, fills[fills.size - 1]))
   })
 

@@ -13,8 +13,7 @@ import ./region { Region }
 import ./search { DeadEnd, Piece, Search, is_open }
 
 pub data Plan {
-  fills: Int,  // How many to look for.
-  min_changes: Size,
+  fills: Int,            // How many to look for.
   jobs: Int,             // How many solvers run at once.
   piece_time: Duration,  // The time limit of the first pieces.
 }
@@ -94,9 +93,17 @@ spec fn reports(running: Map<JobId, Running>, id: JobId, reply: Reply?, dead_end
 
 // Searches until there are enough fills, no piece is open, no solver is left, or the task is
 // canceled. Calls `on_fill` with all the fills so far, each time that one is added.
-pub fn run<E>(puzzle: Puzzle, plan: Plan, edit pool: Pool, on_fill: fn([Fill]) fails E) -> Search {
+pub fn run<E>(
+  take search: Search,
+  plan: Plan,
+  edit pool: Pool,
+  on_fill: fn([Fill]) fails E,
+) -> Search {
+  proved require search.is_unsearched()
+
+  spec puzzle = (old search).puzzle
   claim if succeeds {
-    identical(result.puzzle, puzzle) and result.min_changes == plan.min_changes
+    identical(result.puzzle, puzzle) and result.min_changes == (old search).min_changes
   }
 
   // Nothing but a solver's own word is recorded as a dead end.
@@ -120,9 +127,8 @@ pub fn run<E>(puzzle: Puzzle, plan: Plan, edit pool: Pool, on_fill: fn([Fill]) f
     }
   }
 
-  search = Search.new(puzzle, plan.min_changes, plan.piece_time)
   whole = search.pieces.first() else return search
-  board = Board.of(puzzle, whole.bounds).write()
+  board = Board.of(search.puzzle, whole.bounds).write()
   var race = Race { plan, search, board, processes: Children<JobId>.new(system.no_limit) }
   race.make_first_pieces()
   while race.is_undecided() and not pool.is_empty() and not tasks.is_canceled() {

@@ -16,11 +16,14 @@ fn next_solver(steps: [ScriptStep], code: Int = 0) {
 fn race_for(time: Duration, jobs: Size = 2, fills: Size = 1, print_time: Duration = 0s) -> Search {
   Exec.register("/proc/self/exe", Script { steps: [:read_to_end, :sleep(24h)] })
   small = puzzle_of("..#...", "אב בא גא אאא בבב")
-  plan = Plan { fills, min_changes: 2, jobs, piece_time: 10s }
+  plan = Plan { fills, jobs, piece_time: 10s }
   var solvers = Pool.new([:built_in])
-  tasks.limit_waits(time, () => run(small, plan, edit solvers, _ => {
-    _ = tasks.sleep(print_time)
-  }))
+  tasks.limit_waits(
+    time,
+    () => run(Search.new(small, 2, plan.piece_time), plan, edit solvers, _ => {
+      _ = tasks.sleep(print_time)
+    }),
+  )
 }
 
 fn open_count(search: Search) -> Int {

@@ -72,10 +72,13 @@ spec fn is_bounded(puzzle: Puzzle, piece: Piece) -> Bool {
   }
 }
 
+// It's new or has just been reopened, so its first piece has every fill.
+pub spec fn Search.is_unsearched(self) -> Bool { @dead_ends.is_empty() and @pieces.size <= 1 }
+
 // Begins with one piece that has every fill, or with none if narrowing shows that there's no fill.
 pub fn Search.new(take puzzle: Puzzle, min_changes: Size, time_limit: Duration) -> Search {
   claim identical(result.puzzle, old puzzle) and result.min_changes == min_changes
-  claim result.dead_ends.is_empty() and result.fills.is_empty()
+  claim result.is_unsearched() and result.fills.is_empty()
 
   var stuck_counts = List.filled(puzzle.slots.size, 0), pieces = List<Piece>()
   match narrowing.narrow(puzzle, Region {}) {
@@ -144,7 +147,7 @@ pub fn Search.first_to_rule_out(self, fill: Fill) -> SolverId? {
 
 // Forgets every dead end, and opens the whole puzzle again as one piece. The fills are kept.
 pub fn Search.reopen(edit self, time_limit: Duration) {
-  claim @dead_ends.is_empty() and @fills == old @fills
+  claim @is_unsearched() and @fills == old @fills
   claim every piece in @pieces { Int(piece.id) >= old @pieces_made }
 
   fresh = Search.new(@puzzle, @min_changes, time_limit)

@@ -20,17 +20,23 @@ pub type Verdict = enough_fills | no_more_fills | impossible | undecided(Interru
 pub data Outcome { search: Search, verdict: Verdict, corner: List<Slot> = [] }
 
 pub fn run<E>(
-  puzzle: Puzzle,
+  take start: Search,
   plan: Plan,
   deadline: MonotonicTime,
   edit pool: Pool,
   on_fill: fn([Fill]) fails E,
 ) -> Outcome {
+  proved require start.is_unsearched()
+
+  spec puzzle = (old start).puzzle
   claim if succeeds {
     every fill in result.search.fills { is_fill(puzzle, fill) }
   }
 
-  claim if succeeds { are_varied(puzzle, result.search.fills, plan.min_changes) }
+  claim if succeeds {
+    are_varied(puzzle, result.search.fills, (old start).min_changes)
+  }
+
   claim if succeeds and result.verdict is :impossible | :no_more_fills {
     result.search.pieces.is_empty()
   }
@@ -51,9 +57,10 @@ pub fn run<E>(
     was_ruled_out(Puzzle { ..puzzle, slots: result.corner })
   }
 
+  var search = start
   loop {
     started = Clock.monotonic()
-    search = tasks.limit_waits(deadline - started, () => race.run(puzzle, plan, edit pool, on_fill))
+    search = tasks.limit_waits(deadline - started, () => race.run(search, plan, edit pool, on_fill))
     verdict = verdict_on(search, plan.fills, interruption(pool))
     if not search.fills.is_empty() or verdict is :undecided(:no_solvers) {
       return Outcome { search, verdict }
@@ -70,6 +77,7 @@ pub fn run<E>(
 
     // If a solver has just been caught out, its word that the grid is impossible can't stand.
     if pool.wrong_fills == wrong_fills { return Outcome { search, verdict, corner: slots } }
+    search.reopen(plan.piece_time)
   }
 }
 
@@ -85,11 +93,14 @@ fn impossible_corner(search: Search, plan: Plan, budget: Duration, edit pool: Po
   // A part that only ran out of time is never shown as the corner.
   claim result == search.puzzle.slots or was_ruled_out(Puzzle { ..search.puzzle, slots: result })
 
-  trial = Plan { ..plan, fills: 1, min_changes: 1 }
+  trial = Plan { ..plan, fills: 1 }
   tasks.limit_waits(budget, () => corner.smallest_impossible(search, part => {
     tasks.yield_now()
       and tasks
-        .limit_waits(budget / 4, () => race.run(part, trial, edit pool, _ => {}))
+        .limit_waits(
+          budget / 4,
+          () => race.run(Search.new(part, 1, plan.piece_time), trial, edit pool, _ => {}),
+        )
         .is_impossible()
   }))
 }
