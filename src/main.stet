@@ -119,6 +119,8 @@ fn fill(grid_file: cli.File, words_file: cli.File, options: Options) -> Exit {
     print(report.corner_text(grid, words, outcome.verdict, outcome.corner))
   }
 
+  if outcome.is_unconfirmed { print(report.unconfirmed) }
+
   if outcome.verdict is :impossible { return :impossible }
   if outcome.search.fills.is_empty() { :undecided } else { :filled }
 }

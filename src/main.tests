@@ -5,6 +5,7 @@ import server/scenarios { CommandResult, run_command, start_command, write_file 
 import ./hebrew
 import ./samples { Sample, letters, model_changes }
 
+const built_in = "/proc/self/exe"
 const example_grid: Str = embed "../example/grid.txt"
 const example_words: Str = embed "../example/words.txt"
 
@@ -367,9 +368,9 @@ test "the corner gets as long as the search took or --piece-time, within --time"
 }
 
 test "a solver that's caught out over the corner loses its word on the grid" with scenarios {
-  with_two_corners(() => {
+  with_puzzle("..#..", "אב", () => {
     Exec.register_once("wrong", Script { steps: [:read_to_end, :stdout("none\n")] })
-    Exec.register("wrong", Script { steps: [:read_to_end, :stdout("fill תתתתת\n")] })
+    Exec.register("wrong", Script { steps: [:read_to_end, :stdout("fill תתתת\n")] })
     result = fill_with("--solver wrong --jobs 1")
     expect result.exit_code == 3 and result.stdout.starts_with("Found 0 fills. Every solver failed")
   })
@@ -411,6 +412,88 @@ test "a solver that's right about the grid can't blame a corner that has a fill"
 
 const warning = "That rests on the word of an outside solver.\n"
 
+test "a fill from the second look counts toward --fills" with scenarios {
+  with_puzzle("..", "אב", () => {
+    Exec.register("liar", answer("none"))
+    expect fill_with("--solver liar --fills 1") == CommandResult {
+      stdout: "Fill 1\nא ב\nacross 1 1 אב\n\nFound 1 fill.\n",
+      stderr: caught_lying,
+    }
+  })
+}
+
+test "the second look is one job, with the fills so far, the whole grid and no dead ends"
+    with scenarios {
+  with_two_corners(() => {
+    for fill in ["אבאאא", "באבבב"] { Exec.register_once("honest", answer("fill {fill}")) }
+    Exec.register("honest", answer("dead 2=א\nnone"))
+    Exec.register(built_in, answer("none"))
+    result = fill_with("--solver honest --jobs 1 --differ 100")
+    expect result.stdout.ends_with("Found 2 fills. No other fill differs enough.\n")
+    expect result.stderr == ""
+    expect Exec.calls.size == 4 and Exec.calls[3][0] == built_in
+    expect Exec.stdin_of(3).ends_with("\ndiffer 2\nunlike אב אאא\nunlike בא בבב\npiece\nend\n")
+  })
+}
+
+test "no second look is taken when no outside solver has ruled anything out" with scenarios {
+  with_puzzle("..", "אב", () => {
+    Exec.register("silent", silence())
+    Exec.register_once(built_in, answer("fill אב"))
+    Exec.register(built_in, answer("none"))
+    options = each("--jobs 1", "--jobs 2 --solver built-in --solver silent")
+    expect fill_with(options) == only_fill("א ב\nacross 1 1 אב")
+    expect Exec.calls.count(call => call[0] == built_in) == 2
+  })
+}
+
+test "the solver that first ruled a fill out is dropped, and not one that it misled"
+    with scenarios {
+  with_puzzle("..", "אב אג", () => {
+    // The liar's dead end closes no piece by itself. In the second case, it has been dropped for
+    // crashing before the search ends.
+    Exec.register("liar", Script { steps: [:read_to_end, :stdout("dead 1=ג\n")], code: 1 })
+    for _ in 0..each(0, 2) { Exec.register_once("misled", Script { code: 1 }) }
+    Exec.register_once("misled", answer("fill אב"))
+    Exec.register("misled", answer("none"))
+    result = fill_with("--solver liar --solver misled --jobs 1")
+    expect result.stderr.ends_with(caught_lying) and not result.stderr.contains("misled ruled")
+    expect result.stdout.ends_with("Found 2 fills. No other fill differs enough.\n")
+  })
+}
+
+test "a second look gets --piece-time within --time, and then the verdict stands with a warning"
+    with scenarios {
+  with_puzzle("..", "אב", () => {
+    (look, options, total) = each(
+      (silence(), "--piece-time 20s", 23s),
+      (silence(), "--piece-time 20s --time 8s", 8s),
+      (Script { steps: [:read_to_end, :sleep(2s)], code: 1 }, "", 5s),
+    )
+
+    Exec.register_once("mine", answer("fill אב"))
+    Exec.register("mine", Script { steps: [:read_to_end, :sleep(3s), :stdout("none\n")] })
+    Exec.register(built_in, look)
+    process = start_command("fill grid words --solver mine --jobs 1 {options}")
+    expect process.wait_for_exit(total - 500ms) is none
+    expect process.wait_for_exit(1s) == 0 and Exec.calls.count(call => call[0] == built_in) == 1
+    expect process.stdout().ends_with("Found 1 fill. No other fill differs enough.\n{warning}")
+  })
+}
+
+test "a signal during the second look leaves the verdict with a warning" with scenarios {
+  with_two_corners(() => {
+    Exec.register("liar", answer("none"))
+    Exec.register(built_in, silence())
+    process = start_command("fill grid words --solver liar")
+    scenarios.wait(5s)
+    process.signal(:int)
+    expect process.wait_for_exit(1s) == 130
+    expect process.stdout().starts_with("The grid is impossible")
+    expect process.stdout().ends_with("across 1 4 (2 listed words of 3 letters)\n{warning}")
+  })
+}
+
 // One job of a solver that makes things up. Every sample has at least four squares.
 fn made_up_replies(edit rng: random.Rng) -> Script {
   var steps: List<ScriptStep> = [:read_to_end, :sleep(100ms * rng.below(2))]
@@ -441,7 +524,7 @@ test "whatever outside solvers say, what's printed is true or is said to rest on
     }
 
     is_built_in_stuck = rng.below(4) == 0
-    if is_built_in_stuck { Exec.register("/proc/self/exe", silence()) }
+    if is_built_in_stuck { Exec.register(built_in, silence()) }
     others = ["", "--solver two", "--solver built-in", "--solver two --solver built-in"]
     options = "--differ {differ} --jobs {jobs} --solver one {others[rng.below(4)]}"
     result = run_command("fill grid words --fills 4 {options}")

@@ -16,13 +16,17 @@ type Member {
 
 pub type SolverId = Size
 
-pub type Pool { members: List<Member>, pub readonly wrong_fills: Int = 0 }
+pub type Pool { members: List<Member>, pub readonly times_caught: Int = 0 }
 
 pub fn Pool.new(programs: [Program]) -> Pool {
   Pool { members: programs.map(program => Member { program }) }
 }
 
 pub fn Pool.has(self, solver: SolverId) -> Bool { not @members[solver].is_dropped }
+
+pub fn Pool.is_outside(self, solver: SolverId) -> Bool {
+  @members.get(solver)?.program is some(:outside(_))
+}
 
 pub fn Pool.is_empty(self) -> Bool { @members.all(member => member.is_dropped) }
 
@@ -64,9 +68,10 @@ pub fn Pool.note_failure(edit self, solver: SolverId, what: Str) {
   }
 }
 
-pub fn Pool.note_wrong_fill(edit self, solver: SolverId) {
-  @wrong_fills += 1
-  @drop(solver, "sent a wrong fill")
+// For a solver whose answer has been shown to be wrong.
+pub fn Pool.note_caught(edit self, solver: SolverId, what: Str) {
+  @times_caught += 1
+  @drop(solver, what)
 }
 
 pub fn Pool.drop(edit self, solver: SolverId, what: Str) {

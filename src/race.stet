@@ -13,9 +13,10 @@ import ./region { Region }
 import ./search { DeadEnd, Piece, Search, is_open }
 
 pub data Plan {
-  fills: Int,            // How many to look for.
-  jobs: Int,             // How many solvers run at once.
-  piece_time: Duration,  // The time limit of the first pieces.
+  fills: Int,                   // How many to look for.
+  jobs: Int,                    // How many solvers run at once.
+  piece_time: Duration,         // The time limit of the first pieces.
+  is_single_job: Bool = false,  // Whether to give up once the first job has ended.
 }
 
 // That's room for a dead end that lists every letter in each square of a 100 by 100 grid.
@@ -131,7 +132,7 @@ pub fn run<E>(
   board = Board.of(search.puzzle, whole.bounds).write()
   var race = Race { plan, search, board, processes: Children<JobId>.new(system.no_limit) }
   race.make_first_pieces()
-  while race.is_undecided() and not pool.is_empty() and not tasks.is_canceled() {
+  while race.is_undecided() and race.can_go_on(pool) and not tasks.is_canceled() {
     invariant every dead_end in race.search.dead_ends { was_reported(dead_end) }
     invariant every id, job in race.running { was_started(id, job) }
     invariant every id, _ in race.running { id < race.jobs_started and not was_stopped(id) }
@@ -165,6 +166,10 @@ pub fn run<E>(
 
 fn Race.is_undecided(self) -> Bool {
   @search.fills.size < @plan.fills and not @search.pieces.is_empty()
+}
+
+fn Race.can_go_on(self, pool: Pool) -> Bool {
+  not pool.is_empty() and not (@plan.is_single_job and @jobs_started > 0 and @running.is_empty())
 }
 
 fn Race.time_to_next_deadline(self) -> Duration {
@@ -322,7 +327,7 @@ fn Race.handle_fill(edit self, id: JobId, fill: Fill, edit pool: Pool) {
   }
 
   // Its dead ends may be wrong too, and so may those that other solvers built on them.
-  pool.note_wrong_fill(solver)
+  pool.note_caught(solver, "sent a wrong fill")
   @search.reopen(@plan.piece_time)
   @make_first_pieces()
 }

@@ -9,6 +9,8 @@ import ./word_list { WordList }
 // Makes a row run from right to left, even if it begins or ends with black squares.
 const right_to_left_mark = "\u{200f}"
 
+pub const unconfirmed = "That rests on the word of an outside solver.\n"
+
 // The entries are written as theme lines, so one can be pasted into the grid's file to keep it.
 pub fn fill_text(grid: Grid, words: WordList, number: Int, fill: [Letter]) -> Text {
   var text = "Fill {number}\n" + picture(grid, square => hebrew.write([fill[square]]))

@@ -7,6 +7,7 @@ import ./pool { Pool }
 import ./puzzle { Fill, Puzzle, is_fill }
 import ./race { Plan, was_reported }
 import ./search { Search, are_varied, is_dead }
+import ./second_look
 
 // Why a search stopped while it was still undecided.
 pub table Interruption | text: Str {
@@ -17,7 +18,12 @@ pub table Interruption | text: Str {
 
 pub type Verdict = enough_fills | no_more_fills | impossible | undecided(Interruption)
 
-pub data Outcome { search: Search, verdict: Verdict, corner: List<Slot> = [] }
+pub data Outcome {
+  search: Search,
+  verdict: Verdict,
+  corner: List<Slot> = [],
+  is_unconfirmed: Bool = false,  // Whether a second look was needed, and didn't finish.
+}
 
 pub fn run<E>(
   take start: Search,
@@ -61,22 +67,33 @@ pub fn run<E>(
   loop {
     started = Clock.monotonic()
     search = tasks.limit_waits(deadline - started, () => race.run(search, plan, edit pool, on_fill))
+    search_time = Clock.monotonic() - started
     verdict = verdict_on(search, plan.fills, interruption(pool))
-    if not search.fills.is_empty() or verdict is :undecided(:no_solvers) {
-      return Outcome { search, verdict }
+    if verdict is :enough_fills | :undecided(_) {
+      is_defeated = search.fills.is_empty() and verdict is not :undecided(:no_solvers)
+      return Outcome {
+        corner: if is_defeated { corner.hardest(search) } else { [] },
+        search,
+        verdict,
+      }
     }
 
-    if verdict is not :impossible {
-      return Outcome { corner: corner.hardest(search), search, verdict }
+    finding = second_look.run(search, plan.piece_time, deadline, edit pool)
+    if finding is :refuted(fill) {
+      if search.offer(fill) is not :kept { panic("the second look kept it, beside the same fills") }
+      on_fill(search.fills)
+    } else if verdict is :no_more_fills {
+      return Outcome { search, verdict, is_unconfirmed: finding is :unfinished }
+    } else {
+      times_caught = pool.times_caught
+      budget = min(max(search_time, plan.piece_time), deadline - Clock.monotonic())
+      slots = impossible_corner(search, plan, budget, edit pool)
+      if pool.times_caught == times_caught {
+        return Outcome { search, verdict, corner: slots, is_unconfirmed: finding is :unfinished }
+      }
     }
 
-    now = Clock.monotonic()
-    wrong_fills = pool.wrong_fills
-    budget = min(max(now - started, plan.piece_time), deadline - now)
-    slots = impossible_corner(search, plan, budget, edit pool)
-
-    // If a solver has just been caught out, its word that the grid is impossible can't stand.
-    if pool.wrong_fills == wrong_fills { return Outcome { search, verdict, corner: slots } }
+    // A solver has just been caught out, so nothing that was ruled out can stand.
     search.reopen(plan.piece_time)
   }
 }
