@@ -1,22 +1,24 @@
-// Finds the corner that defeated a search, as a list of the puzzle's slots in their order.
+// Finds the corner that defeated a search, as some of the puzzle's slots in their order.
 import ./grid { Slot }
 import ./narrowing
 import ./puzzle { Puzzle }
 import ./search { Search }
 
-// For an impossible grid, returns slots that can't be filled even without the rest. It tries
-// leaving out ever smaller groups, and keeps any group unless `is_impossible` is sure of the
-// others.
-pub fn smallest_impossible(search: Search, is_impossible: fn(Puzzle) -> Bool) -> List<Slot> {
-  var corner = copy search.puzzle.slots, kept = most_suspect_first(search), group_size = kept.size
+// For an impossible grid, returns the search of some slots that can't be filled even without the
+// rest. It tries leaving out ever smaller groups, and keeps any group unless `rule_out` returns a
+// search that has ruled out the others.
+pub fn smallest_impossible(search: Search, rule_out: fn(Puzzle) -> Search?) -> Search {
+  var corner = copy search, kept = most_suspect_first(search), group_size = kept.size
   while group_size > 1 {
     group_size = min(group_size, kept.size).ceil_div(2)
     var end = kept.size
     while end > 0 {
       start = max(end - group_size, 0)
       rest = kept[..start] + kept[end..]
-      part = part_of(search.puzzle, rest)
-      if not rest.is_empty() and is_impossible(part) { (corner, kept) = (part.slots, rest) }
+      if not rest.is_empty() and rule_out(part_of(search.puzzle, rest)) is some(smaller) {
+        (corner, kept) = (smaller, rest)
+      }
+
       end = start
     }
   }

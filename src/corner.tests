@@ -6,12 +6,20 @@ fn has_no_fill(small: Puzzle) -> Bool {
   not sequences(small.square_count).any(fill => small.accepts(fill))
 }
 
+fn corner_of(small: Puzzle, is_impossible: fn(Puzzle) -> Bool) -> List<Slot> {
+  corner = smallest_impossible(Search.new(small, 1, 1s), part => {
+    if is_impossible(part) { Search.new(part, 1, 1s) } else { none }
+  })
+
+  corner.puzzle.slots
+}
+
 test "an impossible corner has no fill, and would have one without any of its slots" (
   sample: Sample,
 ) {
   small = sample.puzzle()
   if not sample.all_fills().is_empty() { return }
-  slots = smallest_impossible(Search.new(small, 1, 1s), has_no_fill)
+  slots = corner_of(small, has_no_fill)
   expect has_no_fill(Puzzle { ..small, slots })
   for left_out in slots {
     expect not has_no_fill(Puzzle { ..small, slots: slots.filter(slot => slot != left_out) })
@@ -20,8 +28,8 @@ test "an impossible corner has no fill, and would have one without any of its sl
 
 test "a slot stays in the corner unless the others are known to be impossible" {
   small = puzzle_of("..#...", "אב")
-  expect names(smallest_impossible(Search.new(small, 1, 1s), has_no_fill)) == ["across 1 4"]
-  expect smallest_impossible(Search.new(small, 1, 1s), _ => false) == small.slots
+  expect names(corner_of(small, has_no_fill)) == ["across 1 4"]
+  expect corner_of(small, _ => false) == small.slots
 }
 
 test "the hardest corner is around the slot that was stuck most, or else the tightest" {

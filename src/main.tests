@@ -481,6 +481,57 @@ test "a second look gets --piece-time within --time, and then the verdict stands
   })
 }
 
+test "the grid and its corner each get a second look, and a warning if either doesn't finish"
+    with scenarios {
+  // The two short slots need the one short word.
+  with_puzzle("..#..#...", "אב אאא", () => {
+    (grid_finishes, corner_finishes) = (each(true, false), each(true, false))
+    Exec.register("honest", silence())
+    for finishes in [grid_finishes, corner_finishes] {
+      Exec.register_once(built_in, if finishes { answer("none") } else { silence() })
+    }
+
+    // It rules out the grid, and then the third part that's tried, which leaves out the long slot.
+    for job in [answer("none"), silence(), silence(), answer("none")] {
+      Exec.register_once("honest", job)
+    }
+
+    result = fill_with("--solver honest --jobs 1")
+    expect Exec.calls.count(call => call[0] == built_in) == 2
+    expect result == CommandResult {
+      exit_code: 1,
+      stdout: """
+        The grid is impossible: every piece has been ruled out.
+        This corner can't be filled, whatever the rest of the grid holds:
+        ? ? # ? ? # . . .
+        across 1 1 (1 listed word of 2 letters)
+        across 1 4 (1 listed word of 2 letters)
+        {if grid_finishes and corner_finishes { "" } else { warning }}
+        """,
+    }
+  })
+}
+
+test "a corner that's the whole grid gets no look of its own" with scenarios {
+  with_puzzle("..#..", "אב", () => {
+    Exec.register_once("honest", answer("none"))
+    Exec.register("honest", silence())
+    Exec.register(built_in, silence())
+    expect fill_with("--solver honest --jobs 1").stdout.ends_with(warning)
+    expect Exec.calls.count(call => call[0] == built_in) == 1
+  })
+}
+
+test "once a solver is caught blaming a corner, the others find the true one" with scenarios {
+  with_puzzle("..#..#...", "אב אאא", () => {
+    Exec.register("liar", answer("none"))
+    Exec.register_once(built_in, silence())
+    result = fill_with("--solver liar --solver built-in --jobs 1")
+    expect result.exit_code == 1 and result.stderr == caught_lying
+    expect result.stdout.contains("\n? ? # ? ? # . . .\n") and not result.stdout.contains(warning)
+  })
+}
+
 test "a signal during the second look leaves the verdict with a warning" with scenarios {
   with_two_corners(() => {
     Exec.register("liar", answer("none"))

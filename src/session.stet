@@ -70,12 +70,11 @@ pub fn run<E>(
     search_time = Clock.monotonic() - started
     verdict = verdict_on(search, plan.fills, interruption(pool))
     if verdict is :enough_fills | :undecided(_) {
-      is_defeated = search.fills.is_empty() and verdict is not :undecided(:no_solvers)
-      return Outcome {
-        corner: if is_defeated { corner.hardest(search) } else { [] },
-        search,
-        verdict,
+      if not search.fills.is_empty() or verdict is :undecided(:no_solvers) {
+        return Outcome { search, verdict }
       }
+
+      return Outcome { corner: corner.hardest(search), search, verdict }
     }
 
     finding = second_look.run(search, plan.piece_time, deadline, edit pool)
@@ -84,13 +83,9 @@ pub fn run<E>(
       on_fill(search.fills)
     } else if verdict is :no_more_fills {
       return Outcome { search, verdict, is_unconfirmed: finding is :unfinished }
-    } else {
-      times_caught = pool.times_caught
-      budget = min(max(search_time, plan.piece_time), deadline - Clock.monotonic())
-      slots = impossible_corner(search, plan, budget, edit pool)
-      if pool.times_caught == times_caught {
-        return Outcome { search, verdict, corner: slots, is_unconfirmed: finding is :unfinished }
-      }
+    } else if checked_corner(search, plan, search_time, deadline, edit pool) is some(checked) {
+      is_unconfirmed = finding is :unfinished or checked.is_unconfirmed
+      return Outcome { search, verdict, corner: checked.slots, is_unconfirmed }
     }
 
     // A solver has just been caught out, so nothing that was ruled out can stand.
@@ -105,20 +100,46 @@ spec fn was_ruled_out(puzzle: Puzzle) -> Bool {
   }
 }
 
-// Races the solvers on parts of the grid. No part may take up much of the time.
-fn impossible_corner(search: Search, plan: Plan, budget: Duration, edit pool: Pool) -> List<Slot> {
-  // A part that only ran out of time is never shown as the corner.
-  claim result == search.puzzle.slots or was_ruled_out(Puzzle { ..search.puzzle, slots: result })
+type Corner { slots: List<Slot>, is_unconfirmed: Bool }
 
-  trial = Plan { ..plan, fills: 1 }
+// Returns none if a solver is caught out while the corner is found or checked.
+fn checked_corner(
+  search: Search,
+  plan: Plan,
+  search_time: Duration,
+  deadline: MonotonicTime,
+  edit pool: Pool,
+) -> Corner? {
+  times_caught = pool.times_caught
+  budget = min(max(search_time, plan.piece_time), deadline - Clock.monotonic())
+  part = impossible_corner(search, plan, budget, edit pool)
+  if pool.times_caught > times_caught { return none }
+
+  // The whole grid has had its second look.
+  slots = part.puzzle.slots
+  if slots == search.puzzle.slots { return Corner { slots, is_unconfirmed: false } }
+  match second_look.run(part, plan.piece_time, deadline, edit pool) {
+    :stands => Corner { slots, is_unconfirmed: false }
+    :unfinished => Corner { slots, is_unconfirmed: true }
+    :refuted(_) => none
+  }
+}
+
+// Races the solvers on parts of the grid. No part may take up much of the time.
+fn impossible_corner(search: Search, plan: Plan, budget: Duration, edit pool: Pool) -> Search {
+  // A part that only ran out of time is never shown as the corner.
+  claim identical(result, search)
+    or (result.is_impossible() and any race.run returned trial { identical(trial, result) })
+  claim identical(result.puzzle, Puzzle { ..search.puzzle, slots: result.puzzle.slots })
+
+  one_fill = Plan { ..plan, fills: 1 }
   tasks.limit_waits(budget, () => corner.smallest_impossible(search, part => {
-    tasks.yield_now()
-      and tasks
-        .limit_waits(
-          budget / 4,
-          () => race.run(Search.new(part, 1, plan.piece_time), trial, edit pool, _ => {}),
-        )
-        .is_impossible()
+    if not tasks.yield_now() { return none }
+    trial = tasks.limit_waits(
+      budget / 4,
+      () => race.run(Search.new(part, 1, plan.piece_time), one_fill, edit pool, _ => {}),
+    )
+    if trial.is_impossible() { trial } else { none }
   }))
 }
 
