@@ -113,9 +113,13 @@ pub fn run<E>(
   }
 
   // A solver that's being killed may say anything. So only this loop ever kills one, with no timer
-  // that could do it sooner, and from then on none of its lines is read.
+  // that could do it sooner, and from then on none of its lines is read. That's because only
+  // `handle` reads lines, and it claims to read them only from jobs that are still running.
   claim before Children.add(timeout: timeout) { timeout == forever }
-  claim before reply_from(id, _, _) { not was_stopped(id) }
+  claim never uses reply_from except [Race.handle]
+  claim before Race.handle(state, _, _) {
+    every id, _ in state.running { not was_stopped(id) }
+  }
 
   // An id names one job, so an answer can't be taken for another piece's.
   claim before start_job(id: id) { start_job(id: id) never called }
@@ -202,6 +206,10 @@ fn Race.start_jobs(edit self, edit pool: Pool) {
   }
 
   claim every id, job in @running { is_among(id, job, old @running) or was_started(id, job) }
+  claim @jobs_started >= old @jobs_started
+  claim every id, _ in @running {
+    (old @running).has(id) or old @jobs_started <= id < @jobs_started
+  }
 
   while @running.size < @plan.jobs and not tasks.is_canceled() {
     solver = pool.choose(@running.map((_, job) => job.solver)) else return
@@ -243,6 +251,8 @@ fn start_job(
 }
 
 fn Race.handle(edit self, take event: Event<JobId>, edit pool: Pool) {
+  claim before reply_from(from, _, _) { (old @running).has(from) and not was_stopped(from) }
+
   match event {
     :output(id, bytes) => @read_output(id, bytes, edit pool)
     :exited(id, result) => @handle_exit(id, result.status, edit pool)

@@ -65,6 +65,8 @@ pub fn run<E>(
 
   var search = start
   loop {
+    invariant identical(search.puzzle, puzzle) and search.min_changes == (old start).min_changes
+
     started = Clock.monotonic()
     search = tasks.limit_waits(deadline - started, () => race.run(search, plan, edit pool, on_fill))
     search_time = Clock.monotonic() - started
