@@ -98,6 +98,13 @@ fn fill(grid_file: cli.File, words_file: cli.File, options: Options) -> Exit {
     last session.run returned outcome and outcome.verdict == verdict and outcome.corner == corner
   }
 
+  // The output ends with the warning if the outcome calls for it.
+  claim if succeeds {
+    last session.run returned outcome
+      and (not outcome.is_unconfirmed
+        or (last print(text) returned _ and text == report.unconfirmed))
+  }
+
   deadline = Clock.monotonic() + options.time
   grid = read(grid_file, text => Grid.parse(text))
   words = Frozen.of(read(words_file, text => WordList.parse(text)))

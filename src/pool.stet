@@ -7,25 +7,24 @@ pub type Program = built_in | outside(cli.Setting)
 
 const max_failures_in_a_row = 3
 
-type Member {
-  program: Program,
-  failures_in_a_row: Int = 0,
-  is_dropped: Bool = false,
-  turns: Int = 0,
-}
+type Member { failures_in_a_row: Int = 0, is_dropped: Bool = false, turns: Int = 0 }
 
 pub type SolverId = Size
 
-pub type Pool { members: List<Member>, pub readonly times_caught: Int = 0 }
+pub type Pool {
+  pub readonly programs: List<Program>,
+  members: List<Member>,
+  pub readonly times_caught: Int = 0,
+}
 
 pub fn Pool.new(programs: [Program]) -> Pool {
-  Pool { members: programs.map(program => Member { program }) }
+  Pool { programs, members: programs.map(_ => Member {}) }
 }
 
 pub fn Pool.has(self, solver: SolverId) -> Bool { not @members[solver].is_dropped }
 
 pub fn Pool.is_outside(self, solver: SolverId) -> Bool {
-  @members.get(solver)?.program is some(:outside(_))
+  @programs.get(solver) is some(:outside(_))
 }
 
 pub fn Pool.is_empty(self) -> Bool { @members.all(member => member.is_dropped) }
@@ -50,7 +49,7 @@ pub fn Pool.start(edit self, solver: SolverId) -> exec.StartResult {
     input_permit: exec.any_input(),
   }
 
-  match @members[solver].program {
+  match @programs[solver] {
     :built_in => exec.start("/proc/self/exe solve", options)
     :outside(program) => exec.start("{program.setting()}", options)
   }
@@ -80,7 +79,7 @@ pub fn Pool.drop(edit self, solver: SolverId, what: Str) {
 }
 
 fn Pool.warn(self, solver: SolverId, what: Str) {
-  name = match @members[solver].program {
+  name = match @programs[solver] {
     :built_in => "built-in"
     :outside(program) => program.text()
   }

@@ -92,6 +92,11 @@ spec fn reports(running: Map<JobId, Running>, id: JobId, reply: Reply?, dead_end
     and rules_out(reply, job.piece.region, dead_end.region)
 }
 
+spec fn keeps_fills(search: Search, earlier: Search) -> Bool {
+  earlier.fills.size <= search.fills.size
+    and every at in 0..earlier.fills.size { search.fills[at] == earlier.fills[at] }
+}
+
 // Searches until there are enough fills, no piece is open, no solver is left, or the task is
 // canceled. Calls `on_fill` with all the fills so far, each time that one is added.
 pub fn run<E>(
@@ -106,6 +111,9 @@ pub fn run<E>(
   claim if succeeds {
     identical(result.puzzle, puzzle) and result.min_changes == (old search).min_changes
   }
+
+  // The fills that it was given are kept.
+  claim if succeeds { keeps_fills(result, old search) }
 
   // Nothing but a solver's own word is recorded as a dead end.
   claim if succeeds {
@@ -138,6 +146,7 @@ pub fn run<E>(
   race.make_first_pieces()
   while race.is_undecided() and race.can_go_on(pool) and not tasks.is_canceled() {
     invariant every dead_end in race.search.dead_ends { was_reported(dead_end) }
+    invariant keeps_fills(race.search, old search)
     invariant every id, job in race.running { was_started(id, job) }
     invariant every id, _ in race.running { id < race.jobs_started and not was_stopped(id) }
     invariant every id: JobId { id < race.jobs_started or not was_stopped(id) }
@@ -149,6 +158,7 @@ pub fn run<E>(
     heard_until = Clock.monotonic()
     while race.is_undecided() and race.processes.next() is some(event) {
       invariant every dead_end in race.search.dead_ends { was_reported(dead_end) }
+      invariant keeps_fills(race.search, old search)
       invariant every id, job in race.running { was_started(id, job) }
       invariant every id, _ in race.running { id < race.jobs_started and not was_stopped(id) }
       invariant every id: JobId { id < race.jobs_started or not was_stopped(id) }
@@ -183,7 +193,7 @@ fn Race.time_to_next_deadline(self) -> Duration {
 
 // Aims at a piece for each job.
 fn Race.make_first_pieces(edit self) {
-  claim @search.dead_ends == (old @search).dead_ends
+  claim @search.dead_ends == (old @search).dead_ends and @search.fills == (old @search).fills
 
   for _ in 1..@plan.jobs {
     if not tasks.yield_now() { return }
@@ -262,6 +272,7 @@ fn Race.handle(edit self, take event: Event<JobId>, edit pool: Pool) {
 
 // An unfinished last line is never read. Half of a dead end would rule out more than the whole.
 fn Race.read_output(edit self, id: JobId, take output: List<u8>, edit pool: Pool) {
+  claim keeps_fills(@search, old @search)
   claim are_among(@running, old @running) and have_stopped_jobs_left(@running, old @running)
   claim every dead_end in @search.dead_ends {
     (old @search).dead_ends.has(dead_end)
@@ -271,6 +282,7 @@ fn Race.read_output(edit self, id: JobId, take output: List<u8>, edit pool: Pool
   var unread = output
   while edit @running.get(id) is some(job) {
     invariant are_among(@running, old @running)
+    invariant keeps_fills(@search, old @search)
 
     solver = job.solver
     has_line = job.lines.next_from_buffer(edit unread, false) catch _ {
@@ -299,6 +311,7 @@ fn reply_from(_id: JobId, line: Str, puzzle: Puzzle) -> Reply? {
 }
 
 fn Race.handle_reply(edit self, id: JobId, reply: Reply, edit pool: Pool) {
+  claim keeps_fills(@search, old @search)
   claim are_among(@running, old @running)
   claim every dead_end in @search.dead_ends {
     (old @search).dead_ends.has(dead_end) or reports(old @running, id, reply, dead_end)
@@ -370,7 +383,7 @@ fn Race.handle_exit(edit self, id: JobId, status: exec.ExitStatus, edit pool: Po
 // Stops each job whose time was up by `time`, and splits its piece.
 fn Race.stop_late_jobs(edit self, time: MonotonicTime, edit pool: Pool) {
   // A timeout rules out nothing.
-  claim @search.dead_ends == (old @search).dead_ends
+  claim @search.dead_ends == (old @search).dead_ends and @search.fills == (old @search).fills
   claim every fill: [Letter] {
     if is_fill(@search.puzzle, fill) and is_open(fill, (old @search).pieces) {
       is_open(fill, @search.pieces)

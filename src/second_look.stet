@@ -2,7 +2,7 @@
 // asked the same question before the columnist is told.
 import tasks
 import ./pool { Pool }
-import ./puzzle { Fill }
+import ./puzzle { Fill, Puzzle }
 import ./race { Plan }
 import ./search { Search }
 
@@ -10,6 +10,23 @@ pub type Finding =
   | stands  // The built-in solver agreed, or there was no outside solver's word to doubt.
   | unfinished
   | refuted(Fill)
+
+// Whether no dead end of this search is an outside solver's.
+pub spec fn is_built_in_work(search: Search, pool: Pool) -> Bool {
+  every dead_end in search.dead_ends { not pool.is_outside(dead_end.solver) }
+}
+
+// Whether some race has ruled out every fill that differs enough from these, on the word of no
+// outside solver.
+pub spec fn was_confirmed(puzzle: Puzzle, fills: [Fill], min_changes: Size) -> Bool {
+  any race.run(_, _, pool, _) returned search {
+    identical(search.puzzle, puzzle)
+      and search.fills == fills
+      and (fills.is_empty() or search.min_changes == min_changes)
+      and search.pieces.is_empty()
+      and is_built_in_work(search, pool)
+  }
+}
 
 // Takes a search that has no open piece. If it missed a fill, the solver at fault is dropped.
 pub fn run(
@@ -19,6 +36,13 @@ pub fn run(
   edit pool: Pool,
 ) -> Finding {
   require search.pieces.is_empty()
+
+  claim if result is :stands {
+    is_built_in_work(search, pool) or was_confirmed(search.puzzle, search.fills, search.min_changes)
+  }
+
+  // Only an outside solver's word calls for a second look.
+  claim if is_built_in_work(search, old pool) { result is :stands and race.run never called }
 
   // The built-in solver is sent the others' dead ends, so any one of them may have misled it.
   if not search.dead_ends.any(dead_end => pool.is_outside(dead_end.solver)) { return :stands }

@@ -7,7 +7,7 @@ import ./pool { Pool }
 import ./puzzle { Fill, Puzzle, is_fill }
 import ./race { Plan, was_reported }
 import ./search { Search, are_varied, is_dead }
-import ./second_look
+import ./second_look { was_confirmed }
 
 // Why a search stopped while it was still undecided.
 pub table Interruption | text: Str {
@@ -63,6 +63,17 @@ pub fn run<E>(
     was_ruled_out(Puzzle { ..puzzle, slots: result.corner })
   }
 
+  // No verdict or corner rests on an outside solver's word, unless the outcome says so.
+  claim if succeeds
+      and result.verdict is :impossible | :no_more_fills
+      and not result.is_unconfirmed {
+    was_confirmed(puzzle, result.search.fills, (old start).min_changes)
+  }
+
+  claim if succeeds and result.verdict is :impossible and not result.is_unconfirmed {
+    was_confirmed(Puzzle { ..puzzle, slots: result.corner }, [], 1)
+  }
+
   var search = start
   loop {
     invariant identical(search.puzzle, puzzle) and search.min_changes == (old start).min_changes
@@ -112,6 +123,11 @@ fn checked_corner(
   deadline: MonotonicTime,
   edit pool: Pool,
 ) -> Corner? {
+  claim if result is some(found) and found.slots != search.puzzle.slots {
+    smaller = Puzzle { ..search.puzzle, slots: found.slots }
+    was_ruled_out(smaller) and (found.is_unconfirmed or was_confirmed(smaller, [], 1))
+  }
+
   times_caught = pool.times_caught
   budget = min(max(search_time, plan.piece_time), deadline - Clock.monotonic())
   part = impossible_corner(search, plan, budget, edit pool)
@@ -131,7 +147,10 @@ fn checked_corner(
 fn impossible_corner(search: Search, plan: Plan, budget: Duration, edit pool: Pool) -> Search {
   // A part that only ran out of time is never shown as the corner.
   claim identical(result, search)
-    or (result.is_impossible() and any race.run returned trial { identical(trial, result) })
+    or (result.is_impossible() and any race.run(_, _, raced, _) returned trial {
+      identical(trial, result) and identical(raced.programs, pool.programs)
+    })
+
   claim identical(result.puzzle, Puzzle { ..search.puzzle, slots: result.puzzle.slots })
 
   one_fill = Plan { ..plan, fills: 1 }
