@@ -1,23 +1,16 @@
 # Notes
 
 ## Open questions about the spec
-- **Does a theme entry have to be in the word list?** Theme entries are often names or phrases that
-  no list has, so here they don't. Every other entry does.
-- **Which outside solvers?** The spec names none. Here a solver is any program that reads a piece
-  and answers in a few lines of text, and one comes with the command. A SAT solver would need an
-  adapter.
-- **Is a solver believed when it says that a piece has no fill?** Yes, since checking that is as
-  much work as finding it. A fill is always checked. So one faulty solver can make a grid
-  "impossible", even in a race with a sound one, and is still believed after a fill turns up inside
-  one of its dead ends. The alternative is to have the built-in solver confirm each such answer,
-  which would make ruling out only as fast as that solver is.
-- **How different is "enough"?** Here, 30% of the entries other than the theme have to be words that
-  the other fill doesn't have anywhere. The columnist can choose another share.
+- **Should one second look be able to settle the other's question?** Here neither does. If the one at
+  the grid doesn't finish, the warning is printed even though the built-in solver has ruled out the
+  corner. And if the one at the corner finds a fill, everything is reopened even though the built-in
+  solver has ruled out the grid, so with no other solver the run ends undecided.
 - **Is U+FB1F one of the ligatures?** Unicode defines it as ײ with a vowel point, so here it's two
   letters too. The small and vertical dashes (U+FE58, U+FE31 and U+FE32) are refused.
 
 ## Rules that must always hold
-1. Every fill that I get keeps my theme entries, uses only listed words, and repeats none.
+1. Every fill that I get keeps my theme entries, uses only listed words, and repeats none,
+   whoever found it.
 2. A final letter is the same letter as its ordinary form, in crossings and in repeats.
 3. Any two fills that I get differ enough to be worth comparing.
 4. Splitting a piece loses no possible fill, and puts none in two pieces.
@@ -25,8 +18,11 @@
 6. My grid is called impossible only when every piece has been ruled out.
 7. A solver that runs out of time, or crashes, rules out nothing by that.
 8. A job is stopped for lateness when its own time is up, and neither sooner nor later.
+9. I'm never told that a grid or corner is impossible, or that no other fill differs enough, on an
+   outside solver's word alone, unless the output says so.
 
 ## Other rules
+- A theme entry needn't be in the word list.
 - A slot is a run of two or more white squares. A white square that's in no slot is an error.
 - A line of the word list that isn't Hebrew is an error, and isn't skipped. One that has only marks
   which take no square, such as `---`, counts as blank.
@@ -45,6 +41,11 @@
   sends a line that isn't a reply. Its piece stays open. Jobs that fail together each count, and one
   that runs out of time or is no longer needed ends the row.
 - A solver that sends a wrong fill is dropped at once, and all that any solver ruled out is reopened.
+- A verdict or a corner rests on an outside solver's word if its search holds any dead end or `none`
+  from one, since the built-in solver may have built on it.
+- The grid gets its second look before the corner is searched for. The corner then gets one of its
+  own, unless it's the whole grid. A second look is one job, so one that crashes, or that a signal
+  stops, hasn't finished.
 - An impossible grid's corner has no fill even on its own. Making it small gets as long as the search
   took or `--piece-time`, whichever is longer, within `--time`. So it may not be the smallest.
 - If the search is undecided and has no fill, the corner is the slot that ran out of words most

@@ -24,6 +24,18 @@ against an outside one. SOLVERS.md says how to write your own.
 It exits with 0 if it found a fill, 1 if the grid is impossible, 2 for bad input, 3 if the search
 was undecided, and 4 if the output couldn't be written.
 
+## The second look
+Solvers are believed during the search. But before the command says on an outside solver's word that
+the grid is impossible, that a corner can't be filled or that no other fill differs enough, the
+built-in solver takes a second look at that question. It's given no dead ends, and gets
+`--piece-time`, within `--time`, even if `--solver` doesn't name it. If it finds a fill, the solver
+that first ruled that fill out is dropped, and everything is reopened. A fill of the whole grid is
+kept like any other.
+
+**A faulty solver can still cause a false verdict, if the second look doesn't finish.** The verdict
+and the exit code then stand, and the output ends with "That rests on the word of an outside solver."
+A longer `--piece-time`, or `--time`, gives the second look more of a chance.
+
 ## The files
 The grid has `.` for a white square and `#` for a black one. **The first mark in a row is the
 square on the right,** as an editor that's set to Hebrew shows it. A theme line has `across` or
@@ -58,7 +70,12 @@ The proofs start from the slots and the words as they were read. They hold whate
 - Each possible fill is always in an open piece or in a recorded dead end. A grid is called
   impossible, or out of fills, only when no piece is open.
 - Each recorded dead end is one that a solver sent, or the piece of a job that it answered `none`
-  for. When a solver's fill turns out to be invalid, none stays recorded.
+  for, and is recorded as that solver's. When a solver's fill turns out to be invalid, none stays
+  recorded.
+- When the grid is called impossible or out of fills, or a corner is said to have no fill, a search
+  of that same question has ruled out every piece with no dead end from an outside solver. Or else
+  the last thing that's printed is the warning.
+- No second look is taken at a search that has no dead end from an outside solver.
 - Handling a solver's timeout or crash records no dead end, and leaves every open fill open. A half
   is then ruled out only if a solver's earlier dead end covers it. No line is read from a solver
   once the command has begun to kill it.
@@ -70,11 +87,16 @@ The proofs start from the slots and the words as they were read. They hold whate
   outcome is chosen, and the numbers themselves are tested.
 - Each final letter reads as its ordinary form, no other two letters read alike, and nothing else
   counts as a letter. That's proved of one character, and reading whole words is only tested.
+- The character that a word is refused for is one that's in the word as it was typed.
 
 ## What's only tested, or believed
-- **A solver is believed when it reports a dead end or a piece with no fill.** So "impossible", its
-  corner and "No other fill differs enough" are as reliable as the solvers. The built-in one is
-  tested against exhaustive search on grids of up to 5 by 5, and on 11 by 11 grids with a known fill.
+- **The built-in solver is believed when it reports a dead end or a piece with no fill.** So without
+  the warning, "impossible", its corner and "No other fill differs enough" are as reliable as it is.
+  It's tested against exhaustive search on grids of up to 5 by 5, and on 11 by 11 grids with a known
+  fill.
+- The rest of the second look: how long it gets, which solver it drops, that its fill is printed,
+  and that there's no needless warning. The command is compared with exhaustive search while outside
+  solvers make up dead ends.
 - The lines to and from solvers. The proofs stop at the board and the job before they're written, and
   start again at a reply once it's been read. Full-size ones are tested to read back the same, and a
   line that's cut short is tested to count for nothing.

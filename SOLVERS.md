@@ -30,11 +30,14 @@ the command is looking for the corner at fault, it leaves slots out, so a square
 | `dead 3=ל 9=מנ` | No fill meets all of these limits, **in this piece or outside it** |
 | `stuck 2 150` | Slot 2 has run out of words 150 more times. This helps to find the corner at fault |
 
-Only `fill` and `none` are needed. A fill is checked, but `none` and `dead` are believed, so never
-send one because time ran out. If a dead end relies on some of the piece's limits, it has to include
-them. The fewer limits it has, the more pieces it helps. Dead ends go to each job that starts later
-and that they could help. After the first MiB of a job's replies, one is kept only if it rules out a
-whole piece, so send those that sum up the most work.
+Only `fill` and `none` are needed. A fill is checked, but `none` and `dead` are believed during the
+search, so never send one because time ran out. If the search ends on them, the built-in solver takes
+a second look, and a solver that has ruled out a fill is dropped.
+
+If a dead end relies on some of the piece's limits, it has to include them. The fewer limits it has,
+the more pieces it helps. Dead ends go to each job that starts later and that they could help. After
+the first MiB of a job's replies, one is kept only if it rules out a whole piece, so send those that
+sum up the most work.
 
 A line counts only once its newline has arrived, and one that's over a MiB isn't a reply. A solver is
 killed without warning when its time is up or its piece is settled, so flush each line. Nothing that
