@@ -262,6 +262,12 @@ fn start_job(
 
 fn Race.handle(edit self, take event: Event<JobId>, edit pool: Pool) {
   claim before reply_from(from, _, _) { (old @running).has(from) and not was_stopped(from) }
+  claim keeps_fills(@search, old @search)
+  claim are_among(@running, old @running) and have_stopped_jobs_left(@running, old @running)
+  claim every dead_end in @search.dead_ends {
+    (old @search).dead_ends.has(dead_end)
+      or any reply_from(from, _, _) returned reply { reports(old @running, from, reply, dead_end) }
+  }
 
   match event {
     :output(id, bytes) => @read_output(id, bytes, edit pool)
