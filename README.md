@@ -94,9 +94,9 @@ The proofs start from the slots and the words as they were read. They hold whate
   the warning, "impossible", its corner and "No other fill differs enough" are as reliable as it is.
   It's tested against exhaustive search on grids of up to 5 by 5, and on 11 by 11 grids with a known
   fill.
-- The rest of the second look: how long it gets, which solver it drops, that its fill is printed,
-  and that there's no needless warning. The command is compared with exhaustive search while outside
-  solvers make up dead ends.
+- The rest of the second look: telling outside solvers from the built-in one, how long it gets, which
+  solver it drops, that its fill is printed, and that there's no needless warning. The command is
+  compared with exhaustive search while outside solvers make up dead ends.
 - The lines to and from solvers. The proofs stop at the board and the job before they're written, and
   start again at a reply once it's been read. Full-size ones are tested to read back the same, and a
   line that's cut short is tested to count for nothing.

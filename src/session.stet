@@ -1,4 +1,5 @@
-// One whole run: the search, the verdict on it, any second look, and if there's no fill, the corner to blame.
+// One whole run: the search, the verdict on it, any second look, and if there's no fill, the corner
+// to blame.
 import tasks
 import ./corner
 import ./grid { Slot }
