@@ -1,16 +1,16 @@
 # Notes
 
 ## Open questions about the spec
-- **Should one second look be able to settle the other's question?** Here neither does. If the one at
-  the grid doesn't finish, the warning is printed even though the built-in solver has ruled out the
-  corner. And if the one at the corner finds a fill, everything is reopened even though the built-in
-  solver has ruled out the grid, so with no other solver the run ends undecided.
-- **Is U+FB1F one of the ligatures?** Unicode defines it as ײ with a vowel point, so here it's two
-  letters too. The small and vertical dashes (U+FE58, U+FE31 and U+FE32) are refused.
+- **How long should a missing fill hold up the improving?** "Get fills first" could spend the hour on
+  a third fill that doesn't exist. Here the first fill gets all the time that it needs, and the other
+  missing ones get `--piece-time` and then at least half of the time.
+- **May a better fill cost me a later one?** Here it may. The fills are always chosen best first, so a
+  new best one that's too like two others replaces both, and a run that's cut short just then has
+  fewer fills than it once had.
 
 ## Rules that must always hold
-1. Every fill that I get keeps my theme entries, uses only listed words, and repeats none,
-   whoever found it.
+1. Every fill that I get keeps my theme entries, uses only listed words that `--min-score` allows,
+   and repeats none, whoever found it.
 2. A final letter is the same letter as its ordinary form, in crossings and in repeats.
 3. Any two fills that I get differ enough to be worth comparing.
 4. Splitting a piece loses no possible fill, and puts none in two pieces.
@@ -18,14 +18,23 @@
 6. My grid is called impossible only when every piece has been ruled out.
 7. A solver that runs out of time, or crashes, rules out nothing by that.
 8. A job is stopped for lateness when its own time is up, and neither sooner nor later.
-9. I'm never told that a grid or corner is impossible, or that no other fill differs enough, on an
-   outside solver's word alone, unless the output says so.
+9. I'm never told that a grid or corner is impossible, that no other fill differs enough, or that
+   each is the best possible, on an outside solver's word alone, unless the output says so.
+10. I'm told "Each is the best possible" only when every better choice has been ruled out.
+11. Hunting for better fills never hides one: "impossible" and "No other fill differs enough" are
+    about all the words that `--min-score` allows.
 
 ## Other rules
 - A theme entry needn't be in the word list.
 - A slot is a run of two or more white squares. A white square that's in no slot is an error.
 - A line of the word list that isn't Hebrew is an error, and isn't skipped. One that has only marks
-  which take no square, such as `---`, counts as blank.
+  which take no square, such as `---`, counts as blank. A score on such a line is checked, and
+  doesn't make the list a scored one.
+- A score is ASCII digits with no sign. If a line has a bad word and a bad score, the score is named.
+- A list is a scored one even if every word that has a score is left out. "Left out" counts words and
+  not lines, including one that's also a theme entry.
+- U+FB1F (ײ with a vowel point) is two letters. The small and vertical dashes (U+FE58, U+FE31 and
+  U+FE32) are refused.
 - That error shows the character as it is in the file, with its code. A control character, or a line
   or paragraph separator, gets its code alone.
 - Spellings with the same letters are one word, which is printed as the list first spells it. The
@@ -46,8 +55,12 @@
 - The grid gets its second look before the corner is searched for. The corner then gets one of its
   own, unless it's the whole grid. A second look is one job, so one that crashes, or that a signal
   stops, hasn't finished.
+- Neither of those looks settles the other's question. If the one at the grid doesn't finish, the
+  warning is printed. If the one at the corner finds a fill, everything is reopened.
 - An impossible grid's corner has no fill even on its own. Making it small gets as long as the search
   took or `--piece-time`, whichever is longer, within `--time`. So it may not be the smallest.
 - If the search is undecided and has no fill, the corner is the slot that ran out of words most
   often, with those that cross it. If every solver failed, no corner is shown.
+- The first fill of a scored list counts as an improvement, and gets its line on standard error. Of
+  two fills that tie, the one that was found first comes first.
 - After Ctrl-C, SIGTERM or SIGHUP, the command prints how far it got, and ends by that signal.
