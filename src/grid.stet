@@ -1,7 +1,7 @@
 // The columnist's grid: its white squares, the slots that run through them, and the theme entries.
 import unicode
 import ./hebrew { Word }
-import ./word_list { BadLine }
+import ./word_list { BadLine, split_score }
 
 // Both count from 0. Hebrew runs from right to left, so column 0 is the one on the right.
 pub data Position { row: Size, column: Size }
@@ -113,7 +113,9 @@ fn from_one(digits: Str) -> Size? {
 }
 
 fn Grid.add_theme(edit self, number: Int, line: Str) {
-  ThemeLine { direction, start, spelling } = parse_theme_line(line) else fail BadLine {
+  // A theme entry has no score, but one that's pasted from a fill comes with one.
+  (unscored, _) = split_score(number, line)
+  ThemeLine { direction, start, spelling } = parse_theme_line(unscored) else fail BadLine {
     number,
     problem: "expected a row of . and #, or a theme entry such as: across ROW COLUMN WORDS",
   }

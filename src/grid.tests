@@ -23,6 +23,12 @@ test "a theme line fills the slot that starts there" {
   expect grid.slots[2].theme?.word == hebrew.read("מנ")
 }
 
+test "a score on a theme line is checked, and then ignored" {
+  expect Grid.parse("....\nacross 1 1 יד רם{each(";0", " ; 100")}")
+    == Grid.parse("....\nacross 1 1 יד רם")
+  expect problem_in("..\nacross 1 1 אב;{each("", "101", "א")}").starts_with("2: expected a score")
+}
+
 test "a theme line fills no other slot, wherever it starts" (cells: [[Bool; 4]; 4]) {
   rows = rows_of(cells)
   empty = Grid.parse(rows) catch _ { return }

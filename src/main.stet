@@ -15,7 +15,7 @@ import ./report
 import ./search { Search }
 import ./session
 import ./solver/solver
-import ./word_list { BadLine, WordList }
+import ./word_list { BadLine, Score, WordList }
 
 // Fills a Hebrew crossword, with several solvers at once.
 type Crossfill =
@@ -25,6 +25,7 @@ type Crossfill =
 data Options {
   fills: Count = 3,           // how many fills to look for
   differ: Percent = 30,       // how much of two fills has to differ, outside the theme
+  min_score: Score = 1,       // leave out the words that score under this
   time: Limit = 1h,           // when to give up
   piece_time: Limit = 10s,    // when to split a piece again; its halves get twice as long
   jobs: Count?,               // how many solvers run at once, if not one for each core
@@ -107,7 +108,11 @@ fn fill(grid_file: cli.File, words_file: cli.File, options: Options) -> Exit {
 
   deadline = Clock.monotonic() + options.time
   grid = read(grid_file, text => Grid.parse(text))
-  words = Frozen.of(read(words_file, text => WordList.parse(text)))
+  listed = Frozen.of(read(words_file, text => WordList.parse(text)))
+  words = word_list.at_least(listed, options.min_score)
+  left_out = listed.count() - words.count()
+  if left_out > 0 { print(report.left_out(left_out, options.min_score)) }
+
   puzzle = Puzzle { square_count: grid.squares.size, slots: grid.slots, words }
   search = Search.new(puzzle, puzzle.changes_for(options.differ), options.piece_time)
   plan = Plan {

@@ -88,6 +88,45 @@ test "a word with a ligature repeats the one with its two letters" with scenario
   })
 }
 
+test "a word under --min-score is as if unlisted, in a corner too" with scenarios {
+  with_puzzle("...\n###\n...", "מים;60 שור;20 שיר;29", () => {
+    expect fill_with("--min-score 30") == CommandResult {
+      exit_code: 1,
+      stdout: """
+        Left out 2 words scoring under 30.
+        The grid is impossible: every piece has been ruled out.
+        This corner can't be filled, whatever the rest of the grid holds:
+        ? ? ?
+        # # #
+        ? ? ?
+        across 1 1 (1 listed word of 3 letters)
+        across 3 1 (1 listed word of 3 letters)
+
+        """,
+    }
+  })
+}
+
+test "in a list with no scores, each word has 50" with scenarios {
+  with_puzzle("..", "אב", () => {
+    expect fill_with("--min-score 50") == only_fill("א ב\nacross 1 1 אב")
+    expect fill_with("--min-score 51").stdout
+      .starts_with("Left out 1 word scoring under 51.\nThe grid is impossible")
+  })
+}
+
+test "a score, or a --min-score, that isn't from 0 to 100 is refused" with scenarios {
+  with_puzzle("..", "אב;100 אם;101", () => {
+    expect fill_with("") == CommandResult {
+      exit_code: 2,
+      stderr: "crossfill: words:2: expected a score after the semicolon, as a whole number from 0 to 100\n",
+    }
+
+    write_file("words", "אב")
+    expect fill_with("--min-score {each(-1, 101)}").exit_code == 2
+  })
+}
+
 fn printed_fills(output: Str) -> List<puzzle.Fill> {
   output.split_text("Fill ").list()[1..].map(text => {
     letters(

@@ -4,12 +4,16 @@ import ./hebrew { Letter }
 import ./puzzle
 import ./search { Search }
 import ./session { Verdict }
-import ./word_list { WordList }
+import ./word_list { Score, WordList }
 
 // Makes a row run from right to left, even if it begins or ends with black squares.
 const right_to_left_mark = "\u{200f}"
 
 pub const unconfirmed = "That rests on the word of an outside solver.\n"
+
+pub fn left_out(count: Int, min_score: Score) -> Text {
+  "Left out {count.with_noun("word", "words")} scoring under {min_score}.\n"
+}
 
 // The entries are written as theme lines, so one can be pasted into the grid's file to keep it.
 pub fn fill_text(grid: Grid, words: WordList, number: Int, fill: [Letter]) -> Text {
