@@ -76,3 +76,35 @@ pub fn Sample.all_fills(self) -> List<Fill> {
 pub fn model_changes(puzzle: Puzzle, fill: Fill, other: Fill) -> Int {
   Set.of(model_entries(puzzle, fill)).difference(Set.of(model_entries(puzzle, other))).size
 }
+
+// The same with scores, which are drawn from a few values so that they often tie.
+pub data ScoredSample { plain: Sample, grades: [u8; 36] }
+
+fn ScoredSample.score_at(self, at: Int) -> Int { [1, 20, 21, 50, 99, 100][Int(@grades[at]) % 6] }
+
+pub fn ScoredSample.lines(self) -> Text {
+  words = @plain.words()
+  List.filled_by(words.size, at => "{words[at]};{@score_at(at)}").join(" ")
+}
+
+pub fn ScoredSample.puzzle(self) -> Puzzle { puzzle_of(@plain.shape.text, @lines()) }
+
+// The scores of the entries outside the theme, in the order of their slots.
+pub fn ScoredSample.scores_of(self, fill: Fill) -> List<Int> {
+  words = @plain.words()
+  layout = Grid.parse(@plain.shape.text) catch e { panic("bad grid: {e.problem}") }
+  layout.slots.filter(slot => slot.theme is none).map(slot => {
+    word = hebrew.write(slot.squares.map(square => fill[square]))
+    @score_at(words.find(word) else panic("it's a fill"))
+  })
+}
+
+// Of two fills, the better has fewer entries with the lowest score that they don't have equally.
+pub fn model_is_better(scores: [Int], others: [Int]) -> Bool {
+  for score in 0..=100 {
+    (ours, theirs) = (scores.count(it => it == score), others.count(it => it == score))
+    if ours != theirs { return ours < theirs }
+  }
+
+  false
+}

@@ -2,9 +2,10 @@
 import unicode
 import ./hebrew { Letter, Word }
 
-pub type Score = Int where 0 <= it <= 100
-
+pub const top_score = 100
 const default_score = 50
+
+pub type Score = Int where 0 <= it <= top_score
 
 type Listing { spelling: Text, score: Score = default_score }
 

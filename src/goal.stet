@@ -1,0 +1,50 @@
+// What makes one fill better than another. Their scores are sorted from the lowest up, and compared
+// as lists are: at the first difference.
+import ./grid { Slot }
+import ./hebrew { Letter }
+import ./letter_set { LetterSet }
+import ./narrowing
+import ./puzzle { Puzzle }
+import ./word_list { Score, top_score }
+
+// The least that a fill's sorted scores may be. So `[]` takes any fill, `[90]` takes one with
+// nothing under 90, and `[45, 51]` takes one that's better than 45, 50.
+pub type Goal = List<Int>
+
+// The scores of the entries outside the theme, from the lowest up.
+pub fn scores(puzzle: Puzzle, fill: [Letter]) -> List<Int> {
+  open_slots(puzzle).map(slot => Int(score_in(puzzle, slot, fill))).sorted()
+}
+
+fn open_slots(puzzle: Puzzle) -> List<Slot> { puzzle.slots.filter(slot => slot.theme is none) }
+
+fn score_in(whole: Puzzle, slot: Slot, fill: [Letter]) -> Score {
+  whole.words.score(puzzle.entry(slot, fill)) else panic("a checked fill has only listed words")
+}
+
+// The goal that just the better fills meet.
+pub fn beating(scores: [Int]) -> Goal {
+  highest = scores.last() else return [top_score + 1]
+  scores[..scores.size - 1] + [highest + 1]
+}
+
+// The puzzle without the words that are too weak for any fill that meets the goal.
+pub fn without_weak_words(puzzle: Puzzle, goal: Goal) -> Puzzle {
+  lowest = goal.first() else return puzzle
+  Puzzle { ..puzzle, words: word_list.at_least(puzzle.words, lowest) }
+}
+
+// Whether the goal would be met if each slot could have its best candidate.
+pub fn is_in_reach(puzzle: Puzzle, goal: Goal, bounds: [LetterSet]) -> Bool {
+  goal.is_empty()
+    or open_slots(puzzle).map(slot => best_score(puzzle, slot, bounds)).sorted() >= goal
+}
+
+fn best_score(puzzle: Puzzle, slot: Slot, bounds: [LetterSet]) -> Int {
+  var best = 0
+  narrowing.each_candidate(puzzle, slot, bounds, word => {
+    if puzzle.words.score(word) is some(score) { best = max(best, score) }
+  })
+
+  best
+}
