@@ -4,7 +4,8 @@ import ./grid { Slot }
 import ./hebrew { Letter }
 import ./letter_set { LetterSet }
 import ./narrowing
-import ./puzzle { Puzzle }
+import ./puzzle { Puzzle, entry_in, is_fill }
+import ./region { is_within }
 import ./word_list { Score, top_score }
 
 // The least that a fill's sorted scores may be. So `[]` takes any fill, `[90]` takes one with
@@ -12,7 +13,20 @@ import ./word_list { Score, top_score }
 pub type Goal = List<Int>
 
 // The scores of the entries outside the theme, from the lowest up.
+pub spec fn scores_in(puzzle: Puzzle, fill: [Letter]) -> [Int] {
+  puzzle.slots
+    .filter(slot => slot.theme is none)
+    .map(slot => Int(puzzle.words.score(entry_in(slot, fill)) else 0))
+    .sorted()
+}
+
+pub spec fn is_wanted(puzzle: Puzzle, goal: [Int], fill: [Letter]) -> Bool {
+  is_fill(puzzle, fill) and scores_in(puzzle, fill) >= goal
+}
+
 pub fn scores(puzzle: Puzzle, fill: [Letter]) -> List<Int> {
+  claim result == scores_in(puzzle, fill)
+
   open_slots(puzzle).map(slot => Int(score_in(puzzle, slot, fill))).sorted()
 }
 
@@ -30,12 +44,20 @@ pub fn beating(scores: [Int]) -> Goal {
 
 // The puzzle without the words that are too weak for any fill that meets the goal.
 pub fn without_weak_words(puzzle: Puzzle, goal: Goal) -> Puzzle {
+  claim every fill: [Letter] {
+    if is_wanted(puzzle, goal, fill) { is_wanted(result, goal, fill) }
+  }
+
   lowest = goal.first() else return puzzle
   Puzzle { ..puzzle, words: word_list.at_least(puzzle.words, lowest) }
 }
 
 // Whether the goal would be met if each slot could have its best candidate.
 pub fn is_in_reach(puzzle: Puzzle, goal: Goal, bounds: [LetterSet]) -> Bool {
+  claim every fill: [Letter] {
+    if is_wanted(puzzle, goal, fill) and is_within(fill, bounds) { result }
+  }
+
   goal.is_empty()
     or open_slots(puzzle).map(slot => best_score(puzzle, slot, bounds)).sorted() >= goal
 }

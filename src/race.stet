@@ -109,7 +109,9 @@ pub fn run<E>(
 
   spec puzzle = (old search).puzzle
   claim if succeeds {
-    identical(result.puzzle, puzzle) and result.min_changes == (old search).min_changes
+    identical(result.puzzle, puzzle)
+      and result.min_changes == (old search).min_changes
+      and result.goal == (old search).goal
   }
 
   // The fills that it was given are kept.
@@ -132,16 +134,16 @@ pub fn run<E>(
   // An id names one job, so an answer can't be taken for another piece's.
   claim before start_job(id: id) { start_job(id: id) never called }
 
-  // Solvers are sent a board that has every fill of the puzzle, so an honest one hides none.
+  // Solvers are sent a board that has every fill that's wanted, so an honest one hides none.
   claim before start_job(board: board) { Board.write returned board }
   claim before Board.write(board) {
     every fill: [Letter] {
-      if is_fill(puzzle, fill) { is_board_fill(board, fill) }
+      if (old search).wants(fill) { is_board_fill(board, fill) }
     }
   }
 
   whole = search.pieces.first() else return search
-  board = Board.of(search.puzzle, whole.bounds).write()
+  board = Board.of(search.strong, whole.bounds).write()
   var race = Race { plan, search, board, processes: Children<JobId>.new(system.no_limit) }
   race.make_first_pieces()
   while race.is_undecided() and race.can_go_on(pool) and not tasks.is_canceled() {
@@ -343,9 +345,17 @@ fn Race.handle_fill(edit self, id: JobId, fill: Fill, edit pool: Pool) {
   claim if not is_fill((old @search).puzzle, fill) { @search.dead_ends.is_empty() }
 
   (solver, fills_known) = (@running[id].solver, @running[id].fills_known)
+  (piece_id, time_limit) = (@running[id].piece.id, @running[id].piece.time_limit)
   @stop(id)
   is_wrong = match @search.offer(fill) {
     :kept => false
+    :no_better => {
+      // A solver that knows no scores may send this fill for ever. Splitting ends that, since
+      // narrowing leaves out a half that can't meet the goal.
+      @search.split(piece_id, time_limit)
+      @search.rule_out_dead_halves()
+      false
+    }
     :invalid => true
     :too_close(other) => other < fills_known  // It couldn't know of one that was found meanwhile.
   }
@@ -366,9 +376,7 @@ fn Race.handle_exit(edit self, id: JobId, status: exec.ExitStatus, edit pool: Po
   // A crash rules out nothing.
   claim @search.dead_ends == (old @search).dead_ends
   claim every fill: [Letter] {
-    if is_fill(@search.puzzle, fill) and is_open(fill, (old @search).pieces) {
-      is_open(fill, @search.pieces)
-    }
+    if @search.wants(fill) and is_open(fill, (old @search).pieces) { is_open(fill, @search.pieces) }
   }
 
   Running { solver, .. } = @running.swap_remove(id) else return
@@ -391,9 +399,7 @@ fn Race.stop_late_jobs(edit self, time: MonotonicTime, edit pool: Pool) {
   // A timeout rules out nothing.
   claim @search.dead_ends == (old @search).dead_ends and @search.fills == (old @search).fills
   claim every fill: [Letter] {
-    if is_fill(@search.puzzle, fill) and is_open(fill, (old @search).pieces) {
-      is_open(fill, @search.pieces)
-    }
+    if @search.wants(fill) and is_open(fill, (old @search).pieces) { is_open(fill, @search.pieces) }
   }
 
   claim are_among(@running, old @running) and have_stopped_jobs_left(@running, old @running)

@@ -216,3 +216,15 @@ test "a fill is wrong if it's too like one that the job listed" {
   expect race_for(1h, jobs: 1, fills: 2).fills.size == 1
   expect Exec.calls.size == 2
 }
+
+test "a fill that's no better isn't a fault, and its piece is split" {
+  scored = puzzle_of("..", "אב;20 אג;60 אד;70")
+  for _ in 0..4 { next_solver([:stdout("fill אב\n")]) }
+  next_solver([:stdout("fill אד\n")])
+  var solvers = Pool.new([:built_in])
+  plan = Plan { fills: 1, jobs: 1, piece_time: 10s }
+  search = run(Search.new(scored, 1, 10s, goal: [60]), plan, edit solvers, _ => {})
+  expect search.fills == [letters("אד")] and search.spares.size == 4 and solvers.has(0)
+  expect search.pieces.map(piece => piece.time_limit) == [10s, 10s]
+  expect Exec.stdin_of(0).contains("\nword אג\n") and not Exec.stdin_of(0).contains("\nword אב\n")
+}

@@ -1,6 +1,7 @@
 // The record of a search: the pieces that are still open, the dead ends, and the fills so far.
 // It starts no solver and reads no clock, and nothing but its methods can rule a piece out.
 import ./crossing
+import ./goal { Goal, is_in_reach, is_wanted, without_weak_words }
 import ./hebrew { Letter }
 import ./letter_set { LetterSet }
 import ./narrowing
@@ -17,24 +18,32 @@ pub data Piece {
   time_limit: Duration,     // How long a solver may work on it.
 }
 
-// A region in which a solver said that no fill differs enough from the ones that were found.
+// A region in which a solver said that no fill meets the goal and differs enough from the ones that
+// were found.
 pub data DeadEnd { region: Region, solver: SolverId }
 
 pub type Search {
   pub readonly puzzle: Puzzle,
   pub readonly min_changes: Size,
+  pub readonly goal: Goal,
+  pub readonly strong: Puzzle,                 // The puzzle with only the words that suit the goal.
   pub readonly pieces: List<Piece> = [],       // Oldest first.
   pub readonly dead_ends: List<DeadEnd> = [],  // Oldest first.
   pub readonly fills: List<Fill> = [],
+  pub readonly spares: List<Fill> = [],  // Valid fills that were no better, or too like another.
   pub readonly stuck_counts: List<Int>,  // How often each slot has run out of candidates.
   pieces_made: Int = 0,
 }
   claim every fill in @fills { is_fill(@puzzle, fill) }
+  claim every fill in @spares { is_fill(@puzzle, fill) }
   claim are_varied(@puzzle, @fills, @min_changes)
+  claim every fill: [Letter] {
+    if is_wanted(@puzzle, @goal, fill) { is_wanted(@strong, @goal, fill) }
+  }
 
   // Only a solver's own word can make the search overlook a fill.
   claim every fill: [Letter] {
-    if is_fill(@puzzle, fill) { is_open(fill, @pieces) or is_dead(fill, @dead_ends) }
+    if @wants(fill) { is_open(fill, @pieces) or is_dead(fill, @dead_ends) }
   }
 
   // An id is never given out twice, so a job can't be mistaken for one on a newer piece.
@@ -42,7 +51,10 @@ pub type Search {
   claim @pieces.all_distinct(piece => piece.id)
 
   claim are_apart(@pieces)
-  claim every piece in @pieces { is_bounded(@puzzle, piece) }
+  claim every piece in @pieces { is_bounded(@strong, piece) }
+
+// With no goal, that's every fill.
+pub spec fn Search.wants(self, fill: [Letter]) -> Bool { is_wanted(@puzzle, @goal, fill) }
 
 pub spec fn is_open(fill: [Letter], pieces: [Piece]) -> Bool {
   any piece in pieces { is_in(fill, piece.region) }
@@ -76,40 +88,53 @@ spec fn is_bounded(puzzle: Puzzle, piece: Piece) -> Bool {
 pub spec fn Search.is_unsearched(self) -> Bool { @dead_ends.is_empty() and @pieces.size <= 1 }
 
 // Begins with one piece that has every fill, or with none if narrowing shows that there's no fill.
-pub fn Search.new(take puzzle: Puzzle, min_changes: Size, time_limit: Duration) -> Search {
+// It looks for fills that meet the goal, and differ enough from those that it's given.
+pub fn Search.new(
+  take puzzle: Puzzle,
+  min_changes: Size,
+  time_limit: Duration,
+  take goal: Goal = [],
+  take fills: List<Fill> = [],
+) -> Search {
+  proved require every fill in fills { is_fill(puzzle, fill) }
+  proved require are_varied(puzzle, fills, min_changes)
+
   claim identical(result.puzzle, old puzzle) and result.min_changes == min_changes
-  claim result.is_unsearched() and result.fills.is_empty()
+  claim result.is_unsearched() and result.fills == old fills and result.goal == old goal
 
   var stuck_counts = List.filled(puzzle.slots.size, 0), pieces = List<Piece>()
-  match narrowing.narrow(puzzle, Region {}) {
-    :open(bounds) => pieces.push(Piece { id: PieceId(0), region: Region {}, bounds, time_limit })
+  strong = without_weak_words(puzzle, goal)
+  match narrowing.narrow(strong, Region {}) {
+    :open(bounds) => if is_in_reach(strong, goal, bounds) {
+      pieces.push(Piece { id: PieceId(0), region: Region {}, bounds, time_limit })
+    }
     :stuck(slot) => stuck_counts[slot] += 1
   }
 
-  Search { puzzle, min_changes, pieces, stuck_counts, pieces_made: 1 }
+  Search { puzzle, min_changes, goal, strong, pieces, fills, stuck_counts, pieces_made: 1 }
 }
 
 // Replaces a piece with its halves, which go to the back of the line with the given time limit. A
-// half is left out only if narrowing shows that it has no fill.
+// half is left out only if narrowing shows that it has no fill that meets the goal.
 pub fn Search.split(edit self, id: PieceId, time_limit: Duration) {
   // This is all that a timeout does, and it rules out nothing.
   claim every fill: [Letter] {
-    if is_fill(@puzzle, fill) { is_open(fill, @pieces) == is_open(fill, old @pieces) }
+    if @wants(fill) { is_open(fill, @pieces) == is_open(fill, old @pieces) }
   }
 
   claim @dead_ends == old @dead_ends and @fills == old @fills
 
   at = @pieces.find_where(piece => piece.id == id) else return
   parent = @pieces.remove(at)
-  cut = crossing.choose_cut(@puzzle, parent.bounds) else {
+  cut = crossing.choose_cut(@strong, parent.bounds) else {
     @pieces.push(Piece { ..parent, time_limit })
     return
   }
 
   (first, second) = parent.region.split(cut)
   for half in [first, second] {
-    match narrowing.narrow(@puzzle, half) {
-      :open(bounds) => {
+    match narrowing.narrow(@strong, half) {
+      :open(bounds) => if is_in_reach(@strong, @goal, bounds) {
         @pieces.push(Piece { id: PieceId(@pieces_made), region: half, bounds, time_limit })
         @pieces_made += 1
       }
@@ -150,7 +175,7 @@ pub fn Search.reopen(edit self, time_limit: Duration) {
   claim @is_unsearched() and @fills == old @fills
   claim every piece in @pieces { Int(piece.id) >= old @pieces_made }
 
-  fresh = Search.new(@puzzle, @min_changes, time_limit)
+  fresh = Search.new(@puzzle, @min_changes, time_limit, @goal)
   @pieces = fresh.pieces.map(whole => Piece { ..whole, id: PieceId(@pieces_made) })
   @pieces_made += 1
   @dead_ends.clear()
@@ -162,19 +187,28 @@ pub fn Search.add_stuck(edit self, slot: Size, count: u32) { @stuck_counts[slot]
 pub type Judgment =
   | kept
   | invalid
+  | no_better        // It falls short of the goal.
   | too_close(Size)  // The first of `fills` that it's too much like.
 
-// Keeps a solver's fill if it's valid and differs enough from every fill so far.
+// Keeps a solver's fill if it's valid, meets the goal and differs enough from every fill so far.
 pub fn Search.offer(edit self, fill: Fill) -> Judgment {
   claim (result is :kept)
-    == (is_fill(@puzzle, fill)
+    == (@wants(fill)
       and every other in old @fills { changes(@puzzle, fill, other) >= @min_changes })
 
   claim @fills == if result is :kept { old @fills + [fill] } else { old @fills }
 
   if not @puzzle.accepts(fill) { return :invalid }
   for at, other in @fills {
-    if @puzzle.count_changes(fill, other) < @min_changes { return :too_close(at) }
+    if @puzzle.count_changes(fill, other) < @min_changes {
+      @spares.push(fill)
+      return :too_close(at)
+    }
+  }
+
+  if goal.scores(@puzzle, fill) < @goal {
+    @spares.push(fill)
+    return :no_better
   }
 
   prove every other in @fills { changes(@puzzle, other, fill) >= @min_changes } by {
@@ -191,7 +225,7 @@ pub fn Search.is_impossible(self) -> Bool {
   // If the grid does have a fill, then some solver reported a dead end that wasn't one.
   claim if result {
     every fill: [Letter] {
-      if is_fill(@puzzle, fill) { is_dead(fill, @dead_ends) }
+      if @wants(fill) { is_dead(fill, @dead_ends) }
     }
   }
 

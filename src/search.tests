@@ -1,4 +1,4 @@
-import ./samples { Sample, letters, limit, model_changes, puzzle_of, sequences }
+import ./samples { Sample, ScoredSample, letters, limit, model_changes, puzzle_of, sequences }
 
 fn two_corners() -> Search { Search.new(puzzle_of("..#...", "אב בא גא אאא בבב"), 2, 1s) }
 
@@ -51,6 +51,37 @@ test "a fill is kept only if it's valid and differs enough" {
   expect search.offer(letters("בא אאא")) == :too_close(0)
   expect search.offer(letters("בא בבב")) == :kept
   expect search.offer(letters("גא בבב")) == :too_close(1)
+}
+
+test "a valid fill that isn't kept is set aside, even if it has a word that's too weak" {
+  scored = puzzle_of("..#...", "אב;20 בא;60 גא;70 אאא;60 בבב;80 גגג;90")
+  var search = Search.new(scored, 2, 1s, goal: [60, 81], fills: [letters("גא אאא")])
+  expect search.offer(letters("אא גגג")) == :invalid
+  expect search.offer(letters("אב גגג")) == :no_better
+  expect search.offer(letters("בא בבב")) == :no_better
+  expect search.offer(letters("גא גגג")) == :too_close(0)
+  expect search.offer(letters("בא גגג")) == :kept
+  expect search.spares == [letters("אב גגג"), letters("בא בבב"), letters("גא גגג")]
+}
+
+test "splitting to the end leaves open just the fills that meet the goal" (
+  sample: ScoredSample,
+  pick: u8,
+) {
+  small = sample.puzzle()
+  fills = sample.plain.all_fills()
+  if fills.is_empty() { return }
+  rival = fills[Int(pick) % fills.size]
+  var search = Search.new(small, 1, 1s, goal.beating(goal.scores(small, rival)))
+  while search.pieces.first_where(it => it.bounds.any(set => set.count() > 1))?.id is some(id) {
+    search.split(id, 1s)
+  }
+
+  for fill in fills {
+    is_better = samples.model_is_better(sample.scores_of(fill), sample.scores_of(rival))
+    alone = fill.map(letter => LetterSet.only(letter))
+    expect search.pieces.count(piece => piece.bounds == alone) == Int(is_better)
+  }
 }
 
 test "a piece with one fill left only gets more time" {

@@ -16,11 +16,12 @@ pub spec fn is_built_in_work(search: Search, pool: Pool) -> Bool {
   every dead_end in search.dead_ends { not pool.is_outside(dead_end.solver) }
 }
 
-// Whether some race has ruled out every fill that differs enough from these, on the word of no
-// outside solver.
-pub spec fn was_confirmed(puzzle: Puzzle, fills: [Fill], min_changes: Size) -> Bool {
+// Whether some race has ruled out every fill that meets the goal and differs enough from these, on
+// the word of no outside solver.
+pub spec fn was_confirmed(puzzle: Puzzle, goal: [Int], fills: [Fill], min_changes: Size) -> Bool {
   any race.run(_, _, pool, _) returned search {
     identical(search.puzzle, puzzle)
+      and search.goal == goal
       and search.fills == fills
       and (fills.is_empty() or search.min_changes == min_changes)
       and search.pieces.is_empty()
@@ -38,7 +39,8 @@ pub fn run(
   require search.pieces.is_empty()
 
   claim if result is :stands {
-    is_built_in_work(search, pool) or was_confirmed(search.puzzle, search.fills, search.min_changes)
+    is_built_in_work(search, pool)
+      or was_confirmed(search.puzzle, search.goal, search.fills, search.min_changes)
   }
 
   // Only an outside solver's word calls for a second look.

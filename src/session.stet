@@ -33,7 +33,7 @@ pub fn run<E>(
   edit pool: Pool,
   on_fill: fn([Fill]) fails E,
 ) -> Outcome {
-  proved require start.is_unsearched()
+  proved require start.is_unsearched() and start.goal.is_empty()
 
   spec puzzle = (old start).puzzle
   claim if succeeds {
@@ -68,16 +68,17 @@ pub fn run<E>(
   claim if succeeds
       and result.verdict is :impossible | :no_more_fills
       and not result.is_unconfirmed {
-    was_confirmed(puzzle, result.search.fills, (old start).min_changes)
+    was_confirmed(puzzle, [], result.search.fills, (old start).min_changes)
   }
 
   claim if succeeds and result.verdict is :impossible and not result.is_unconfirmed {
-    was_confirmed(Puzzle { ..puzzle, slots: result.corner }, [], 1)
+    was_confirmed(Puzzle { ..puzzle, slots: result.corner }, [], [], 1)
   }
 
   var search = start
   loop {
     invariant identical(search.puzzle, puzzle) and search.min_changes == (old start).min_changes
+    invariant search.goal.is_empty()
 
     started = Clock.monotonic()
     search = tasks.limit_waits(deadline - started, () => race.run(search, plan, edit pool, on_fill))
@@ -110,7 +111,10 @@ pub fn run<E>(
 // Whether a search of just this puzzle has ended with no fill and no open piece.
 spec fn was_ruled_out(puzzle: Puzzle) -> Bool {
   any race.run returned search {
-    identical(search.puzzle, puzzle) and search.pieces.is_empty() and search.fills.is_empty()
+    identical(search.puzzle, puzzle)
+      and search.goal.is_empty()
+      and search.pieces.is_empty()
+      and search.fills.is_empty()
   }
 }
 
@@ -126,7 +130,7 @@ fn checked_corner(
 ) -> Corner? {
   claim if result is some(found) and found.slots != search.puzzle.slots {
     smaller = Puzzle { ..search.puzzle, slots: found.slots }
-    was_ruled_out(smaller) and (found.is_unconfirmed or was_confirmed(smaller, [], 1))
+    was_ruled_out(smaller) and (found.is_unconfirmed or was_confirmed(smaller, [], [], 1))
   }
 
   times_caught = pool.times_caught
