@@ -6,7 +6,7 @@ import ./letter_set { LetterSet }
 import ./narrowing
 import ./puzzle { Puzzle, entry_in, is_fill }
 import ./region { is_within }
-import ./word_list { Score, top_score }
+import ./word_list { Score, WordList, top_score }
 
 // The least that a fill's sorted scores may be. So `[]` takes any fill, `[90]` takes one with
 // nothing under 90, and `[45, 51]` takes one that's better than 45, 50.
@@ -27,13 +27,17 @@ pub spec fn is_wanted(puzzle: Puzzle, goal: [Int], fill: [Letter]) -> Bool {
 pub fn scores(puzzle: Puzzle, fill: [Letter]) -> List<Int> {
   claim result == scores_in(puzzle, fill)
 
-  open_slots(puzzle).map(slot => Int(score_in(puzzle, slot, fill))).sorted()
+  scores_of(puzzle.slots, puzzle.words, fill)
 }
 
-fn open_slots(puzzle: Puzzle) -> List<Slot> { puzzle.slots.filter(slot => slot.theme is none) }
+pub fn scores_of(slots: [Slot], words: WordList, fill: [Letter]) -> List<Int> {
+  open_slots(slots).map(slot => Int(score_in(words, slot, fill))).sorted()
+}
 
-fn score_in(whole: Puzzle, slot: Slot, fill: [Letter]) -> Score {
-  whole.words.score(puzzle.entry(slot, fill)) else panic("a checked fill has only listed words")
+fn open_slots(slots: [Slot]) -> List<Slot> { slots.filter(slot => slot.theme is none) }
+
+fn score_in(words: WordList, slot: Slot, fill: [Letter]) -> Score {
+  words.score(puzzle.entry(slot, fill)) else panic("a checked fill has only listed words")
 }
 
 // The goal that just the better fills meet.
@@ -59,7 +63,7 @@ pub fn is_in_reach(puzzle: Puzzle, goal: Goal, bounds: [LetterSet]) -> Bool {
   }
 
   goal.is_empty()
-    or open_slots(puzzle).map(slot => best_score(puzzle, slot, bounds)).sorted() >= goal
+    or open_slots(puzzle.slots).map(slot => best_score(puzzle, slot, bounds)).sorted() >= goal
 }
 
 fn best_score(puzzle: Puzzle, slot: Slot, bounds: [LetterSet]) -> Int {

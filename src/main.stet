@@ -7,11 +7,13 @@ import system
 import tasks
 import unix
 import ./grid { Grid }
+import ./improve
 import ./pool { Pool, Program }
 import ./protocol
 import ./puzzle { Percent, Puzzle, is_fill }
 import ./race { Plan }
 import ./report
+import ./schedule { Schedule }
 import ./search { Search }
 import ./session
 import ./solver/solver
@@ -60,7 +62,7 @@ fn programs(names: [cli.Setting]) -> List<Program> {
   names.map(name => if name.text() == "built-in" { Program.built_in } else { :outside(name) })
 }
 
-// Prints each fill as it's found, and then how the search ended.
+// Prints the fills, and then how the search ended. Without scores, each is printed as it's found.
 fn fill(grid_file: cli.File, words_file: cli.File, options: Options) -> Exit {
   // A fill counts as a success however the search ended, and an open piece is never "impossible".
   claim if succeeds {
@@ -122,9 +124,27 @@ fn fill(grid_file: cli.File, words_file: cli.File, options: Options) -> Exit {
   }
 
   var solvers = Pool.new(programs(options.solver))
-  outcome = session.run(search, plan, deadline, edit solvers, fills => {
-    print(report.fill_text(grid, words, fills.size, fills[fills.size - 1]))
+  started = Clock.monotonic()
+  first_plan = if words.has_scores { Plan { ..plan, fills: 1 } } else { plan }
+  outcome = session.run(search, first_plan, deadline, edit solvers, fills => {
+    if not words.has_scores {
+      print(report.fill_text(grid, words, fills.size, fills[fills.size - 1]))
+    }
   })
+
+  if words.has_scores and not outcome.search.fills.is_empty() {
+    schedule = Schedule.new(Clock.monotonic() - started, plan.piece_time)
+    best = improve.run(outcome.search, plan, schedule, deadline, edit solvers, better => {
+      if report.quality(grid.slots, words, better) is some(note) {
+        Log.line("crossfill: best fill so far: {system.unquoted_line(note)}")
+      }
+    })
+
+    for at, chosen in best.fills { print(report.fill_text(grid, words, at + 1, chosen)) }
+    print(report.scored_summary(best, plan.fills))
+    if best.is_unconfirmed { print(report.unconfirmed) }
+    return :filled
+  }
 
   print(report.summary(outcome.search, outcome.verdict))
   if not outcome.corner.is_empty() {

@@ -3,7 +3,7 @@ import exec { Script, ScriptStep }
 import random
 import server/scenarios { CommandResult, run_command, start_command, write_file }
 import ./hebrew
-import ./samples { Sample, letters, model_changes }
+import ./samples { Sample, ScoredSample, letters, model_changes, model_is_better }
 
 const built_in = "/proc/self/exe"
 const example_grid: Str = embed "../example/grid.txt"
@@ -652,5 +652,186 @@ test "whatever fails or is late, no fill is wrong and none is ruled out" with sc
     expect found.all(printed => small.accepts(printed)) and found.size <= 2
     if found.size == 2 { expect model_changes(small, found[0], found[1]) == 2 }
     if result.stdout.contains("No other fill") { expect found.size == 2 }
+  })
+}
+
+const each_is_best = "Each is the best possible.\n"
+
+// Spaces in a line of the list are written as underscores.
+fn scored_output(grid_text: Str, words: Str, options: Str = "") -> Text {
+  var output = ""
+  with_puzzle(grid_text, "", () => {
+    write_file("words", words.replace(" ", "\n").replace("_", " "))
+    result = fill_with(options)
+    expect result.exit_code == 0
+    output = result.stdout
+  })
+
+  output
+}
+
+test "the fill with the better lowest score comes first, whatever its average" with scenarios {
+  expect scored_output("....\n.###\n.###", "שלום;95 שור;20 מכתב;50 מים;45") == """
+    Fill 1 (lowest 45, average 47)
+    מ כ ת ב
+    י # # #
+    מ # # #
+    across 1 1 מכתב;50
+    down 1 1 מים;45
+
+    Fill 2 (lowest 20, average 57)
+    ש ל ו מ
+    ו # # #
+    ר # # #
+    across 1 1 שלום;95
+    down 1 1 שור;20
+
+    Found 2 fills. No other fill differs enough.
+    Each is the best possible.
+
+    """
+}
+
+test "one unavoidable weak word doesn't excuse others" with scenarios {
+  words = "משפחה;20 מים;100 הר;30 שולחן;20 שיר;25 שור;50 נס;20 נר;40"
+  expect scored_output(".....\n.###.\n.####", words, "--fills 1") == """
+    Fill 1 (lowest 20, average 36)
+    ש ו ל ח נ
+    ו # # # ר
+    ר # # # #
+    across 1 1 שולחן;20
+    down 1 1 שור;50
+    down 1 5 נר;40
+
+    Found 1 fill.
+    Each is the best possible.
+
+    """
+}
+
+test "a later fill is the best of those that differ enough" with scenarios {
+  words = "משפחה;80 מלך;60 מים;70 הד;40 הר;90"
+  expect scored_output(".....\n.###.\n.####", words, "--differ 60") == """
+    Fill 1 (lowest 70, average 80)
+    מ ש פ ח ה
+    י # # # ר
+    מ # # # #
+    across 1 1 משפחה;80
+    down 1 1 מים;70
+    down 1 5 הר;90
+
+    Fill 2 (lowest 40, average 60)
+    מ ש פ ח ה
+    ל # # # ד
+    כ # # # #
+    across 1 1 משפחה;80
+    down 1 1 מלך;60
+    down 1 5 הד;40
+
+    Found 2 fills. No other fill differs enough.
+    Each is the best possible.
+
+    """
+}
+
+test "a later line corrects a word's score, or bans it" with scenarios {
+  words = "שלום;10 מכתב;99 תפוח אי־שם_;_70_ שלומ;80 אישם מכתב;0 ענבר;49"
+  expect scored_output("....", words) == """
+    Left out 1 word scoring under 1.
+    Fill 1 (lowest 80, average 80)
+    ש ל ו מ
+    across 1 1 שלום;80
+
+    Fill 2 (lowest 70, average 70)
+    א י ש מ
+    across 1 1 אי־שם;70
+
+    Fill 3 (lowest 50, average 50)
+    ת פ ו ח
+    across 1 1 תפוח;50
+
+    Found 3 fills.
+    Each is the best possible.
+
+    """
+}
+
+test "a theme entry has no score, and is never left out" with scenarios {
+  themed = "....\n.###\n.###\nacross 1 1 שלום;95"
+  expect scored_output(themed, "שלום;0 שור;29 שיר;30 שמש;60", "--min-score 30") == """
+    Left out 2 words scoring under 30.
+    Fill 1 (lowest 60, average 60)
+    ש ל ו מ
+    מ # # #
+    ש # # #
+    across 1 1 שלום
+    down 1 1 שמש;60
+
+    Fill 2 (lowest 30, average 30)
+    ש ל ו מ
+    י # # #
+    ר # # #
+    across 1 1 שלום
+    down 1 1 שיר;30
+
+    Found 2 fills. No other fill differs enough.
+    Each is the best possible.
+
+    """
+}
+
+test "--min-score 0 allows a banned word" with scenarios {
+  expect scored_output("...\n###\n...\nacross 1 1 מים", "מים;100 שור;0", "--min-score 0 --fills 1")
+    == """
+      Fill 1 (lowest 0, average 0)
+      מ י מ
+      # # #
+      ש ו ר
+      across 1 1 מים
+      across 3 1 שור;0
+
+      Found 1 fill.
+      Each is the best possible.
+
+      """
+}
+
+test "a fill that's all theme has a plain heading" with scenarios {
+  expect scored_output("..\nacross 1 1 אב", "אב;70")
+    == only_fill("א ב\nacross 1 1 אב").stdout + each_is_best
+}
+
+// Checks that the printed fills are valid, varied and in order, and returns the ones that could
+// have been chosen in place of one of them, or after them.
+fn better_choices(sample: ScoredSample, differ: Percent, output: Str) -> List<puzzle.Fill> {
+  small = sample.puzzle()
+  open_slots = small.slots.count(slot => slot.theme is none)
+  found = printed_fills(output)
+  var left = sample.plain.all_fills(), missed = List<puzzle.Fill>()
+  for at, printed in found {
+    scores = sample.scores_of(printed)
+    expect left.has(printed)
+    expect not found[at..].any(later => model_is_better(sample.scores_of(later), scores))
+    missed.append(left.filter(other => model_is_better(sample.scores_of(other), scores)))
+    left.retain(other => model_changes(small, other, printed) * 100 >= open_slots * differ)
+  }
+
+  expect found.size <= 3
+  if found.size < 3 { missed + left } else { missed }
+}
+
+test "the best fills are those that trying every fill finds" (
+  sample: ScoredSample,
+  differ: Percent,
+  jobs: Jobs,
+) with scenarios {
+  with_puzzle(sample.plain.shape.text, sample.lines(), () => {
+    result = run_command("fill grid words --differ {differ} --jobs {jobs}")
+    count = printed_fills(result.stdout).size
+    expect better_choices(sample, differ, result.stdout).is_empty()
+    expect result.exit_code == if count == 0 { 1 } else { 0 }
+    expect result.stdout.ends_with(each_is_best) == (count > 0)
+    expect result.stdout.contains("No other fill") == (0 < count < 3)
+    expect not result.stderr.contains("solver")
   })
 }

@@ -169,7 +169,7 @@ fn impossible_corner(search: Search, plan: Plan, budget: Duration, edit pool: Po
   }))
 }
 
-fn interruption(pool: Pool) -> Interruption {
+pub fn interruption(pool: Pool) -> Interruption {
   if pool.is_empty() { return :no_solvers }
   if tasks.is_canceled() { :signal } else { :out_of_time }
 }

@@ -1,0 +1,100 @@
+// The rest of a run for a scored list, once it has a fill. Each turn races the solvers on one
+// question: is there a fill that's better than this one, and differs enough from those before it?
+import tasks
+import ./goal { Goal, beating }
+import ./pool { Pool }
+import ./puzzle { Fill, Puzzle }
+import ./race { Plan }
+import ./ranking { Ranking }
+import ./schedule { Schedule, Task }
+import ./search { Search }
+import ./second_look
+import ./session { Interruption }
+
+pub data Outcome {
+  fills: List<Fill>,
+  cut_short: Interruption? = none,  // If it wasn't, each fill is the best possible.
+  is_unconfirmed: Bool = false,     // Whether a second look was needed, and didn't finish.
+}
+
+// Says that no fill meets the goal and differs enough from these fills.
+type Answer { goal: Goal, fills: List<Fill>, is_unconfirmed: Bool }
+
+// Calls `on_best` with each fill that's better than any before it.
+pub fn run(
+  first: Search,
+  plan: Plan,
+  take schedule: Schedule,
+  deadline: MonotonicTime,
+  edit pool: Pool,
+  on_best: fn(Fill),
+) -> Outcome {
+  var ranking = Ranking.new(first.puzzle, first.min_changes), answers = List<Answer>()
+  var turns = schedule
+  for fill in first.fills + first.spares { record(edit ranking, fill, on_best) }
+  loop {
+    fills = ranking.best(plan.fills)
+    goals = goals_for(first.puzzle, fills, plan.fills)
+    open = ranks_without(answers, goals, fills)
+    if open.is_empty() {
+      confirmed = answers.filter(answer => not answer.is_unconfirmed)
+      return Outcome {
+        is_unconfirmed: not ranks_without(confirmed, goals, fills).is_empty(),
+        fills,
+      }
+    }
+
+    started = Clock.monotonic()
+    if pool.is_empty() or not tasks.yield_now() or started >= deadline {
+      return Outcome { fills, cut_short: session.interruption(pool) }
+    }
+
+    turn = turns.next(open.map(rank => if rank < fills.size { Task.beat(rank) } else { :find }))
+    (rank, wanted) = match turn.task {
+      :find => (fills.size, plan.fills)
+      :beat(rank) => (rank, rank + 1)
+    }
+
+    times_caught = pool.times_caught
+    question =
+      Search.new(copy first.puzzle, first.min_changes, plan.piece_time, goals[rank], fills[..rank])
+    search = tasks.limit_waits(min(turn.time, deadline - Clock.monotonic()), () => {
+      race.run(question, Plan { ..plan, fills: wanted }, edit pool, found => {
+        record(edit ranking, found[found.size - 1], on_best)
+      })
+    })
+
+    for fill in search.spares { record(edit ranking, fill, on_best) }
+    turns.note(turn.task, Clock.monotonic() - started, search.fills.size == wanted)
+
+    // Once a solver has been caught out, nothing that was ruled out before can stand.
+    if pool.times_caught > times_caught { answers.clear() }
+    if not search.pieces.is_empty() { continue }
+    finding = second_look.run(search, plan.piece_time, deadline, edit pool)
+    if finding is :refuted(fill) {
+      record(edit ranking, fill, on_best)
+      answers.clear()
+    } else {
+      is_unconfirmed = finding is :unfinished
+      answers.push(Answer { goal: search.goal, fills: search.fills, is_unconfirmed })
+    }
+  }
+}
+
+fn record(edit ranking: Ranking, fill: Fill, on_best: fn(Fill)) {
+  if ranking.add(fill) { on_best(fill) }
+}
+
+// What it takes to earn each rank. If there are too few fills, any at all would earn the next one.
+fn goals_for(puzzle: Puzzle, fills: [Fill], wanted: Int) -> List<Goal> {
+  var goals = fills.map(fill => beating(goal.scores(puzzle, fill)))
+  if fills.size < wanted { goals.push([]) }
+  goals
+}
+
+// The ranks that these answers leave open. An answer holds for more fills than it names.
+fn ranks_without(answers: [Answer], goals: [Goal], fills: [Fill]) -> List<Size> {
+  List.filled_by(goals.size, rank => Size(rank)).filter(rank => {
+    not answers.any(it => it.goal == goals[rank] and it.fills.all(fill => fills[..rank].has(fill)))
+  })
+}
