@@ -835,3 +835,132 @@ test "the best fills are those that trying every fill finds" (
     expect not result.stderr.contains("solver")
   })
 }
+
+// One slot, so each word is a fill.
+fn with_three_scores(scene: fn()) { with_puzzle("..", "אב;20 אג;60 אד;70", scene) }
+
+fn headings(output: Str) -> List<Text> {
+  output.lines().filter(line => line.starts_with("Fill ")).map(line => Text(line))
+}
+
+test "a search that's cut short prints the best that it found, and calls none the best possible"
+    with scenarios {
+  with_three_scores(() => {
+    (afterward, reason) = each(
+      (silence(), "Time ran out"),
+      (Script { code: 1 }, "Every solver failed"),
+      (Script { runnable: false }, "Every solver failed"),
+    )
+
+    for fill in ["אב", "אג"] { Exec.register_once("mine", answer("fill {fill}")) }
+    Exec.register("mine", afterward)
+    result = fill_with("--solver mine --jobs 1 --fills {each(2, 3)} --time 5m")
+    expect result.exit_code == 0
+    expect headings(result.stdout)
+      == ["Fill 1 (lowest 60, average 60)", "Fill 2 (lowest 20, average 20)"]
+    expect result.stdout.ends_with("\nFound 2 fills. {reason}, so there may be better ones.\n")
+  })
+}
+
+test "each improvement is told at once, and a signal prints the fills" with scenarios {
+  with_three_scores(() => {
+    for fill in ["אב", "אב", "אג"] { Exec.register_once("mine", answer("fill {fill}")) }
+    Exec.register("mine", silence())
+    process = start_command("fill grid words --solver mine --jobs 1 --fills 1")
+    scenarios.wait(5s)
+    expect process.stdout() == ""
+    expect process.stderr() == """
+      crossfill: best fill so far: lowest 20, average 20
+      crossfill: best fill so far: lowest 60, average 60
+
+      """
+
+    process.signal(:int)
+    expect process.wait_for_exit(1s) == 130
+    expect process.stdout()
+      .ends_with("אג;60\n\nFound 1 fill. The search was stopped, so there may be better ones.\n")
+  })
+}
+
+test "with scores and no fill, the ending is the usual one" with scenarios {
+  with_three_scores(() => {
+    Exec.register("silent", silence())
+    result = fill_with("--solver silent --jobs 1 --time 5s")
+    expect result.exit_code == 3
+    expect result.stdout.starts_with("Found 0 fills. Time ran out with 1 piece still open")
+  })
+}
+
+test "a solver can't pass a fill off as the best" with scenarios {
+  with_puzzle("..", "אב;20 אג;60", () => {
+    Exec.register_once("liar", answer("fill אב"))
+    Exec.register("liar", answer("none"))
+    result = fill_with("--solver liar --jobs 1 --fills 1")
+    expect result.stderr.contains(caught_lying)
+    expect headings(result.stdout) == ["Fill 1 (lowest 60, average 60)"]
+    expect result.stdout.ends_with("Every solver failed, so there may be better ones.\n")
+  })
+}
+
+test "if the second look at the best fill doesn't finish, there's a warning" with scenarios {
+  with_three_scores(() => {
+    Exec.register_once("liar", answer("fill אב"))
+    Exec.register("liar", answer("none"))
+    Exec.register(built_in, each(silence(), Script { code: 1 }))
+    result = fill_with("--solver liar --jobs 1 --fills 1")
+    expect result.exit_code == 0
+    expect result.stdout.ends_with("אב;20\n\nFound 1 fill.\n{each_is_best}{warning}")
+  })
+}
+
+test "whatever outside solvers say, a fill is the best or is said to rest on their word" (
+  sample: ScoredSample,
+  differ: Percent,
+  jobs: Jobs,
+  seed: u32,
+) with scenarios {
+  var rng = random.new(seed)
+  fills = sample.plain.all_fills()
+  with_puzzle(sample.plain.shape.text, sample.lines(), () => {
+    for name in ["one", "two"] {
+      for _ in 0..rng.below(12) {
+        script = if rng.below(2) == 0 and rng.choice(fills) is some(fill) {
+          answer("fill {hebrew.write(fill)}")
+        } else {
+          made_up_replies(edit rng)
+        }
+
+        Exec.register_once(name, script)
+      }
+
+      Exec.register(name, answer("none"))
+    }
+
+    is_built_in_stuck = rng.below(4) == 0
+    if is_built_in_stuck { Exec.register(built_in, silence()) }
+    others = ["", "--solver two", "--solver built-in", "--solver two --solver built-in"]
+    options = "--differ {differ} --jobs {jobs} --solver one {others[rng.below(4)]}"
+    result = run_command("fill grid words {options}")
+    expect not result.stderr.contains("built-in")
+
+    missed = better_choices(sample, differ, result.stdout)
+    if result.stdout.ends_with(warning) {
+      expect is_built_in_stuck
+    } else if result.stdout.contains(each_is_best) or result.stdout.contains("impossible") {
+      expect missed.is_empty()
+    }
+  })
+}
+
+test "whatever fails or is late, no fill is called the best unless it is" with scenarios {
+  with_puzzle("..#...", "אב;20 בא;60 גא;70 אאא;30 בבב;80", () => {
+    result = simulate(() => {
+      run_command("fill grid words --jobs 3 --differ 100 --piece-time 20ms --time 1m")
+    })
+
+    expect not result.stdout.contains("impossible") and result.exit_code != 1
+    if result.stdout.contains("No other fill") or result.stdout.contains(each_is_best) {
+      expect printed_fills(result.stdout) == [letters("גא בבב"), letters("בא אאא")]
+    }
+  })
+}
