@@ -3,10 +3,10 @@
 import tasks
 import ./goal { Goal, beating }
 import ./pool { Pool }
-import ./puzzle { Fill, Puzzle }
+import ./puzzle { Fill }
 import ./race { Plan }
 import ./ranking { Ranking }
-import ./schedule { Schedule, Task }
+import ./schedule { Ending, Schedule }
 import ./search { Search }
 import ./second_look
 import ./session { Interruption }
@@ -34,7 +34,8 @@ pub fn run(
   for fill in first.fills + first.spares { record(edit ranking, fill, on_best) }
   loop {
     fills = ranking.best(plan.fills)
-    goals = goals_for(first.puzzle, fills, plan.fills)
+    scores = fills.map(fill => goal.scores(first.puzzle, fill))
+    goals = goals_for(scores, plan.fills)
     open = ranks_without(answers, goals, fills)
     if open.is_empty() {
       confirmed = answers.filter(answer => not answer.is_unconfirmed)
@@ -49,15 +50,15 @@ pub fn run(
       return Outcome { fills, cut_short: session.interruption(pool) }
     }
 
-    turn = turns.next(open.map(rank => if rank < fills.size { Task.beat(rank) } else { :find }))
-    (rank, wanted) = match turn.task {
-      :find => (fills.size, plan.fills)
-      :beat(rank) => (rank, rank + 1)
+    turn = turns.next(open, scores)
+    (rank, wanted, aim): (Size, Int, Goal) = match turn.task {
+      :find => (fills.size, plan.fills, [])
+      :beat(rank) => (rank, rank + 1, goals[rank])
+      :lift(rank, lowest) => (rank, rank + 1, [lowest])
     }
 
     times_caught = pool.times_caught
-    question =
-      Search.new(copy first.puzzle, first.min_changes, plan.piece_time, goals[rank], fills[..rank])
+    question = Search.new(copy first.puzzle, first.min_changes, plan.piece_time, aim, fills[..rank])
     search = tasks.limit_waits(min(turn.time, deadline - Clock.monotonic()), () => {
       race.run(question, Plan { ..plan, fills: wanted }, edit pool, found => {
         record(edit ranking, found[found.size - 1], on_best)
@@ -65,20 +66,30 @@ pub fn run(
     })
 
     for fill in search.spares { record(edit ranking, fill, on_best) }
-    turns.note(turn.task, Clock.monotonic() - started, search.fills.size == wanted)
+    turns.note(turn.task, Clock.monotonic() - started, ending_of(search, wanted))
 
-    // Once a solver has been caught out, nothing that was ruled out before can stand.
-    if pool.times_caught > times_caught { answers.clear() }
-    if not search.pieces.is_empty() { continue }
-    finding = second_look.run(search, plan.piece_time, deadline, edit pool)
-    if finding is :refuted(fill) {
-      record(edit ranking, fill, on_best)
+    // A lift that's ruled out only steers the schedule, so no verdict rests on it.
+    if search.pieces.is_empty() and turn.task is not :lift(_, _) {
+      finding = second_look.run(search, plan.piece_time, deadline, edit pool)
+      if finding is :refuted(fill) {
+        record(edit ranking, fill, on_best)
+      } else {
+        is_unconfirmed = finding is :unfinished
+        answers.push(Answer { goal: search.goal, fills: search.fills, is_unconfirmed })
+      }
+    }
+
+    // Once a solver has been caught out, nothing that was ruled out can stand.
+    if pool.times_caught > times_caught {
       answers.clear()
-    } else {
-      is_unconfirmed = finding is :unfinished
-      answers.push(Answer { goal: search.goal, fills: search.fills, is_unconfirmed })
+      turns.reopen()
     }
   }
+}
+
+fn ending_of(search: Search, fills_wanted: Int) -> Ending {
+  if search.fills.size >= fills_wanted { return :found }
+  if search.pieces.is_empty() { :ruled_out } else { :undecided }
 }
 
 fn record(edit ranking: Ranking, fill: Fill, on_best: fn(Fill)) {
@@ -86,9 +97,9 @@ fn record(edit ranking: Ranking, fill: Fill, on_best: fn(Fill)) {
 }
 
 // What it takes to earn each rank. If there are too few fills, any at all would earn the next one.
-fn goals_for(puzzle: Puzzle, fills: [Fill], wanted: Int) -> List<Goal> {
-  var goals = fills.map(fill => beating(goal.scores(puzzle, fill)))
-  if fills.size < wanted { goals.push([]) }
+fn goals_for(scores: [List<Int>], wanted: Int) -> List<Goal> {
+  var goals = scores.map(it => beating(it))
+  if scores.size < wanted { goals.push([]) }
   goals
 }
 

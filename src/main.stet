@@ -133,7 +133,7 @@ fn fill(grid_file: cli.File, words_file: cli.File, options: Options) -> Exit {
   })
 
   if words.has_scores and not outcome.search.fills.is_empty() {
-    schedule = Schedule.new(Clock.monotonic() - started, plan.piece_time)
+    schedule = Schedule.new(words.levels(), Clock.monotonic() - started, plan.piece_time)
     best = improve.run(outcome.search, plan, schedule, deadline, edit solvers, better => {
       if report.quality(grid.slots, words, better) is some(note) {
         Log.line("crossfill: best fill so far: {system.unquoted_line(note)}")

@@ -1,9 +1,16 @@
+fn with_levels(take levels: List<Score>) -> Schedule { Schedule.new(levels, 1s, 10s) }
+
 // Takes turns that all come to nothing.
-fn turns_in_vain(tasks: [Task], count: Int) -> List<(Task, Duration)> {
-  var schedule = Schedule.new(1s, 10s), turns = List<(Task, Duration)>()
+fn turns_in_vain(
+  levels: [Score],
+  open: [Size],
+  scores: [List<Int>],
+  count: Int,
+) -> List<(Task, Duration)> {
+  var schedule = with_levels(levels), turns = List<(Task, Duration)>()
   for _ in 0..count {
-    Turn { task, time } = schedule.next(tasks)
-    schedule.note(task, time, false)
+    Turn { task, time } = schedule.next(open, scores)
+    schedule.note(task, time, :undecided)
     turns.push((task, time))
   }
 
@@ -11,21 +18,42 @@ fn turns_in_vain(tasks: [Task], count: Int) -> List<(Task, Duration)> {
 }
 
 test "the fills take turns, which double" {
-  expect turns_in_vain([:beat(0), :beat(1)], 5)
+  expect turns_in_vain([50], [0, 1], [[50], [50]], 5)
     == [(:beat(0), 2s), (:beat(1), 2s), (:beat(0), 4s), (:beat(1), 4s), (:beat(0), 8s)]
 }
 
 test "missing fills come first and get half of the time, but don't stop the improving" {
-  expect turns_in_vain([:beat(0), :find], 5)
+  expect turns_in_vain([50], [0, 1], [[50]], 5)
     == [(:find, 12s), (:beat(0), 2s), (:beat(0), 4s), (:beat(0), 8s), (:find, 24s)]
 }
 
 test "a fill that goes missing again is looked for at once" {
-  var schedule = Schedule.new(1s, 10s)
-  schedule.note(:find, 5s, true)
-  expect schedule.next([:beat(0), :find]).task == :find
+  var schedule = with_levels([50, 60])
+  schedule.note(:find, 5s, :found)
+  expect schedule.next([0, 1], [[50]]).task == :find
 }
 
 test "the last task isn't interrupted" {
-  expect Schedule.new(1s, 10s).next([:beat(2)]) == Turn { task: :beat(2), time: forever }
+  expect with_levels([50]).next([1], [[50], [50]]) == Turn { task: :beat(1), time: forever }
+  expect with_levels([50]).next([1], [[50]]) == Turn { task: :find, time: forever }
+}
+
+test "a lift aims at the top, then halves the gap, and then takes turns with the other tasks" {
+  expect turns_in_vain([10, 20, 30, 40, 50, 60], [0], [[10, 60]], 6) == [
+    (:lift(0, 60), 2s),
+    (:lift(0, 40), 2s),
+    (:lift(0, 30), 2s),
+    (:lift(0, 20), 2s),
+    (:beat(0), 2s),
+    (:lift(0, 20), 4s),
+  ]
+}
+
+test "a later fill is lifted to the one before it, unless that has been ruled out" {
+  var schedule = with_levels([10, 20, 30])
+  expect schedule.next([1], [[20], [10]]).task == :lift(1, 20)
+  schedule.note(:lift(1, 20), 0s, :ruled_out)
+  expect schedule.next([1], [[20], [10]]).task == :beat(1)
+  schedule.reopen()
+  expect schedule.next([1], [[20], [10]]).task == :lift(1, 20)
 }

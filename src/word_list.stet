@@ -70,6 +70,11 @@ pub fn at_least(words: Frozen<WordList>, lowest: Int) -> Frozen<WordList> {
 
 pub fn WordList.count(self) -> Size { @listings.size }
 
+// The scores that any word has, from the lowest up.
+pub fn WordList.levels(self) -> List<Score> {
+  Set.of(@listings.map((_, listing) => listing.score)).keys().sorted()
+}
+
 pub fn WordList.score(self, word: [Letter]) -> Score? { @listings.get(word)?.score }
 
 pub fn WordList.has(self, word: [Letter]) -> Bool { @listings.has(word) }
