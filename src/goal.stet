@@ -1,7 +1,7 @@
 // What makes one fill better than another. Their scores are sorted from the lowest up, and compared
 // as lists are: at the first difference.
 import ./grid { Slot }
-import ./hebrew { Letter }
+import ./hebrew { Letter, Word }
 import ./letter_set { LetterSet }
 import ./narrowing
 import ./puzzle { Puzzle, entry_in, is_fill }
@@ -38,6 +38,13 @@ fn open_slots(slots: [Slot]) -> List<Slot> { slots.filter(slot => slot.theme is 
 
 fn score_in(words: WordList, slot: Slot, fill: [Letter]) -> Score {
   words.score(puzzle.entry(slot, fill)) else panic("a checked fill has only listed words")
+}
+
+// A word's score as a solver is told it. It can't tell the theme from the rest, but an entry with
+// the top score never decides whether a goal is met.
+pub fn score_for_solver(puzzle: Puzzle, word: Word) -> Score {
+  if puzzle.slots.any(slot => slot.theme is some(theme) and theme.word == word) { return top_score }
+  puzzle.words.score(word) else panic("a board has only theme entries and listed words")
 }
 
 // The goal that just the better fills meet.

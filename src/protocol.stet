@@ -1,11 +1,12 @@
 // The lines that a solver is sent and the lines that it answers with. SOLVERS.md describes them.
+import ./goal { Goal }
 import ./grid { Square }
 import ./hebrew { Letter, Word }
 import ./letter_set { LetterSet }
 import ./narrowing
 import ./puzzle { Fill, Puzzle, is_fill }
 import ./region { Limit, Region, is_within }
-import ./word_list { BadLine }
+import ./word_list { BadLine, Score, read_score }
 
 // The whole puzzle, which is the same in every job. So a dead end from one job holds in the others.
 pub data Board {
@@ -21,6 +22,9 @@ pub data Job {
   earlier_fills: List<List<Word>> = [],  // The entries of each.
   piece: Region = Region {},
   dead_ends: List<Region> = [],
+  // Only the built-in solver is sent the rest, since an outside one may refuse a line that's new.
+  scores: List<Score> = [],  // One for each of the board's words, if there's a goal.
+  goal: Goal = [],
 }
 
 pub type Reply = fill(Fill) | no_fill | dead_end(Region) | stuck(slot: Size, count: u32)
@@ -70,6 +74,10 @@ pub fn Job.write(self) -> Text {
 
   text.add("piece{write_limits(@piece)}\n")
   for dead_end in @dead_ends { text.add("dead{write_limits(dead_end)}\n") }
+  if not @goal.is_empty() {
+    text.add("scores{write_numbers(@scores)}\ngoal{write_numbers(@goal)}\n")
+  }
+
   text + "end\n"
 }
 
@@ -83,6 +91,12 @@ pub fn Reply.write(self) -> Text {
 }
 
 fn write_letters(letters: LetterSet) -> Text { hebrew.write(letters.iter().list()) }
+
+fn write_numbers<T: Shown>(numbers: [T]) -> Text {
+  var text = ""
+  for number in numbers { text.add(" {number}") }
+  text
+}
 
 fn write_limits(region: Region) -> Text {
   region.limits.map(limit => " {limit.square}={write_letters(limit.letters)}").join("")
@@ -120,6 +134,9 @@ fn read_job_line(line: Str, edit board: Board, edit job: Job) -> Understood? {
     ["unlike", ..] => job.earlier_fills.push(try read_all(fields[1..], read_word))
     ["piece", ..] => job.piece = try read_region(fields[1..], square_count)
     ["dead", ..] => job.dead_ends.push(try read_region(fields[1..], square_count))
+    ["scores", ..] => job.scores = try read_all(fields[1..], read_score)
+    ["goal", ..] if fields.size - 1 <= board.slots.size =>
+      job.goal = try read_all(fields[1..], field => field.to_int())
     else => return none
   }
 

@@ -14,6 +14,8 @@ const sample_job = """
   unlike אג
   piece 0=אב
   dead 0=א 1=ג
+  scores 0 100
+  goal 101
   end
 
   """
@@ -107,7 +109,18 @@ test "a job that was cut short is refused" {
 }
 
 test "a job can't name a square that it doesn't have, or have one twice in a slot" {
-  line = each("slot 0 2", "slot 0 0", "slot", "piece 2=א", "dead -1=א", "differ -1", "word ab", "")
+  line = each(
+    "slot 0 2",
+    "slot 0 0",
+    "slot",
+    "piece 2=א",
+    "dead -1=א",
+    "differ -1",
+    "word ab",
+    "",
+    "scores 101",
+    "goal 1",
+  )
   expect read_job("square א\nsquare ב\n{line}\nend\n") fails BadLine { number: 3, .. }
 }
 

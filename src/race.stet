@@ -5,12 +5,14 @@ import exec
 import streams
 import system
 import tasks
+import ./goal
 import ./hebrew { Letter }
 import ./pool { Pool, SolverId }
 import ./protocol { Board, Job, Reply, is_board_fill }
 import ./puzzle { Fill, Puzzle, are_entries, is_fill }
 import ./region { Region }
 import ./search { DeadEnd, Piece, Search, is_open }
+import ./word_list { Score }
 
 pub data Plan {
   fills: Int,                   // How many to look for.
@@ -40,6 +42,7 @@ type Race {
   plan: Plan,
   search: Search,
   board: Text,
+  scores: List<Score>,  // Those of the board's words, unless every fill of it meets the goal.
   processes: Children<JobId>,
   running: Map<JobId, Running> = Map(),  // Nothing is heard from a job that has left this.
   jobs_started: Int = 0,
@@ -143,8 +146,16 @@ pub fn run<E>(
   }
 
   whole = search.pieces.first() else return search
-  board = Board.of(search.strong, whole.bounds).write()
-  var race = Race { plan, search, board, processes: Children<JobId>.new(system.no_limit) }
+  board = Board.of(search.strong, whole.bounds)
+  scores = scores_on(board, search)
+  var race = Race {
+    plan,
+    search,
+    board: board.write(),
+    scores,
+    processes: Children<JobId>.new(system.no_limit),
+  }
+
   race.make_first_pieces()
   while race.is_undecided() and race.can_go_on(pool) and not tasks.is_canceled() {
     invariant every dead_end in race.search.dead_ends { was_reported(dead_end) }
@@ -180,6 +191,11 @@ pub fn run<E>(
   race.search
 }
 
+fn scores_on(board: Board, search: Search) -> List<Score> {
+  if search.goal.size <= 1 { return [] }
+  board.words.map(word => goal.score_for_solver(search.puzzle, word))
+}
+
 fn Race.is_undecided(self) -> Bool {
   @search.fills.size < @plan.fills and not @search.pieces.is_empty()
 }
@@ -210,6 +226,7 @@ fn Race.start_jobs(edit self, edit pool: Pool) {
   spec search = old @search
   claim before start_job(job: job) {
     job.min_changes == search.min_changes
+      and (job.goal.is_empty() or job.goal == search.goal)
       and job.earlier_fills.size == search.fills.size
       and (every at, fill in search.fills {
         are_entries(job.earlier_fills[at], search.puzzle, fill)
@@ -227,12 +244,16 @@ fn Race.start_jobs(edit self, edit pool: Pool) {
     solver = pool.choose(@running.map((_, job) => job.solver)) else return
     piece =
       @search.pieces.min_by(it => @running.count((_, job) => job.piece.id == it.id)) else return
-    job = Job {
+    var job = Job {
       seed: Random.below(1 << 31),
       min_changes: @search.min_changes,
       earlier_fills: @search.fills.map(fill => @search.puzzle.entries(fill)),
       piece: piece.region,
       dead_ends: @search.dead_ends_in(piece),
+    }
+
+    if not pool.is_outside(solver) and not @scores.is_empty() {
+      (job.scores, job.goal) = (@scores, @search.goal)
     }
 
     id = @jobs_started

@@ -1,15 +1,21 @@
 // A slot's candidates as bits, so that the solver narrows 64 words at a time.
 import /src/hebrew { Letter, Word, letter_count }
 import /src/letter_set { LetterSet, all_letters, no_letters }
+import /src/word_list { Score, top_score }
 
-// The words of one size. For each block of 64 words, each position and each letter, `masks` says
-// which of those words have that letter there.
-pub type Shelf { size: Size, pub readonly words: List<Word>, masks: List<u64> }
+// The words of one size, best first. For each block of 64 words, each position and each letter,
+// `masks` says which of those words have that letter there.
+pub type Shelf { size: Size, pub readonly words: List<Word>, scores: List<Score>, masks: List<u64> }
 
-pub fn Shelf.new(size: Size, all_words: [Word]) -> Shelf {
+// A word that has no score counts as one of the best.
+pub fn Shelf.new(size: Size, all_words: [Word], all_scores: [Score] = []) -> Shelf {
   // In order, the words that begin alike share a few blocks.
-  var words = all_words.filter(word => word.size == size).sorted()
-  words.dedup()
+  var order = List.filled_by(all_words.size, at => at).filter(at => all_words[at].size == size)
+  order.sort_by(at => all_words[at][..])
+  order.dedup_by(at => all_words[at][..])
+  order.sort_by_int(at => -(all_scores.get(at) else top_score))
+  words = order.map(at => copy all_words[at])
+  scores = order.map(at => Score(all_scores.get(at) else top_score))
 
   var masks = List.filled(words.size.ceil_div(64) * size * letter_count, u64(0))
   for index, word in words {
@@ -18,7 +24,7 @@ pub fn Shelf.new(size: Size, all_words: [Word]) -> Shelf {
     }
   }
 
-  Shelf { size, words, masks }
+  Shelf { size, words, scores, masks }
 }
 
 inline fn Shelf.masks_at(self, block: Block, at: Int) -> [u64] {
@@ -53,6 +59,27 @@ pub fn Candidates.narrowed(self, shelf: Shelf, take pattern: List<LetterSet>) ->
 
   for at, edit letters in pattern { letters = letters_used(shelf, blocks, at, letters) }
   Candidates { count: blocks.sum(block => block.bits.count_ones()), blocks, letters: pattern }
+}
+
+// Leaves out the candidates that score under `floor`. Their letters stay until the next narrowing.
+pub fn Candidates.at_least(self, shelf: Shelf, floor: Int) -> Candidates {
+  end = shelf.scores.partition_point(score => score >= floor)
+  var blocks = @blocks.filter(block => block.index * 64 + block.bits.trailing_zeros() < end)
+  if edit blocks.last() is some(last) and last.index == end / 64 {
+    last.bits &= (u64(1) << (end % 64)) - 1
+  }
+
+  Candidates { count: blocks.sum(block => block.bits.count_ones()), blocks, letters: @letters }
+}
+
+// This and the next need a candidate.
+pub fn Candidates.best_score(self, shelf: Shelf) -> Score {
+  shelf.scores[@blocks[0].index * 64 + @blocks[0].bits.trailing_zeros()]
+}
+
+pub fn Candidates.worst_score(self, shelf: Shelf) -> Score {
+  last = @blocks[@blocks.size - 1]
+  shelf.scores[last.index * 64 + 63 - last.bits.leading_zeros()]
 }
 
 fn keep_fitting(shelf: Shelf, edit blocks: List<Block>, at: Int, had: LetterSet, has: LetterSet) {

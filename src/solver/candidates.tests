@@ -6,6 +6,18 @@ fn random_word(edit rng: random.Rng, size: Size) -> Word {
   word
 }
 
+test "a floor leaves just the words that score as much" (scores: List<Score>, floor: Score) {
+  words = List.filled_by(scores.size * 5, n => List.filled_by(4, at => Letter(n / 22.pow(at) % 22)))
+  all_scores = scores.flat_map(score => List.filled(5, score))
+  shelf = Shelf.new(4, words, all_scores)
+  strong = shelf.every_word().at_least(shelf, floor)
+  plain = all_scores.filter(score => score >= floor)
+  expect strong.count == plain.size
+  if not plain.is_empty() {
+    expect strong.best_score(shelf) == plain.max() and strong.worst_score(shelf) == plain.min()
+  }
+}
+
 test "narrowing agrees with filtering a plain list" (seed: u32, word_count: u8) {
   var rng = random.new(seed), words = List<Word>()
   for _ in 0..Int(word_count) * 2 { words.push(random_word(edit rng, 4)) }

@@ -1,7 +1,10 @@
+import /src/goal
 import /src/hebrew { Word }
 import /src/narrowing
 import /src/puzzle { Fill, Puzzle }
-import /src/samples { Sample, letters, limit, model_changes, puzzle_of }
+import /src/samples {
+  Sample, ScoredSample, letters, limit, model_changes, model_is_better, puzzle_of,
+}
 
 fn board_of(small: Puzzle) -> Board? {
   :open(bounds) = narrowing.narrow(small, Region {}) else return none
@@ -139,6 +142,66 @@ test "on a grid that takes restarts, shared dead ends hide no fill" (seed: u32) 
     piece = if round == 5 { Region {} } else { random_region(edit rng, 16, 7) }
     for reply in checked_replies(board, Job { seed: round, piece, dead_ends }, fills) {
       if reply is :dead_end(dead_end) { dead_ends.push(dead_end) }
+    }
+  }
+}
+
+// Asks for ever better fills in drawn pieces, and then in the whole, until there are none.
+fn climb(scored: Puzzle, fills: [Fill], scores_of: fn(Fill) -> List<Int>, edit rng: random.Rng) {
+  board = board_of(scored) else return
+  var job = Job { scores: board.words.map(word => goal.score_for_solver(scored, word)) }
+  var wanted = copy fills
+  while not wanted.is_empty() or job.seed < 8 {
+    job.seed += 1
+    job.piece = if job.seed % 4 == 0 {
+      Region {}
+    } else {
+      random_region(edit rng, scored.square_count, 4)
+    }
+
+    for reply in checked_replies(board, job, wanted) {
+      if reply is :dead_end(dead_end) { job.dead_ends.push(dead_end) }
+      if reply is :fill(found) {
+        job.goal = goal.beating(goal.scores(scored, found))
+        wanted.retain(fill => model_is_better(scores_of(fill), scores_of(found)))
+      }
+    }
+  }
+}
+
+test "given a goal, the solver agrees with trying every fill" (sample: ScoredSample, seed: u32) {
+  var rng = random.new(seed)
+  climb(sample.puzzle(), sample.plain.all_fills(), fill => sample.scores_of(fill), edit rng)
+}
+
+test "on a grid that takes restarts, no dead end hides a better fill" {
+  var rng = random.new(each(0..8))
+  words = random_words(edit rng, 44, 4, 4)
+  (block, fills) = block_of(words)
+  expect fills.size > 50
+  for levels in [2, 3, 5, 8, 30, 100] {
+    scores = Map.of(words, word => (copy word, 100 - rng.below(levels)))
+    lines = scores.map((word, score) => "{hebrew.write(word)};{score}")
+    scored = puzzle_of("....\n".repeat(4), lines.join(" "))
+    climb(scored, fills, fill => block.entries(fill).map(word => scores[word]), edit rng)
+  }
+}
+
+test "a dead end names the limits that made other entries weak" {
+  var rng = random.new(each(0..40))
+  words = samples.sequences(2) + random_words(edit rng, 14, 3, 3)
+  lines = words.map(word => "{hebrew.write(word)};{rng.between(1, 4)}")
+  scored = puzzle_of("...#..\n.##.##\n###.##", lines.join(" "))
+  board = board_of(scored) else panic("it has fills")
+  fills = samples.sequences(8).filter(fill => scored.accepts(fill))
+  scores = Map.of(fills, fill => (copy fill, goal.scores(scored, fill)))
+  var job = Job { scores: board.words.map(word => goal.score_for_solver(scored, word)) }
+  for _ in 0..10 {
+    job.goal = goal.beating(scores[fills[rng.below(fills.size)]])
+    wanted = fills.filter(fill => scores[fill] >= job.goal)
+    for _ in 0..30 {
+      (job.seed, job.piece) = (rng.below(1000), loose_region(edit rng, 8))
+      _ = checked_replies(board, job, wanted)
     }
   }
 }

@@ -1,17 +1,21 @@
 // The built-in solver's partly filled grid, which works out what follows from each assumption.
+import /src/goal { Goal }
 import /src/grid { Square }
 import /src/hebrew { Letter, Word, letter_count }
 import /src/protocol { Board, Job }
 import /src/region { Limit, Region }
 import ./candidates { Candidates, Shelf }
 import ./dead_ends { DeadEnds }
-import ./trail { Contradiction, Trail }
+import ./trail { Cause, Contradiction, Trail }
 
 // A position in a slot.
 pub data Place { slot: Int, at: Int }
 
 // A state that `undo_to` can return to.
 pub type Mark { change_count: Int, replaced_count: Int }
+
+// What a slot had before it was narrowed, for undoing.
+type Replaced { slot: Int, candidates: Candidates, floor_reason: Frozen<Region>? }
 
 pub type State {
   pub readonly slots: List<List<Square>>,
@@ -23,15 +27,17 @@ pub type State {
   dead_ends: DeadEnds,
   earlier_fills: List<Set<Word>>,
   min_changes: Size,
-  replaced: List<(Int, Candidates)> = [],  // What slots had before they were narrowed, for undoing.
-  followed: Int = 0,                       // How many of the trail's changes have been followed up.
+  goal: Goal,
+  floor_reasons: List<Frozen<Region>?>,  // Why each slot has lost its weakest words, if it has.
+  replaced: List<Replaced> = [],
+  followed: Int = 0,  // How many of the trail's changes have been followed up.
 }
 
 pub fn State.new(board: Board, job: Job) -> State {
   var shelves = Map<Size, Shelf>(), places = List.filled(board.squares.size, List<Place>())
   for slot, squares in board.slots {
     if not shelves.has(squares.size) {
-      shelves[squares.size] = Shelf.new(squares.size, board.words)
+      shelves[squares.size] = Shelf.new(squares.size, board.words, job.scores)
     }
 
     for at, square in squares { places[square].push(Place { slot, at }) }
@@ -47,6 +53,8 @@ pub fn State.new(board: Board, job: Job) -> State {
     dead_ends: DeadEnds.new(board.squares.size),
     earlier_fills: job.earlier_fills.map(entries => Set.of(entries)),
     min_changes: job.min_changes,
+    goal: job.goal,
+    floor_reasons: List.filled(board.slots.size, none),
   }
 }
 
@@ -84,8 +92,9 @@ pub fn State.mark(self) -> Mark {
 pub fn State.undo_to(edit self, mark: Mark) {
   @trail.undo_to(mark.change_count)
   @followed = mark.change_count
-  while @replaced.size > mark.replaced_count and @replaced.pop() is some((slot, earlier)) {
-    @candidates[slot] = earlier
+  while @replaced.size > mark.replaced_count and @replaced.pop() is some(earlier) {
+    @candidates[earlier.slot] = earlier.candidates
+    @floor_reasons[earlier.slot] = earlier.floor_reason
   }
 }
 
@@ -95,6 +104,14 @@ pub fn State.letter_counts(self, place: Place) -> [Int; letter_count] {
 }
 
 fn State.follow_changes(edit self) {
+  loop {
+    @follow_letters()
+    @raise_floors()
+    if @followed == @trail.changes.size { return }
+  }
+}
+
+fn State.follow_letters(edit self) {
   while @followed < @trail.changes.size {
     square = @trail.changes[@followed].limit.square
     @followed += 1
@@ -106,16 +123,55 @@ fn State.follow_changes(edit self) {
   }
 }
 
+// The goal allows only so many weak entries. Once that many slots have nothing better left, the
+// others have to do without words that are as weak.
+fn State.raise_floors(edit self) {
+  if @goal.is_empty() { return }
+  best = List.filled_by(@slots.size, slot => @candidates[slot].best_score(@shelf_of(slot)))
+  weakest_first = List.filled_by(@slots.size, slot => slot).sorted_by(slot => best[slot])
+  var matched = 0
+  while matched < @goal.size - 1 and best[weakest_first[matched]] == @goal[matched] { matched += 1 }
+  if best[weakest_first[matched]] < @goal[matched] { fail @blame(weakest_first[..matched + 1]) }
+
+  for at, slot in weakest_first {
+    floor = @goal[min(at, matched)]
+    if @candidates[slot].worst_score(@shelf_of(slot)) >= floor { continue }
+    weaker = weakest_first[..@goal.partition_point(score => score < floor)]
+    strong = @candidates[slot].at_least(@shelf_of(slot), floor)
+    @replace_candidates(slot, strong)
+    @floor_reasons[slot] = Frozen.of(@letters_in(weaker))
+    @narrow(slot)
+  }
+}
+
+fn State.shelf_of(self, slot: Int) -> read Shelf { @shelves[@slots[slot].size] }
+
 fn State.narrow(edit self, slot: Int) {
   pattern = @slots[slot].map(square => @trail.letters[square])
   left = @candidates[slot].narrowed(@shelves[pattern.size], pattern)
-  if left.count == 0 { fail @blame([slot]) }
-  for at, square in @slots[slot] {
-    @trail.impose(Limit { square, letters: left.letters[at] }, :narrowed(slot))
+  if left.count == 0 {
+    var contradiction = @blame([slot])
+    if @floor_reasons[slot] is some(reason) { contradiction.state.limits.extend(reason.limits) }
+    fail contradiction
   }
 
-  @replaced.push((slot, replace(edit @candidates[slot], left)))
+  cause: Cause = if @floor_reasons[slot] is some(it) {
+    :outscored(slot, it)
+  } else {
+    :narrowed(slot)
+  }
+
+  for at, square in @slots[slot] {
+    @trail.impose(Limit { square, letters: left.letters[at] }, copy cause)
+  }
+
+  @replace_candidates(slot, left)
   if @clash_with(slot) is some(slots) { fail @blame(slots) }
+}
+
+fn State.replace_candidates(edit self, slot: Int, take left: Candidates) {
+  candidates = replace(edit @candidates[slot], left)
+  @replaced.push(Replaced { slot, candidates, floor_reason: @floor_reasons[slot] })
 }
 
 // The slot's word, once it has only one candidate.
@@ -148,5 +204,9 @@ fn State.clash_with(self, slot: Int) -> List<Int>? {
 
 fn State.blame(edit self, slots: [Int]) -> Contradiction {
   for slot in slots { @stuck_counts[slot] += 1 }
-  Contradiction { state: @trail.state_of(slots.flat_map(slot => @slots[slot])) }
+  Contradiction { state: @letters_in(slots) }
+}
+
+fn State.letters_in(self, slots: [Int]) -> Region {
+  @trail.state_of(slots.flat_map(slot => @slots[slot]))
 }

@@ -8,6 +8,8 @@ pub type Cause =
   | assumed                  // It's a limit of the piece, or a guess.
   | narrowed(slot: Int)      // No candidate of this slot had the other letters.
   | avoided(Frozen<Region>)  // The other letters would have completed this dead end.
+  // Only words that are too weak had the other letters, given the weak entries that this implies.
+  | outscored(slot: Int, reason: Frozen<Region>)
 
 // Limits that all hold now, and that no fill meets.
 pub data Contradiction { state: Region }
@@ -58,8 +60,10 @@ pub fn Trail.explain(self, state: Region, slots: [List<Square>]) -> Region {
         unexplained[limit.square] = unexplained[limit.square].intersection(limit.letters)
         assumptions.push(limit)
       }
-      :narrowed(slot) => for square in slots[slot] {
-        if square != limit.square { unexplained[square] = all_letters }
+      :narrowed(slot) => ask_about_others(edit unexplained, slots[slot], limit.square)
+      :outscored(slot, reason) => {
+        ask_about_others(edit unexplained, slots[slot], limit.square)
+        for other in reason.limits { ask_why(edit unexplained, other) }
       }
       :avoided(dead_end) => for other in dead_end.limits {
         if other.square != limit.square or before.is_within(other.letters) {
@@ -71,6 +75,12 @@ pub fn Trail.explain(self, state: Region, slots: [List<Square>]) -> Region {
 
   assumptions.reverse()
   Region { limits: assumptions }
+}
+
+fn ask_about_others(edit unexplained: [LetterSet], slot: [Square], narrowed: Square) {
+  for square in slot {
+    if square != narrowed { unexplained[square] = all_letters }
+  }
 }
 
 fn ask_why(edit unexplained: [LetterSet], limit: Limit) {
