@@ -6,7 +6,7 @@ import ./pool { Pool }
 import ./puzzle { Fill }
 import ./race { Plan }
 import ./ranking { Ranking }
-import ./schedule { Ending, Schedule }
+import ./schedule { Ending, Schedule, Task }
 import ./search { Search }
 import ./second_look
 import ./session { Interruption }
@@ -51,22 +51,23 @@ pub fn run(
     }
 
     turn = turns.next(open, scores)
-    (rank, wanted, aim): (Size, Int, Goal) = match turn.task {
-      :find => (fills.size, plan.fills, [])
-      :beat(rank) => (rank, rank + 1, goals[rank])
-      :lift(rank, lowest) => (rank, rank + 1, [lowest])
+    (rank, aim): (Size, Goal) = match turn.task {
+      :find => (fills.size, [])
+      :beat(rank) => (rank, goals[rank])
+      :lift(rank, lowest) => (rank, [lowest])
     }
 
     times_caught = pool.times_caught
+    turn_plan = plan_for(turn.task, fills, plan)
     question = Search.new(copy first.puzzle, first.min_changes, plan.piece_time, aim, fills[..rank])
     search = tasks.limit_waits(min(turn.time, deadline - Clock.monotonic()), () => {
-      race.run(question, Plan { ..plan, fills: wanted }, edit pool, found => {
+      race.run(question, turn_plan, edit pool, found => {
         record(edit ranking, found[found.size - 1], on_best)
       })
     })
 
     for fill in search.spares { record(edit ranking, fill, on_best) }
-    turns.note(turn.task, Clock.monotonic() - started, ending_of(search, wanted))
+    turns.note(turn.task, Clock.monotonic() - started, ending_of(search, turn_plan.fills))
 
     // A lift that's ruled out only steers the schedule, so no verdict rests on it.
     if search.pieces.is_empty() and turn.task is not :lift(_, _) {
@@ -83,6 +84,20 @@ pub fn run(
     if pool.times_caught > times_caught {
       answers.clear()
       turns.reopen()
+    }
+  }
+}
+
+// Solvers start from the fill that's to be improved, or from the one before it. Only one piece of a
+// split has that fill, so a lift, which is after a fill and not a verdict, begins with no split.
+fn plan_for(task: Task, fills: [Fill], plan: Plan) -> Plan {
+  match task {
+    :find => plan
+    :beat(rank) | :lift(rank, _) => Plan {
+      ..plan,
+      fills: rank + 1,
+      is_split_first: task is :beat(_),
+      near: fills[max(rank - 1, 0)..rank + 1],
     }
   }
 }

@@ -125,7 +125,7 @@ fn fill(grid_file: cli.File, words_file: cli.File, options: Options) -> Exit {
 
   var solvers = Pool.new(programs(options.solver))
   started = Clock.monotonic()
-  first_plan = if words.has_scores { Plan { ..plan, fills: 1 } } else { plan }
+  first_plan = Plan { ..plan, fills: if words.has_scores { 1 } else { plan.fills } }
   outcome = session.run(search, first_plan, deadline, edit solvers, fills => {
     if not words.has_scores {
       print(report.fill_text(grid, words, fills.size, fills[fills.size - 1]))

@@ -25,6 +25,7 @@ pub data Job {
   // Only the built-in solver is sent the rest, since an outside one may refuse a line that's new.
   scores: List<Score> = [],  // One for each of the board's words, if there's a goal.
   goal: Goal = [],
+  near: Fill = [],  // A good fill to start from, if there is one.
 }
 
 pub type Reply = fill(Fill) | no_fill | dead_end(Region) | stuck(slot: Size, count: u32)
@@ -78,6 +79,7 @@ pub fn Job.write(self) -> Text {
     text.add("scores{write_numbers(@scores)}\ngoal{write_numbers(@goal)}\n")
   }
 
+  if not @near.is_empty() { text.add("near {hebrew.write(@near)}\n") }
   text + "end\n"
 }
 
@@ -134,6 +136,7 @@ fn read_job_line(line: Str, edit board: Board, edit job: Job) -> Understood? {
     ["unlike", ..] => job.earlier_fills.push(try read_all(fields[1..], read_word))
     ["piece", ..] => job.piece = try read_region(fields[1..], square_count)
     ["dead", ..] => job.dead_ends.push(try read_region(fields[1..], square_count))
+    ["near", letters] if letters.char_count() == square_count => job.near = try read_word(letters)
     ["scores", ..] => job.scores = try read_all(fields[1..], read_score)
     ["goal", ..] if fields.size - 1 <= board.slots.size =>
       job.goal = try read_all(fields[1..], field => field.to_int())

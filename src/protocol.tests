@@ -16,6 +16,7 @@ const sample_job = """
   dead 0=א 1=ג
   scores 0 100
   goal 101
+  near בג
   end
 
   """
@@ -120,6 +121,7 @@ test "a job can't name a square that it doesn't have, or have one twice in a slo
     "",
     "scores 101",
     "goal 1",
+    "near א",
   )
   expect read_job("square א\nsquare ב\n{line}\nend\n") fails BadLine { number: 3, .. }
 }

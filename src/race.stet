@@ -19,6 +19,8 @@ pub data Plan {
   jobs: Int,                    // How many solvers run at once.
   piece_time: Duration,         // The time limit of the first pieces.
   is_single_job: Bool = false,  // Whether to give up once the first job has ended.
+  is_split_first: Bool = true,  // Whether to begin with a piece for each job, or with one for all.
+  near: List<Fill> = [],        // Good fills for the built-in solver to start from.
 }
 
 // That's room for a dead end that lists every letter in each square of a 100 by 100 grid.
@@ -213,6 +215,7 @@ fn Race.time_to_next_deadline(self) -> Duration {
 fn Race.make_first_pieces(edit self) {
   claim @search.dead_ends == (old @search).dead_ends and @search.fills == (old @search).fills
 
+  if not @plan.is_split_first { return }
   for _ in 1..@plan.jobs {
     if not tasks.yield_now() { return }
     oldest = @search.pieces.first()?.id else return
@@ -252,9 +255,7 @@ fn Race.start_jobs(edit self, edit pool: Pool) {
       dead_ends: @search.dead_ends_in(piece),
     }
 
-    if not pool.is_outside(solver) and not @scores.is_empty() {
-      (job.scores, job.goal) = (@scores, @search.goal)
-    }
+    if not pool.is_outside(solver) { @advise(edit job) }
 
     id = @jobs_started
     @jobs_started += 1
@@ -266,6 +267,14 @@ fn Race.start_jobs(edit self, edit pool: Pool) {
       deadline: Clock.monotonic() + piece.time_limit,
       lines: streams.LineReader.new_fail_fast(max_line_bytes + 1),  // It counts the newline.
     }
+  }
+}
+
+// One job in four starts from no fill, in case they're all bad places to look.
+fn Race.advise(self, edit job: Job) {
+  if not @scores.is_empty() { (job.scores, job.goal) = (@scores, @search.goal) }
+  if not @plan.near.is_empty() and Random.below(4) > 0 {
+    job.near = @plan.near[Random.below(@plan.near.size)]
   }
 }
 

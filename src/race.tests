@@ -228,3 +228,12 @@ test "a fill that's no better isn't a fault, and its piece is split" {
   expect search.pieces.map(piece => piece.time_limit) == [10s, 10s]
   expect Exec.stdin_of(0).contains("\nword אג\n") and not Exec.stdin_of(0).contains("\nword אב\n")
 }
+
+test "unless the plan splits first, every job begins on the whole puzzle" {
+  Exec.register("/proc/self/exe", Script { steps: [:read_to_end, :sleep(24h)] })
+  var solvers = Pool.new([:built_in])
+  plan = Plan { fills: 1, jobs: 3, piece_time: 10s, is_split_first: false }
+  search = Search.new(puzzle_of("..", "אב אג אד"), 1, 10s)
+  _ = tasks.limit_waits(5s, () => run(search, plan, edit solvers, _ => {}))
+  for at in 0..3 { expect Exec.stdin_of(at).ends_with("\npiece\nend\n") }
+}

@@ -12,6 +12,9 @@ pub data Turn { task: Task, time: Duration }
 
 pub type Ending = found | ruled_out | undecided
 
+// A fill's lowest score matters most, so lifting the weakest fill gets as long as this many tasks.
+const weakest_lift_shares = 8
+
 pub type Schedule {
   levels: List<Score>,  // The scores that the list has, from the lowest up.
   shortest_turn: Duration,
@@ -30,8 +33,8 @@ pub fn Schedule.new(
 }
 
 // Takes the ranks that are open, and each fill's sorted scores. Missing fills get half of the time.
-// Of the rest, a lift that hasn't been tried comes first, and the other tasks get even shares. Each
-// turn starts afresh, so it's longer than all of the task's earlier ones together.
+// Of the rest, a lift that hasn't been tried comes first, and the other tasks get their shares.
+// Each turn starts afresh, so it's longer than all of the task's earlier ones together.
 pub fn Schedule.next(self, open: [Size], scores: [List<Int>]) -> Turn {
   var tasks = List<Task>()
   for rank in open {
@@ -49,7 +52,9 @@ pub fn Schedule.next(self, open: [Size], scores: [List<Int>]) -> Turn {
     return Turn { task, time: @shortest_turn }
   }
 
-  task = tasks.min_by(it => @spent_on(it)) else panic("there's a task")
+  weakest = tasks.last_where(it => it is :lift(_, _))
+  task = tasks.min_by(it => @spent_on(it) / if it == weakest { weakest_lift_shares } else { 1 })
+    else panic("there's a task")
   is_last = tasks.size == 1 and open.size == 1
   Turn { task, time: if is_last { forever } else { @shortest_turn + @spent_on(task) } }
 }

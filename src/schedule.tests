@@ -38,14 +38,17 @@ test "the last task isn't interrupted" {
   expect with_levels([50]).next([1], [[50]]) == Turn { task: :find, time: forever }
 }
 
-test "a lift aims at the top, then halves the gap, and then takes turns with the other tasks" {
-  expect turns_in_vain([10, 20, 30, 40, 50, 60], [0], [[10, 60]], 6) == [
+test "a lift aims at the top, then halves the gap, and then gets most of the time" {
+  expect turns_in_vain([10, 20, 30, 40, 50, 60], [0], [[10, 60]], 9) == [
     (:lift(0, 60), 2s),
     (:lift(0, 40), 2s),
     (:lift(0, 30), 2s),
     (:lift(0, 20), 2s),
     (:beat(0), 2s),
     (:lift(0, 20), 4s),
+    (:lift(0, 20), 8s),
+    (:lift(0, 20), 16s),
+    (:beat(0), 4s),
   ]
 }
 

@@ -7,6 +7,7 @@ import /src/hebrew { Letter, letter_count }
 import /src/letter_set { LetterSet }
 import /src/protocol { Board, Job, Reply }
 import /src/region { Limit, Region }
+import ./guide { Guide }
 import ./state { Mark, State }
 import ./trail { Contradiction }
 
@@ -15,6 +16,7 @@ type Guess { limit: Limit, before: Mark }
 type Solver {
   state: State,
   rng: random.Rng,
+  guide: Guide?,
   guesses: List<Guess> = [],
   // The dead ends that rule out letters now, each with the number of guesses that it comes after.
   learned: List<(Int, Region)> = [],
@@ -28,6 +30,7 @@ pub fn solve<E>(board: Board, job: Job, send: fn(Reply) fails E) {
   var solver = Solver {
     state: State.new(board, job),
     rng: random.new(job.seed),
+    guide: if job.near.is_empty() { none } else { Guide.new(job.near) },
     reported_stuck: List.filled(board.slots.size, 0),
   }
 
@@ -62,14 +65,20 @@ fn Solver.search<E>(edit self, job: Job, send: fn(Reply) fails E) {
 
     if contradictions == restart_after {
       @restart(send)
-      (restart_after, contradictions) = (restart_after * 3 / 2, 0)
+      (restart_after, contradictions) = (@next_interval(restart_after), 0)
     }
   }
+}
+
+// With a guide a restart loses little, so they can come much more often.
+fn Solver.next_interval(self, last: Int) -> Int {
+  if @guide is none { last * 3 / 2 } else { last + last / 50 + 10 }
 }
 
 fn Solver.restart<E>(edit self, send: fn(Reply) fails E) {
   if @guesses.first() is some(guess) { @state.undo_to(guess.before) }
   @guesses.clear()
+  if edit @guide is some(guide) { guide.loosen() }
   @report_stuck(send)
   for (_, dead_end) in replace(edit @learned, []) {
     send(:dead_end(dead_end))
@@ -130,6 +139,11 @@ fn Solver.trouble_at(self, square: Square) -> F64 {
 
 // Favors the letters that leave the most words, with enough chance that seeds give different fills.
 fn Solver.choose_letter(edit self, square: Square) -> Letter {
+  if edit @guide is some(guide) {
+    guide.follow(@state.trail.letters)
+    if guide.letter(square, @state.trail.letters[square]) is some(letter) { return letter }
+  }
+
   var ways = [1.0; letter_count]
   for place in @state.places[square] {
     for letter, count in @state.letter_counts(place) { ways[letter] *= F64(count) }

@@ -163,6 +163,7 @@ fn climb(scored: Puzzle, fills: [Fill], scores_of: fn(Fill) -> List<Int>, edit r
       if reply is :dead_end(dead_end) { job.dead_ends.push(dead_end) }
       if reply is :fill(found) {
         job.goal = goal.beating(goal.scores(scored, found))
+        job.near = if rng.below(2) == 0 { found } else { [] }
         wanted.retain(fill => model_is_better(scores_of(fill), scores_of(found)))
       }
     }
@@ -273,6 +274,12 @@ test "a fill that's hidden among other words is never ruled out" {
 test "different seeds give different fills" {
   board = board_of(puzzle_of("..", "אב אג בא גא")) else panic("it has fills")
   expect Set.of(List.filled_by(20, seed => replies_to(board, Job { seed })[0].write())).size > 1
+}
+
+test "the solver keeps what it can of the fill that it starts from" {
+  board = board_of(puzzle_of("..#...", "אב אג בא גא אאא בבב גגג")) else panic("it has fills")
+  job = Job { seed: each(0..8), near: letters("גא בבב"), piece: Region { limits: [limit(2, "ג")] } }
+  expect replies_to(board, job) == [:fill(letters("גא גגג"))]
 }
 
 test "a dead end that the job lists is steered clear of" {
