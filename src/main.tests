@@ -891,6 +891,49 @@ test "with scores and no fill, the ending is the usual one" with scenarios {
   })
 }
 
+test "solvers that know nothing of scores find the best fills too" (
+  sample: ScoredSample,
+  differ: Percent,
+  jobs: Jobs,
+) with scenarios {
+  files: [(Str, [u8])] = [
+    ("grid", sample.plain.shape.text),
+    ("words", sample.lines().replace(" ", "\n")),
+  ]
+
+  scenarios.run(
+    main,
+    autostart: false,
+    files: files,
+    other_programs: name => old_solver(name),
+    () => {
+      others = ["", "--solver built-in"][differ % 2]
+      result = run_command("fill grid words --differ {differ} --jobs {jobs} --solver old {others}")
+      expect better_choices(sample, differ, result.stdout).is_empty()
+      expect result.exit_code == 1 or result.stdout.ends_with(each_is_best)
+      expect not result.stderr.contains("solver")
+    },
+  )
+}
+
+// As `old`, it refuses any line that solvers weren't sent before there were scores.
+fn old_solver(program: Str) -> u8 {
+  if program != "old" { return main() }
+  known = ["square", "slot", "word", "seed", "differ", "unlike", "piece", "dead", "end"]
+  {
+    input = io.read_stdin().utf8_lossy()
+    if not input.lines().all(line => known.has(line.cut(' ').0)) { return 2 }
+    (board, job) = protocol.read_job(input)
+    solver.solve(board, protocol.Job { ..job, dead_ends: [] }, reply => {
+      if reply is :fill(_) | :no_fill { io.write_stdout(reply.write()) }
+    })
+  } catch _ {
+    return 1
+  }
+
+  0
+}
+
 test "a solver can't pass a fill off as the best" with scenarios {
   with_puzzle("..", "אב;20 אג;60", () => {
     Exec.register_once("liar", answer("fill אב"))

@@ -245,8 +245,7 @@ fn Race.start_jobs(edit self, edit pool: Pool) {
 
   while @running.size < @plan.jobs and not tasks.is_canceled() {
     solver = pool.choose(@running.map((_, job) => job.solver)) else return
-    piece =
-      @search.pieces.min_by(it => @running.count((_, job) => job.piece.id == it.id)) else return
+    piece = @piece_for(pool.is_outside(solver)) else return
     var job = Job {
       seed: Random.below(1 << 31),
       min_changes: @search.min_changes,
@@ -268,6 +267,15 @@ fn Race.start_jobs(edit self, edit pool: Pool) {
       lines: streams.LineReader.new_fail_fast(max_line_bytes + 1),  // It counts the newline.
     }
   }
+}
+
+// Picks the oldest of the pieces that have the fewest jobs. But a solver that isn't told the scores
+// gets on by having its pieces split, so it takes the newest, and leaves the large ones to others.
+fn Race.piece_for(self, is_outside: Bool) -> Piece? {
+  takes_newest = is_outside and not @scores.is_empty()
+  @search.pieces.min_by(it => {
+    (@running.count((_, job) => job.piece.id == it.id), if takes_newest { -Int(it.id) } else { 0 })
+  })
 }
 
 // One job in four starts from no fill, in case they're all bad places to look.
