@@ -14,10 +14,17 @@ pub type Goal = List<Int>
 
 // The scores of the entries outside the theme, from the lowest up.
 pub spec fn scores_in(puzzle: Puzzle, fill: [Letter]) -> [Int] {
-  puzzle.slots
+  slot_scores(puzzle.slots, puzzle.words, fill).sorted()
+}
+
+spec fn slot_scores(slots: [Slot], words: WordList, fill: [Letter]) -> [Int] {
+  slots
     .filter(slot => slot.theme is none)
-    .map(slot => Int(puzzle.words.score(entry_in(slot, fill)) else 0))
-    .sorted()
+    .map(slot => Int(words.score(entry_in(slot, fill)) else 0))
+}
+
+pub spec fn is_better(puzzle: Puzzle, fill: [Letter], other: [Letter]) -> Bool {
+  scores_in(puzzle, fill) > scores_in(puzzle, other)
 }
 
 pub spec fn is_wanted(puzzle: Puzzle, goal: [Int], fill: [Letter]) -> Bool {
@@ -31,6 +38,8 @@ pub fn scores(puzzle: Puzzle, fill: [Letter]) -> List<Int> {
 }
 
 pub fn scores_of(slots: [Slot], words: WordList, fill: [Letter]) -> List<Int> {
+  claim result == slot_scores(slots, words, fill).sorted()
+
   open_slots(slots).map(slot => Int(score_in(words, slot, fill))).sorted()
 }
 
@@ -49,6 +58,10 @@ pub fn score_for_solver(puzzle: Puzzle, word: Word) -> Score {
 
 // The goal that just the better fills meet.
 pub fn beating(scores: [Int]) -> Goal {
+  claim every others: [Int] {
+    if others.size == scores.size { (others >= result) == (others > scores) }
+  }
+
   highest = scores.last() else return [top_score + 1]
   scores[..scores.size - 1] + [highest + 1]
 }
@@ -60,7 +73,33 @@ pub fn without_weak_words(puzzle: Puzzle, goal: Goal) -> Puzzle {
   }
 
   lowest = goal.first() else return puzzle
-  Puzzle { ..puzzle, words: word_list.at_least(puzzle.words, lowest) }
+  strong = Puzzle { ..puzzle, words: word_list.at_least(puzzle.words, lowest) }
+  prove every fill: [Letter] {
+    if is_wanted(puzzle, goal, fill) { is_wanted(strong, goal, fill) }
+  } by {
+    keeps_wanted_fill(puzzle, strong, goal, fill)
+  }
+
+  strong
+}
+
+proof fn keeps_wanted_fill(puzzle: Puzzle, strong: Puzzle, goal: [Int], fill: [Letter]) {
+  require goal.size > 0, is_wanted(puzzle, goal, fill)
+  require strong.slots == puzzle.slots, strong.square_count == puzzle.square_count
+  require word_list.is_cut_at(strong.words, puzzle.words, goal[0])
+
+  claim is_wanted(strong, goal, fill)
+
+  unsorted = slot_scores(puzzle.slots, puzzle.words, fill)
+  prove unsorted.sorted().size > 0 and unsorted.sorted()[0] >= goal[0]
+  prove every score in unsorted { score >= goal[0] }
+  prove every slot in puzzle.slots {
+    if slot.theme is none {
+      strong.words.score(entry_in(slot, fill)) == puzzle.words.score(entry_in(slot, fill))
+    }
+  }
+
+  prove slot_scores(strong.slots, strong.words, fill) == unsorted
 }
 
 // Whether the goal would be met if each slot could have its best candidate.
@@ -69,15 +108,39 @@ pub fn is_in_reach(puzzle: Puzzle, goal: Goal, bounds: [LetterSet]) -> Bool {
     if is_wanted(puzzle, goal, fill) and is_within(fill, bounds) { result }
   }
 
-  goal.is_empty()
-    or open_slots(puzzle.slots).map(slot => best_score(puzzle, slot, bounds)).sorted() >= goal
+  if goal.is_empty() { return true }
+  best = open_slots(puzzle.slots).map(slot => narrowing.best_score(puzzle.words, slot, bounds))
+  prove every fill: [Letter] {
+    if is_wanted(puzzle, goal, fill) and is_within(fill, bounds) { best.sorted() >= goal }
+  } by {
+    raising_scores_keeps_goal(slot_scores(puzzle.slots, puzzle.words, fill), best, goal)
+  }
+
+  best.sorted() >= goal
 }
 
-fn best_score(puzzle: Puzzle, slot: Slot, bounds: [LetterSet]) -> Int {
-  var best = 0
-  narrowing.each_candidate(puzzle, slot, bounds, word => {
-    if puzzle.words.score(word) is some(score) { best = max(best, score) }
-  })
+proof fn raising_scores_keeps_goal(low: [Int], high: [Int], goal: [Int]) {
+  require low.size == high.size, every at in 0..low.size { low[at] <= high[at] }
+  require low.sorted() >= goal
 
-  best
+  claim high.sorted() >= goal
+
+  // Sorting keeps each place at least as high, since no more of `high` are under any given score.
+  prove every at in 0..low.size { low.sorted()[at] <= high.sorted()[at] } by {
+    fewer_are_low(low, high, high.sorted()[at])
+    place_by_count(low.sorted(), at, high.sorted()[at])
+    place_by_count(high.sorted(), at, high.sorted()[at])
+  }
+}
+
+proof fn fewer_are_low(low: [Int], high: [Int], score: Int) {
+  require low.size == high.size, every at in 0..low.size { low[at] <= high[at] }
+
+  claim high.count(it => it <= score) <= low.count(it => it <= score)
+}
+
+proof fn place_by_count(scores: [Int], at: Int, score: Int) {
+  require scores.is_sorted(), 0 <= at < scores.size
+
+  claim (scores[at] <= score) == (scores.count(it => it <= score) > at)
 }

@@ -1,14 +1,15 @@
 // The rest of a run for a scored list, once it has a fill. Each turn races the solvers on one
 // question: is there a fill that's better than this one, and differs enough from those before it?
 import tasks
-import ./goal { Goal, beating }
+import ./goal { Goal, beating, is_better, is_wanted }
+import ./hebrew { Letter }
 import ./pool { Pool }
-import ./puzzle { Fill }
+import ./puzzle { Fill, Puzzle, is_fill }
 import ./race { Plan }
 import ./ranking { Ranking }
 import ./schedule { Ending, Schedule, Task }
-import ./search { Search }
-import ./second_look
+import ./search { Search, are_varied, is_dead }
+import ./second_look { is_built_in_work, was_confirmed }
 import ./session { Interruption }
 
 pub data Outcome {
@@ -20,6 +21,33 @@ pub data Outcome {
 // Says that no fill meets the goal and differs enough from these fills.
 type Answer { goal: Goal, fills: List<Fill>, is_unconfirmed: Bool }
 
+// Whether the fill, if it differs enough from those before this rank, would deserve it. The rank
+// after the last is for a fill that's missing.
+spec fn deserves(puzzle: Puzzle, fill: [Letter], fills: [Fill], rank: Int) -> Bool {
+  is_fill(puzzle, fill) and (fills.get(rank) is not some(holder) or is_better(puzzle, fill, holder))
+}
+
+// Whether this search wanted the fill if it differs enough from the earlier ones, and ruled it out.
+spec fn rules_out(search: Search, first: Search, fill: [Letter], earlier: [Fill]) -> Bool {
+  identical(search.puzzle, first.puzzle)
+    and (search.fills.is_empty() or search.min_changes == first.min_changes)
+    and (every other in search.fills { earlier.has(other) })
+    and search.wants(fill)
+    and is_dead(fill, search.dead_ends)
+}
+
+spec fn is_sound(answer: Answer, first: Search) -> Bool {
+  (any race.run returned search {
+    identical(search.puzzle, first.puzzle)
+      and search.min_changes == first.min_changes
+      and search.goal == answer.goal
+      and search.fills == answer.fills
+      and search.pieces.is_empty()
+  })
+    and (answer.is_unconfirmed
+      or was_confirmed(first.puzzle, answer.goal, answer.fills, first.min_changes))
+}
+
 // Calls `on_best` with each fill that's better than any before it.
 pub fn run(
   first: Search,
@@ -29,20 +57,64 @@ pub fn run(
   edit pool: Pool,
   on_best: fn(Fill),
 ) -> Outcome {
+  claim every fill in result.fills { is_fill(first.puzzle, fill) }
+  claim are_varied(first.puzzle, result.fills, first.min_changes)
+
+  // The fills are called the best possible only if solvers ruled out every better choice.
+  claim if result.cut_short is none {
+    every rank in 0..min(result.fills.size + 1, plan.fills) {
+      every fill: [Letter] {
+        if deserves(first.puzzle, fill, result.fills, rank) {
+          any race.run returned search { rules_out(search, first, fill, result.fills[..rank]) }
+        }
+      }
+    }
+  }
+
+  // That rests on no outside solver's word, unless the outcome says so.
+  claim if result.cut_short is none and not result.is_unconfirmed {
+    every rank in 0..min(result.fills.size + 1, plan.fills) {
+      every fill: [Letter] {
+        if deserves(first.puzzle, fill, result.fills, rank) {
+          any race.run(_, _, raced, _) returned search {
+            rules_out(search, first, fill, result.fills[..rank]) and is_built_in_work(search, raced)
+          }
+        }
+      }
+    }
+  }
+
   var ranking = Ranking.new(first.puzzle, first.min_changes), answers = List<Answer>()
   var turns = schedule
   for fill in first.fills + first.spares { record(edit ranking, fill, on_best) }
   loop {
+    invariant every answer in answers { is_sound(answer, first) }
+
     fills = ranking.best(plan.fills)
-    scores = fills.map(fill => goal.scores(first.puzzle, fill))
-    goals = goals_for(scores, plan.fills)
+    goals = goals_for(first.puzzle, fills, plan.fills)
     open = ranks_without(answers, goals, fills)
     if open.is_empty() {
       confirmed = answers.filter(answer => not answer.is_unconfirmed)
-      return Outcome {
-        is_unconfirmed: not ranks_without(confirmed, goals, fills).is_empty(),
-        fills,
+      prove every answer in answers {
+        every fill: [Letter] {
+          if is_wanted(first.puzzle, answer.goal, fill) {
+            any race.run returned search { rules_out(search, first, fill, answer.fills) }
+          }
+        }
       }
+
+      prove every answer in confirmed {
+        every fill: [Letter] {
+          if is_wanted(first.puzzle, answer.goal, fill) {
+            any race.run(_, _, raced, _) returned search {
+              rules_out(search, first, fill, answer.fills) and is_built_in_work(search, raced)
+            }
+          }
+        }
+      }
+
+      if ranks_without(confirmed, goals, fills).is_empty() { return Outcome { fills } }
+      return Outcome { fills, is_unconfirmed: true }
     }
 
     started = Clock.monotonic()
@@ -50,7 +122,7 @@ pub fn run(
       return Outcome { fills, cut_short: session.interruption(pool) }
     }
 
-    turn = turns.next(open, scores)
+    turn = turns.next(open, fills.map(fill => goal.scores(first.puzzle, fill)))
     (rank, aim): (Size, Goal) = match turn.task {
       :find => (fills.size, [])
       :beat(rank) => (rank, goals[rank])
@@ -112,14 +184,31 @@ fn record(edit ranking: Ranking, fill: Fill, on_best: fn(Fill)) {
 }
 
 // What it takes to earn each rank. If there are too few fills, any at all would earn the next one.
-fn goals_for(scores: [List<Int>], wanted: Int) -> List<Goal> {
-  var goals = scores.map(it => beating(it))
-  if scores.size < wanted { goals.push([]) }
+fn goals_for(puzzle: Puzzle, fills: [Fill], wanted: Int) -> List<Goal> {
+  claim result.size == fills.size + Int(fills.size < wanted)
+  claim every rank in 0..result.size {
+    every fill: [Letter] {
+      is_wanted(puzzle, result[rank], fill) == deserves(puzzle, fill, fills, rank)
+    }
+  }
+
+  var goals = fills.map(fill => beating(goal.scores(puzzle, fill)))
+  if fills.size < wanted { goals.push([]) }
   goals
 }
 
 // The ranks that these answers leave open. An answer holds for more fills than it names.
 fn ranks_without(answers: [Answer], goals: [Goal], fills: [Fill]) -> List<Size> {
+  require goals.size <= fills.size + 1
+
+  claim if result.is_empty() {
+    every rank in 0..goals.size {
+      any answer in answers {
+        answer.goal == goals[rank] and every fill in answer.fills { fills[..rank].has(fill) }
+      }
+    }
+  }
+
   List.filled_by(goals.size, rank => Size(rank)).filter(rank => {
     not answers.any(it => it.goal == goals[rank] and it.fills.all(fill => fills[..rank].has(fill)))
   })

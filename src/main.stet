@@ -17,7 +17,7 @@ import ./schedule { Schedule }
 import ./search { Search }
 import ./session
 import ./solver/solver
-import ./word_list { BadLine, Score, WordList }
+import ./word_list { BadLine, Score, WordList, is_cut_at }
 
 // Fills a Hebrew crossword, with several solvers at once.
 type Crossfill =
@@ -80,6 +80,32 @@ fn fill(grid_file: cli.File, words_file: cli.File, options: Options) -> Exit {
     )
   }
 
+  // Fills are made from all the words that --min-score allows, and from no others.
+  claim before session.run(start, _, _, _, _) {
+    last WordList.parse returned listed and is_cut_at(start.puzzle.words, listed, options.min_score)
+  }
+
+  claim before report.fill_text(_, words, _, _) {
+    last WordList.parse returned listed and is_cut_at(words, listed, options.min_score)
+  }
+
+  // Better fills are looked for in that same puzzle, and are printed as they were chosen.
+  claim before improve.run(first, plan, _, _, _, _) {
+    plan.fills == options.fills
+      and last session.run(start, _, _, _, _) returned _
+      and identical(first.puzzle, start.puzzle)
+      and first.min_changes == start.min_changes
+  }
+
+  claim before report.fill_text(_, words, number, printed) {
+    not words.has_scores
+      or (last improve.run returned best and best.fills.get(number - 1) == printed)
+  }
+
+  claim before report.scored_summary(outcome, wanted) {
+    wanted == options.fills and last improve.run returned best and best == outcome
+  }
+
   // The search is asked for at least the share that the columnist chose.
   claim before session.run(start, _, _, _, _) {
     start.min_changes * 100 >= start.puzzle.slots.count(slot => slot.theme is none) * options.differ
@@ -108,6 +134,11 @@ fn fill(grid_file: cli.File, words_file: cli.File, options: Options) -> Exit {
         or (last print(text) returned _ and text == report.unconfirmed))
   }
 
+  claim if succeeds {
+    (every improve.run returned best { not best.is_unconfirmed })
+      or (last print(text) returned _ and text == report.unconfirmed)
+  }
+
   deadline = Clock.monotonic() + options.time
   grid = read(grid_file, text => Grid.parse(text))
   listed = Frozen.of(read(words_file, text => WordList.parse(text)))
@@ -127,6 +158,7 @@ fn fill(grid_file: cli.File, words_file: cli.File, options: Options) -> Exit {
   started = Clock.monotonic()
   first_plan = Plan { ..plan, fills: if words.has_scores { 1 } else { plan.fills } }
   outcome = session.run(search, first_plan, deadline, edit solvers, fills => {
+    prove is_fill(puzzle, fills[fills.size - 1])
     if not words.has_scores {
       print(report.fill_text(grid, words, fills.size, fills[fills.size - 1]))
     }

@@ -4,6 +4,7 @@ import ./hebrew { Letter, Word }
 import ./letter_set { LetterSet, all_letters, no_letters }
 import ./puzzle { Puzzle, entry_in, is_fill, may_hold }
 import ./region { Region, is_in, is_within }
+import ./word_list { WordList }
 
 pub type Narrowed =
   | open(List<LetterSet>)  // The letters that each square may still hold.
@@ -98,6 +99,30 @@ pub fn each_candidate(puzzle: Puzzle, slot: Slot, bounds: [LetterSet], visit: fn
   for word in puzzle.words.of_size(pattern.size) {
     if fits(word, pattern) { visit(word) }
   }
+}
+
+// The highest score of a listed word that fits the slot within the bounds, or 0 if there's none.
+pub fn best_score(words: WordList, slot: Slot, bounds: [LetterSet]) -> Int {
+  claim every fill: [Letter] {
+    if is_within(fill, bounds) { (words.score(entry_in(slot, fill)) else 0) <= result }
+  }
+
+  pattern = pattern_of(slot, bounds)
+  best_fitting(words, words.of_size(pattern.size), pattern)
+}
+
+fn best_fitting(list: WordList, words: [Word], pattern: [LetterSet]) -> Int {
+  claim result >= 0
+  claim every word in words {
+    if is_within(word, pattern) { (list.score(word) else 0) <= result }
+  }
+
+  var best = 0
+  for word in words {
+    if fits(word, pattern) and list.score(word) is some(score) { best = max(best, score) }
+  }
+
+  best
 }
 
 // Adds each word that the slot may hold within the bounds.

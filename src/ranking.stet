@@ -1,5 +1,5 @@
 // Every fill that has been found for a scored list, and the ones that would be printed.
-import ./goal { scores_in }
+import ./goal { is_better, scores_in }
 import ./puzzle { Fill, Puzzle, changes, changes_are_mutual, is_fill }
 import ./search { are_varied }
 
@@ -11,7 +11,12 @@ pub type Ranking {
   found: List<Found> = [],  // Best first, and oldest first among those that tie.
   seen: Set<Fill> = Set(),
 }
-  claim every it in @found { is_fill(@puzzle, it.fill) }
+  claim every it in @found {
+    is_fill(@puzzle, it.fill) and it.scores == scores_in(@puzzle, it.fill)
+  }
+  claim every later in 0..@found.size {
+    every earlier in 0..later { @found[earlier].scores >= @found[later].scores }
+  }
 
 pub fn Ranking.new(take puzzle: Puzzle, min_changes: Size) -> Ranking {
   Ranking { puzzle, min_changes }
@@ -19,7 +24,7 @@ pub fn Ranking.new(take puzzle: Puzzle, min_changes: Size) -> Ranking {
 
 // Returns true if the fill is better than any before it.
 pub fn Ranking.add(edit self, fill: Fill) -> Bool {
-  proved require is_fill(@puzzle, fill)
+  require @puzzle.accepts(fill)
 
   if not @seen.add(fill) { return false }
   scores = goal.scores(@puzzle, fill)
@@ -28,15 +33,53 @@ pub fn Ranking.add(edit self, fill: Fill) -> Bool {
   at == 0
 }
 
+spec fn Ranking.displaces(self, chosen: Fill, fill: Fill) -> Bool {
+  not is_better(@puzzle, fill, chosen)
+    and (chosen == fill or changes(@puzzle, fill, chosen) < @min_changes)
+}
+
 // The best fill, and then each time the best that differs enough from those before it.
 pub fn Ranking.best(self, count: Int) -> List<Fill> {
   claim every fill in result { is_fill(@puzzle, fill) }
   claim are_varied(@puzzle, result, @min_changes)
+  claim result.size <= max(count, 0)
+
+  // A fill that was found is passed over only for one that's as good and too like it, or because
+  // there are enough that are as good.
+  claim every it in @found {
+    (any other in result { @displaces(other, it.fill) })
+      or (result.size >= count and every other in result { not is_better(@puzzle, it.fill, other) })
+  }
+
+  claim every later in 0..result.size {
+    every earlier in 0..later { not is_better(@puzzle, result[later], result[earlier]) }
+  }
 
   var chosen = List<Fill>()
-  for Found { fill, .. } in @found {
+  for at, Found { fill, .. } in @found {
+    invariant chosen.size <= max(count, 0)
+    invariant every other in chosen {
+      every later in at..@found.size { scores_in(@puzzle, other) >= @found[later].scores }
+    }
+
+    invariant every it in @found[..at] {
+      any other in chosen { @displaces(other, it.fill) }
+    }
+
+    invariant every later in 0..chosen.size {
+      every earlier in 0..later { not is_better(@puzzle, chosen[later], chosen[earlier]) }
+    }
+
+    invariant every other in chosen { is_fill(@puzzle, other) }
+    invariant are_varied(@puzzle, chosen, @min_changes)
+
     if chosen.size >= count { break }
-    if chosen.all(other => @puzzle.count_changes(fill, other) >= @min_changes) { chosen.push(fill) }
+    if chosen.any(other => @puzzle.count_changes(fill, other) < @min_changes) { continue }
+    prove every other in chosen { changes(@puzzle, other, fill) >= @min_changes } by {
+      changes_are_mutual(@puzzle, fill, other)
+    }
+
+    chosen.push(fill)
   }
 
   chosen

@@ -176,6 +176,7 @@ pub fn Search.reopen(edit self, time_limit: Duration) {
   claim every piece in @pieces { Int(piece.id) >= old @pieces_made }
 
   fresh = Search.new(@puzzle, @min_changes, time_limit, @goal)
+  @strong = fresh.strong
   @pieces = fresh.pieces.map(whole => Piece { ..whole, id: PieceId(@pieces_made) })
   @pieces_made += 1
   @dead_ends.clear()

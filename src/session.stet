@@ -37,6 +37,10 @@ pub fn run<E>(
 
   spec puzzle = (old start).puzzle
   claim if succeeds {
+    identical(result.search.puzzle, puzzle) and result.search.min_changes == (old start).min_changes
+  }
+
+  claim if succeeds {
     every fill in result.search.fills { is_fill(puzzle, fill) }
   }
 
@@ -152,9 +156,11 @@ fn checked_corner(
 fn impossible_corner(search: Search, plan: Plan, budget: Duration, edit pool: Pool) -> Search {
   // A part that only ran out of time is never shown as the corner.
   claim identical(result, search)
-    or (result.is_impossible() and any race.run(_, _, raced, _) returned trial {
-      identical(trial, result) and identical(raced.programs, pool.programs)
-    })
+    or (result.is_impossible()
+      and result.goal.is_empty()
+      and any race.run(_, _, raced, _) returned trial {
+        identical(trial, result) and identical(raced.programs, pool.programs)
+      })
 
   claim identical(result.puzzle, Puzzle { ..search.puzzle, slots: result.puzzle.slots })
 

@@ -57,11 +57,26 @@ fn WordList.add(edit self, word: Word, take listing: Listing) {
   @listings[word] = listing
 }
 
+// `cut` has just the words of `whole` that score at least `lowest`, and with the same scores.
+pub spec fn is_cut_at(cut: WordList, whole: WordList, lowest: Int) -> Bool {
+  every word: [Letter] { cut.score(word) == score_from(whole, word, lowest) }
+}
+
+spec fn score_from(words: WordList, word: [Letter], lowest: Int) -> Score? {
+  if words.score(word) is some(score) and score >= lowest { score } else { none }
+}
+
 // Leaves out the words that score under `lowest`. If there are none, the list is shared.
 pub fn at_least(words: Frozen<WordList>, lowest: Int) -> Frozen<WordList> {
+  claim is_cut_at(result, words, lowest)
+
   if words.listings.all((_, listing) => listing.score >= lowest) { return words }
   var kept = WordList { has_scores: words.has_scores }
   for word, listing in words.listings {
+    invariant every other: [Letter] {
+      kept.score(other) == if _rest.has(other) { none } else { score_from(words, other, lowest) }
+    }
+
     if listing.score >= lowest { kept.add(word, listing) }
   }
 
