@@ -896,24 +896,33 @@ test "solvers that know nothing of scores find the best fills too" (
   differ: Percent,
   jobs: Jobs,
 ) with scenarios {
-  files: [(Str, [u8])] = [
-    ("grid", sample.plain.shape.text),
-    ("words", sample.lines().replace(" ", "\n")),
-  ]
+  with_old_solver(sample.plain.shape.text, sample.lines(), () => {
+    others = ["", "--solver built-in"][differ % 2]
+    result = run_command("fill grid words --differ {differ} --jobs {jobs} --solver old {others}")
+    expect better_choices(sample, differ, result.stdout).is_empty()
+    expect result.exit_code == 1 or result.stdout.ends_with(each_is_best)
+    expect not result.stderr.contains("solver")
+  })
+}
 
-  scenarios.run(
-    main,
-    autostart: false,
-    files: files,
-    other_programs: name => old_solver(name),
-    () => {
-      others = ["", "--solver built-in"][differ % 2]
-      result = run_command("fill grid words --differ {differ} --jobs {jobs} --solver old {others}")
-      expect better_choices(sample, differ, result.stdout).is_empty()
-      expect result.exit_code == 1 or result.stdout.ends_with(each_is_best)
-      expect not result.stderr.contains("solver")
-    },
-  )
+test "once a solver is caught out, what it had ruled out of the best fills is found"
+    with scenarios {
+  with_old_solver("..#...", "אב;20 בא;60 גא;70 אאא;30 בבב;80 גגג;90", () => {
+    Exec.register_once("liar", answer("fill {each("אבאאא", "גאגגג")}"))
+    for _ in 0..each(0..6) { Exec.register_once("liar", answer("none")) }
+    Exec.register("liar", answer("fill תתתתת"))
+    Exec.register(built_in, silence())
+    result = run_command("fill grid words --solver liar --solver old --jobs 1 --fills 9")
+    expect result.stderr.contains("liar sent a wrong fill")
+    in_order = "גאגגג גאבבב באגגג באבבב גאאאא באאאא אבגגג אבבבב אבאאא"
+    expect printed_fills(result.stdout) == in_order.words().map(it => letters(it))
+  })
+}
+
+fn with_old_solver(grid_text: Str, words: Str, scene: fn()) {
+  lines = words.replace(" ", "\n")
+  files: [(Str, [u8])] = [("grid", grid_text), ("words", lines)]
+  scenarios.run(main, autostart: false, files: files, other_programs: it => old_solver(it), scene)
 }
 
 // As `old`, it refuses any line that solvers weren't sent before there were scores.

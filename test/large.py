@@ -70,21 +70,39 @@ def entries_of(printed):
     return entries
 
 
+def checked_fills(output, differ):
+    fills = [entries_of(printed) for printed in output.split("Fill ")[1:]]
+    for number, entries in enumerate(fills):
+        for place, word in entries.items():
+            assert word == THEME[place].translate(ORDINARY) if place in THEME else word in listed
+        assert len(set(entries.values())) == len(entries)
+        for other in fills[:number]:
+            changes = len(set(entries.values()) - set(other.values()))
+            assert changes * 100 >= differ * (len(entries) - len(THEME))
+    return fills
+
+
 words = made_up_words(500_000)
 listed = {word.translate(ORDINARY) for word in words}
 themed = GRID + "".join(f"{way} {row} {column} {text}\n" for (way, row, column), text in THEME.items())
 
 result = fill(themed, words, "--fills", "5", "--differ", "80", "--time", "50s")
 assert result.returncode == 0 and result.stdout.endswith("Found 5 fills.\n"), result.stdout
-fills = [entries_of(printed) for printed in result.stdout.split("Fill ")[1:]]
-assert len(fills) == 5
-for number, entries in enumerate(fills):
-    for place, word in entries.items():
-        assert word == THEME[place].translate(ORDINARY) if place in THEME else word in listed
-    assert len(set(entries.values())) == len(entries)
-    for other in fills[:number]:
-        changes = len(set(entries.values()) - set(other.values()))
-        assert changes * 100 >= 80 * (len(entries) - len(THEME))
+assert len(checked_fills(result.stdout, 80)) == 5
+
+# With scores, every fill is at least as good as the ones from a list that's cut by hand. The next
+# cut up is impossible, so this is the highest lowest score that there is.
+rng = random.Random(3)
+scores = {word.translate(ORDINARY): rng.randint(10, 100) for word in words}
+by_hand = 65
+for lowest, code in [(by_hand, 0), (by_hand + 1, 1)]:
+    assert fill(themed, [word for word in scores if scores[word] >= lowest]).returncode == code
+result = fill(themed, [f"{word};{score}" for word, score in scores.items()], "--time", "20s")
+fills = checked_fills(result.stdout, 30)
+ranks = [sorted(scores[word] for place, word in entries.items() if place not in THEME) for entries in fills]
+assert [rank[0] for rank in ranks] == [by_hand] * 3 and ranks == sorted(ranks, reverse=True), result.stdout
+for number, rank in enumerate(ranks, 1):
+    assert f"Fill {number} (lowest {rank[0]}, average {sum(rank) // len(rank)})\n" in result.stdout
 
 # With a hundredth of the words, the long entries that lie side by side can't be filled.
 result = fill(themed, words[::100])

@@ -38,6 +38,16 @@ expect_text out 'Found 3 fills.'
 expect_exit 0 fill_example --solver "$example/solver.py"
 expect_text out 'Found 3 fills.'
 
+# With scores, a solver that knows nothing of them comes to the same scores as the built-in one.
+awk '{ print $0 ";" 10 + NR * 37 % 91 }' "$example/words.txt" > scored
+expect_exit 0 "$PROGRAM" fill "$example/grid.txt" scored --fills 1
+expect_text out 'Each is the best possible.'
+expect_text err 'best fill so far: lowest'
+best=$(head -n 1 out)
+expect_exit 0 "$PROGRAM" fill "$example/grid.txt" scored --fills 1 --solver "$example/solver.py"
+expect_text out "$best"
+[ "$(tail -n 1 out)" = 'Each is the best possible.' ] || { echo "it ended with: $(tail -n 1 out)"; exit 1; }
+
 # Only one listed word of five letters begins with tet, and this grid needs two.
 printf '.....\n.###.\n.###.\n.###.\n.###.\nacross 1 1 טאאאט\n' > grid
 expect_exit 1 "$PROGRAM" fill grid "$example/words.txt" --solver "$example/solver.py"
