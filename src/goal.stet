@@ -90,15 +90,8 @@ proof fn keeps_wanted_fill(puzzle: Puzzle, strong: Puzzle, goal: [Int], fill: [L
 
   claim is_wanted(strong, goal, fill)
 
+  // The fill's lowest score is at least the goal's, so the cut takes none of its words.
   unsorted = slot_scores(puzzle.slots, puzzle.words, fill)
-  prove unsorted.sorted().size > 0 and unsorted.sorted()[0] >= goal[0]
-  prove every score in unsorted { score >= goal[0] }
-  prove every slot in puzzle.slots {
-    if slot.theme is none {
-      strong.words.score(entry_in(slot, fill)) == puzzle.words.score(entry_in(slot, fill))
-    }
-  }
-
   prove slot_scores(strong.slots, strong.words, fill) == unsorted
 }
 

@@ -95,6 +95,8 @@ pub fn run(
     open = ranks_without(answers, goals, fills)
     if open.is_empty() {
       confirmed = answers.filter(answer => not answer.is_unconfirmed)
+
+      // An answer's search ended with no open piece, so each fill that it wanted is in a dead end.
       prove every answer in answers {
         every fill: [Letter] {
           if is_wanted(first.puzzle, answer.goal, fill) {
@@ -103,6 +105,7 @@ pub fn run(
         }
       }
 
+      // For a confirmed answer, that's true of a search with only the built-in solver's dead ends.
       prove every answer in confirmed {
         every fill: [Letter] {
           if is_wanted(first.puzzle, answer.goal, fill) {
