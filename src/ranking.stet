@@ -8,7 +8,9 @@ type Found { fill: Fill, scores: List<Int> }
 pub type Ranking {
   pub readonly puzzle: Puzzle,
   pub readonly min_changes: Size,
-  found: List<Found> = [],  // Best first, and oldest first among those that tie.
+  // Best first, and oldest first among those that tie. An outside solver can find 100,000 in an
+  // hour, so each is behind a pointer, which is quick to move.
+  found: List<Frozen<Found>> = [],
   seen: Set<Fill> = Set(),
 }
   claim every it in @found {
@@ -29,7 +31,7 @@ pub fn Ranking.add(edit self, fill: Fill) -> Bool {
   if not @seen.add(fill) { return false }
   scores = goal.scores(@puzzle, fill)
   at = @found.partition_point(it => it.scores >= scores)
-  @found.insert(at, Found { fill, scores })
+  @found.insert(at, Frozen.of(Found { fill, scores }))
   at == 0
 }
 
