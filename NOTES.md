@@ -63,4 +63,11 @@
   often, with those that cross it. If every solver failed, no corner is shown.
 - The first fill of a scored list counts as an improvement, and gets its line on standard error. Of
   two fills that tie, the one that was found first comes first.
+- With scores, a job is also stopped when its turn ends, even if it has time left. That isn't
+  lateness or a failure, and doesn't end a row of failures. A first turn lasts a second longer than
+  the first fill took, and what a turn didn't settle is searched afresh in a longer one.
+- Each fill's being the best is a question with a second look of its own, and so is "No other fill
+  differs enough". A look is taken as soon as its question is ruled out, and isn't tried again.
+- A valid fill that's no better, or that's too like another, still counts among those that were
+  found. A word that's left out of a job for being weak doesn't make a fill wrong.
 - After Ctrl-C, SIGTERM or SIGHUP, the command prints how far it got, and ends by that signal.

@@ -7,7 +7,7 @@ fills that differ from each other, or the corner that defeated the search. It ru
     stet build -o tmp/crossfill
     tmp/crossfill fill example/grid.txt example/words.txt
 
-Each fill is printed as it's found, and Ctrl-C stops the search. This run races the built-in solver
+Without scores, each fill is printed as it's found. Ctrl-C stops the search. This run races the built-in solver
 against an outside one. SOLVERS.md says how to write your own.
 
     tmp/crossfill fill example/grid.txt example/words.txt --solver built-in --solver example/solver.py
@@ -16,6 +16,7 @@ against an outside one. SOLVERS.md says how to write your own.
 |-|-|-|
 | `--fills N` | 3 | How many fills to look for |
 | `--differ PERCENT` | 30 | How many of a fill's entries, outside the theme, have to be missing from each other fill |
+| `--min-score N` | 1 | Leave out the words that score under this, as if they weren't listed |
 | `--time TIME` | 1h | When to give up |
 | `--piece-time TIME` | 10s | When to split a piece again. Its halves get twice as long |
 | `--jobs N` | one for each core | How many solvers run at once |
@@ -24,13 +25,32 @@ against an outside one. SOLVERS.md says how to write your own.
 It exits with 0 if it found a fill, 1 if the grid is impossible, 2 for bad input, 3 if the search
 was undecided, and 4 if the output couldn't be written.
 
+## Scores and better fills
+If any word in the list has a score, the command gets fills first and then keeps improving them. To
+compare two fills, sort each one's scores from the lowest up: at the first difference, the higher is
+better. So 45, 50 beats 20, 95. Fill 1 is the best, and each later one is the best that differs
+enough from those before it. Standard error gets a line each time that the best fill improves, and
+the fills are printed at the end, or after Ctrl-C.
+
+    Fill 1 (lowest 45, average 47)
+    ...
+    across 1 1 מכתב;50
+
+The output ends with "Each is the best possible." once every better choice has been ruled out. A
+full-size grid seldom gets that far, and runs until `--time`. It then ends with "Found 3 fills. Time
+ran out, so there may be better ones." Most of the gain comes in the first minute.
+
+The solvers work on one fill at a time, in turns that start at about a second and double. Most of
+the time goes to raising the weakest fill's lowest score. Outside solvers aren't told the scores, so
+alone they raise the lowest scores well, and are slower at the rest.
+
 ## The second look
 Solvers are believed during the search. But before the command says on an outside solver's word that
-the grid is impossible, that a corner can't be filled or that no other fill differs enough, the
-built-in solver takes a second look at that question. It's given no dead ends, and gets
-`--piece-time`, within `--time`, even if `--solver` doesn't name it. If it finds a fill, the solver
-that first ruled that fill out is dropped, and everything is reopened. A fill of the whole grid is
-kept like any other.
+the grid is impossible, that a corner can't be filled, that no other fill differs enough or that a
+fill is the best possible, the built-in solver takes a second look at that question. It's given no
+dead ends, and gets `--piece-time`, within `--time`, even if `--solver` doesn't name it. If it finds a
+fill, the solver that first ruled that fill out is dropped, and everything is reopened. A fill of the
+whole grid is kept like any other.
 
 **A faulty solver can still cause a false verdict, if the second look doesn't finish.** The verdict
 and the exit code then stand, and the output ends with "That rests on the word of an outside solver."
@@ -55,16 +75,23 @@ vowel points, spaces, hyphens, en and em dashes, geresh, gershayim and the quote
 square. The ligatures װ, ױ and ײ are two letters each. The same goes for a theme entry. Both files
 are UTF-8.
 
+A line of the list may end with `;` and a score from 0 to 100, as in `שלום;70`. A word's last score
+counts, so you can append corrections, and a word that's never scored has 50. By default, `;0` bans a
+word. A theme entry has no score and is never left out, so a score on its line is checked and ignored.
+
 ## What's proved
 The proofs start from the slots and the words as they were read. They hold whatever a solver does.
 
 - Every fill that's printed keeps the theme entries, has a listed word in every other slot, and
   repeats none. Each fill from a solver is checked, and the check is proved to be exact.
+- The search is given just the listed words that `--min-score` allows, and no other word is printed
+  outside the theme.
 - Any two fills that the search keeps differ by at least the `--differ` share, both ways round.
   That each of them is printed once is only tested.
 - The two halves of a split cover their parent exactly, and no two open pieces ever overlap.
 - Narrowing loses no fill, and nor does the board that solvers are sent. That the board has no other
-  fills is only tested.
+  fills is only tested. In a search for better fills, this and the lines below are about the fills
+  that are good enough: leaving out weak words and hopeless pieces loses none of those.
 - The search asks for just the `--differ` share, rounded up. A job asks for the search's own
   `differ`, lists the fills so far, and has only recorded dead ends.
 - Each possible fill is always in an open piece or in a recorded dead end. A grid is called
@@ -75,6 +102,12 @@ The proofs start from the slots and the words as they were read. They hold whate
 - When the grid is called impossible or out of fills, or a corner is said to have no fill, a search
   of that same question has ruled out every piece with no dead end from an outside solver. Or else
   the last thing that's printed is the warning.
+- With scores, the printed fills differ enough and are in order, best first. A fill that was ranked
+  is passed over only if it's too like a printed one that's as good, or if there are enough that are
+  as good. That every valid fill from a solver gets ranked is only tested.
+- When the fills are called the best possible, each better choice for any of them is in a recorded
+  dead end, and so is each fill that could have been added to them, if there are too few. None of
+  those dead ends is an outside solver's, or else the last thing that's printed is the warning.
 - No second look is taken at a search that has no dead end from an outside solver.
 - Handling a solver's timeout or crash records no dead end, and leaves every open fill open. A half
   is then ruled out only if a solver's earlier dead end covers it. No line is read from a solver
@@ -91,9 +124,10 @@ The proofs start from the slots and the words as they were read. They hold whate
 
 ## What's only tested, or believed
 - **The built-in solver is believed when it reports a dead end or a piece with no fill.** So without
-  the warning, "impossible", its corner and "No other fill differs enough" are as reliable as it is.
-  It's tested against exhaustive search on grids of up to 5 by 5, and on 11 by 11 grids with a known
-  fill.
+  the warning, "impossible", its corner, "No other fill differs enough" and "Each is the best
+  possible" are as reliable as it is. It's tested against exhaustive search on grids of up to 5 by 5,
+  or 4 by 4 with scores, and on 11 by 11 grids with a known fill. That it's sent the right scores is
+  only tested.
 - The rest of the second look: telling outside solvers from the built-in one, how long it gets, which
   solver it drops, that its fill is printed, and that there's no needless warning. The command is
   compared with exhaustive search while outside solvers make up dead ends.
@@ -105,7 +139,11 @@ The proofs start from the slots and the words as they were read. They hold whate
   dead ends are kept and shared, that a ruled-out piece gets no more jobs, the time limits, and
   starting, stopping and dropping solvers. The whole command is compared with exhaustive search, and
   run under simulated failures.
+- How good the fills get in a given time, how the time is shared, and the lines on standard error.
+  Nothing is done to rule out many orders of the same words at once, so even a small grid may never be
+  settled if it has eight or more slots of one length that cross nothing.
 - That the search ends, or finds a fill when there is one. Nor is it proved never to panic: indexes
   and sums are checked at run time.
-- test/large.py fills a 15 by 15 grid from 500,000 made-up words. It hasn't been tried on a full
+- test/large.py fills a 15 by 15 grid from 500,000 made-up words, and checks that with scores each
+  fill's lowest is as high as cutting the list by hand can get it. It hasn't been tried on a full
   Hebrew dictionary.

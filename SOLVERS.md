@@ -22,6 +22,22 @@ and it differs enough from every `unlike` line. The theme needs no care: its squ
 each. A `piece` or `dead` line may limit a square more than once, or have no limits at all. When
 the command is looking for the corner at fault, it leaves slots out, so a square may be in none.
 
+## When the list has scores
+An outside solver gets the same lines, and needn't know of scores. To get better fills, the command
+leaves the weakest words out of the job. If a fill is valid but no better, that's no fault: the
+command splits the piece, and leaves out any half that it can see has no better fill. A `dead` line
+in such a job may cover fills that are no better. It's still safe to rely on, as it's only shared
+among jobs that ask for the same scores.
+
+The built-in solver is also sent these lines. Outside solvers never are, since one may refuse a line
+that it doesn't know.
+
+| Line | Meaning |
+|-|-|
+| `scores 70 45 100` | A score for each `word` line, in order. A theme entry has 100 |
+| `goal 45 51` | A fill's scores, from the lowest up, have to match these or be higher at the first difference |
+| `near אבגד` | A good fill, whose letters are worth trying first |
+
 ## The replies
 | Line | Meaning |
 |-|-|
