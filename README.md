@@ -140,8 +140,8 @@ The proofs start from the slots and the words as they were read. They hold whate
   starting, stopping and dropping solvers. The whole command is compared with exhaustive search, and
   run under simulated failures.
 - How good the fills get in a given time, how the time is shared, and the lines on standard error.
-  Nothing is done to rule out many orders of the same words at once, so even a small grid may never be
-  settled if it has eight or more slots of one length that cross nothing.
+  Each order of the same words has to be ruled out separately, so eight or more slots of one length
+  that cross nothing can keep even a small grid from being settled.
 - That the search ends, or finds a fill when there is one. Nor is it proved never to panic: indexes
   and sums are checked at run time.
 - test/large.py fills a 15 by 15 grid from 500,000 made-up words, and checks that with scores each

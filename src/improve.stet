@@ -59,6 +59,9 @@ pub fn run(
 ) -> Outcome {
   claim every fill in result.fills { is_fill(first.puzzle, fill) }
   claim are_varied(first.puzzle, result.fills, first.min_changes)
+  claim last Ranking.best(_, count) returned chosen
+    and count == plan.fills
+    and result.fills == chosen
 
   // The fills are called the best possible only if solvers ruled out every better choice.
   claim if result.cut_short is none {
