@@ -24,6 +24,7 @@ type Answer { goal: Goal, fills: List<Fill>, is_unconfirmed: Bool }
 // Whether the fill, if it differs enough from those before this rank, would deserve it. The rank
 // after the last is for a fill that's missing.
 spec fn deserves(puzzle: Puzzle, fill: [Letter], fills: [Fill], rank: Int) -> Bool {
+  opaque
   is_fill(puzzle, fill) and (fills.get(rank) is not some(holder) or is_better(puzzle, fill, holder))
 }
 
@@ -31,9 +32,34 @@ spec fn deserves(puzzle: Puzzle, fill: [Letter], fills: [Fill], rank: Int) -> Bo
 spec fn rules_out(search: Search, first: Search, fill: [Letter], earlier: [Fill]) -> Bool {
   identical(search.puzzle, first.puzzle)
     and (search.fills.is_empty() or search.min_changes == first.min_changes)
-    and (every other in search.fills { earlier.has(other) })
+    and are_among(search.fills, earlier)
     and search.wants(fill)
     and is_dead(fill, search.dead_ends)
+}
+
+spec fn was_ruled_out_by_built_in(first: Search, fill: [Letter], earlier: [Fill]) -> Bool {
+  any race.run(_, _, pool, _) returned search {
+    rules_out(search, first, fill, earlier) and is_built_in_work(search, pool)
+  }
+}
+
+spec fn covers(puzzle: Puzzle, answer: Answer, fill: [Letter], earlier: [Fill]) -> Bool {
+  opaque
+  is_wanted(puzzle, answer.goal, fill) and are_among(answer.fills, earlier)
+}
+
+spec fn are_all_answered(puzzle: Puzzle, answers: [Answer], fills: [Fill], wanted: Int) -> Bool {
+  every rank in 0..min(fills.size + 1, wanted) {
+    every fill: [Letter] {
+      if deserves(puzzle, fill, fills, rank) {
+        any answer in answers { covers(puzzle, answer, fill, fills[..rank]) }
+      }
+    }
+  }
+}
+
+spec fn are_among(fills: [Fill], others: [Fill]) -> Bool {
+  every fill in fills { others.has(fill) }
 }
 
 spec fn is_sound(answer: Answer, first: Search) -> Bool {
@@ -79,9 +105,7 @@ pub fn run(
     every rank in 0..min(result.fills.size + 1, plan.fills) {
       every fill: [Letter] {
         if deserves(first.puzzle, fill, result.fills, rank) {
-          any race.run(_, _, raced, _) returned search {
-            rules_out(search, first, fill, result.fills[..rank]) and is_built_in_work(search, raced)
-          }
+          was_ruled_out_by_built_in(first, fill, result.fills[..rank])
         }
       }
     }
@@ -99,28 +123,24 @@ pub fn run(
     if open.is_empty() {
       confirmed = answers.filter(answer => not answer.is_unconfirmed)
 
-      // An answer's search ended with no open piece, so each fill that it wanted is in a dead end.
-      prove every answer in answers {
-        every fill: [Letter] {
-          if is_wanted(first.puzzle, answer.goal, fill) {
-            any race.run returned search { rules_out(search, first, fill, answer.fills) }
-          }
-        }
-      }
-
-      // For a confirmed answer, that's true of a search with only the built-in solver's dead ends.
+      // A confirmed answer has a search with no open piece, and with only the built-in solver's
+      // dead ends. So each fill that it wanted is in one of those.
       prove every answer in confirmed {
-        every fill: [Letter] {
-          if is_wanted(first.puzzle, answer.goal, fill) {
-            any race.run(_, _, raced, _) returned search {
-              rules_out(search, first, fill, answer.fills) and is_built_in_work(search, raced)
+        every rank in 0..=fills.size {
+          every fill: [Letter] {
+            if covers(first.puzzle, answer, fill, fills[..rank]) {
+              was_ruled_out_by_built_in(first, fill, fills[..rank])
             }
           }
         }
       }
 
-      if ranks_without(confirmed, goals, fills).is_empty() { return Outcome { fills } }
-      return Outcome { fills, is_unconfirmed: true }
+      is_unconfirmed = not ranks_without(confirmed, goals, fills).is_empty()
+
+      // So each better choice only has to be matched with an answer that wanted it.
+      prove are_all_answered(first.puzzle, answers, fills, plan.fills)
+      prove is_unconfirmed or are_all_answered(first.puzzle, confirmed, fills, plan.fills)
+      return Outcome { fills, is_unconfirmed }
     }
 
     started = Clock.monotonic()
@@ -210,7 +230,7 @@ fn ranks_without(answers: [Answer], goals: [Goal], fills: [Fill]) -> List<Size> 
   claim if result.is_empty() {
     every rank in 0..goals.size {
       any answer in answers {
-        answer.goal == goals[rank] and every fill in answer.fills { fills[..rank].has(fill) }
+        answer.goal == goals[rank] and are_among(answer.fills, fills[..rank])
       }
     }
   }

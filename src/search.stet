@@ -104,11 +104,8 @@ pub fn Search.new(
 
   var stuck_counts = List.filled(puzzle.slots.size, 0), pieces = List<Piece>()
   strong = without_weak_words(puzzle, goal)
-  match narrowing.narrow(strong, Region {}) {
-    :open(bounds) => if is_in_reach(strong, goal, bounds) {
-      pieces.push(Piece { id: PieceId(0), region: Region {}, bounds, time_limit })
-    }
-    :stuck(slot) => stuck_counts[slot] += 1
+  if bounds_for(strong, goal, Region {}, edit stuck_counts) is some(bounds) {
+    pieces.push(Piece { id: PieceId(0), region: Region {}, bounds, time_limit })
   }
 
   Search { puzzle, min_changes, goal, strong, pieces, fills, stuck_counts, pieces_made: 1 }
@@ -133,12 +130,35 @@ pub fn Search.split(edit self, id: PieceId, time_limit: Duration) {
 
   (first, second) = parent.region.split(cut)
   for half in [first, second] {
-    match narrowing.narrow(@strong, half) {
-      :open(bounds) => if is_in_reach(@strong, @goal, bounds) {
-        @pieces.push(Piece { id: PieceId(@pieces_made), region: half, bounds, time_limit })
-        @pieces_made += 1
-      }
-      :stuck(slot) => @stuck_counts[slot] += 1
+    if bounds_for(@strong, @goal, half, edit @stuck_counts) is some(bounds) {
+      @pieces.push(Piece { id: PieceId(@pieces_made), region: half, bounds, time_limit })
+      @pieces_made += 1
+    }
+  }
+}
+
+// Narrows a region. Returns none if that shows that it has no fill that meets the goal.
+fn bounds_for(
+  puzzle: Puzzle,
+  goal: Goal,
+  region: Region,
+  edit stuck_counts: [Int],
+) -> List<LetterSet>? {
+  claim every fill: [Letter] {
+    if is_wanted(puzzle, goal, fill) and is_in(fill, region) { result is not none }
+  }
+
+  claim every fill: [Letter] {
+    if is_fill(puzzle, fill) and is_in(fill, region) and result is some(bounds) {
+      is_within(fill, bounds)
+    }
+  }
+
+  match narrowing.narrow(puzzle, region) {
+    :open(bounds) => if is_in_reach(puzzle, goal, bounds) { bounds } else { none }
+    :stuck(slot) => {
+      stuck_counts[slot] += 1
+      none
     }
   }
 }
