@@ -1,16 +1,13 @@
 # Notes
 
 ## Open questions about the spec
-- **How long should a missing fill hold up the improving?** "Get fills first" could spend the hour on
-  a third fill that doesn't exist. Here the first fill gets all the time that it needs, and the other
-  missing ones get `--piece-time` and then at least half of the time.
-- **May a better fill cost me a later one?** Here it may. The fills are always chosen best first, so a
-  new best one that's too like two others replaces both, and a run that's cut short just then has
-  fewer fills than it once had.
+- **Should a summary end a saved fill?** Here only the next heading does, as `--from` was specified. So
+  if I append a run that showed a corner to one that had fills, the corner's lines count as entries
+  of the last fill, and it's skipped.
 
 ## Rules that must always hold
 1. Every fill that I get keeps my theme entries, uses only listed words that `--min-score` allows,
-   and repeats none, whoever found it.
+   and repeats none, whoever found it, and even if it was saved.
 2. A final letter is the same letter as its ordinary form, in crossings and in repeats.
 3. Any two fills that I get differ enough to be worth comparing.
 4. Splitting a piece loses no possible fill, and puts none in two pieces.
@@ -23,6 +20,7 @@
 10. I'm told "Each is the best possible" only when every better choice has been ruled out.
 11. Hunting for better fills never hides one: "impossible" and "No other fill differs enough" are
     about all the words that `--min-score` allows.
+12. With scores, Fill 1 is never worse than a saved fill that the run took up, however soon it ends.
 
 ## Other rules
 - A theme entry needn't be in the word list.
@@ -62,7 +60,13 @@
 - If the search is undecided and has no fill, the corner is the slot that ran out of words most
   often, with those that cross it. If every solver failed, no corner is shown.
 - The first fill of a scored list counts as an improvement, and gets its line on standard error. Of
-  two fills that tie, the one that was found first comes first.
+  two fills that tie, the one that was found first comes first. Saved fills count as found before
+  any other, in the file's order.
+- With scores, the first fill gets all the time that it needs. The other missing ones get
+  `--piece-time`, and then at least half of the time.
+- A better fill may cost me a later one. The fills are always chosen best first, so a new best one
+  that's too like two others replaces both, and a run that's cut short just then has fewer fills than
+  it once had, or than were saved.
 - With scores, a job is also stopped when its turn ends, even if it has time left. That isn't
   lateness or a failure, and doesn't end a row of failures. A first turn lasts a second longer than
   the first fill took, and what a turn didn't settle is searched afresh in a longer one.
@@ -70,4 +74,13 @@
   differs enough". A look is taken as soon as its question is ruled out, and isn't tried again.
 - A valid fill that's no better, or that's too like another, still counts among those that were
   found. A word that's left out of a job for being weak doesn't make a fill wrong.
+- A saved fill is skipped if it breaks rule 1 today. It needs just one line for each slot, even for a
+  theme entry or one that its crossings spell out. A bad score makes an entry unreadable.
+- Without scores, a saved fill that's too like one that was printed is skipped too, and doesn't count
+  toward `--fills`. With scores it's ranked, since a better fill may push the other one out.
+- Every saved fill that doesn't fit is reported, even past `--fills`. "No fills" is only for a file
+  with no heading.
+- In a saved file, space and direction marks around a line don't count, a heading's number is ASCII
+  digits, and an entry is a line whose first word is `across`, `down`, `מאוזן` or `מאונך`.
+- A saved file that isn't UTF-8 is bad input, unless it was only cut off inside its last character.
 - After Ctrl-C, SIGTERM or SIGHUP, the command prints how far it got, and ends by that signal.
