@@ -96,14 +96,19 @@ fn find_slots(squares: Map<Position, Square>, direction: Direction) -> List<Slot
   slots
 }
 
+// Returns none unless the line's first word is a direction.
+pub fn direction_of(line: Str) -> Direction? {
+  name = try line.words().first()
+  Direction.all.first_where(it => name == it.name or name == it.in_hebrew)
+}
+
 type ThemeLine { direction: Direction, start: Position, spelling: Text }
 
 fn parse_theme_line(line: Str) -> ThemeLine? {
   words = line.words().list()
-  [name, row, column, _, ..] = words else return none
-  direction = try Direction.all.first_where(it => name == it.name or name == it.in_hebrew)
+  [_, row, column, _, ..] = words else return none
   start = Position { row: try from_one(row), column: try from_one(column) }
-  ThemeLine { direction, start, spelling: words[3..].join(" ") }
+  ThemeLine { direction: try direction_of(line), start, spelling: words[3..].join(" ") }
 }
 
 // Reads a number that counts from 1, as people do.
@@ -112,27 +117,38 @@ fn from_one(digits: Str) -> Size? {
   if number >= 1 { Size.of(number - 1) } else { none }
 }
 
-fn Grid.add_theme(edit self, number: Int, line: Str) {
+// Returns the place in `slots` that a theme line names, and its entry, whose size isn't checked
+// yet. Returns none if the line doesn't have that form.
+pub fn read_entry(slots: [Slot], number: Int, line: Str) -> (Size, Theme)? {
   // A theme entry has no score, but one that's pasted from a fill comes with one.
   (unscored, _) = split_score(number, line)
-  ThemeLine { direction, start, spelling } = parse_theme_line(unscored) else fail BadLine {
+  ThemeLine { direction, start, spelling } = try parse_theme_line(unscored)
+  word = hebrew.read(spelling) catch e { fail BadLine { number, problem: "{e}" } }
+  at = slots.find_where(it => it.direction == direction and it.start == start)
+    else fail BadLine { number, problem: "no {direction.name} entry starts there" }
+  (at, Theme { word, spelling })
+}
+
+pub fn Slot.check_size(self, number: Int, word: Word) {
+  if word.size != @squares.size {
+    problem = "the entry has {word.size} letters, and its slot has {@squares.size} squares"
+    fail BadLine { number, problem }
+  }
+}
+
+fn Grid.add_theme(edit self, number: Int, line: Str) {
+  (at, theme) = read_entry(@slots, number, line) else fail BadLine {
     number,
     problem: "expected a row of . and #, or a theme entry such as: across ROW COLUMN WORDS",
   }
 
-  word = hebrew.read(spelling) catch e { fail BadLine { number, problem: "{e}" } }
-  edit slot = @slots.first_where(it => it.direction == direction and it.start == start)
-    else fail BadLine { number, problem: "no {direction.name} entry starts there" }
+  edit slot = @slots[at]
   if slot.theme is not none {
     fail BadLine { number, problem: "that slot already has a theme entry" }
   }
 
-  if word.size != slot.squares.size {
-    problem = "the entry has {word.size} letters, and its slot has {slot.squares.size} squares"
-    fail BadLine { number, problem }
-  }
-
-  slot.theme = Theme { word, spelling }
+  slot.check_size(number, theme.word)
+  slot.theme = theme
 }
 
 // Names the slot as a theme line does.

@@ -89,15 +89,30 @@ pub fn Puzzle.entries(self, fill: [Letter]) -> List<Word> {
 pub fn Puzzle.accepts(self, fill: [Letter]) -> Bool {
   claim result == is_fill(self, fill)
 
-  if fill.size != @square_count { return false }
+  fill.size == @square_count and @first_flaw(fill) is none
+}
+
+pub table Flaw | text: Str {
+  not_theme    | "isn't the theme entry"
+  not_listed   | "isn't a listed word that --min-score allows"
+  repeated     | "repeats another entry"
+}
+
+// The place in `slots` of the first entry that keeps these letters from being a fill, and its flaw.
+pub fn Puzzle.first_flaw(self, fill: [Letter]) -> (Size, Flaw)? {
+  require fill.size == @square_count
+
+  claim (result is none) == is_fill(self, fill)
+
   entries = @entries(fill)
   for at, slot in @slots {
     word = entries[at]
-    is_allowed = if slot.theme is some(theme) { word == theme.word } else { @words.has(word) }
-    if not is_allowed or entries[..at].has(word) { return false }
+    if slot.theme is some(theme) and word != theme.word { return (at, :not_theme) }
+    if slot.theme is none and not @words.has(word) { return (at, :not_listed) }
+    if entries[..at].has(word) { return (at, :repeated) }
   }
 
-  true
+  none
 }
 
 pub fn Puzzle.count_changes(self, fill: [Letter], other: [Letter]) -> Int {

@@ -9,6 +9,14 @@ test "a fill keeps the theme, uses listed words and repeats none" {
   expect not puzzle_of("..\n..", "אב בא").accepts(letters("אב בא"))
 }
 
+test "the first entry that spoils a fill is named, with its flaw" {
+  themed = puzzle_of("..#..#..\nacross 1 4 גד", "אב בא גד")
+  expect themed.first_flaw(letters("אב גד בא")) is none
+  expect themed.first_flaw(letters("אא בא בא")) == (0, :not_listed)
+  expect themed.first_flaw(letters("אב בא אא")) == (1, :not_theme)
+  expect themed.first_flaw(letters("אב גד גד")) == (2, :repeated)
+}
+
 test "a word with a final letter repeats the same word without one" {
   pair = puzzle_of("..#..", "גן גנ אב")
   expect not pair.accepts(letters("גן גנ")) and pair.accepts(letters("גן אב"))
