@@ -13,6 +13,7 @@ import ./protocol
 import ./puzzle { Percent, Puzzle, is_fill }
 import ./race { Plan }
 import ./report
+import ./saved { Section }
 import ./schedule { Schedule }
 import ./search { Search }
 import ./session
@@ -32,6 +33,7 @@ data Options {
   piece_time: Limit = 10s,    // when to split a piece again; its halves get twice as long
   jobs: Count?,               // how many solvers run at once, if not one for each core
   solver: List<cli.Setting>,  // a solver to run, or built-in
+  from: cli.File?,            // an earlier run's output, whose fills to carry on from
 }
 
 Crossfill is cli.Cli
@@ -55,6 +57,19 @@ fn read<T: Owned>(file: cli.File, parse: fn(Str) -> T fails BadLine) -> T {
   parse(text) catch e {
     fail BadInput { message: "{file.text()}:{e.number}: {e.problem}" }
   }
+}
+
+// An output that was cut off in the middle of a character still has its earlier fills.
+fn read_saved(file: cli.File) -> List<Section> {
+  bytes = io.read(file.path()) catch e { fail BadInput { message: "{e.unquoted()}" } }
+  text = bytes.trim_partial_char().utf8()
+    else fail BadInput { message: "{io.error(file.path(), :not_utf8).unquoted()}" }
+  sections = saved.sections(file.text(), text)
+  if sections.is_empty() {
+    Log.line("crossfill: {system.unquoted_line(file.text())}: no fills to carry on from")
+  }
+
+  sections
 }
 
 fn programs(names: [cli.Setting]) -> List<Program> {
@@ -141,22 +156,31 @@ fn fill(grid_file: cli.File, words_file: cli.File, options: Options) -> Exit {
 
   deadline = Clock.monotonic() + options.time
   grid = read(grid_file, text => Grid.parse(text))
+
+  // This comes before the slow word list, since a signal during that would cancel a later read.
+  sections = if options.from is some(file) { read_saved(file) } else { [] }
   listed = Frozen.of(read(words_file, text => WordList.parse(text)))
   words = word_list.at_least(listed, options.min_score)
   left_out = listed.count() - words.count()
   if left_out > 0 { print(report.left_out(left_out, options.min_score)) }
 
   puzzle = Puzzle { square_count: grid.squares.size, slots: grid.slots, words }
-  search = Search.new(puzzle, puzzle.changes_for(options.differ), options.piece_time)
+  saved_fills = saved.that_fit(puzzle, sections)
+  var search = Search.new(puzzle, puzzle.changes_for(options.differ), options.piece_time)
   plan = Plan {
     fills: options.fills,
     jobs: options.jobs else Process.cpu_count(),
     piece_time: options.piece_time,
   }
 
+  first_plan = Plan { ..plan, fills: if words.has_scores { 1 } else { plan.fills } }
+  saved.offer(edit search, saved_fills, first_plan.fills)
+  if not words.has_scores {
+    for at, kept in search.fills { print(report.fill_text(grid, words, at + 1, kept)) }
+  }
+
   var solvers = Pool.new(programs(options.solver))
   started = Clock.monotonic()
-  first_plan = Plan { ..plan, fills: if words.has_scores { 1 } else { plan.fills } }
   outcome = session.run(search, first_plan, deadline, edit solvers, fills => {
     prove is_fill(puzzle, fills[fills.size - 1])
     if not words.has_scores {

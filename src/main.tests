@@ -1016,3 +1016,224 @@ test "whatever fails or is late, no fill is called the best unless it is" with s
     }
   })
 }
+
+const corner_grid = "....\n.###\n.###"
+
+fn fill_from(output: Str, options: Str = "") -> CommandResult {
+  write_file("saved", output)
+  fill_with("--from saved {options}")
+}
+
+test "saved fills come first, in the file's order, renumbered and as they're spelled today"
+    with scenarios {
+  with_puzzle("....", "שלום מכתב תפוח אי־שם ענבר", () => {
+    output = """
+      Fill 4
+      \u{200f}ע נ ב ר\u{200f}
+      across 1 1 ענבר
+
+      Fill 2
+      across 1 1 אישמ
+
+      Fill 3
+      across 1 1 שלום
+
+      Found 3 fills.
+
+      """
+    expect fill_from(output, "--fills 2") == CommandResult {
+      stdout: """
+        Fill 1
+        ע נ ב ר
+        across 1 1 ענבר
+
+        Fill 2
+        א י ש מ
+        across 1 1 אי־שם
+
+        Found 2 fills.
+
+        """,
+    }
+
+    expect Exec.calls.is_empty()
+  })
+}
+
+test "the search looks for the fills that weren't saved" with scenarios {
+  with_puzzle("{corner_grid}\nacross 1 1 שלום", "שור שיר מים", () => {
+    first = "Fill 1\nש ל ו מ\nי # # #\nר # # #\nacross 1 1 שלום\ndown 1 1 שיר\n\n"
+    second = "Fill 2\nש ל ו מ\nו # # #\nר # # #\nacross 1 1 שלום\ndown 1 1 שור\n\n"
+    expect fill_from("{first}Found 1 fill.\n")
+      == CommandResult { stdout: "{first}{second}Found 2 fills. No other fill differs enough.\n" }
+  })
+}
+
+test "a saved fill that doesn't fit is skipped, with its line and the reason" with scenarios {
+  with_puzzle(corner_grid, "שלום שור שיר מכתב מים מלך", () => {
+    output = """
+      Fill 1
+      across 1 1 שלום
+
+      Fill 2
+      across 1 1 שלום
+      down 1 1 מים
+
+      Fill 3
+      down 1 1 מלך
+      across 1 1 מכתב
+
+      """
+    expect fill_from(output, "--fills 1") == CommandResult {
+      stdout: "Fill 1\nמ כ ת ב\nל # # #\nכ # # #\nacross 1 1 מכתב\ndown 1 1 מלך\n\nFound 1 fill.\n",
+      stderr: """
+        crossfill: saved:1: skipped this fill: it lacks down 1 1
+        crossfill: saved:4: skipped this fill: line 6: the entry puts a second letter in a square
+
+        """,
+    }
+  })
+}
+
+// An output for `with_two_corners`, with three lines for each fill.
+fn corners_output(fills: [Str]) -> Text {
+  fills.map(it => "Fill 1\nacross 1 1 {it.replace(" ", "\nacross 1 4 ")}\n").join("")
+}
+
+test "a saved fill that's too like a printed one is skipped, and doesn't use up --fills"
+    with scenarios {
+  with_two_corners(() => {
+    output = corners_output(["אב אאא", each("אב אאא", "בא אאא"), "בא בבב", "גא בבב"])
+    expect fill_from(output, "--differ 100 --fills 2") == CommandResult {
+      stdout: fill_from(corners_output(["אב אאא", "בא בבב"]), "--fills 2").stdout,
+      stderr: "crossfill: saved:4: skipped this fill: it's too like the one that's printed as Fill 1\n",
+    }
+  })
+}
+
+test "a saved fill counts even if time runs out or every solver fails" with scenarios {
+  with_two_corners(() => {
+    (script, time, reason) = each(
+      (silence(), "1ms", "Time ran out"),
+      (Script { runnable: false }, "1h", "Every solver failed"),
+    )
+
+    Exec.register("mine", script)
+    result = fill_from(corners_output(["גא בבב"]), "--solver mine --jobs 1 --time {time}")
+    expect result.exit_code == 0
+    expect result.stdout == """
+      Fill 1
+      ג א # ב ב ב
+      across 1 1 גא
+      across 1 4 בבב
+
+      Found 1 fill. {reason} with 1 piece still open, so there may be more.
+
+      """
+  })
+}
+
+test "solvers are told of the saved fills, and can't hide the others" with scenarios {
+  with_two_corners(() => {
+    Exec.register("liar", answer("none"))
+    result = fill_from(corners_output(["גא בבב"]), "--solver liar --jobs 1 --fills 2")
+    expect Exec.stdin_of(0).contains("\nunlike גא בבב\n")
+    expect result.stderr == caught_lying and result.stdout.ends_with("Found 2 fills.\n")
+  })
+}
+
+test "a file with no fills is mentioned, and the run goes on" with scenarios {
+  with_puzzle(corner_grid, "שלום שור", () => {
+    impossible = """
+      The grid is impossible: every piece has been ruled out.
+      This corner can't be filled, whatever the rest of the grid holds:
+      \u{200f}? . . .\u{200f}
+      \u{200f}? # # #\u{200f}
+      \u{200f}? # # #\u{200f}
+      down 1 1 (0 listed words of 3 letters)
+
+      """
+    expect fill_from(each(impossible, "")) == CommandResult {
+      ..only_fill("ש ל ו מ\nו # # #\nר # # #\nacross 1 1 שלום\ndown 1 1 שור"),
+      stderr: "crossfill: saved: no fills to carry on from\n",
+    }
+  })
+}
+
+test "a saved file that can't be read is bad input" with scenarios {
+  with_puzzle("....", "שלום מכתב;0", () => {
+    expect fill_with("--from saved")
+      == CommandResult { exit_code: 2, stderr: "crossfill: saved: no such file or folder\n" }
+
+    write_file("saved", [0xff, 0xfe, 'F', 0])
+    write_file("latin", [0xff, 0xfe, 'F', 0])
+    expect fill_with("--from saved") == CommandResult {
+      exit_code: 2,
+      stderr: run_command("fill grid latin").stderr.replace("latin", "saved"),
+    }
+  })
+}
+
+test "an output that's cut off at any byte keeps its whole fills" with scenarios {
+  with_two_corners(() => {
+    Exec.register("broken", Script { runnable: false })
+    output = corners_output(["אב אאא", "בא בבב"])
+    for size in output.size / 2..=output.size {
+      write_file("saved", output.bytes[..size])
+      result = fill_with("--from saved --solver broken")
+      expect result.exit_code == 0
+      expect headings(result.stdout).size == if size >= output.size - 1 { 2 } else { 1 }
+    }
+  })
+}
+
+// Letterings of a sample's grid in any order. Most are fills, and some of those come twice.
+fn draw_saved(sample: Sample, seed: u32) -> List<puzzle.Fill> {
+  var rng = random.new(seed)
+  fills = sample.all_fills()
+  letterings = samples.sequences(sample.puzzle().square_count)
+  List.filled_by(rng.below(8), _ => {
+    if rng.below(4) > 0 and rng.choice(fills) is some(fill) { return fill }
+    letterings[rng.below(letterings.size)]
+  })
+}
+
+fn save(small: Puzzle, fills: [puzzle.Fill]) {
+  var output = ""
+  for fill in fills {
+    output.add("Fill 1\n")
+    for at, word in samples.model_entries(small, fill) {
+      output.add("{small.slots[at].name()} {hebrew.write(word)}\n")
+    }
+  }
+
+  write_file("saved", output)
+}
+
+test "after the saved fills that fit, the command agrees with trying every fill" (
+  sample: Sample,
+  differ: Percent,
+  jobs: Jobs,
+  seed: u32,
+) with scenarios {
+  small = sample.puzzle()
+  open_slots = small.slots.count(slot => slot.theme is none)
+  drawn = draw_saved(sample, seed)
+  with_puzzle(sample.shape.text, sample.words().join(" "), () => {
+    save(small, drawn)
+    result = run_command("fill grid words --from saved --differ {differ} --jobs {jobs}")
+    var left = sample.all_fills()
+    expect result.exit_code == if left.is_empty() { 1 } else { 0 }
+    expect result.stderr.count("skipped") - result.stderr.count("too like")
+      == drawn.count(fill => not left.has(fill))
+
+    found = printed_fills(result.stdout)
+    for printed in found {
+      expect left.has(printed)
+      if drawn.first_where(fill => left.has(fill)) is some(next) { expect printed == next }
+      left.retain(other => model_changes(small, other, printed) * 100 >= open_slots * differ)
+    }
+
+    expect found.size == 3 or (found.size < 3 and left.is_empty())
+  })
+}

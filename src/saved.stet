@@ -5,6 +5,7 @@ import unicode
 import ./grid
 import ./hebrew { Letter }
 import ./puzzle { Fill, Puzzle, is_fill }
+import ./search { Search }
 import ./word_list { BadLine }
 
 // A heading's place, such as `out.txt:12`, and the entry lines after it, with their numbers.
@@ -48,6 +49,17 @@ pub fn that_fit(puzzle: Puzzle, sections: [Section]) -> List<SavedFill> {
   }
 
   fitting
+}
+
+// Offers the fills in order, until the search has `count`. One that's too like an earlier one is
+// skipped, as a solver's would be.
+pub fn offer(edit search: Search, fills: [SavedFill], count: Int) {
+  for SavedFill { place, fill } in fills {
+    if search.fills.size >= count { return }
+    if search.offer(fill) is :too_close(other) {
+      report_skipped(place, "it's too like the one that's printed as Fill {other + 1}")
+    }
+  }
 }
 
 fn report_skipped(place: Str, why: Str) {
