@@ -74,9 +74,11 @@ spec fn is_sound(answer: Answer, first: Search) -> Bool {
       or was_confirmed(first.puzzle, answer.goal, answer.fills, first.min_changes))
 }
 
-// Calls `on_best` with each fill that's better than any before it.
+// Calls `on_best` with each fill that's better than any before it. The saved fills are ranked
+// first, so that they win ties.
 pub fn run(
   first: Search,
+  saved: [Fill],
   plan: Plan,
   take schedule: Schedule,
   deadline: MonotonicTime,
@@ -113,7 +115,7 @@ pub fn run(
 
   var ranking = Ranking.new(first.puzzle, first.min_changes), answers = List<Answer>()
   var turns = schedule
-  for fill in first.fills + first.spares { record(edit ranking, fill, on_best) }
+  for fill in saved + first.fills + first.spares { record(edit ranking, fill, on_best) }
   loop {
     invariant every answer in answers { is_sound(answer, first) }
 

@@ -105,7 +105,7 @@ fn fill(grid_file: cli.File, words_file: cli.File, options: Options) -> Exit {
   }
 
   // Better fills are looked for in that same puzzle, and are printed as they were chosen.
-  claim before improve.run(first, plan, _, _, _, _) {
+  claim before improve.run(first, _, plan, _, _, _, _) {
     plan.fills == options.fills
       and last session.run(start, _, _, _, _) returned _
       and identical(first.puzzle, start.puzzle)
@@ -190,7 +190,8 @@ fn fill(grid_file: cli.File, words_file: cli.File, options: Options) -> Exit {
 
   if words.has_scores and not outcome.search.fills.is_empty() {
     schedule = Schedule.new(words.levels(), Clock.monotonic() - started, plan.piece_time)
-    best = improve.run(outcome.search, plan, schedule, deadline, edit solvers, better => {
+    earlier = saved_fills.map(it => it.fill)
+    best = improve.run(outcome.search, earlier, plan, schedule, deadline, edit solvers, better => {
       if report.quality(grid.slots, words, better) is some(note) {
         Log.line("crossfill: best fill so far: {system.unquoted_line(note)}")
       }

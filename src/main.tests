@@ -1237,3 +1237,143 @@ test "after the saved fills that fit, the command agrees with trying every fill"
     expect found.size == 3 or (found.size < 3 and left.is_empty())
   })
 }
+
+const two_scored_fills = """
+  Fill 1 (lowest 45, average 47)
+  מ כ ת ב
+  י # # #
+  מ # # #
+  across 1 1 מכתב;50
+  down 1 1 מים;45
+
+  Fill 2 (lowest 20, average 57)
+  ש ל ו מ
+  ו # # #
+  ר # # #
+  across 1 1 שלום;95
+  down 1 1 שור;20
+
+
+  """
+
+test "a saved fill has today's scores, and is ranked with the new ones" with scenarios {
+  with_puzzle(corner_grid, "שלום;95 שור;20 מכתב;50 מים;45", () => {
+    output = """
+      Fill 1 (lowest 90, average 92)
+      across 1 1 שלום;95
+      down 1 1 שור;90
+
+      Found 1 fill. The search was stopped, so there may be better ones.
+
+      """
+    expect fill_from(output).stdout
+      == "{two_scored_fills}Found 2 fills. No other fill differs enough.\n{each_is_best}"
+  })
+}
+
+test "saved fills are ranked even if time runs out or every solver fails" with scenarios {
+  with_puzzle(corner_grid, "שלום;95 שור;20 שיר;70 מכתב;50 מים;45", () => {
+    (script, time, reason) = each(
+      (silence(), "1ms", "Time ran out"),
+      (Script { runnable: false }, "1h", "Every solver failed"),
+    )
+
+    Exec.register("mine", script)
+    output = "Fill 1\nacross 1 1 שלום\ndown 1 1 שור\n\nFill 2\nacross 1 1 מכתב\ndown 1 1 מים\n\n"
+    result = fill_from("{output}Found 2 fills.\n", "--solver mine --time {time}")
+    expect result.exit_code == 0
+    expect result.stdout
+      == "{two_scored_fills}Found 2 fills. {reason}, so there may be better ones.\n"
+  })
+}
+
+test "a saved fill wins a tie with a new one, and with a later one" with scenarios {
+  with_puzzle("....", "שלום;60 מכתב;60 תפוח;60 ענבר;60 אריה;60 גשום;60 ספינה;90 כלוב;80", () => {
+    heading = "(lowest 60, average 60)"
+    output = "Fill 1 {heading}\nacross 1 1 אריה;60\n\nFill 2 {heading}\nacross 1 1 מכתב;60\n\n"
+    expect fill_from(output).stdout == """
+      Fill 1 (lowest 80, average 80)
+      כ ל ו ב
+      across 1 1 כלוב;80
+
+      Fill 2 (lowest 60, average 60)
+      א ר י ה
+      across 1 1 אריה;60
+
+      Fill 3 (lowest 60, average 60)
+      מ כ ת ב
+      across 1 1 מכתב;60
+
+      Found 3 fills.
+      Each is the best possible.
+
+      """
+  })
+}
+
+test "the best saved fill comes first after a signal, wherever it was in the file" with scenarios {
+  with_puzzle("..#...", "אב;20 בא;60 גא;70 אאא;80 בבב;90", () => {
+    Exec.register("silent", silence())
+
+    // The last is past --fills, and too like each of the others.
+    write_file("saved", corners_output(["אב אאא", "בא אאא", "גא אאא"]))
+    process = start_command("fill grid words --from saved --solver silent --fills 1 --differ 100")
+    scenarios.wait(each(100ms, 1m))
+    process.signal(:int)
+    expect process.wait_for_exit(1s) == 130
+    expect printed_fills(process.stdout()) == [letters("גא אאא")]
+    expect not process.stderr().contains("skipped")
+  })
+}
+
+test "a saved fill with a word that's now left out is skipped, and can't save the grid"
+    with scenarios {
+  with_puzzle("..#...", "אב;20 אאא;80", () => {
+    result = fill_from(corners_output(["אב אאא"]), "--min-score 21")
+    expect result.exit_code == 1 and headings(result.stdout).is_empty()
+    expect result.stderr
+      == "crossfill: saved:1: skipped this fill: across 1 1 isn't a listed word that --min-score allows\n"
+  })
+}
+
+test "the first jobs try to improve on the saved fill, and start from it" with scenarios {
+  with_puzzle("..#...", "אב;20 בא;60 גא;70 אאא;80 בבב;90", () => {
+    Exec.register(built_in, silence())
+    _ = fill_from(corners_output(["בא אאא"]), "--fills 1 --jobs 4 --time 30s")
+    jobs = List.filled_by(Exec.calls.size, at => Text(Exec.stdin_of(at)))
+    expect jobs.any(job => job.contains("\nnear באאאא\n"))
+    expect not jobs.any(job => job.contains("\nword אב\n"))
+  })
+}
+
+test "with saved fills, each one printed is the best, and is a saved one if that's as good" (
+  sample: ScoredSample,
+  differ: Percent,
+  jobs: Jobs,
+  seed: u32,
+  has_solver: Bool,
+) with scenarios {
+  small = sample.puzzle()
+  open_slots = small.slots.count(slot => slot.theme is none)
+  drawn = draw_saved(sample.plain, seed)
+  with_puzzle(sample.plain.shape.text, sample.lines(), () => {
+    if not has_solver { Exec.register(built_in, Script { runnable: false }) }
+    save(small, drawn)
+    result = run_command("fill grid words --from saved --differ {differ} --jobs {jobs}")
+    missed = better_choices(sample, differ, result.stdout)
+    if has_solver { expect missed.is_empty() }
+
+    fills = sample.plain.all_fills()
+    var left = drawn.filter(fill => fills.has(fill))
+    expect result.stderr.count("skipped") == drawn.size - left.size
+    expect not missed.any(fill => left.has(fill))
+    for printed in printed_fills(result.stdout) {
+      scores = sample.scores_of(printed)
+      if left.first_where(it => not model_is_better(scores, sample.scores_of(it))) is some(tied) {
+        expect printed == tied
+      }
+
+      left.retain(other => model_changes(small, other, printed) * 100 >= open_slots * differ)
+    }
+  })
+}
