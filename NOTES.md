@@ -70,6 +70,8 @@
 - With scores, a job is also stopped when its turn ends, even if it has time left. That isn't
   lateness or a failure, and doesn't end a row of failures. A first turn lasts a second longer than
   the first fill took, and what a turn didn't settle is searched afresh in a longer one.
+- If the first fill was saved, a first turn lasts a second. Until a solver has sent a fill, a dead end
+  or `none`, that doubles with each turn that runs out, up to a second more than `--piece-time`.
 - Each fill's being the best is a question with a second look of its own, and so is "No other fill
   differs enough". A look is taken as soon as its question is ruled out, and isn't tried again.
 - A valid fill that's no better, or that's too like another, still counts among those that were

@@ -167,7 +167,9 @@ pub fn run(
     })
 
     for fill in search.spares { record(edit ranking, fill, on_best) }
-    turns.note(turn.task, Clock.monotonic() - started, ending_of(search, turn_plan.fills))
+    ending = ending_of(search, turn_plan.fills)
+    turns.measure(ending, has_reply(search, rank))
+    turns.note(turn.task, Clock.monotonic() - started, ending)
 
     // A lift that's ruled out only steers the schedule, so no verdict rests on it.
     if search.pieces.is_empty() and turn.task is not :lift(_, _) {
@@ -205,6 +207,10 @@ fn plan_for(task: Task, fills: [Fill], plan: Plan) -> Plan {
 fn ending_of(search: Search, fills_wanted: Int) -> Ending {
   if search.fills.size >= fills_wanted { return :found }
   if search.pieces.is_empty() { :ruled_out } else { :undecided }
+}
+
+fn has_reply(search: Search, fills_given: Size) -> Bool {
+  search.fills.size > fills_given or not search.spares.is_empty() or not search.dead_ends.is_empty()
 }
 
 fn record(edit ranking: Ranking, fill: Fill, on_best: fn(Fill)) {

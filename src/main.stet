@@ -189,7 +189,8 @@ fn fill(grid_file: cli.File, words_file: cli.File, options: Options) -> Exit {
   })
 
   if words.has_scores and not outcome.search.fills.is_empty() {
-    schedule = Schedule.new(words.levels(), Clock.monotonic() - started, plan.piece_time)
+    first_fill_time = if saved_fills.is_empty() { Clock.monotonic() - started } else { none }
+    schedule = Schedule.new(words.levels(), first_fill_time, plan.piece_time)
     earlier = saved_fills.map(it => it.fill)
     best = improve.run(outcome.search, earlier, plan, schedule, deadline, edit solvers, better => {
       if report.quality(grid.slots, words, better) is some(note) {

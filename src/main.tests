@@ -925,9 +925,11 @@ fn with_old_solver(grid_text: Str, words: Str, scene: fn()) {
   scenarios.run(main, autostart: false, files: files, other_programs: it => old_solver(it), scene)
 }
 
-// As `old`, it refuses any line that solvers weren't sent before there were scores.
+// As `old`, it refuses any line that solvers weren't sent before there were scores. As `slow`, it
+// also takes three seconds to start.
 fn old_solver(program: Str) -> u8 {
-  if program != "old" { return main() }
+  if program is not "old" | "slow" { return main() }
+  if program == "slow" { _ = tasks.sleep(3s) }
   known = ["square", "slot", "word", "seed", "differ", "unlike", "piece", "dead", "end"]
   {
     input = io.read_stdin().utf8_lossy()
@@ -1375,5 +1377,18 @@ test "with saved fills, each one printed is the best, and is a saved one if that
 
       left.retain(other => model_changes(small, other, printed) * 100 >= open_slots * differ)
     }
+  })
+}
+
+test "a solver that's slow to start lifts a saved fill as far as it would a new one"
+    with scenarios {
+  // The 81 words score from 1 to 81, and a fill needs four of them.
+  words = samples.sequences(4).map(word => hebrew.write(word))
+  lines = List.filled_by(words.size, at => "{words[at]};{at + 1}").join(" ")
+  with_old_solver("....\n####\n".repeat(4), lines, () => {
+    entries = List.filled_by(4, at => "across {2 * at + 1} 1 {words[at]}\n")
+    write_file("saved", "Fill 1\n{entries.join("")}")
+    result = fill_with("--solver slow --jobs 1 --fills 1 --time 1m {each("", "--from saved")}")
+    expect result.stdout.starts_with("Fill 1 (lowest 78,")
   })
 }

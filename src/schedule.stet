@@ -18,18 +18,33 @@ const weakest_lift_shares = 8
 pub type Schedule {
   levels: List<Score>,  // The scores that the list has, from the lowest up.
   shortest_turn: Duration,
+  is_measured: Bool,  // Whether a solver is known to get going within the shortest turn.
   piece_time: Duration,
   spent: Map<Task, Duration> = Map(),
   failed_lifts: Map<Task, Ending> = Map(),
 }
 
-// A turn has to be long enough for a solver to get going, which the first fill is a measure of.
+// A turn has to be long enough for a solver to get going, which the first fill is a measure of. It
+// has no time if it was saved.
 pub fn Schedule.new(
   take levels: List<Score>,
-  first_fill_time: Duration,
+  first_fill_time: Duration?,
   piece_time: Duration,
 ) -> Schedule {
-  Schedule { levels, shortest_turn: 1s + first_fill_time, piece_time }
+  shortest_turn = 1s + (first_fill_time else 0s)
+  Schedule { levels, shortest_turn, is_measured: first_fill_time is not none, piece_time }
+}
+
+// With no first fill to go by, the turns grow until a solver says something. The lifts that ran out
+// of time before then may have had no chance.
+pub fn Schedule.measure(edit self, ending: Ending, has_reply: Bool) {
+  if @is_measured { return }
+  if has_reply {
+    @is_measured = true
+    @failed_lifts.retain((_, failure) => failure is :ruled_out)
+  } else if ending is :undecided {
+    @shortest_turn = min(@shortest_turn * 2, 1s + @piece_time)
+  }
 }
 
 // Takes the ranks that are open, and each fill's sorted scores. Missing fills get half of the time.

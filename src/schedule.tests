@@ -60,3 +60,27 @@ test "a later fill is lifted to the one before it, unless that has been ruled ou
   schedule.reopen()
   expect schedule.next([1], [[20], [10]]).task == :lift(1, 20)
 }
+
+test "with no first fill to go by, turns grow until a solver replies, and the lifts start over" {
+  var schedule = Schedule.new([10, 20, 30, 40, 50, 60], none, 4s)
+  for (lowest, time, ending, has_reply) in [
+    (60, 1s, Ending.ruled_out, false),  // Narrowing needs no solver.
+    (40, 1s, Ending.undecided, false),
+    (30, 2s, Ending.undecided, false),
+    (20, 4s, Ending.found, true),
+    (40, 4s, Ending.undecided, false),
+    (30, 4s, Ending.undecided, false),
+  ] {
+    turn = schedule.next([0], [[10]])
+    expect turn == Turn { task: :lift(0, Score(lowest)), time }
+    schedule.measure(ending, has_reply)
+    schedule.note(turn.task, time, ending)
+  }
+}
+
+test "silence lengthens turns only to a second over the piece time, and not after a first fill" {
+  (first_fill_time, longest) = each<(Duration?, Duration)>((none, 11s), (1s, 2s))
+  var schedule = Schedule.new([50], first_fill_time, 10s)
+  for _ in 0..100 { schedule.measure(:undecided, false) }
+  expect schedule.next([0, 1], [[50], [50]]).time == longest
+}
