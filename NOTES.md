@@ -61,7 +61,7 @@
   often, with those that cross it. If every solver failed, no corner is shown.
 - The first fill of a scored list counts as an improvement, and gets its line on standard error. Of
   two fills that tie, the one that was found first comes first. Saved fills count as found before
-  any other, in the file's order.
+  any other, in the file's order, and only the best of them gets that line.
 - With scores, the first fill gets all the time that it needs. The other missing ones get
   `--piece-time`, and then at least half of the time.
 - A better fill may cost me a later one. The fills are always chosen best first, so a new best one

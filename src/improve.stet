@@ -6,7 +6,7 @@ import ./hebrew { Letter }
 import ./pool { Pool }
 import ./puzzle { Fill, Puzzle, is_fill }
 import ./race { Plan }
-import ./ranking { Ranking }
+import ./ranking { Ranking, is_first_as_good }
 import ./schedule { Ending, Schedule, Task }
 import ./search { Search, are_varied, is_dead }
 import ./second_look { is_built_in_work, was_confirmed }
@@ -74,8 +74,7 @@ spec fn is_sound(answer: Answer, first: Search) -> Bool {
       or was_confirmed(first.puzzle, answer.goal, answer.fills, first.min_changes))
 }
 
-// Calls `on_best` with each fill that's better than any before it. The saved fills are ranked
-// first, so that they win ties.
+// Calls `on_best` with each fill that's better than any before it.
 pub fn run(
   first: Search,
   saved: [Fill],
@@ -90,6 +89,9 @@ pub fn run(
   claim last Ranking.best(_, count) returned chosen
     and count == plan.fills
     and result.fills == chosen
+
+  // However soon it ends, the first fill is as good as each that was saved.
+  claim if plan.fills >= 1 { is_first_as_good(first.puzzle, result.fills, saved) }
 
   // The fills are called the best possible only if solvers ruled out every better choice.
   claim if result.cut_short is none {
@@ -113,9 +115,10 @@ pub fn run(
     }
   }
 
-  var ranking = Ranking.new(first.puzzle, first.min_changes), answers = List<Answer>()
+  var ranking = Ranking.new(first.puzzle, first.min_changes, saved), answers = List<Answer>()
   var turns = schedule
-  for fill in saved + first.fills + first.spares { record(edit ranking, fill, on_best) }
+  if ranking.best(1) is [best_saved] { on_best(best_saved) }
+  for fill in first.fills + first.spares { record(edit ranking, fill, on_best) }
   loop {
     invariant every answer in answers { is_sound(answer, first) }
 

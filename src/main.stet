@@ -6,11 +6,12 @@ import sockets
 import system
 import tasks
 import unix
+import ./goal { is_better }
 import ./grid { Grid }
 import ./improve
 import ./pool { Pool, Program }
 import ./protocol
-import ./puzzle { Percent, Puzzle, is_fill }
+import ./puzzle { Fill, Percent, Puzzle, is_fill }
 import ./race { Plan }
 import ./report
 import ./saved { Section }
@@ -121,6 +122,22 @@ fn fill(grid_file: cli.File, words_file: cli.File, options: Options) -> Exit {
     wanted == options.fills and last improve.run returned best and best == outcome
   }
 
+  // A saved fill that fits makes the run a success, with a Fill 1.
+  claim if succeeds {
+    last saved.that_fit returned taken
+      and (taken.is_empty() or (result is :filled and report.fill_text(number: 1) called))
+  }
+
+  // With scores, that's never worse than any of them.
+  claim before report.fill_text(_, words, number, printed) {
+    not words.has_scores
+      or number != 1
+      or (saved.that_fit called and every saved.that_fit(today, _) returned taken {
+        identical(today.words, Frozen.of(words))
+          and every it in taken { not is_better(today, it.fill, printed) }
+      })
+  }
+
   // The search is asked for at least the share that the columnist chose.
   claim before session.run(start, _, _, _, _) {
     start.min_changes * 100 >= start.puzzle.slots.count(slot => slot.theme is none) * options.differ
@@ -175,9 +192,8 @@ fn fill(grid_file: cli.File, words_file: cli.File, options: Options) -> Exit {
 
   first_plan = Plan { ..plan, fills: if words.has_scores { 1 } else { plan.fills } }
   saved.offer(edit search, saved_fills, first_plan.fills)
-  if not words.has_scores {
-    for at, kept in search.fills { print(report.fill_text(grid, words, at + 1, kept)) }
-  }
+  prove saved_fills.is_empty() or not search.fills.is_empty()
+  if not words.has_scores { print_fills(grid, words, search.fills) }
 
   var solvers = Pool.new(programs(options.solver))
   started = Clock.monotonic()
@@ -198,7 +214,8 @@ fn fill(grid_file: cli.File, words_file: cli.File, options: Options) -> Exit {
       }
     })
 
-    for at, chosen in best.fills { print(report.fill_text(grid, words, at + 1, chosen)) }
+    prove saved_fills.is_empty() or not best.fills.is_empty()
+    print_fills(grid, words, best.fills)
     print(report.scored_summary(best, plan.fills))
     if best.is_unconfirmed { print(report.unconfirmed) }
     return :filled
@@ -213,6 +230,16 @@ fn fill(grid_file: cli.File, words_file: cli.File, options: Options) -> Exit {
 
   if outcome.verdict is :impossible { return :impossible }
   if outcome.search.fills.is_empty() { :undecided } else { :filled }
+}
+
+fn print_fills(grid: Grid, words: WordList, fills: [Fill]) {
+  claim if succeeds and not fills.is_empty() { report.fill_text(number: 1) called }
+
+  for at, found in fills {
+    invariant at == 0 or report.fill_text(number: 1) called
+
+    print(report.fill_text(grid, words, at + 1, found))
+  }
 }
 
 // What has been found is printed even after the deadline or a signal.

@@ -1324,7 +1324,7 @@ test "the best saved fill comes first after a signal, wherever it was in the fil
     process.signal(:int)
     expect process.wait_for_exit(1s) == 130
     expect printed_fills(process.stdout()) == [letters("גא אאא")]
-    expect not process.stderr().contains("skipped")
+    expect process.stderr() == "crossfill: best fill so far: lowest 70, average 75\n"
   })
 }
 

@@ -97,7 +97,7 @@ spec fn reports(running: Map<JobId, Running>, id: JobId, reply: Reply?, dead_end
     and rules_out(reply, job.piece.region, dead_end.region)
 }
 
-spec fn keeps_fills(search: Search, earlier: Search) -> Bool {
+pub spec fn keeps_fills(search: Search, earlier: Search) -> Bool {
   earlier.fills.size <= search.fills.size
     and every at in 0..earlier.fills.size { search.fills[at] == earlier.fills[at] }
 }

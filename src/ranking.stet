@@ -12,6 +12,7 @@ pub type Ranking {
   // hour, so each is behind a pointer, which is quick to move.
   found: List<Frozen<Found>> = [],
   seen: Set<Fill> = Set(),
+  pub readonly saved: ProofOnly<List<Fill>> = proof_only([]),
 }
   claim every it in @found {
     is_fill(@puzzle, it.fill) and it.scores == scores_in(@puzzle, it.fill)
@@ -19,14 +20,29 @@ pub type Ranking {
   claim every later in 0..@found.size {
     every earlier in 0..later { @found[earlier].scores >= @found[later].scores }
   }
+  claim every fill in @seen {
+    any it in @found { it.fill == fill }
+  }
+  claim every fill in @saved { @seen.has(fill) }
 
-pub fn Ranking.new(take puzzle: Puzzle, min_changes: Size) -> Ranking {
-  Ranking { puzzle, min_changes }
+// The saved fills count as found first, so they win ties.
+pub fn Ranking.new(take puzzle: Puzzle, min_changes: Size, saved: [Fill] = []) -> Ranking {
+  claim identical(result.puzzle, old puzzle) and result.min_changes == min_changes
+  claim result.saved == saved
+
+  var ranking = Ranking { puzzle, min_changes }
+  for fill in saved { _ = ranking.add(fill) }
+  ranking.saved = proof_only(saved)
+  ranking
 }
 
 // Returns true if the fill is better than any before it.
 pub fn Ranking.add(edit self, fill: Fill) -> Bool {
   require @puzzle.accepts(fill)
+
+  claim every other: Fill {
+    @seen.has(other) == (other == fill or (old @seen).has(other))
+  }
 
   if not @seen.add(fill) { return false }
   scores = goal.scores(@puzzle, fill)
@@ -40,11 +56,17 @@ spec fn Ranking.displaces(self, chosen: Fill, fill: Fill) -> Bool {
     and (chosen == fill or changes(@puzzle, fill, chosen) < @min_changes)
 }
 
+// There's a first fill if there are any others, and none of them is better.
+pub spec fn is_first_as_good(puzzle: Puzzle, fills: [Fill], others: [Fill]) -> Bool {
+  every other in others { fills.size >= 1 and not is_better(puzzle, other, fills[0]) }
+}
+
 // The best fill, and then each time the best that differs enough from those before it.
 pub fn Ranking.best(self, count: Int) -> List<Fill> {
   claim every fill in result { is_fill(@puzzle, fill) }
   claim are_varied(@puzzle, result, @min_changes)
   claim result.size <= max(count, 0)
+  claim if count >= 1 { is_first_as_good(@puzzle, result, @saved) }
 
   // A fill that was found is passed over only for one that's as good and too like it, or because
   // there are enough that are as good.
@@ -60,6 +82,7 @@ pub fn Ranking.best(self, count: Int) -> List<Fill> {
   var chosen = List<Fill>()
   for at, Found { fill, .. } in @found {
     invariant chosen.size <= max(count, 0)
+    invariant if at == 0 { chosen.is_empty() } else { chosen.first() == @found[0].fill }
     invariant every other in chosen {
       every later in at..@found.size { scores_in(@puzzle, other) >= @found[later].scores }
     }
@@ -84,5 +107,6 @@ pub fn Ranking.best(self, count: Int) -> List<Fill> {
     chosen.push(fill)
   }
 
+  prove every it in @found { not is_better(@puzzle, it.fill, @found[0].fill) }
   chosen
 }

@@ -4,7 +4,7 @@ import system
 import unicode
 import ./grid
 import ./hebrew { Letter }
-import ./puzzle { Fill, Puzzle, is_fill }
+import ./puzzle { Fill, Puzzle, changes, is_fill }
 import ./search { Search }
 import ./word_list { BadLine }
 
@@ -54,6 +54,17 @@ pub fn that_fit(puzzle: Puzzle, sections: [Section]) -> List<SavedFill> {
 // Offers the fills in order, until the search has `count`. One that's too like an earlier one is
 // skipped, as a solver's would be.
 pub fn offer(edit search: Search, fills: [SavedFill], count: Int) {
+  claim search.fills.size <= max(count, (old search).fills.size)
+
+  // A fill that the search wants is passed over only for one that's too like it, or for enough.
+  claim every it in fills {
+    if search.wants(it.fill) and search.fills.size < count {
+      any kept in search.fills {
+        kept == it.fill or changes(search.puzzle, it.fill, kept) < search.min_changes
+      }
+    }
+  }
+
   for SavedFill { place, fill } in fills {
     if search.fills.size >= count { return }
     if search.offer(fill) is :too_close(other) {

@@ -6,7 +6,7 @@ import ./grid { Slot }
 import ./hebrew { Letter }
 import ./pool { Pool }
 import ./puzzle { Fill, Puzzle, is_fill }
-import ./race { Plan, was_reported }
+import ./race { Plan, keeps_fills, was_reported }
 import ./search { Search, are_varied, is_dead }
 import ./second_look { was_confirmed }
 
@@ -48,6 +48,9 @@ pub fn run<E>(
     are_varied(puzzle, result.search.fills, (old start).min_changes)
   }
 
+  // The fills that it was given stay first.
+  claim if succeeds { keeps_fills(result.search, old start) }
+
   claim if succeeds and result.verdict is :impossible | :no_more_fills {
     result.search.pieces.is_empty()
   }
@@ -82,7 +85,7 @@ pub fn run<E>(
   var search = start
   loop {
     invariant identical(search.puzzle, puzzle) and search.min_changes == (old start).min_changes
-    invariant search.goal.is_empty()
+    invariant search.goal.is_empty() and keeps_fills(search, old start)
 
     started = Clock.monotonic()
     search = tasks.limit_waits(deadline - started, () => race.run(search, plan, edit pool, on_fill))
