@@ -89,6 +89,7 @@ themed = GRID + "".join(f"{way} {row} {column} {text}\n" for (way, row, column),
 result = fill(themed, words, "--fills", "5", "--differ", "80", "--time", "50s")
 assert result.returncode == 0 and result.stdout.endswith("Found 5 fills.\n"), result.stdout
 assert len(checked_fills(result.stdout, 80)) == 5
+unscored_output = result.stdout
 
 # With scores, every fill is at least as good as the ones from a list that's cut by hand. The next
 # cut up is impossible, so this is the highest lowest score that there is.
@@ -97,12 +98,19 @@ scores = {word.translate(ORDINARY): rng.randint(10, 100) for word in words}
 by_hand = 65
 for lowest, code in [(by_hand, 0), (by_hand + 1, 1)]:
     assert fill(themed, [word for word in scores if scores[word] >= lowest]).returncode == code
-result = fill(themed, [f"{word};{score}" for word, score in scores.items()], "--time", "20s")
+scored_words = [f"{word};{score}" for word, score in scores.items()]
+result = fill(themed, scored_words, "--time", "20s")
 fills = checked_fills(result.stdout, 30)
 ranks = [sorted(scores[word] for place, word in entries.items() if place not in THEME) for entries in fills]
 assert [rank[0] for rank in ranks] == [by_hand] * 3 and ranks == sorted(ranks, reverse=True), result.stdout
 for number, rank in enumerate(ranks, 1):
     assert f"Fill {number} (lowest {rank[0]}, average {sum(rank) // len(rank)})\n" in result.stdout
+
+# A run with no time at all gives those fills back, though a thousand weaker ones come before them.
+with open("saved", "w", encoding="utf-8") as file:
+    file.write(unscored_output * 200 + result.stdout)
+resumed = fill(themed, scored_words, "--from", "saved", "--time", "1ms")
+assert resumed.returncode == 0 and checked_fills(resumed.stdout, 30) == fills, resumed.stdout
 
 # With a hundredth of the words, the long entries that lie side by side can't be filled.
 result = fill(themed, words[::100])

@@ -35,6 +35,15 @@ expect_exit 0 fill_example
 expect_text out 'across 1 1 משפחה'
 expect_text out 'Found 3 fills.'
 
+# Saved fills are printed as they were, with no solver that works, and from a pipe too.
+cp out saved
+expect_exit 0 fill_example --from saved --solver ./missing
+cmp out saved
+cat saved | expect_exit 0 fill_example --from /dev/stdin --solver ./missing
+cmp out saved
+expect_exit 2 fill_example --from nowhere
+expect_text err 'nowhere: no such file or folder'
+
 expect_exit 0 fill_example --solver "$example/solver.py"
 expect_text out 'Found 3 fills.'
 
