@@ -21,6 +21,7 @@ against an outside one. SOLVERS.md says how to write your own.
 | `--piece-time TIME` | 10s | When to split a piece again. Its halves get twice as long |
 | `--jobs N` | one for each core | How many solvers run at once |
 | `--solver PROGRAM` | `built-in` | A solver to run. Repeat it to race several |
+| `--from FILE` | | An earlier run's output, whose fills to carry on from |
 
 It exits with 0 if it found a fill, 1 if the grid is impossible, 2 for bad input, 3 if the search
 was undecided, and 4 if the output couldn't be written.
@@ -43,6 +44,31 @@ ran out, so there may be better ones." Most of the gain comes in the first minut
 The solvers work on one fill at a time, in turns that start at about a second and double. Most of
 the time goes to raising the weakest fill's lowest score. Outside solvers aren't told the scores, so
 alone they raise the lowest scores well, and are slower at the rest.
+
+## Carrying on from an earlier run
+Save the output, and hand it back with `--from`. Write the new output to another file, since the
+shell empties that one before the command can read it.
+
+    tmp/crossfill fill example/grid.txt example/words.txt > first.txt
+    tmp/crossfill fill example/grid.txt example/words.txt --from first.txt --fills 5 > second.txt
+
+A line that begins with `Fill` and a number starts a saved fill. The `across` and `down` lines after
+it are its entries, which are read as theme lines are, and every other line is ignored. Today's
+scores and spellings count, and not the saved ones.
+
+The saved fills count as found before any solver starts, even if time then runs out or every solver
+fails. Nothing else carries over, so what the earlier run ruled out is searched again.
+
+- Without scores, they're printed first, in the file's order, up to `--fills`, and the search looks
+  for any that are missing. One that's too like an earlier one for today's `--differ` is skipped.
+- With scores, they're ranked with whatever else is found, and the improving starts from them. A
+  saved fill wins a tie with a new one, and with one that's later in the file.
+
+A saved fill that doesn't fit today's grid, theme, list and `--min-score` is skipped. Standard error
+gives the line of its heading and the reason, and the run goes on. It also goes on if the file has no
+fills, but a file that can't be read is bad input.
+
+    crossfill: first.txt:19: skipped this fill: it lacks down 1 1
 
 ## The second look
 Solvers are believed during the search. But before the command says on an outside solver's word that
@@ -83,7 +109,8 @@ word. A theme entry has no score and is never left out, so a score on its line i
 The proofs start from the slots and the words as they were read. They hold whatever a solver does.
 
 - Every fill that's printed keeps the theme entries, has a listed word in every other slot, and
-  repeats none. Each fill from a solver is checked, and the check is proved to be exact.
+  repeats none. Each fill from a solver or a saved file is checked, and the check is proved to be
+  exact.
 - The search is given just the listed words that `--min-score` allows, and no other word is printed
   outside the theme.
 - Any two fills that the search keeps differ by at least the `--differ` share, both ways round.
@@ -105,6 +132,8 @@ The proofs start from the slots and the words as they were read. They hold whate
 - With scores, the printed fills differ enough and are in order, best first. A fill that was ranked
   is passed over only if it's too like a printed one that's as good, or if there are enough that are
   as good. That every valid fill from a solver gets ranked is only tested.
+- If the run takes up a saved fill, it prints a Fill 1 and counts as a success, unless the output is
+  lost. With scores, Fill 1 is no worse than any that it took up, however soon the search ends.
 - When the fills are called the best possible, each better choice for any of them is in a recorded
   dead end, and so is each fill that could have been added to them, if there are too few. None of
   those dead ends is an outside solver's, or else the last thing that's printed is the warning.
@@ -134,6 +163,8 @@ The proofs start from the slots and the words as they were read. They hold whate
 - The lines to and from solvers. The proofs stop at the board and the job before they're written, and
   start again at a reply once it's been read. Full-size ones are tested to read back the same, and a
   line that's cut short is tested to count for nothing.
+- Reading a saved file, that each fill in it that fits is taken up, their order, and that they win
+  ties. The command is compared with exhaustive search, from saved fills that do and don't fit.
 - Reading the files, finding the slots, the options' defaults, and the text that's printed.
 - How small the corner is, the hardest corner of an undecided search, choosing the crossing, which
   dead ends are kept and shared, that a ruled-out piece gets no more jobs, the time limits, and
