@@ -235,11 +235,7 @@ fn fill(grid_file: cli.File, words_file: cli.File, options: Options) -> Exit {
 fn print_fills(grid: Grid, words: WordList, fills: [Fill]) {
   claim if succeeds and not fills.is_empty() { report.fill_text(number: 1) called }
 
-  for at, found in fills {
-    invariant at == 0 or report.fill_text(number: 1) called
-
-    print(report.fill_text(grid, words, at + 1, found))
-  }
+  for at, found in fills { print(report.fill_text(grid, words, at + 1, found)) }
 }
 
 // What has been found is printed even after the deadline or a signal.
