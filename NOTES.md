@@ -76,7 +76,7 @@
   differs enough". A look is taken as soon as its question is ruled out, and isn't tried again.
 - A valid fill that's no better, or that's too like another, still counts among those that were
   found. A word that's left out of a job for being weak doesn't make a fill wrong.
-- A saved fill is skipped if it breaks rule 1 today. It needs just one line for each slot, even for a
+- A saved fill is skipped if it breaks rule 1 today. It needs exactly one line for each slot, even a
   theme entry or one that its crossings spell out. A bad score makes an entry unreadable.
 - Without scores, a saved fill that's too like one that was printed is skipped too, and doesn't count
   toward `--fills`. With scores it's ranked, since a better fill may push the other one out.
