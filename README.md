@@ -106,50 +106,60 @@ counts, so you can append corrections, and a word that's never scored has 50. By
 word. A theme entry has no score and is never left out, so a score on its line is checked and ignored.
 
 ## What's proved
-The proofs start from the slots and the words as they were read. They hold whatever a solver does.
+The proofs start from the slots and the words as they were read, and hold whatever a solver does.
+Two gaps run through them:
 
+- **A run that's killed prints nothing more, so with scores its fills are lost.** A second Ctrl-C
+  kills it, and so does taking over ten seconds to stop, as it can with thousands of `--fills`.
+- The rules say what a printed fill is like. That every chosen fill is printed, and just once, is
+  only tested.
+
+### The fills
 - Every fill that's printed keeps the theme entries, has a listed word in every other slot, and
-  repeats none. Each fill from a solver or a saved file is checked, and the check is proved to be
-  exact.
-- The search is given just the listed words that `--min-score` allows, and no other word is printed
-  outside the theme.
-- Any two fills that the search keeps differ by at least the `--differ` share, both ways round.
-  That each of them is printed once is only tested.
+  repeats none. The check on a solver's fill or a saved one passes just the fills that do.
+- The search uses all the listed words that `--min-score` allows, and no others outside the theme.
+- Any two fills that are chosen differ by at least the `--differ` share, rounded up, whichever is
+  compared with the other. Solvers are asked for just that much difference from the fills so far.
+- With scores, the fills are printed best first. A fill that was ranked is passed over only if it's
+  too like a chosen one that's as good, or if enough chosen ones are as good. That every valid fill
+  from a solver gets ranked is only tested.
+- If the run takes up a saved fill, it prints a Fill 1 and counts as a success, unless it's killed or
+  the output is lost. With scores, Fill 1 is no worse than any that it took up, even if time runs out
+  at once.
+
+### The search
+A piece is a share of the possible fills, and is open until it's ruled out. A dead end is a set of
+letter choices that a solver says leads to no fill. In a search for better fills, these rules are
+about the fills that are good enough.
+
 - The two halves of a split cover their parent exactly, and no two open pieces ever overlap.
-- Narrowing loses no fill, and nor does the board that solvers are sent. That the board has no other
-  fills is only tested. In a search for better fills, this and the lines below are about the fills
-  that are good enough: leaving out weak words and hopeless pieces loses none of those.
-- The search asks for just the `--differ` share, rounded up. A job asks for the search's own
-  `differ`, lists the fills so far, and has only recorded dead ends.
-- Each possible fill is always in an open piece or in a recorded dead end. A grid is called
-  impossible, or out of fills, only when no piece is open.
-- Each recorded dead end is one that a solver sent, or the piece of a job that it answered `none`
-  for, and is recorded as that solver's. When a solver's fill turns out to be invalid, none stays
-  recorded.
-- When the grid is called impossible or out of fills, or a corner is said to have no fill, a search
-  of that same question has ruled out every piece with no dead end from an outside solver. Or else
-  the last thing that's printed is the warning.
-- With scores, the printed fills differ enough and are in order, best first. A fill that was ranked
-  is passed over only if it's too like a printed one that's as good, or if there are enough that are
-  as good. That every valid fill from a solver gets ranked is only tested.
-- If the run takes up a saved fill, it prints a Fill 1 and counts as a success, unless the output is
-  lost. With scores, Fill 1 is no worse than any that it took up, however soon the search ends.
-- When the fills are called the best possible, each better choice for any of them is in a recorded
-  dead end, and so is each fill that could have been added to them, if there are too few. None of
-  those dead ends is an outside solver's, or else the last thing that's printed is the warning.
-- No second look is taken at a search that has no dead end from an outside solver.
-- Handling a solver's timeout or crash records no dead end, and leaves every open fill open. A half
-  is then ruled out only if a solver's earlier dead end covers it. No line is read from a solver
-  once the command has begun to kill it.
-- An impossible grid's corner was searched on its own, and that search left no fill and no open
-  piece. So a part that only ran out of time is never shown as one that can't be filled.
+- No fill is lost by narrowing the candidates, by leaving out weak words and hopeless pieces, or in
+  the puzzle that solvers are sent. That their puzzle has no extra fills is only tested.
+- Each possible fill is always in an open piece or in a recorded dead end.
+- Each recorded dead end is one that a solver sent, or a piece that it answered `none` for, and is
+  recorded as that solver's. Solvers are sent no other dead ends.
+- When a solver sends an invalid fill, the search that's under way forgets every dead end. With
+  scores, that earlier turns' results are forgotten too isn't proved.
+- A solver's timeout or crash rules out nothing by itself. Nothing is read from a solver once the
+  command has begun to kill it.
+
+### The verdicts
+- A grid is called impossible, or out of fills, only when no piece is open.
+- The fills are called the best possible only when every better choice for each of them is in a
+  recorded dead end. If there are too few, so is every fill that could have been added.
+- An impossible grid's corner was searched on its own, and every piece of it was ruled out. So a part
+  that only ran out of time is never shown as one that can't be filled.
+- None of those verdicts rests on an outside solver's dead ends, unless the output ends with "That
+  rests on the word of an outside solver." A search with no such dead end gets no second look.
 - The verdict and the corner that are reported are the ones that the search came to.
 - Unless the input is bad, the output is lost or a signal comes, the command exits with 0 just when
   it found a fill, and with 1 just when the grid is called impossible. The proof covers which
   outcome is chosen, and the numbers themselves are tested.
-- Each final letter reads as its ordinary form, no other two letters read alike, and nothing else
-  counts as a letter. That's proved of one character, and reading whole words is only tested.
-- The character that a word is refused for is one that's in the word as it was typed.
+
+### The letters
+- Each final letter reads as its ordinary form, and no other two of the 27 letters read alike.
+  Reading whole words, ligatures and letters with points is only tested.
+- When a word is refused, the character that's blamed is in the word as it was typed.
 
 ## What's only tested, or believed
 - **The built-in solver is believed when it reports a dead end or a piece with no fill.** So without
@@ -160,9 +170,9 @@ The proofs start from the slots and the words as they were read. They hold whate
 - The rest of the second look: telling outside solvers from the built-in one, how long it gets, which
   solver it drops, that its fill is printed, and that there's no needless warning. The command is
   compared with exhaustive search while outside solvers make up dead ends.
-- The lines to and from solvers. The proofs stop at the board and the job before they're written, and
-  start again at a reply once it's been read. Full-size ones are tested to read back the same, and a
-  line that's cut short is tested to count for nothing.
+- The lines to and from solvers. The proofs stop before a job is written, and start again once a
+  reply has been read. Full-size ones are tested to read back the same, and a line that's cut short
+  is tested to count for nothing.
 - Reading a saved file, that each fill in it that fits is taken up, their order, and that they win
   ties. The command is compared with exhaustive search, from saved fills that do and don't fit.
 - Reading the files, finding the slots, the options' defaults, and the text that's printed.
