@@ -1,5 +1,78 @@
 # Reviews
 
+## 2027-01-09, a second review, at dd6834c
+The code is as it was at 709a8c9, so the review below this one still stands. Both bugs here take a
+plain list with a few favorites appended as `word;90`, which README.md invites. Neither gives a wrong
+fill or verdict. The times are on four cores.
+
+### Bug: with a few favorites, the improving stalls far short of fills that are easy to get
+This is test/large.py's grid and list, with ten favorites. Run it from the project's top:
+
+```sh
+python3 -c '
+exec(open("test/large.py").read().split("\nwords = ")[0])
+liked = "כמיאא השהה שההאא תהסוא פירן יהדוי ונירע נלרנו והאתי נמגחי".split()
+open("grid", "w").write(GRID)
+open("words", "w").write("\n".join(made_up_words(500_000) + [w + ";90" for w in liked]))
+pins = ["down 11 10", "down 1 7", "across 7 6", "down 1 6", "down 1 3"]
+open("pinned", "w").write(GRID + "".join(f"{at} {w}\n" for at, w in zip(pins, liked)))'
+tmp/main fill grid words --time 9m > out
+tmp/main fill pinned words --time 3s > five
+tmp/main fill grid words --from five --time 1ms
+```
+
+**The right answer** has at least five favorites in each fill. README.md says that the command "keeps
+improving them", and each favorite makes a fill better. The last two commands give three such fills
+in 3 s. A script found those five places in 23 s, by trying each word as a theme entry in random slots.
+
+**What it did:** it had two favorites after 8 s, and the best fill never improved in the rest of the
+nine minutes. All three fills had just two. Four more runs, of three to seven minutes, also ended with
+two. With other favorites and a minute, Fill 1 had 3 of 10, 2 of 30 and 4 of 100.
+
+### Bug: one favorite keeps a 5 by 5 grid busy for many minutes after it has the best fills
+```sh
+printf '.....\n.#.#.\n.....\n.#.#.\n.....\n' > grid
+python3 -c '
+import random; r = random.Random(1)
+for _ in range(40_000): print("".join(r.choices("אבגדהוזחטיכלמנסעפצקרשת", k=5)))
+print("תמונה;90")' > words
+tmp/main fill grid words --time 9m
+```
+
+**The right answer** is three fills with תמונה and "Each is the best possible.", in seconds. Every other
+word has 50 and none may repeat, so nothing beats a fill that has the favorite. `--time 1s` already
+gives three of those, and without the list's last line the whole run takes 0.06 s. README.md warns of
+full-size grids and of eight slots that cross nothing, but this has six slots, which all cross.
+
+**What it did:** it kept four cores busy and printed no fill for nine minutes, and then said "Time ran
+out, so there may be better ones." With 20,000 words it settled after about four minutes.
+
+### For the owner to decide
+I saw each of these. They may be as intended, but could hurt.
+- **Should Ctrl-C on `crossfill … | less` lose fills?** With scores, `--fills 30` on the 15 by 15 and a
+  reader that paused for 14 s, only 16 fills came out before the ten seconds of grace ended. Three
+  fills were safe. README.md names this gap, but speaks of thousands of fills.
+- **Should more `--jobs` hold up the first solver?** On that grid and 500,000 words, it started after
+  0.9 s with 4 jobs, 5 s with 32 and 18 s with 128. With 300 and `--time 30s`, none ever started. The
+  default is a job for each core, so a larger machine waits longer.
+- **Should a solver that never answers keep getting turns?** With scores and `--jobs 1`, racing one
+  against the built-in solver made the example take four minutes in place of 0.1 s, and nothing named
+  it. With four jobs it cost nothing.
+- **Should Ctrl-Z pause the solvers?** They run on, past `--piece-time` and `--time`, while the command
+  is suspended. The pause also counts toward `--time`.
+- **Should an empty word list be bad input?** The grid is called impossible, with exit code 1. So it is
+  if the words are all on one line, with spaces between them.
+
+### What else I tried, and found right
+- 552 random puzzles of up to 5 by 5 against an exhaustive search of my own, with long lists: 483 had
+  over 64 words of one length, and up to 1,500. They had themes, tied and top scores, `--min-score`,
+  `--differ`, and piece times down to 1 ms. No fill, order or verdict was wrong, and none timed out.
+- A saved file cut off at each of its 726 bytes. CRLF, UTF-16 and Windows-1255 files, a link, the files
+  in each other's places, and a whole fill pasted in as the theme.
+- With scores, solvers that close their output, stop themselves, crash at random or after answering,
+  write a byte at a time, or are slow to start. Also the environment and signals that a solver gets.
+- Grids of up to 63 by 63, and times of 200 years and more.
+
 ## 2027-01-09, at 709a8c9
 
 ### Bug: with scores and very many fills, one Ctrl-C loses them all
