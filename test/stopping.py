@@ -1,0 +1,73 @@
+#!/usr/bin/env python3
+"""Stops the built program while it holds very many fills, and checks that they all come out."""
+import os
+import random
+import signal
+import subprocess
+import time
+
+ALPHABET = "אבגדהוזחטיכלמנסעפצקרשת"
+CORNERS = [(row, column) for row in range(1, 14, 4) for column in range(1, 14, 4)]
+STOPPED = "The search was stopped, so there may be better ones.\n"
+rng = random.Random(1)
+
+
+def write(name, lines):
+    with open(name, "w", encoding="utf-8") as file:
+        file.writelines(lines)
+
+
+def words_in(block):
+    return block + ["".join(column) for column in zip(*block)]
+
+
+def draw_blocks(count):
+    """Returns blocks of three by three that have no word in common."""
+    blocks, used = [], set()
+    while len(blocks) < count:
+        block = ["".join(rng.choices(ALPHABET, k=3)) for _ in range(3)]
+        if len(set(words_in(block)) - used) == 6:
+            blocks.append(block)
+            used.update(words_in(block))
+    return blocks
+
+
+def saved_fill(blocks):
+    lines = ["Fill 1\n"]
+    for (row, column), block in zip(CORNERS, blocks):
+        for at, word in enumerate(words_in(block)):
+            place = f"across {row + at} {column}" if at < 3 else f"down {row} {column + at - 3}"
+            lines.append(f"{place} {word}\n")
+    return "".join(lines)
+
+
+def start(words, *options):
+    command = [os.environ["PROGRAM"], "fill", "grid", words, "--from", "saved", "--jobs", "1", *options]
+    return subprocess.Popen(command, stdout=subprocess.PIPE, stderr=subprocess.PIPE, encoding="utf-8")
+
+
+def check_output(run, count, ending):
+    output = run.communicate(timeout=300)[0]
+    assert output.count("Fill ") == count and output.endswith(ending), (output.count("Fill "), output[-200:])
+
+
+# The grid has sixteen blocks. The saved fills share many of them, as the best fills of a list do.
+write("grid", "###############\n".join(["...#...#...#...\n" * 3] * 4))
+blocks = draw_blocks(100)
+words = [word for block in blocks for word in words_in(block)]
+write("scored", (f"{word};{rng.randint(10, 100)}\n" for word in words))
+write("saved", (saved_fill(rng.sample(blocks, 16)) for _ in range(2500)))
+write("silent", "#!/bin/sh\nexec sleep 60\n")
+os.chmod("silent", 0o755)
+
+# A thousand fills are far more than a pipe holds, and the reader pauses as a pager does.
+run = start("scored", "--fills", "1000", "--solver", "./silent")
+assert "best fill so far" in run.stderr.readline()
+run.send_signal(signal.SIGINT)
+time.sleep(12)
+check_output(run, 1000, f"Found 1,000 fills. {STOPPED}")
+assert run.returncode == -signal.SIGINT
+
+started = time.monotonic()
+check_output(start("scored", "--fills", "2500", "--time", "1ms"), 2500, "so there may be better ones.\n")
+assert time.monotonic() - started < 15, time.monotonic() - started
