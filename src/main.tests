@@ -1328,6 +1328,34 @@ test "the best saved fill comes first after a signal, wherever it was in the fil
   })
 }
 
+test "a signal costs no fill that running out of time would print, however long the run then waits" (
+  sample: ScoredSample,
+  has_scores: Bool,
+  seed: u32,
+) with scenarios {
+  var rng = random.new(seed)
+  words = if has_scores { sample.lines() } else { sample.plain.words().join(" ") }
+  with_puzzle(sample.plain.shape.text, words, () => {
+    Exec.register(built_in, silence())
+    save(sample.puzzle(), draw_saved(sample.plain, seed))
+    timed_out = run_command("fill grid words --from saved --jobs 1 --time 1ms")
+
+    // The signal comes while this file is being read, or else during the search.
+    slow_file = ["grid", "saved", "words", "unread"][rng.below(4)]
+    scenarios.set_disk_fault(:stalled(slow_file), optional: true)
+    process = start_command("fill grid words --from saved --jobs 1")
+    scenarios.wait(500ms)
+    process.signal([unix.SignalKind.int, :term, :hup][rng.below(3)])
+    scenarios.wait([0s, 1m, 24h][rng.below(3)])
+    scenarios.set_disk_fault(:ok)
+    expect process.wait_for_exit(1s) is not none
+
+    // A corner is only made small while there's time.
+    expected = timed_out.stdout.replace("Time ran out", "The search was stopped")
+    expect process.stdout().cut_text("This corner").0 == expected.cut_text("This corner").0
+  })
+}
+
 test "a saved fill with a word that's now left out is skipped, and can't save the grid"
     with scenarios {
   with_puzzle("..#...", "אב;20 אאא;80", () => {

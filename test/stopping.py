@@ -2,13 +2,14 @@
 """Stops the built program while it holds very many fills, and checks that they all come out."""
 import os
 import random
+import select
 import signal
 import subprocess
 import time
 
 ALPHABET = "אבגדהוזחטיכלמנסעפצקרשת"
 CORNERS = [(row, column) for row in range(1, 14, 4) for column in range(1, 14, 4)]
-STOPPED = "The search was stopped, so there may be better ones.\n"
+STOPPED = " The search was stopped, so there may be better ones."
 rng = random.Random(1)
 
 
@@ -56,18 +57,38 @@ write("grid", "###############\n".join(["...#...#...#...\n" * 3] * 4))
 blocks = draw_blocks(100)
 words = [word for block in blocks for word in words_in(block)]
 write("scored", (f"{word};{rng.randint(10, 100)}\n" for word in words))
+write("plain", (f"{word}\n" for word in words))
+write("tied", (f"{word};50\n" for word in words))
 write("saved", (saved_fill(rng.sample(blocks, 16)) for _ in range(2500)))
 write("silent", "#!/bin/sh\nexec sleep 60\n")
 os.chmod("silent", 0o755)
 
-# A thousand fills are far more than a pipe holds, and the reader pauses as a pager does.
-run = start("scored", "--fills", "1000", "--solver", "./silent")
-assert "best fill so far" in run.stderr.readline()
-run.send_signal(signal.SIGINT)
+# A thousand fills are far more than a pipe holds, and the reader pauses as a pager does. Each run
+# has written something by the time of its signal.
+runs = []
+for name in ["scored", "plain"]:
+    for number in [signal.SIGINT, signal.SIGTERM, signal.SIGHUP]:
+        run = start(name, "--fills", "1000", "--solver", "./silent")
+        assert select.select([run.stdout, run.stderr], [], [], 300)[0]
+        run.send_signal(number)
+        runs.append((run, number, f"Found 1,000 fills.{STOPPED if name == 'scored' else ''}\n"))
 time.sleep(12)
-check_output(run, 1000, f"Found 1,000 fills. {STOPPED}")
-assert run.returncode == -signal.SIGINT
+for run, number, ending in runs:
+    check_output(run, 1000, ending)
+    assert run.returncode == -number
 
-started = time.monotonic()
-check_output(start("scored", "--fills", "2500", "--time", "1ms"), 2500, "so there may be better ones.\n")
-assert time.monotonic() - started < 15, time.monotonic() - started
+# The list comes from a pipe, and is still on its way at the time of the signal.
+os.mkfifo("pipe")
+run = start("pipe", "--solver", "./silent")
+with open("pipe", "w", encoding="utf-8") as pipe:
+    run.send_signal(signal.SIGINT)
+    time.sleep(0.5)
+    pipe.writelines(f"{word};50\n" for word in words)
+check_output(run, 3, f"Found 3 fills.{STOPPED}\n")
+
+# Each of these takes about a second. The limit leaves room for a slow and busy machine.
+for name in ["scored", "tied", "plain"]:
+    started = time.monotonic()
+    ending = "\n" if name == "plain" else " Time ran out, so there may be better ones.\n"
+    check_output(start(name, "--fills", "2500", "--time", "1ms"), 2500, f"Found 2,500 fills.{ending}")
+    assert time.monotonic() - started < 15, (name, time.monotonic() - started)
