@@ -21,6 +21,8 @@
 11. Hunting for better fills never hides one: "impossible" and "No other fill differs enough" are
     about all the words that `--min-score` allows.
 12. With scores, Fill 1 is never worse than a saved fill that the run took up, however soon it ends.
+13. One Ctrl-C, SIGTERM or SIGHUP never costs me a fill that would have been printed had time run out
+    just then, so long as the output stays open.
 
 ## Other rules
 - A theme entry needn't be in the word list.
@@ -85,4 +87,8 @@
 - In a saved file, space and direction marks around a line don't count, a heading's number is ASCII
   digits, and an entry is a line whose first word is `across`, `down`, `מאוזן` or `מאונך`.
 - A saved file that isn't UTF-8 is bad input, unless it was only cut off inside its last character.
-- After Ctrl-C, SIGTERM or SIGHUP, the command prints how far it got, and ends by that signal.
+- After Ctrl-C, SIGTERM or SIGHUP, the command prints how far it got, and ends by that signal. It
+  waits for the reader however long that takes. A Ctrl-C that comes 200 ms or more after the first
+  signal ends it at once, and a further SIGTERM or SIGHUP doesn't.
+- With `--from`, the files are read to their ends even after a signal, since the saved fills can't be
+  printed without them. Without it, a signal ends the reading, and there's no summary.

@@ -73,6 +73,16 @@ fn read_saved(file: cli.File) -> List<Section> {
   sections
 }
 
+fn read_files(
+  grid_file: cli.File,
+  words_file: cli.File,
+  options: Options,
+) -> (Grid, List<Section>, Frozen<WordList>) {
+  grid = read(grid_file, text => Grid.parse(text))
+  sections = if options.from is some(file) { read_saved(file) } else { [] }
+  (grid, sections, Frozen.of(read(words_file, text => WordList.parse(text))))
+}
+
 fn programs(names: [cli.Setting]) -> List<Program> {
   if names.is_empty() { return [:built_in] }
   names.map(name => if name.text() == "built-in" { Program.built_in } else { :outside(name) })
@@ -172,11 +182,14 @@ fn fill(grid_file: cli.File, words_file: cli.File, options: Options) -> Exit {
   }
 
   deadline = Clock.monotonic() + options.time
-  grid = read(grid_file, text => Grid.parse(text))
 
-  // This comes before the slow word list, since a signal during that would cancel a later read.
-  sections = if options.from is some(file) { read_saved(file) } else { [] }
-  listed = Frozen.of(read(words_file, text => WordList.parse(text)))
+  // Saved fills are printed even after a signal, and that takes all of the files.
+  (grid, sections, listed) = if options.from is none {
+    read_files(grid_file, words_file, options)
+  } else {
+    tasks.uncanceled(forever, () => read_files(grid_file, words_file, options))
+  }
+
   words = word_list.at_least(listed, options.min_score)
   left_out = listed.count() - words.count()
   if left_out > 0 { print(report.left_out(left_out, options.min_score)) }
@@ -253,8 +266,9 @@ fn solve() {
 fn run(command: Crossfill) -> u8 {
   match command {
     :fill(grid, words, options) => {
+      // The reader may pause for any time, so only a further Ctrl-C cuts the printing short.
       (exit, signal) =
-        sockets.until_signal([:int, :term, :hup], 10s, () => fill(grid, words, options))
+        sockets.until_signal([:int, :term, :hup], forever, () => fill(grid, words, options))
       if signal is some(received) { Signals.exit_with_signal(received) }
       exit.code
     }

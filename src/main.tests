@@ -1328,6 +1328,12 @@ test "the best saved fill comes first after a signal, wherever it was in the fil
   })
 }
 
+fn before_summary(output: Str) -> Text {
+  end = (output.find_bytes("Found ") else output.find_bytes("The grid is impossible"))
+    else panic("there's no summary in: {output}")
+  output[..end]
+}
+
 test "a signal costs no fill that running out of time would print, however long the run then waits" (
   sample: ScoredSample,
   has_scores: Bool,
@@ -1340,19 +1346,20 @@ test "a signal costs no fill that running out of time would print, however long 
     save(sample.puzzle(), draw_saved(sample.plain, seed))
     timed_out = run_command("fill grid words --from saved --jobs 1 --time 1ms")
 
-    // The signal comes while this file is being read, or else during the search.
-    slow_file = ["grid", "saved", "words", "unread"][rng.below(4)]
-    scenarios.set_disk_fault(:stalled(slow_file), optional: true)
-    process = start_command("fill grid words --from saved --jobs 1")
+    // The signal comes while one of the files is being read, or else during the search.
+    if ["grid", "saved", "words"].get(rng.below(4)) is some(slow_file) {
+      scenarios.set_disk_fault(:stalled(slow_file))
+    }
+
+    process = start_command("fill grid words --from saved --jobs 1 --time 48h")
     scenarios.wait(500ms)
     process.signal([unix.SignalKind.int, :term, :hup][rng.below(3)])
     scenarios.wait([0s, 1m, 24h][rng.below(3)])
     scenarios.set_disk_fault(:ok)
-    expect process.wait_for_exit(1s) is not none
+    expect process.wait_for_exit(5s) is not none
 
-    // A corner is only made small while there's time.
-    expected = timed_out.stdout.replace("Time ran out", "The search was stopped")
-    expect process.stdout().cut_text("This corner").0 == expected.cut_text("This corner").0
+    // Narrowing alone may have settled the search by then, so the summaries can differ.
+    expect before_summary(process.stdout()) == before_summary(timed_out.stdout)
   })
 }
 

@@ -86,6 +86,16 @@ with open("pipe", "w", encoding="utf-8") as pipe:
     pipe.writelines(f"{word};50\n" for word in words)
 check_output(run, 3, f"Found 3 fills.{STOPPED}\n")
 
+# If the list never comes, a second Ctrl-C ends the run. So does the first, if no fill could be lost.
+for options, presses in [(["--from", "saved"], 2), ([], 1)]:
+    run = subprocess.Popen([os.environ["PROGRAM"], "fill", "grid", "pipe", *options])
+    with open("pipe", "w", encoding="utf-8"):
+        for _ in range(presses):
+            time.sleep(1)
+            assert run.poll() is None
+            run.send_signal(signal.SIGINT)
+        assert run.wait(timeout=30) == -signal.SIGINT
+
 # Each of these takes about a second. The limit leaves room for a slow and busy machine.
 for name in ["scored", "tied", "plain"]:
     started = time.monotonic()
