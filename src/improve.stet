@@ -246,7 +246,21 @@ fn ranks_without(answers: [Answer], goals: [Goal], fills: [Fill]) -> List<Size> 
     }
   }
 
-  List.filled_by(goals.size, rank => Size(rank)).filter(rank => {
-    not answers.any(it => it.goal == goals[rank] and it.fills.all(fill => fills[..rank].has(fill)))
-  })
+  var earlier = Set<Fill>(), open = List<Size>()
+  for rank, goal in goals {
+    invariant are_among(earlier.keys(), fills[..min(rank, fills.size)])
+    invariant not open.is_empty() or every done in 0..rank {
+      any it in answers {
+        it.goal == goals[done] and are_among(it.fills, fills[..done])
+      }
+    }
+
+    if not answers.any(it => it.goal == goal and it.fills.all(fill => earlier.has(fill))) {
+      open.push(rank)
+    }
+
+    if fills.get(rank) is some(fill) { earlier.add(fill) }
+  }
+
+  open
 }

@@ -115,13 +115,6 @@ pub fn Puzzle.first_flaw(self, fill: [Letter]) -> (Size, Flaw)? {
   none
 }
 
-pub fn Puzzle.count_changes(self, fill: [Letter], other: [Letter]) -> Int {
-  claim result == changes(self, fill, other)
-
-  taken = @entries(other)
-  @slots.count(slot => not taken.has(entry(slot, fill)))
-}
-
 pub type Percent = Int where 1 <= it <= 100
 
 // How many changes it takes to replace that share of the entries outside the theme.

@@ -27,12 +27,6 @@ test "the check accepts what the model does" (sample: Sample) {
   expect sequences(small.square_count).filter(fill => small.accepts(fill)) == sample.all_fills()
 }
 
-test "moving words around changes nothing" {
-  block = puzzle_of("..\n..", "")
-  expect block.count_changes(letters("אב גד"), letters("אג בד")) == 0
-  expect block.count_changes(letters("אב גד"), letters("אב גה")) == 2
-}
-
 test "the share is of the entries outside the theme, rounded up" {
   expect puzzle_of("...\n...", "").changes_for(30) == 2
   expect puzzle_of("...\n...\nacross 1 1 אבג", "").changes_for(100) == 4

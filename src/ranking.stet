@@ -1,4 +1,5 @@
 // Every fill that has been found for a scored list, and the ones that would be printed.
+import ./fill_index { FillIndex }
 import ./goal { is_better, scores_in }
 import ./puzzle { Fill, Puzzle, changes, changes_are_mutual, is_fill }
 import ./search { are_varied }
@@ -79,8 +80,9 @@ pub fn Ranking.best(self, count: Int) -> List<Fill> {
     every earlier in 0..later { not is_better(@puzzle, result[later], result[earlier]) }
   }
 
-  var chosen = List<Fill>()
+  var chosen = List<Fill>(), index = FillIndex.new(@puzzle)
   for at, Found { fill, .. } in @found {
+    invariant identical(index.puzzle, @puzzle) and index.fills == chosen
     invariant chosen.size <= max(count, 0)
     invariant if at == 0 { chosen.is_empty() } else { chosen.first() == @found[0].fill }
     invariant every other in chosen {
@@ -99,11 +101,12 @@ pub fn Ranking.best(self, count: Int) -> List<Fill> {
     invariant are_varied(@puzzle, chosen, @min_changes)
 
     if chosen.size >= count { break }
-    if chosen.any(other => @puzzle.count_changes(fill, other) < @min_changes) { continue }
+    if index.first_too_like(fill, @min_changes) is not none { continue }
     prove every other in chosen { changes(@puzzle, other, fill) >= @min_changes } by {
       changes_are_mutual(@puzzle, fill, other)
     }
 
+    index.add(fill)
     chosen.push(fill)
   }
 

@@ -1,6 +1,7 @@
 // The record of a search: the pieces that are still open, the dead ends, and the fills so far.
 // It starts no solver and reads no clock, and nothing but its methods can rule a piece out.
 import ./crossing
+import ./fill_index { FillIndex }
 import ./goal { Goal, is_in_reach, is_wanted, without_weak_words }
 import ./hebrew { Letter }
 import ./letter_set { LetterSet }
@@ -32,8 +33,10 @@ pub type Search {
   pub readonly fills: List<Fill> = [],
   pub readonly spares: List<Fill> = [],  // Valid fills that were no better, or too like another.
   pub readonly stuck_counts: List<Int>,  // How often each slot has run out of candidates.
+  index: FillIndex,
   pieces_made: Int = 0,
 }
+  claim identical(@index.puzzle, @puzzle) and @index.fills == @fills
   claim every fill in @fills { is_fill(@puzzle, fill) }
   claim every fill in @spares { is_fill(@puzzle, fill) }
   claim are_varied(@puzzle, @fills, @min_changes)
@@ -108,7 +111,8 @@ pub fn Search.new(
     pieces.push(Piece { id: PieceId(0), region: Region {}, bounds, time_limit })
   }
 
-  Search { puzzle, min_changes, goal, strong, pieces, fills, stuck_counts, pieces_made: 1 }
+  index = FillIndex.new(puzzle, fills)
+  Search { puzzle, min_changes, goal, strong, pieces, fills, stuck_counts, index, pieces_made: 1 }
 }
 
 // Replaces a piece with its halves, which go to the back of the line with the given time limit. A
@@ -220,11 +224,9 @@ pub fn Search.offer(edit self, fill: Fill) -> Judgment {
   claim @fills == if result is :kept { old @fills + [fill] } else { old @fills }
 
   if not @puzzle.accepts(fill) { return :invalid }
-  for at, other in @fills {
-    if @puzzle.count_changes(fill, other) < @min_changes {
-      @spares.push(fill)
-      return :too_close(at)
-    }
+  if @index.first_too_like(fill, @min_changes) is some(at) {
+    @spares.push(fill)
+    return :too_close(at)
   }
 
   if goal.scores(@puzzle, fill) < @goal {
@@ -236,6 +238,7 @@ pub fn Search.offer(edit self, fill: Fill) -> Judgment {
     changes_are_mutual(@puzzle, fill, other)
   }
 
+  @index.add(fill)
   @fills.push(fill)
   :kept
 }
