@@ -1427,3 +1427,68 @@ test "a solver that's slow to start lifts a saved fill as far as it would a new 
     expect result.stdout.starts_with("Fill 1 (lowest 78,")
   })
 }
+
+test "each --from is read, in the order given" with scenarios {
+  with_puzzle("....", "שלום מכתב תפוח ענבר אריה", () => {
+    first = "Fill 1\nת פ ו ח\nacross 1 1 תפוח\n\nFill 2\nא ר י ה\nacross 1 1 אריה\n\n"
+    write_file("one", "{first}Found 2 fills.\n")
+    write_file("two", "Fill 1\nacross 1 1 מכתב\n\nFill 2\nacross 1 1 שלום\n\nFound 2 fills.\n")
+    expect fill_with("--from one --from two")
+      == CommandResult { stdout: "{first}Fill 3\nמ כ ת ב\nacross 1 1 מכתב\n\nFound 3 fills.\n" }
+  })
+}
+
+test "an earlier file wins a tie, and a file with no fills loses none" with scenarios {
+  with_puzzle("....", "שלום;60 מכתב;60 תפוח;80 ענבר;20", () => {
+    Exec.register("broken", Script { runnable: false })
+    write_file("one", "Fill 1\nacross 1 1 ענבר\n\nFill 2\nacross 1 1 מכתב\n\n")
+    write_file("two", "Fill 1\nacross 1 1 שלום\n\nFill 2\nacross 1 1 תפוח\n\n")
+    write_file("blank", "")
+    result = fill_with("--from one --from two --from blank --solver broken")
+    expect result.exit_code == 0
+    expect result.stderr.starts_with("crossfill: blank: no fills to carry on from\n")
+    expect result.stdout == """
+      Fill 1 (lowest 80, average 80)
+      ת פ ו ח
+      across 1 1 תפוח;80
+
+      Fill 2 (lowest 60, average 60)
+      מ כ ת ב
+      across 1 1 מכתב;60
+
+      Fill 3 (lowest 60, average 60)
+      ש ל ו מ
+      across 1 1 שלום;60
+
+      Found 3 fills. Every solver failed, so there may be better ones.
+
+      """
+  })
+}
+
+test "any saved file that can't be read is bad input" with scenarios {
+  with_puzzle("....", "שלום מכתב", () => {
+    write_file("two", "Fill 1\nacross 1 1 מכתב\n\n")
+    expect fill_with(each("--from lost --from two", "--from two --from lost"))
+      == CommandResult { exit_code: 2, stderr: "crossfill: lost: no such file or folder\n" }
+  })
+}
+
+test "a saved fill doesn't run on into the next file, and each message names its own file"
+    with scenarios {
+  with_puzzle(corner_grid, "שלום שור שיר מכתב מים מלך", () => {
+    write_file("one", "Fill 1\nacross 1 1 שלום\n")
+    write_file("two", "down 1 1 שור\nFill 1\nacross 1 1 מכתב\ndown 1 1 מלך\nFill 2\ndown 1 1\n")
+    for name in ["blank", "empty"] { write_file(name, "") }
+    expect fill_with("--from blank --from one --from two --from empty --fills 1") == CommandResult {
+      stdout: "Fill 1\nמ כ ת ב\nל # # #\nכ # # #\nacross 1 1 מכתב\ndown 1 1 מלך\n\nFound 1 fill.\n",
+      stderr: """
+        crossfill: blank: no fills to carry on from
+        crossfill: empty: no fills to carry on from
+        crossfill: one:1: skipped this fill: it lacks down 1 1
+        crossfill: two:5: skipped this fill: line 6: expected an entry such as: across ROW COLUMN WORDS
+
+        """,
+    }
+  })
+}

@@ -41,6 +41,9 @@ expect_exit 0 fill_example --from saved --solver ./missing
 cmp out saved
 cat saved | expect_exit 0 fill_example --from /dev/stdin --solver ./missing
 cmp out saved
+: > blank
+expect_exit 0 fill_example --from saved --from blank --solver ./missing
+cmp out saved
 expect_exit 2 fill_example --from nowhere
 expect_text err 'nowhere: no such file or folder'
 
