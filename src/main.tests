@@ -1200,16 +1200,22 @@ fn draw_saved(sample: Sample, seed: u32) -> List<puzzle.Fill> {
   })
 }
 
-fn save(small: Puzzle, fills: [puzzle.Fill]) {
-  var output = ""
-  for fill in fills {
+// Spreads the fills over up to three files, in order, and returns the options that name those.
+fn save(small: Puzzle, fills: [puzzle.Fill], seed: u32) -> Text {
+  var rng = random.new(Int(seed) + 1)
+  names = ["saved", "more", "last"][..rng.between(1, 3)]
+  homes = fills.map(_ => rng.below(names.size)).sorted()
+  var outputs = List.filled(names.size, Text(""))
+  for index, fill in fills {
+    edit output = outputs[homes[index]]
     output.add("Fill 1\n")
     for at, word in samples.model_entries(small, fill) {
       output.add("{small.slots[at].name()} {hebrew.write(word)}\n")
     }
   }
 
-  write_file("saved", output)
+  for at, name in names { write_file(name, outputs[at]) }
+  names.map(name => "--from {name}").join(" ")
 }
 
 test "after the saved fills that fit, the command agrees with trying every fill" (
@@ -1222,8 +1228,8 @@ test "after the saved fills that fit, the command agrees with trying every fill"
   open_slots = small.slots.count(slot => slot.theme is none)
   drawn = draw_saved(sample, seed)
   with_puzzle(sample.shape.text, sample.words().join(" "), () => {
-    save(small, drawn)
-    result = run_command("fill grid words --from saved --differ {differ} --jobs {jobs}")
+    files = save(small, drawn, seed)
+    result = run_command("fill grid words {files} --differ {differ} --jobs {jobs}")
     var left = sample.all_fills()
     expect result.exit_code == if left.is_empty() { 1 } else { 0 }
     expect result.stderr.count("skipped") - result.stderr.count("too like")
@@ -1343,15 +1349,15 @@ test "a signal costs no fill that running out of time would print, however long 
   words = if has_scores { sample.lines() } else { sample.plain.words().join(" ") }
   with_puzzle(sample.plain.shape.text, words, () => {
     Exec.register(built_in, silence())
-    save(sample.puzzle(), draw_saved(sample.plain, seed))
-    timed_out = run_command("fill grid words --from saved --jobs 1 --time 1ms")
+    files = save(sample.puzzle(), draw_saved(sample.plain, seed), seed)
+    timed_out = run_command("fill grid words {files} --jobs 1 --time 1ms")
 
     // The signal comes while one of the files is being read, or else during the search.
     if ["grid", "saved", "words"].get(rng.below(4)) is some(slow_file) {
       scenarios.set_disk_fault(:stalled(slow_file))
     }
 
-    process = start_command("fill grid words --from saved --jobs 1 --time 48h")
+    process = start_command("fill grid words {files} --jobs 1 --time 48h")
     scenarios.wait(500ms)
     process.signal([unix.SignalKind.int, :term, :hup][rng.below(3)])
     scenarios.wait([0s, 1m, 24h][rng.below(3)])
@@ -1395,8 +1401,8 @@ test "with saved fills, each one printed is the best, and is a saved one if that
   drawn = draw_saved(sample.plain, seed)
   with_puzzle(sample.plain.shape.text, sample.lines(), () => {
     if not has_solver { Exec.register(built_in, Script { runnable: false }) }
-    save(small, drawn)
-    result = run_command("fill grid words --from saved --differ {differ} --jobs {jobs}")
+    files = save(small, drawn, seed)
+    result = run_command("fill grid words {files} --differ {differ} --jobs {jobs}")
     missed = better_choices(sample, differ, result.stdout)
     if has_solver { expect missed.is_empty() }
 
