@@ -20,7 +20,8 @@
 10. I'm told "Each is the best possible" only when every better choice has been ruled out.
 11. Hunting for better fills never hides one: "impossible" and "No other fill differs enough" are
     about all the words that `--min-score` allows.
-12. With scores, Fill 1 is never worse than a saved fill that the run took up, however soon it ends.
+12. With scores, Fill 1 is never worse than a saved fill that fits, in any of the files that I gave,
+    however soon the run ends.
 13. One Ctrl-C, SIGTERM or SIGHUP never costs me a fill that would have been printed had time run out
     just then, so long as the output stays open.
 
@@ -63,7 +64,8 @@
   often, with those that cross it. If every solver failed, no corner is shown.
 - The first fill of a scored list counts as an improvement, and gets its line on standard error. Of
   two fills that tie, the one that was found first comes first. Saved fills count as found before
-  any other, in the file's order, and only the best of them gets that line.
+  any other, in the order of the files and then of their lines, and only the best of them gets that
+  line.
 - With scores, the first fill gets all the time that it needs. The other missing ones get
   `--piece-time`, and then at least half of the time.
 - A better fill may cost me a later one. The fills are always chosen best first, so a new best one
@@ -83,7 +85,7 @@
 - Without scores, a saved fill that's too like one that was printed is skipped too, and doesn't count
   toward `--fills`. With scores it's ranked, since a better fill may push the other one out.
 - Every saved fill that doesn't fit is reported, even past `--fills`. "No fills" is only for a file
-  with no heading.
+  with no heading. A file that's named twice is read twice.
 - In a saved file, space and direction marks around a line don't count, a heading's number is ASCII
   digits, and an entry is a line whose first word is `across`, `down`, `מאוזן` or `מאונך`.
 - A saved file that isn't UTF-8 is bad input, unless it was only cut off inside its last character.

@@ -21,7 +21,7 @@ against an outside one. SOLVERS.md says how to write your own.
 | `--piece-time TIME` | 10s | When to split a piece again. Its halves get twice as long |
 | `--jobs N` | one for each core | How many solvers run at once |
 | `--solver PROGRAM` | `built-in` | A solver to run. Repeat it to race several |
-| `--from FILE` | | An earlier run's output, whose fills to carry on from |
+| `--from FILE` | | An earlier run's output, whose fills to carry on from. Repeat it to read several |
 
 It exits with 0 if it found a fill, 1 if the grid is impossible, 2 for bad input, 3 if the search
 was undecided, and 4 if the output couldn't be written.
@@ -56,17 +56,20 @@ A line that begins with `Fill` and a number starts a saved fill. The `across` an
 it are its entries, which are read as theme lines are, and every other line is ignored. Today's
 scores and spellings count, and not the saved ones.
 
+With several `--from` files, each one's fills count as earlier than the next one's, and a saved fill
+never runs on into the next file.
+
 The saved fills count as found before any solver starts, even if time then runs out or every solver
 fails. Nothing else carries over, so what the earlier run ruled out is searched again.
 
-- Without scores, they're printed first, in the file's order, up to `--fills`, and the search looks
+- Without scores, they're printed first, in order, up to `--fills`, and the search looks
   for any that are missing. One that's too like an earlier one for today's `--differ` is skipped.
 - With scores, they're ranked with whatever else is found, and the improving starts from them. A
-  saved fill wins a tie with a new one, and with one that's later in the file.
+  saved fill wins a tie with a new one, and with a later saved one.
 
 A saved fill that doesn't fit today's grid, theme, list and `--min-score` is skipped. Standard error
-gives the line of its heading and the reason, and the run goes on. It also goes on if the file has no
-fills, but a file that can't be read is bad input.
+gives its file, the line of its heading and the reason, and the run goes on. It also goes on if a file
+has no fills, but any file that can't be read is bad input.
 
     crossfill: first.txt:19: skipped this fill: it lacks down 1 1
 

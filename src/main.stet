@@ -34,7 +34,7 @@ data Options {
   piece_time: Limit = 10s,    // when to split a piece again; its halves get twice as long
   jobs: Count?,               // how many solvers run at once, if not one for each core
   solver: List<cli.Setting>,  // a solver to run, or built-in
-  from: cli.File?,            // an earlier run's output, whose fills to carry on from
+  from: List<cli.File>,       // an earlier run's output, whose fills to carry on from
 }
 
 Crossfill is cli.Cli
@@ -79,7 +79,7 @@ fn read_files(
   options: Options,
 ) -> (Grid, List<Section>, Frozen<WordList>) {
   grid = read(grid_file, text => Grid.parse(text))
-  sections = if options.from is some(file) { read_saved(file) } else { [] }
+  sections = options.from.flat_map(file => read_saved(file))
   (grid, sections, Frozen.of(read(words_file, text => WordList.parse(text))))
 }
 
@@ -184,7 +184,7 @@ fn fill(grid_file: cli.File, words_file: cli.File, options: Options) -> Exit {
   deadline = Clock.monotonic() + options.time
 
   // Saved fills are printed even after a signal, and that takes all of the files.
-  (grid, sections, listed) = if options.from is none {
+  (grid, sections, listed) = if options.from.is_empty() {
     read_files(grid_file, words_file, options)
   } else {
     tasks.uncanceled(forever, () => read_files(grid_file, words_file, options))

@@ -34,7 +34,7 @@ fn is_heading(line: Str) -> Bool {
   unicode.trim(rest).get(0) is some('0'..='9')
 }
 
-// Returns the ones that are fills of this puzzle, in the file's order, and reports the others.
+// Returns the ones that are fills of this puzzle, in order, and reports the others.
 pub fn that_fit(puzzle: Puzzle, sections: [Section]) -> List<SavedFill> {
   claim every it in result { is_fill(puzzle, it.fill) }
 
