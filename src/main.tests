@@ -1498,3 +1498,53 @@ test "a saved fill doesn't run on into the next file, and each message names its
     }
   })
 }
+
+const appended_corner = """
+  \u{200f}? . . .\u{200f}
+  \u{200f}? # # #\u{200f}
+  \u{200f}? # # #\u{200f}
+  down 1 1 (3 listed words of 3 letters)
+
+  """
+
+const appended_impossible = """
+  The grid is impossible: every piece has been ruled out.
+  This corner can't be filled, whatever the rest of the grid holds:
+  {appended_corner}
+  """
+
+test "the corner of a run that's appended doesn't spoil the fill before it" with scenarios {
+  with_puzzle(corner_grid, "שלום;95 שור;20 שיר;70 מכתב;50 מים;45", () => {
+    Exec.register("broken", Script { runnable: false })
+    weaker =
+      "(lowest 45, average 47)\nמ כ ת ב\nי # # #\nמ # # #\nacross 1 1 מכתב;50\ndown 1 1 מים;45\n"
+    better =
+      "(lowest 70, average 82)\nש ל ו מ\nי # # #\nר # # #\nacross 1 1 שלום;95\ndown 1 1 שיר;70\n"
+    output = """
+      Fill 1 {weaker}
+      Found 1 fill.
+      Found 0 fills. Time ran out with 2 pieces still open, so the grid may have a fill.
+      This corner was the hardest, though it hasn't been ruled out:
+      {appended_corner}Fill 1 {better}
+      Found 1 fill.
+      {appended_impossible}
+      """
+    result = fill_from(output, "--solver broken")
+    expect result.exit_code == 0 and not result.stderr.contains("skipped")
+    expect result.stdout
+      == "Fill 1 {better}\nFill 2 {weaker}\nFound 2 fills. Every solver failed, so there may be better ones.\n"
+  })
+}
+
+test "an entry after a summary neither spoils a saved fill nor completes one" with scenarios {
+  with_puzzle(corner_grid, "שלום;95 שור;20 שיר;70 מכתב;50 מים;45", () => {
+    Exec.register("broken", Script { runnable: false })
+    whole = "Fill 1 (lowest 45, average 47)\nמ כ ת ב\nי # # #\nמ # # #\nacross 1 1 מכתב;50\ndown 1 1 מים;45\n"
+    output = "{whole}\n{appended_impossible}Fill 1\nacross 1 1 שלום\nFound 1 fill.\ndown 1 1 שיר\n"
+    result = fill_from(output, "--solver broken")
+    expect result.exit_code == 0
+    expect result.stderr.starts_with("crossfill: saved:15: skipped this fill: it lacks down 1 1\n")
+    expect result.stdout
+      == "{whole}\nFound 1 fill. Every solver failed, so there may be better ones.\n"
+  })
+}
