@@ -1,6 +1,7 @@
 import ./grid { Grid }
 import ./report
 import ./samples { ScoredSample, letters, puzzle_of }
+import ./session { Verdict }
 
 test "a fill runs from its heading to the next, and has just the entry lines" {
   text = """
@@ -87,4 +88,32 @@ test "of the fills that were printed, just those that are still fills read back"
   expect that_fit(before.puzzle(), sections("out", output)).map(it => it.fill) == printed
   expect that_fit(today.puzzle(), sections("out", output)).map(it => it.fill)
     == printed.filter(fill => allowed.has(fill))
+}
+
+// How many fills a run printed, and how it ended.
+type Run { fill_count: u8, verdict: Verdict, has_corner: Bool, is_unconfirmed: Bool }
+
+test "whichever runs' outputs are appended, just their fills read back" (
+  sample: ScoredSample,
+  runs: List<Run>,
+) {
+  layout = Grid.parse(sample.plain.shape.text)
+  small = sample.puzzle()
+  fills = sample.plain.all_fills()
+  var output = "", printed = List<Fill>()
+  for run in runs {
+    for fill in fills.first_items(run.fill_count % 3) {
+      output.add(report.fill_text(layout, small.words, 1, fill))
+      printed.push(fill)
+    }
+
+    output.add(report.summary(Search.new(small, 1, 1s), run.verdict))
+    if run.has_corner {
+      output.add(report.corner_text(layout, small.words, run.verdict, small.slots))
+    }
+
+    if run.is_unconfirmed { output.add(report.unconfirmed) }
+  }
+
+  expect that_fit(small, sections("out", output)).map(it => it.fill) == printed
 }
