@@ -1,9 +1,7 @@
 # Notes
 
 ## Open questions about the spec
-- **Should a summary end a saved fill?** Here only the next heading does, as `--from` was specified. So
-  if I append a run that showed a corner to one that had fills, the corner's lines count as entries
-  of the last fill, and it's skipped.
+None.
 
 ## Rules that must always hold
 1. Every fill that I get keeps my theme entries, uses only listed words that `--min-score` allows,

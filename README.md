@@ -52,9 +52,10 @@ shell empties that one before the command can read it.
     tmp/crossfill fill example/grid.txt example/words.txt > first.txt
     tmp/crossfill fill example/grid.txt example/words.txt --from first.txt --fills 5 > second.txt
 
-A line that begins with `Fill` and a number starts a saved fill. The `across` and `down` lines after
-it are its entries, which are read as theme lines are, and every other line is ignored. Today's
-scores and spellings count, and not the saved ones.
+A line that begins with `Fill` and a number starts a saved fill, and one that begins with `Found ` or
+`The grid is impossible` ends it, so you can append one run's output to another's. The `across` and
+`down` lines in between are its entries, which are read as theme lines are, and every other line is
+ignored. Today's scores and spellings count, and not the saved ones.
 
 With several `--from` files, each one's fills count as earlier than the next one's, and a saved fill
 never runs on into the next file.

@@ -1543,7 +1543,7 @@ test "an entry after a summary neither spoils a saved fill nor completes one" wi
     output = "{whole}\n{appended_impossible}Fill 1\nacross 1 1 שלום\nFound 1 fill.\ndown 1 1 שיר\n"
     result = fill_from(output, "--solver broken")
     expect result.exit_code == 0
-    expect result.stderr.starts_with("crossfill: saved:15: skipped this fill: it lacks down 1 1\n")
+    expect result.stderr.starts_with("crossfill: saved:14: skipped this fill: it lacks down 1 1\n")
     expect result.stdout
       == "{whole}\nFound 1 fill. Every solver failed, so there may be better ones.\n"
   })

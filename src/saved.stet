@@ -8,7 +8,7 @@ import ./puzzle { Fill, Puzzle, changes, is_fill }
 import ./search { Search }
 import ./word_list { BadLine }
 
-// A heading's place, such as `out.txt:12`, and the entry lines after it, with their numbers.
+// A heading's place, such as `out.txt:12`, and its fill's entry lines, with their numbers.
 pub data Section { place: Text, entries: List<(Int, Text)> = [] }
 
 pub data SavedFill { place: Text, fill: Fill }
@@ -16,12 +16,15 @@ pub data SavedFill { place: Text, fill: Fill }
 type Misfit { why: Text }
 
 pub fn sections(file_name: Str, text: Str) -> List<Section> {
-  var found = List<Section>()
+  var found = List<Section>(), is_in_fill = false
   for index, untrimmed in hebrew.without_invisibles(text).lines() {
     line = unicode.trim(untrimmed)
     if is_heading(line) {
       found.push(Section { place: "{file_name}:{index + 1}" })
-    } else if grid.direction_of(line) is not none and not found.is_empty() {
+      is_in_fill = true
+    } else if is_summary(untrimmed) {
+      is_in_fill = false
+    } else if is_in_fill and grid.direction_of(line) is not none {
       found[found.size - 1].entries.push((index + 1, line))
     }
   }
@@ -32,6 +35,12 @@ pub fn sections(file_name: Str, text: Str) -> List<Section> {
 fn is_heading(line: Str) -> Bool {
   rest = line.strip_prefix("Fill") else return false
   unicode.trim(rest).get(0) is some('0'..='9')
+}
+
+// The entry lines after a summary are those of a corner.
+fn is_summary(line: Str) -> Bool {
+  (_, rest) = unicode.split_prefix_where(line, char => char.is_space())
+  rest.starts_with("Found ") or rest.starts_with("The grid is impossible")
 }
 
 // Returns the ones that are fills of this puzzle, in order, and reports the others.

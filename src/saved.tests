@@ -3,21 +3,23 @@ import ./report
 import ./samples { ScoredSample, letters, puzzle_of }
 import ./session { Verdict }
 
-test "a fill runs from its heading to the next, and has just the entry lines" {
+test "a fill runs from its heading to the next or to a summary, and has just the entry lines" {
   text = """
     across 1 1 אב
     Fill 7 (lowest 1, average 2)
     \u{200f}א ב\u{200f}
     across 1 1 אב;70
 
-    Found 1 fill.
+    Foundations
     downloaded
      \u{200f}מאונך 1 1 אג\r
+    Found 1 fill.
+    down 1 2 בד
     \u{feff}Fill 0
     """
   expect sections("out", text) == [
     Section { place: "out:2", entries: [(4, "across 1 1 אב;70"), (8, "מאונך 1 1 אג")] },
-    Section { place: "out:9" },
+    Section { place: "out:11" },
   ]
 }
 
@@ -29,6 +31,15 @@ test is_heading {
   "Filled 3"                      => false
   "fill 1"                        => false
   "Found 1 fill."                 => false
+}
+
+test is_summary {
+  "Found 1 fill."           => true
+  "\u{a0} Found "           => true
+  "The grid is impossible:" => true
+  "Found"                   => false
+  "found 1 fill."           => false
+  "I Found 1 fill."         => false
 }
 
 // The lines are those after the heading, with slashes between them.
