@@ -1548,3 +1548,56 @@ test "an entry after a summary neither spoils a saved fill nor completes one" wi
       == "{whole}\nFound 1 fill. Every solver failed, so there may be better ones.\n"
   })
 }
+
+// Every word of this size over the first letters of the alphabet.
+fn every_word(size: Size, letter_count: Size) -> Text {
+  List
+    .filled_by(letter_count.pow(size), n => {
+      hebrew.write(
+        List.filled_by(size, at => hebrew.Letter(n / letter_count.pow(at) % letter_count))
+      )
+    })
+    .join(" ")
+}
+
+test "nothing beats a fill that has the only favorite" with scenarios {
+  with_puzzle(".....\n.#.#.\n.....\n.#.#.\n.....", "{every_word(5, 4)} בגדאב;90", () => {
+    best = """
+      Fill 1 (lowest 50, average 56)
+      ב ג ד א ב
+      א # א # א
+      א א א א א
+      א # א # א
+      א א א א ב
+      across 1 1 בגדאב;90
+      across 3 1 אאאאא;50
+      across 5 1 אאאאב;50
+      down 1 1 באאאא;50
+      down 1 3 דאאאא;50
+      down 1 5 באאאב;50
+
+      """
+    expect fill_from(best, "--fills 1").stdout == "{best}\nFound 1 fill.\n{each_is_best}"
+  })
+}
+
+test "nor does a favorite that fits nowhere leave anything to look for" with scenarios {
+  with_puzzle("...#...\n.#.#.#.\n...#...", "{every_word(3, 5)} בגד;90 שיר;90", () => {
+    best = """
+      Fill 1 (lowest 50, average 55)
+      ב ג ד # א א א
+      א # א # ב # ב
+      א א ב # א א ג
+      across 1 1 בגד;90
+      across 1 5 אאא;50
+      across 3 1 אאב;50
+      across 3 5 אאג;50
+      down 1 1 באא;50
+      down 1 3 דאב;50
+      down 1 5 אבא;50
+      down 1 7 אבג;50
+
+      """
+    expect fill_from(best, "--fills 1").stdout == "{best}\nFound 1 fill.\n{each_is_best}"
+  })
+}

@@ -1,0 +1,21 @@
+#!/usr/bin/env python3
+"""Runs the built program on plain lists that have a few favorite words appended."""
+import os
+import random
+
+# The grid, the list and the checks of a fill are those that large.py begins with.
+with open(os.path.join(os.path.dirname(__file__), "large.py"), encoding="utf-8") as file:
+    exec(file.read().split("\nwords = ")[0])
+
+
+def favorites_in(output):
+    return [printed.count(";90\n") for printed in output.split("Fill ")[1:]]
+
+
+# No word may repeat, so nothing beats a fill that has each favorite. These take about a second.
+rng = random.Random(1)
+words = ["".join(rng.choices(ALPHABET, k=5)) for _ in range(40_000)]
+for liked in [["תמונה;90"], ["תמונה;90", "משפחה;90"]]:
+    result = fill(".....\n.#.#.\n.....\n.#.#.\n.....\n", words + liked, "--time", "30s")
+    assert favorites_in(result.stdout) == [len(liked)] * 3, result.stdout
+    assert result.stdout.endswith("Found 3 fills.\nEach is the best possible.\n"), result.stdout
