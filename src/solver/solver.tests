@@ -271,6 +271,80 @@ test "a fill that's hidden among other words is never ruled out" {
   expect not replies.any(reply => reply is :dead_end(dead_end) and dead_end.has(hidden))
 }
 
+// The fill that the solver answers with, if any. It has to answer without much trial and error.
+fn prompt_answer(scored: Puzzle, take job: Job) -> Fill? {
+  board = try board_of(scored)
+  job.scores = board.words.map(word => goal.score_for_solver(scored, word))
+  var found: Fill? = none, times_stuck = 0
+  solve(board, job, reply => {
+    if reply is :fill(fill) { found = fill }
+    if reply is :stuck(_, count) { times_stuck += count }
+    expect times_stuck <= 20_000
+  })
+
+  found
+}
+
+fn with_favorites(
+  grid_text: Str,
+  words: [Word],
+  favorites: [Word],
+  edit rng: random.Rng,
+) -> Puzzle {
+  liked = favorites.map(word => "{hebrew.write(word)};{[60, 90, 90, 100][rng.below(4)]}")
+  puzzle_of(grid_text, (words.map(word => hebrew.write(word)) + liked).join(" "))
+}
+
+// Pins the favorites in every way that leaves a fill, and returns the best scores that this gives.
+fn best_by_pinning(scored: Puzzle, board: Board, favorites: [Word], piece: Region) -> List<Int> {
+  some(:fill(found)) = replies_to(board, Job { piece }).last() else return []
+  var best = goal.scores(scored, found)
+  for index, word in favorites {
+    for squares in board.slots.filter(it => it.size == word.size) {
+      pins = List.filled_by(word.size, at => Limit {
+        square: squares[at],
+        letters: LetterSet.only(word[at]),
+      })
+
+      pinned = Region { limits: piece.limits + pins }
+      scores = best_by_pinning(scored, board, favorites[index + 1..], pinned)
+      if model_is_better(scores, best) and not scores.is_empty() { best = scores }
+    }
+  }
+
+  best
+}
+
+test "with a few favorites in a long list, a small grid's best fill is soon settled" (seed: u32) {
+  var rng = random.new(seed)
+  lattice = ".....\n.#.#.\n.....\n.#.#.\n....."
+  grid_text = [
+    lattice,
+    "{lattice}\nacross 3 1 אבגדה",
+    ".....\n.#.#.\n.....",
+    "...#...\n.#.#.#.\n...#...",
+  ][rng.below(4)]
+  words = random_words(edit rng, 150, 3, 7) + random_words(edit rng, 600, 5, 7)
+
+  // They may be too many for the slots, clash, fit nowhere or be the theme entry.
+  favorites = List.filled_by(rng.between(1, 4), _ => {
+    if rng.below(8) == 0 { return letters("אבגדה") }
+    random_words(edit rng, 1, [3, 5, 5][rng.below(3)], 8)[0]
+  })
+
+  scored = with_favorites(grid_text, words, favorites, edit rng)
+  var best = List<Int>(), job = Job { seed }
+  while prompt_answer(scored, job) is some(found) {
+    expect scored.accepts(found) and goal.scores(scored, found) > best
+    best = goal.scores(scored, found)
+    job.goal = goal.beating(best)
+    job.near = if rng.below(2) == 0 { found } else { [] }
+  }
+
+  board = board_of(scored) else panic("the list is long enough")
+  expect best == best_by_pinning(scored, board, favorites, Region {})
+}
+
 test "different seeds give different fills" {
   board = board_of(puzzle_of("..", "אב אג בא גא")) else panic("it has fills")
   expect Set.of(List.filled_by(20, seed => replies_to(board, Job { seed })[0].write())).size > 1
