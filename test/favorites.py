@@ -19,3 +19,10 @@ for liked in [["תמונה;90"], ["תמונה;90", "משפחה;90"]]:
     result = fill(".....\n.#.#.\n.....\n.#.#.\n.....\n", words + liked, "--time", "30s")
     assert favorites_in(result.stdout) == [len(liked)] * 3, result.stdout
     assert result.stdout.endswith("Found 3 fills.\nEach is the best possible.\n"), result.stdout
+
+# Five of these are known to fit together, from pinning them. This takes about half a minute.
+words = made_up_words(500_000)
+listed, THEME = {word.translate(ORDINARY) for word in words}, {}
+liked = [f"{word};90" for word in "כמיאא השהה שההאא תהסוא פירן יהדוי ונירע נלרנו והאתי נמגחי".split()]
+result = fill(GRID, words + liked, "--time", "2m", "--jobs", "4")
+assert len(checked_fills(result.stdout, 30)) == 3 and min(favorites_in(result.stdout)) >= 5, favorites_in(result.stdout)
