@@ -345,6 +345,27 @@ test "with a few favorites in a long list, a small grid's best fill is soon sett
   expect best == best_by_pinning(scored, board, favorites, Region {})
 }
 
+test "favorites that fit a grid together are soon placed, however long the list" (seed: u32) {
+  var rng = random.new(seed)
+  grid_text = "...#.....#...\n...#.#.#.#...\n.......#.....\n#.###.###.#.#\n.....#.......\n"
+  empty = puzzle_of(grid_text, "")
+  var hidden = Fill()
+  while hidden.is_empty() or Set.of(empty.entries(hidden)).size < empty.slots.size {
+    hidden = rng.bytes(empty.square_count).map(byte => Letter(byte % 12))
+  }
+
+  var entries = empty.entries(hidden)
+  rng.shuffle(edit entries)
+  words = [3, 5, 7].flat_map(size => random_words(edit rng, 300 * Size(size), Size(size), 12))
+  scored = with_favorites(grid_text, entries + words, entries[..rng.between(1, 10)], edit rng)
+
+  // The fill to start from, if there is one, was found with no thought of them.
+  near = if rng.below(2) == 0 { prompt_answer(scored, Job { seed }) else [] } else { [] }
+  wanted = goal.scores(scored, hidden)
+  found = prompt_answer(scored, Job { seed, goal: wanted, near }) else panic("one was hidden")
+  expect scored.accepts(found) and goal.scores(scored, found) >= wanted
+}
+
 test "different seeds give different fills" {
   board = board_of(puzzle_of("..", "אב אג בא גא")) else panic("it has fills")
   expect Set.of(List.filled_by(20, seed => replies_to(board, Job { seed })[0].write())).size > 1
