@@ -101,25 +101,57 @@ pub fn each_candidate(puzzle: Puzzle, slot: Slot, bounds: [LetterSet], visit: fn
   }
 }
 
-// The highest score of a listed word that fits the slot within the bounds, or 0 if there's none.
-pub fn best_score(words: WordList, slot: Slot, bounds: [LetterSet]) -> Int {
+// The listed words that some slot may hold within the bounds, each of them once. A theme entry
+// isn't among them, since it would be a repeat.
+pub fn spare_words(puzzle: Puzzle, bounds: [LetterSet]) -> List<Word> {
   claim every fill: [Letter] {
-    if is_within(fill, bounds) { (words.score(entry_in(slot, fill)) else 0) <= result }
+    every slot in puzzle.slots {
+      if is_fill(puzzle, fill) and is_within(fill, bounds) and slot.theme is none {
+        result.has(entry_in(slot, fill))
+      }
+    }
+  }
+
+  patterns = puzzle.slots.filter(slot => slot.theme is none).map(slot => pattern_of(slot, bounds))
+  themes = puzzle.slots.filter_map(slot => slot.theme?.word)
+  prove every fill: [Letter] {
+    every slot in puzzle.slots {
+      if is_fill(puzzle, fill) and is_within(fill, bounds) and slot.theme is none {
+        not themes.has(entry_in(slot, fill))
+          and any pattern in patterns { is_within(entry_in(slot, fill), pattern) }
+      }
+    }
+  }
+
+  fitting_any(puzzle.words, patterns, themes)
+}
+
+fn fitting_any(list: WordList, patterns: [List<LetterSet>], taken: [Word]) -> List<Word> {
+  claim every word: [Letter] {
+    every pattern in patterns {
+      if list.has(word) and is_within(word, pattern) and not taken.has(word) { result.has(word) }
+    }
+  }
+
+  Set.of(patterns.map(pattern => pattern.size)).keys().flat_map(size => {
+    list.of_size(size).filter(word => patterns.any(it => fits(word, it)) and not taken.has(word))
+  })
+}
+
+// The highest score of one of these words that fits the slot within the bounds, or 0 if none does.
+pub fn best_score(words: [Word], scores: [Int], slot: Slot, bounds: [LetterSet]) -> Int {
+  require scores.size == words.size
+
+  claim every fill: [Letter] {
+    every at, word in words {
+      if is_within(fill, bounds) and word == entry_in(slot, fill) { scores[at] <= result }
+    }
   }
 
   pattern = pattern_of(slot, bounds)
-  best_fitting(words, words.of_size(pattern.size), pattern)
-}
-
-fn best_fitting(list: WordList, words: [Word], pattern: [LetterSet]) -> Int {
-  claim result >= 0
-  claim every word in words {
-    if is_within(word, pattern) { (list.score(word) else 0) <= result }
-  }
-
   var best = 0
-  for word in words {
-    if fits(word, pattern) and list.score(word) is some(score) { best = max(best, score) }
+  for at, word in words {
+    if scores[at] > best and fits(word, pattern) { best = scores[at] }
   }
 
   best
