@@ -7,6 +7,8 @@ import /src/hebrew { Letter, letter_count }
 import /src/letter_set { LetterSet }
 import /src/protocol { Board, Job, Reply }
 import /src/region { Limit, Region }
+import /src/word_list { Score }
+import ./favorites { Favorites, plain_score_of }
 import ./guide { Guide }
 import ./state { Mark, State }
 import ./trail { Contradiction }
@@ -27,8 +29,27 @@ const first_restart_after = 4  // Contradictions.
 
 // Sends replies until one of them is a fill or `no_fill`.
 pub fn solve<E>(board: Board, job: Job, send: fn(Reply) fails E) {
+  if job.scores.size == board.words.size and plain_score_of(job.scores) is some(plain_score) {
+    solve_with_tags(board, job, plain_score, send)
+  } else {
+    answer(board, job, none, send)
+  }
+}
+
+// Nobody else knows of the tags, so no reply may name one.
+fn solve_with_tags<E>(board: Board, job: Job, plain_score: Score, send: fn(Reply) fails E) {
+  favorites = Favorites.new(board, job.scores, plain_score)
+  (tagged_board, tagged_job) = favorites.tagged(board, job)
+  answer(tagged_board, tagged_job, favorites, reply => match reply {
+    :fill(fill) => send(:fill(fill[..board.squares.size]))
+    :dead_end(dead_end) if dead_end.limits.any(it => it.square >= board.squares.size) => {}
+    else => send(reply)
+  })
+}
+
+fn answer<E>(board: Board, job: Job, take favorites: Favorites?, send: fn(Reply) fails E) {
   var solver = Solver {
-    state: State.new(board, job),
+    state: State.new(board, job, favorites),
     rng: random.new(job.seed),
     guide: if job.near.is_empty() { none } else { Guide.new(job.near) },
     reported_stuck: List.filled(board.slots.size, 0),
@@ -55,8 +76,7 @@ fn Solver.search<E>(edit self, job: Job, send: fn(Reply) fails E) {
   for dead_end in job.dead_ends { @state.add_dead_end(dead_end) }
 
   var restart_after = first_restart_after, contradictions = 0
-  while @choose_square() is some(square) {
-    limit = Limit { square, letters: LetterSet.only(@choose_letter(square)) }
+  while @choose_guess() is some(limit) {
     @guesses.push(Guess { limit, before: @state.mark() })
     @state.assume(limit) catch contradiction {
       @back_out(contradiction)
@@ -121,6 +141,21 @@ fn Solver.back_out(edit self, take first: Contradiction) {
   }
 }
 
+// The favorites that the goal needs come first, while there's room for them.
+fn Solver.choose_guess(edit self) -> Limit? {
+  if @state.needs_favorite() and @choose_placement() is some(guess) { return guess }
+  square = try @choose_square()
+  Limit { square, letters: LetterSet.only(@choose_letter(square)) }
+}
+
+// A favorite stays where the guide has it, if it can.
+fn Solver.choose_placement(edit self) -> Limit? {
+  guesses = (try @state.favorites).placements(@state.trail.letters)
+  kept =
+    guesses.filter(it => @guide is some(guide) and guide.letter(it.square, it.letters) is not none)
+  @rng.choice(if kept.is_empty() { guesses } else { kept })
+}
+
 // Picks an undecided square in the slot that has the fewest candidates for how often it was stuck.
 fn Solver.choose_square(self) -> Square? {
   var best: Int? = none, lowest = F64.infinity()
@@ -129,7 +164,12 @@ fn Solver.choose_square(self) -> Square? {
     if candidates.count >= 2 and score < lowest { (best, lowest) = (slot, score) }
   }
 
-  undecided = @state.slots[try best].filter(square => @state.trail.letters[square].count() >= 2)
+  slot = try best
+  undecided = @state.slots[slot].filter(square => {
+    is_tag = @state.favorites is some(favorites) and square == favorites.tag_squares[slot]
+    @state.trail.letters[square].count() >= 2 and not is_tag
+  })
+
   undecided.min_by(square => F64(@state.trail.letters[square].count()) / @trouble_at(square))
 }
 

@@ -54,6 +54,20 @@ test "the solver agrees with trying every fill" (sample: Sample, seed: u32) {
 // Runs the solver, and checks all that it says against the fills that it should be looking for.
 fn checked_replies(board: Board, job: Job, wanted: [Fill]) -> List<Reply> {
   replies = replies_to(board, job)
+  check_replies(replies, job, wanted)
+
+  // These lists are too short to have favorites, but the solver has to be right whichever words it
+  // takes for them.
+  if random.new(job.seed).choice(job.scores) is some(plain_score) {
+    var tagged = List<Reply>()
+    solve_with_tags(board, job, plain_score, reply => tagged.push(reply))
+    check_replies(tagged, job, wanted)
+  }
+
+  replies
+}
+
+fn check_replies(replies: [Reply], job: Job, wanted: [Fill]) {
   for reply in replies {
     if reply is :dead_end(dead_end) { expect not wanted.any(fill => dead_end.has(fill)) }
   }
@@ -63,8 +77,6 @@ fn checked_replies(board: Board, job: Job, wanted: [Fill]) -> List<Reply> {
   } else {
     expect replies.last() == :no_fill and not wanted.any(fill => job.piece.has(fill))
   }
-
-  replies
 }
 
 // The limits overlap and often share a square, as those of a piece that was split many times do.
@@ -173,6 +185,29 @@ fn climb(scored: Puzzle, fills: [Fill], scores_of: fn(Fill) -> List<Int>, edit r
 test "given a goal, the solver agrees with trying every fill" (sample: ScoredSample, seed: u32) {
   var rng = random.new(seed)
   climb(sample.puzzle(), sample.plain.all_fills(), fill => sample.scores_of(fill), edit rng)
+}
+
+test "given a goal and fills to differ from, the solver agrees with trying every fill" (
+  sample: ScoredSample,
+  seed: u32,
+) {
+  scored = sample.puzzle()
+  board = board_of(scored) else return
+  var rng = random.new(seed), wanted = sample.plain.all_fills()
+  rival = rng.choice(wanted) else return
+  var job = Job {
+    scores: board.words.map(word => goal.score_for_solver(scored, word)),
+    goal: goal.scores(scored, rival),
+    min_changes: rng.between(1, scored.slots.size),
+  }
+
+  wanted.retain(fill => not model_is_better(sample.scores_of(rival), sample.scores_of(fill)))
+  while checked_replies(board, job, wanted).last() is some(:fill(found)) {
+    job.seed += 1
+    job.near = found
+    job.earlier_fills.push(scored.entries(found))
+    wanted.retain(fill => model_changes(scored, fill, found) >= job.min_changes)
+  }
 }
 
 test "on a grid that takes restarts, no dead end hides a better fill" {

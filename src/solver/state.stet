@@ -4,8 +4,10 @@ import /src/grid { Square }
 import /src/hebrew { Letter, Word, letter_count }
 import /src/protocol { Board, Job }
 import /src/region { Limit, Region }
+import /src/word_list { Score }
 import ./candidates { Candidates, Shelf }
 import ./dead_ends { DeadEnds }
+import ./favorites { Favorites }
 import ./trail { Cause, Contradiction, Trail }
 
 // A position in a slot.
@@ -23,6 +25,7 @@ pub type State {
   pub readonly trail: Trail,
   pub readonly candidates: List<Candidates>,
   pub readonly stuck_counts: List<Int>,  // How many contradictions each slot has met.
+  pub readonly favorites: Favorites?,    // If there are any, the board has their tags.
   shelves: Map<Size, Shelf>,
   dead_ends: DeadEnds,
   earlier_fills: List<Set<Word>>,
@@ -33,7 +36,7 @@ pub type State {
   followed: Int = 0,  // How many of the trail's changes have been followed up.
 }
 
-pub fn State.new(board: Board, job: Job) -> State {
+pub fn State.new(board: Board, job: Job, take favorites: Favorites? = none) -> State {
   var shelves = Map<Size, Shelf>(), places = List.filled(board.squares.size, List<Place>())
   for slot, squares in board.slots {
     if not shelves.has(squares.size) {
@@ -49,6 +52,7 @@ pub fn State.new(board: Board, job: Job) -> State {
     trail: Trail.new(board.squares),
     candidates: board.slots.map(squares => shelves[squares.size].every_word()),
     stuck_counts: List.filled(board.slots.size, 0),
+    favorites,
     shelves,
     dead_ends: DeadEnds.new(board.squares.size),
     earlier_fills: job.earlier_fills.map(entries => Set.of(entries)),
@@ -103,12 +107,25 @@ pub fn State.letter_counts(self, place: Place) -> [Int; letter_count] {
   @candidates[place.slot].letter_counts(@shelves[@slots[place.slot].size], place.at)
 }
 
+// Whether the goal can't be met unless another favorite is placed.
+pub fn State.needs_favorite(self) -> Bool {
+  favorites = @favorites else return false
+  best = @best_scores()
+  without_more = List.filled_by(@slots.size, slot => {
+    Int(max(min(best[slot], favorites.plain_score), @candidates[slot].worst_score(@shelf_of(slot))))
+  })
+
+  without_more.sorted() < @goal
+}
+
 fn State.follow_changes(edit self) {
   loop {
     @follow_letters()
     @raise_floors()
-    if @followed == @trail.changes.size { return }
+    if @followed == @trail.changes.size { break }
   }
+
+  @count_favorites()
 }
 
 fn State.follow_letters(edit self) {
@@ -127,7 +144,7 @@ fn State.follow_letters(edit self) {
 // others have to do without words that are as weak.
 fn State.raise_floors(edit self) {
   if @goal.is_empty() { return }
-  best = List.filled_by(@slots.size, slot => @candidates[slot].best_score(@shelf_of(slot)))
+  best = @best_scores()
   weakest_first = List.filled_by(@slots.size, slot => slot).sorted_by(slot => best[slot])
   var matched = 0
   while matched < @goal.size - 1 and best[weakest_first[matched]] == @goal[matched] { matched += 1 }
@@ -142,6 +159,23 @@ fn State.raise_floors(edit self) {
     @floor_reasons[slot] = Frozen.of(@letters_in(weaker))
     @narrow(slot)
   }
+}
+
+// A favorite may be the best candidate of many slots, and only one of them can have it. This fails
+// if the goal is out of reach once that's counted.
+fn State.count_favorites(edit self) {
+  favorites = @favorites else return
+  best = @best_scores()
+  weak = List.filled_by(@slots.size, slot => slot).filter(it => best[it] < favorites.plain_score)
+  strong = favorites.in_reach(@trail.letters)
+  plain = List.filled(@slots.size - weak.size - strong.size, Int(favorites.plain_score))
+  if weak.map(slot => Int(best[slot])).sorted() + plain + strong >= @goal { return }
+  tags = @trail.state_of(favorites.tag_squares)
+  fail Contradiction { state: Region { limits: @blame(weak).state.limits + tags.limits } }
+}
+
+fn State.best_scores(self) -> List<Score> {
+  List.filled_by(@slots.size, slot => @candidates[slot].best_score(@shelf_of(slot)))
 }
 
 fn State.shelf_of(self, slot: Int) -> read Shelf { @shelves[@slots[slot].size] }
