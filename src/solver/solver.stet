@@ -27,6 +27,10 @@ type Solver {
 
 const first_restart_after = 4  // Contradictions.
 
+// A job takes seconds to start on a long list. So if its goal needs a favorite, it places all that
+// it can, and only after this many contradictions makes do with those that are needed.
+const eager_contradictions = 1000
+
 // Sends replies until one of them is a fill or `no_fill`.
 pub fn solve<E>(board: Board, job: Job, send: fn(Reply) fails E) {
   if job.scores.size == board.words.size and plain_score_of(job.scores) is some(plain_score) {
@@ -76,11 +80,13 @@ fn Solver.search<E>(edit self, job: Job, send: fn(Reply) fails E) {
   for dead_end in job.dead_ends { @state.add_dead_end(dead_end) }
 
   var restart_after = first_restart_after, contradictions = 0
-  while @choose_guess() is some(limit) {
+  var eagerness = if @state.needs_favorite() { eager_contradictions } else { 0 }
+  while @choose_guess(eagerness > 0) is some(limit) {
     @guesses.push(Guess { limit, before: @state.mark() })
     @state.assume(limit) catch contradiction {
       @back_out(contradiction)
       contradictions += 1
+      eagerness -= 1
     }
 
     if contradictions == restart_after {
@@ -141,9 +147,9 @@ fn Solver.back_out(edit self, take first: Contradiction) {
   }
 }
 
-// The favorites that the goal needs come first, while there's room for them.
-fn Solver.choose_guess(edit self) -> Limit? {
-  if @state.needs_favorite() and @choose_placement() is some(guess) { return guess }
+// Favorites come first, while there's room for them.
+fn Solver.choose_guess(edit self, is_eager: Bool) -> Limit? {
+  if (is_eager or @state.needs_favorite()) and @choose_placement() is some(guess) { return guess }
   square = try @choose_square()
   Limit { square, letters: LetterSet.only(@choose_letter(square)) }
 }

@@ -401,6 +401,14 @@ test "favorites that fit a grid together are soon placed, however long the list"
   expect scored.accepts(found) and goal.scores(scored, found) >= wanted
 }
 
+test "asked for one favorite, the solver places the others that it easily can" (seed: u32) {
+  var rng = random.new(seed)
+  words = random_words(edit rng, 200, 4, 6)
+  scored = with_favorites("....\n####\n".repeat(5), words, words[..3], edit rng)
+  found = prompt_answer(scored, Job { seed, goal: [50, 50, 50, 50, 51] }) else panic("it has fills")
+  expect goal.scores(scored, found).count(score => score > 50) == 3
+}
+
 test "different seeds give different fills" {
   board = board_of(puzzle_of("..", "אב אג בא גא")) else panic("it has fills")
   expect Set.of(List.filled_by(20, seed => replies_to(board, Job { seed })[0].write())).size > 1
