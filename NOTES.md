@@ -74,6 +74,8 @@ None.
   the first fill took, and what a turn didn't settle is searched afresh in a longer one.
 - If the first fill was saved, a first turn lasts a second. Until a solver has sent a fill, a dead end
   or `none`, that doubles with each turn that runs out, up to a second more than `--piece-time`.
+- The built-in solver seeks out a job's favorites: the words above the lowest score that at least ten
+  times as many words have as beat. If there's no such score, it seeks out none.
 - Each fill's being the best is a question with a second look of its own, and so is "No other fill
   differs enough". A look is taken as soon as its question is ruled out, and isn't tried again.
 - A valid fill that's no better, or that's too like another, still counts among those that were

@@ -7,8 +7,10 @@ fills that differ from each other, or the corner that defeated the search. It ru
     stet build -o tmp/crossfill
     tmp/crossfill fill example/grid.txt example/words.txt
 
-Without scores, each fill is printed as it's found. Ctrl-C stops the search. This run races the built-in solver
-against an outside one. SOLVERS.md says how to write your own.
+Without scores, each fill is printed as it's found. Ctrl-C stops the search, and the fills so far and
+the summary still come out, however long a pager takes to read them. A second Ctrl-C ends it at once.
+
+This run races the built-in solver against an outside one. SOLVERS.md says how to write your own.
 
     tmp/crossfill fill example/grid.txt example/words.txt --solver built-in --solver example/solver.py
 
@@ -44,6 +46,10 @@ ran out, so there may be better ones." Most of the gain comes in the first minut
 The solvers work on one fill at a time, in turns that start at about a second and double. Most of
 the time goes to raising the weakest fill's lowest score. Outside solvers aren't told the scores, so
 alone they raise the lowest scores well, and are slower at the rest.
+
+To get favorite words in, append them to a plain list with a high score, as in `תמונה;90`. The
+built-in solver finds places for as many as fit together. On a 15 by 15 grid with 500,000 words, ten
+favorites take about half a minute on four cores. Outside solvers alone seldom place one.
 
 ## Carrying on from an earlier run
 Save the output, and hand it back with `--from`. Write the new output to another file, since the
@@ -114,7 +120,7 @@ The proofs start from the slots and the words as they were read, and hold whatev
 Two gaps run through them:
 
 - **A run that's killed prints nothing more, so with scores its fills are lost.** A second Ctrl-C
-  kills it, and so does taking over ten seconds to stop, as it can with thousands of `--fills`.
+  kills it. That the first signal costs no fill is only tested.
 - The rules say what a printed fill is like. That every chosen fill is printed, and just once, is
   only tested.
 
@@ -169,26 +175,29 @@ about the fills that are good enough.
 - **The built-in solver is believed when it reports a dead end or a piece with no fill.** So without
   the warning, "impossible", its corner, "No other fill differs enough" and "Each is the best
   possible" are as reliable as it is. It's tested against exhaustive search on grids of up to 5 by 5,
-  or 4 by 4 with scores, and on 11 by 11 grids with a known fill. That it's sent the right scores is
-  only tested.
+  or 4 by 4 with scores, and on 11 by 11 grids with a known fill. With up to four favorites in a long
+  list, it's tested against pinning them in every way. That it's sent the right scores is only tested.
 - The rest of the second look: telling outside solvers from the built-in one, how long it gets, which
   solver it drops, that its fill is printed, and that there's no needless warning. The command is
   compared with exhaustive search while outside solvers make up dead ends.
 - The lines to and from solvers. The proofs stop before a job is written, and start again once a
   reply has been read. Full-size ones are tested to read back the same, and a line that's cut short
   is tested to count for nothing.
-- Reading a saved file, that each fill in it that fits is taken up, their order, and that they win
-  ties. The command is compared with exhaustive search, from saved fills that do and don't fit.
+- Reading the saved files, that each fill in them that fits is taken up, their order, and that they
+  win ties. The command is compared with exhaustive search, from saved fills that do and don't fit,
+  in up to three files.
+- What's printed after a signal, which is compared with a run that's out of time. test/stopping.py
+  tries a reader that pauses, and times giving back 2,500 fills.
 - Reading the files, finding the slots, the options' defaults, and the text that's printed.
 - How small the corner is, the hardest corner of an undecided search, choosing the crossing, which
   dead ends are kept and shared, that a ruled-out piece gets no more jobs, the time limits, and
   starting, stopping and dropping solvers. The whole command is compared with exhaustive search, and
   run under simulated failures.
 - How good the fills get in a given time, how the time is shared, and the lines on standard error.
-  Each order of the same words has to be ruled out separately, so eight or more slots of one length
-  that cross nothing can keep even a small grid from being settled.
+  Favorites aside, each order of the same words may have to be ruled out separately, so eight or more
+  slots of one length that cross nothing can keep even a small grid from being settled.
 - That the search ends, or finds a fill when there is one. Nor is it proved never to panic: indexes
   and sums are checked at run time.
 - test/large.py fills a 15 by 15 grid from 500,000 made-up words, and checks that with scores each
-  fill's lowest is as high as cutting the list by hand can get it. It hasn't been tried on a full
-  Hebrew dictionary.
+  fill's lowest is as high as cutting the list by hand can get it. test/favorites.py checks that
+  each fill has at least five of ten favorites. It hasn't been tried on a full Hebrew dictionary.

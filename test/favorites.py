@@ -23,6 +23,7 @@ for liked in [["תמונה;90"], ["תמונה;90", "משפחה;90"]]:
 # Five of these are known to fit together, from pinning them. This takes about half a minute.
 words = made_up_words(500_000)
 listed, THEME = {word.translate(ORDINARY) for word in words}, {}
-liked = [f"{word};90" for word in "כמיאא השהה שההאא תהסוא פירן יהדוי ונירע נלרנו והאתי נמגחי".split()]
-result = fill(GRID, words + liked, "--time", "2m", "--jobs", "4")
-assert len(checked_fills(result.stdout, 30)) == 3 and min(favorites_in(result.stdout)) >= 5, favorites_in(result.stdout)
+liked = "כמיאא השהה שההאא תהסוא פירן יהדוי ונירע נלרנו והאתי נמגחי".split()
+result = fill(GRID, words + [f"{word};90" for word in liked], "--time", "2m", "--jobs", "4")
+assert len(checked_fills(result.stdout, 30)) == 3, result.stdout
+assert min(favorites_in(result.stdout)) >= 5, favorites_in(result.stdout)
