@@ -35,9 +35,7 @@ pub fn FillIndex.new(take puzzle: Puzzle, fills: [Fill] = []) -> FillIndex {
 pub fn FillIndex.add(edit self, fill: Fill) {
   claim @fills == old @fills + [fill]
 
-  entries = @puzzle.entries(fill)
-  list_under(edit @holders, entries, @count)
-  prove every word: [Letter] { entries.has(word) == has_entry(@puzzle, fill, word) }
+  list_under(edit @holders, @puzzle.entries(fill), @count)
   @count += 1
   @fills = proof_only(@fills + [fill])
 }

@@ -145,7 +145,6 @@ fn could_meet(goal: Goal, best: [Int], supply: [Int]) -> Bool {
   } by {
     sorting_keeps_order(scores, best)
     top_of_supply_is_best(scores, supply)
-    raising_scores_keeps_goal(scores.sorted(), ceiling, goal)
   }
 
   ceiling >= goal
@@ -188,13 +187,6 @@ proof fn top_of_supply_is_best(scores: [Int], supply: [Int]) {
 
 proof fn low_and_high(scores: [Int], level: Int) {
   claim scores.count(it => it <= level) + scores.count(it => it > level) == scores.size
-}
-
-proof fn raising_scores_keeps_goal(low: [Int], high: [Int], goal: [Int]) {
-  require low.size == high.size, every at in 0..low.size { low[at] <= high[at] }
-  require low >= goal
-
-  claim high >= goal
 }
 
 // Sorting keeps each place at least as high, since no more of `high` are under any given score.

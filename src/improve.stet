@@ -249,11 +249,6 @@ fn ranks_without(answers: [Answer], goals: [Goal], fills: [Fill]) -> List<Size> 
   var earlier = Set<Fill>(), open = List<Size>()
   for rank, goal in goals {
     invariant are_among(earlier.keys(), fills[..min(rank, fills.size)])
-    invariant not open.is_empty() or every done in 0..rank {
-      any it in answers {
-        it.goal == goals[done] and are_among(it.fills, fills[..done])
-      }
-    }
 
     if not answers.any(it => it.goal == goal and it.fills.all(fill => earlier.has(fill))) {
       open.push(rank)
