@@ -10,7 +10,12 @@ import time
 ALPHABET = "אבגדהוזחטיכלמנסעפצקרשת"
 CORNERS = [(row, column) for row in range(1, 14, 4) for column in range(1, 14, 4)]
 STOPPED = " The search was stopped, so there may be better ones."
+SIGNALS = [signal.SIGINT, signal.SIGTERM, signal.SIGHUP]
 rng = random.Random(1)
+
+# Under nohup, or in the background, the program would inherit some of these as ignored.
+for number in SIGNALS:
+    signal.signal(number, signal.SIG_DFL)
 
 
 def write(name, lines):
@@ -67,7 +72,7 @@ os.chmod("silent", 0o755)
 # has written something by the time of its signal.
 runs = []
 for name in ["scored", "plain"]:
-    for number in [signal.SIGINT, signal.SIGTERM, signal.SIGHUP]:
+    for number in SIGNALS:
         run = start(name, "--fills", "1000", "--solver", "./silent")
         assert select.select([run.stdout, run.stderr], [], [], 300)[0]
         run.send_signal(number)
