@@ -3,7 +3,9 @@ import exec { Script, ScriptStep }
 import random
 import server/scenarios { CommandResult, run_command, start_command, write_file }
 import ./hebrew
-import ./samples { Sample, ScoredSample, letters, model_changes, model_is_better }
+import ./samples { Sample, ScoredSample, drop_too_alike, letters, model_changes, model_is_better }
+
+with scenarios
 
 const built_in = "/proc/self/exe"
 const example_grid: Str = embed "../example/grid.txt"
@@ -12,10 +14,11 @@ const example_words: Str = embed "../example/words.txt"
 fn with_puzzle(grid_text: Str, words: Str, scene: fn()) {
   lines = words.replace(" ", "\n")
   files: [(Str, [u8])] = [("grid", grid_text), ("words", lines)]
-  scenarios.run(main, autostart: false, files: files, other_programs: _ => main(), scene)
+  scenarios.run(main, autostart: false, files: files, other_programs: it => installed(it), scene)
 }
 
-fn with_two_corners(scene: fn()) { with_puzzle("..#...", "אב בא גא אאא בבב", scene) }
+// The slots don't cross, so any of three short words goes with either of two long ones.
+fn with_two_slots(scene: fn()) { with_puzzle("..#...", "אב בא גא אאא בבב", scene) }
 
 // Leaves out the direction marks.
 fn fill_with(options: Str) -> CommandResult {
@@ -31,7 +34,7 @@ fn silence() -> Script { Script { steps: [:read_to_end, :sleep(24h)] } }
 
 fn answer(line: Str) -> Script { Script { steps: [:read_to_end, :stdout("{line}\n")] } }
 
-test "a fill keeps the theme, and crosses final letters with ordinary ones" with scenarios {
+test "a fill keeps the theme, and crosses final letters with ordinary ones" {
   with_puzzle("....\n.##.\nacross 1 1 יד רם", "ים מן אב", () => {
     expect fill_with("") == CommandResult {
       stdout: """
@@ -49,7 +52,7 @@ test "a fill keeps the theme, and crosses final letters with ordinary ones" with
   })
 }
 
-test "dashes and opening quotes take no square, and are printed as spelled" with scenarios {
+test "dashes and opening quotes take no square, and are printed as spelled" {
   with_puzzle("......", "תל–אביב — שלום", () => {
     expect fill_with("") == only_fill("ת ל א ב י ב\nacross 1 1 תל–אביב")
   })
@@ -59,8 +62,7 @@ test "dashes and opening quotes take no square, and are printed as spelled" with
   })
 }
 
-test "a ligature is two letters in a length and a crossing, and is printed as spelled"
-    with scenarios {
+test "a ligature is two letters in a length and a crossing, and is printed as spelled" {
   with_puzzle("....\n##.#\n##.#", "צװת ידע ורד", () => {
     expect fill_with("") == only_fill("צ ו ו ת\n# # ר #\n# # ד #\nacross 1 1 צװת\ndown 1 3 ורד")
   })
@@ -70,7 +72,7 @@ test "a ligature is two letters in a length and a crossing, and is printed as sp
   })
 }
 
-test "a word with a ligature repeats the one with its two letters" with scenarios {
+test "a word with a ligature repeats the one with its two letters" {
   with_puzzle("...\n###\n...", "ײן יין", () => {
     expect fill_with("") == CommandResult {
       exit_code: 1,
@@ -88,7 +90,7 @@ test "a word with a ligature repeats the one with its two letters" with scenario
   })
 }
 
-test "a word under --min-score is as if unlisted, in a corner too" with scenarios {
+test "a word under --min-score is as if unlisted, in a corner too" {
   with_puzzle("...\n###\n...", "מים;60 שור;20 שיר;29", () => {
     expect fill_with("--min-score 30") == CommandResult {
       exit_code: 1,
@@ -107,7 +109,7 @@ test "a word under --min-score is as if unlisted, in a corner too" with scenario
   })
 }
 
-test "in a list with no scores, each word has 50" with scenarios {
+test "in a list with no scores, each word has 50" {
   with_puzzle("..", "אב", () => {
     expect fill_with("--min-score 50") == only_fill("א ב\nacross 1 1 אב")
     expect fill_with("--min-score 51").stdout
@@ -115,7 +117,7 @@ test "in a list with no scores, each word has 50" with scenarios {
   })
 }
 
-test "a score, or a --min-score, that isn't from 0 to 100 is refused" with scenarios {
+test "a score, or a --min-score, that isn't from 0 to 100 is refused" {
   with_puzzle("..", "אב;100 אם;101", () => {
     expect fill_with("") == CommandResult {
       exit_code: 2,
@@ -141,11 +143,9 @@ fn printed_fills(output: Str) -> List<puzzle.Fill> {
 
 type Jobs = Int where 1 <= it <= 4
 
-test "the command agrees with trying every fill" (sample: Sample, differ: Percent, jobs: Jobs)
-    with scenarios {
+test "the command agrees with trying every fill" (sample: Sample, differ: Percent, jobs: Jobs) {
   small = sample.puzzle()
   all_fills = sample.all_fills()
-  open_slots = small.slots.count(slot => slot.theme is none)
   with_puzzle(sample.shape.text, sample.words().join(" "), () => {
     result = run_command("fill grid words --fills 4 --differ {differ} --jobs {jobs}")
     expect result.stderr == "" and result.exit_code == if all_fills.is_empty() { 1 } else { 0 }
@@ -154,14 +154,14 @@ test "the command agrees with trying every fill" (sample: Sample, differ: Percen
     found = printed_fills(result.stdout)
     for printed in found {
       expect left.has(printed)
-      left.retain(other => model_changes(small, other, printed) * 100 >= open_slots * differ)
+      drop_too_alike(edit left, small, printed, differ)
     }
 
     expect found.size == 4 or left.is_empty()
   })
 }
 
-test "by default, 30 of 100 entries have to differ" with scenarios {
+test "by default, 30 of 100 entries have to differ" {
   words = samples.sequences(5).map(word => hebrew.write(word))
   with_puzzle(".....\n#####\n".repeat(100), words.join(" "), () => {
     changed = each(29, 30)
@@ -172,7 +172,7 @@ test "by default, 30 of 100 entries have to differ" with scenarios {
   })
 }
 
-test "by default, it looks for three fills" with scenarios {
+test "by default, it looks for three fills" {
   with_puzzle("..", "אב אג אד אה", () => {
     result = run_command("fill grid words")
     expect result.stdout.lines().filter(line => line.starts_with("F"))
@@ -180,8 +180,8 @@ test "by default, it looks for three fills" with scenarios {
   })
 }
 
-test "by default, a piece gets ten seconds and the search gets an hour" with scenarios {
-  with_two_corners(() => {
+test "by default, a piece gets ten seconds and the search gets an hour" {
+  with_two_slots(() => {
     Exec.register("silent", silence())
     process = start_command("fill grid words --solver silent --jobs 1")
     scenarios.wait(9.5s)
@@ -193,7 +193,7 @@ test "by default, a piece gets ten seconds and the search gets an hour" with sce
   })
 }
 
-test "a job that replaces a crashed one has a deadline of its own" with scenarios {
+test "a job that replaces a crashed one has a deadline of its own" {
   with_puzzle(example_grid, example_words, () => {
     Exec.register_once("silent", Script { steps: [:read_to_end, :sleep(1s)], code: 1 })
     Exec.register("silent", silence())
@@ -208,16 +208,16 @@ test "a job that replaces a crashed one has a deadline of its own" with scenario
   })
 }
 
-test "by default, there's a job for each core" with scenarios {
-  with_two_corners(() => {
+test "by default, there's a job for each core" {
+  with_two_slots(() => {
     Exec.register("silent", silence())
     expect fill_with("--solver silent --time 5s").exit_code == 3
     expect Exec.calls.size == Process.cpu_count() > 1
   })
 }
 
-test "when time runs out, the grid isn't called impossible" with scenarios {
-  with_two_corners(() => {
+test "when time runs out, the grid isn't called impossible" {
+  with_two_slots(() => {
     Exec.register("silent", silence())
     result = fill_with("--solver silent --jobs 2")
     expect result.exit_code == 3
@@ -231,8 +231,8 @@ test "when time runs out, the grid isn't called impossible" with scenarios {
   })
 }
 
-test "a run that found a fill succeeds, however it then ends" with scenarios {
-  with_two_corners(() => {
+test "a run that found a fill succeeds, however it then ends" {
+  with_two_slots(() => {
     (afterward, reason) =
       each((silence(), "Time ran out"), (Script { runnable: false }, "Every solver failed"))
     Exec.register("once", afterward)
@@ -245,8 +245,8 @@ test "a run that found a fill succeeds, however it then ends" with scenarios {
   })
 }
 
-test "a solver that never answers doesn't hold up one that does" with scenarios {
-  with_two_corners(() => {
+test "a solver that never answers doesn't hold up one that does" {
+  with_two_slots(() => {
     Exec.register("silent", silence())
     result = fill_with("--solver silent --solver built-in --jobs {each(1, 2, 5)} --differ 100")
     expect result.exit_code == 0
@@ -254,8 +254,8 @@ test "a solver that never answers doesn't hold up one that does" with scenarios 
   })
 }
 
-test "a solver that can't be run is dropped" with scenarios {
-  with_two_corners(() => {
+test "a solver that can't be run is dropped" {
+  with_two_slots(() => {
     Exec.register("broken", Script { runnable: false })
     result = fill_with("--solver broken --jobs 2")
     expect result.exit_code == 3
@@ -265,8 +265,8 @@ test "a solver that can't be run is dropped" with scenarios {
   })
 }
 
-test "a signal keeps the fills so far, and says that the search is undecided" with scenarios {
-  with_two_corners(() => {
+test "a signal keeps the fills so far, and says that the search is undecided" {
+  with_two_slots(() => {
     (signal, exit_code) = each((unix.SignalKind.int, 130), (:term, 143), (:hup, 129))
     Exec.register("silent", silence())
     Exec.register_once("silent", Script { steps: [:read_to_end, :stdout("fill אבאאא\n")] })
@@ -281,8 +281,8 @@ test "a signal keeps the fills so far, and says that the search is undecided" wi
   })
 }
 
-test "a fill that couldn't be printed isn't a success" with scenarios {
-  with_two_corners(() => {
+test "a fill that couldn't be printed isn't a success" {
+  with_two_slots(() => {
     process = start_command("fill grid words", has_piped_output: true)
     process.close_output()
     expect process.wait_for_exit(5s) == 4
@@ -290,8 +290,8 @@ test "a fill that couldn't be printed isn't a success" with scenarios {
   })
 }
 
-test "bad input is refused" with scenarios {
-  with_two_corners(() => {
+test "bad input is refused" {
+  with_two_slots(() => {
     write_file("latin", "אב\nab\n")
     expect run_command("fill grid latin") == CommandResult {
       exit_code: 2,
@@ -311,7 +311,7 @@ test "bad input is refused" with scenarios {
   })
 }
 
-test "an error shows the character that's in the file, unless it's a control" with scenarios {
+test "an error shows the character that's in the file, unless it's a control" {
   (grid_text, words, message) = each(
     ("..", "אב קפé", `words:2: "é" (U+00E9)`),
     ("...\nacross 1 1 אבל…", "אבל", `grid:2: "…" (U+2026)`),
@@ -330,8 +330,8 @@ test "an error shows the character that's in the file, unless it's a control" wi
   })
 }
 
-test "the other solvers search what a wrong one had ruled out" with scenarios {
-  with_two_corners(() => {
+test "the other solvers search what a wrong one had ruled out" {
+  with_two_slots(() => {
     Exec.register("wrong", Script { steps: [:read_to_end, :stdout("dead 2=א\nfill אאאאא\n")] })
     result = fill_with("--solver wrong --solver built-in --jobs 1 --differ 100")
     expect result.stderr == "crossfill: solver wrong sent a wrong fill, so it won't be used again\n"
@@ -339,7 +339,7 @@ test "the other solvers search what a wrong one had ruled out" with scenarios {
   })
 }
 
-test "a job that may have built on a wrong solver's dead ends isn't believed" with scenarios {
+test "a job that may have built on a wrong solver's dead ends isn't believed" {
   // This piece can't be split, so the two jobs share it, and it's the same piece when it's
   // reopened.
   with_puzzle("..", "אב", () => {
@@ -351,7 +351,7 @@ test "a job that may have built on a wrong solver's dead ends isn't believed" wi
   })
 }
 
-test "an impossible grid's corner is shown, though narrowing alone can't find it" with scenarios {
+test "an impossible grid's corner is shown, though narrowing alone can't find it" {
   // Both entries that hang from the theme can only be אב, and that would be a repeat.
   with_puzzle("...#...\n.#.###.\nacross 1 1 אגא", "אב בג גב בבב גגג", () => {
     expect fill_with("") == CommandResult {
@@ -370,7 +370,7 @@ test "an impossible grid's corner is shown, though narrowing alone can't find it
   })
 }
 
-test "a part that only ran out of time, or whose solver crashed, isn't the corner" with scenarios {
+test "a part that only ran out of time, or whose solver crashed, isn't the corner" {
   // Either slot can be filled on its own, and only together do they need a second word.
   with_puzzle("..#..", "אב", () => {
     Exec.register_once("once", answer("none"))
@@ -388,7 +388,7 @@ test "a part that only ran out of time, or whose solver crashed, isn't the corne
   })
 }
 
-test "the corner gets as long as the search took or --piece-time, within --time" with scenarios {
+test "the corner gets as long as the search took or --piece-time, within --time" {
   // Twelve slots need the one word, so there are more parts to try than there's time for.
   with_puzzle("..\n##\n".repeat(12), "אב", () => {
     (options, total) = each(
@@ -406,7 +406,7 @@ test "the corner gets as long as the search took or --piece-time, within --time"
   })
 }
 
-test "a solver that's caught out over the corner loses its word on the grid" with scenarios {
+test "a solver that's caught out over the corner loses its word on the grid" {
   with_puzzle("..#..", "אב", () => {
     Exec.register_once("wrong", Script { steps: [:read_to_end, :stdout("none\n")] })
     Exec.register("wrong", Script { steps: [:read_to_end, :stdout("fill תתתת\n")] })
@@ -417,7 +417,7 @@ test "a solver that's caught out over the corner loses its word on the grid" wit
 
 const caught_lying = "crossfill: solver liar ruled out a fill, so it won't be used again\n"
 
-test "a solver that only says none can't make a good grid impossible" with scenarios {
+test "a solver that only says none can't make a good grid impossible" {
   with_puzzle(example_grid, example_words, () => {
     Exec.register("liar", answer(each("none", "dead")))
     result = fill_with("--solver liar --jobs 2")
@@ -429,7 +429,7 @@ test "a solver that only says none can't make a good grid impossible" with scena
   })
 }
 
-test "a solver that only says none can't hide fills from the built-in one" with scenarios {
+test "a solver that only says none can't hide fills from the built-in one" {
   with_puzzle(example_grid, example_words, () => {
     Exec.register("liar", answer("none"))
     result = fill_with("--solver built-in --solver liar --jobs {each(1, 2, 4)}")
@@ -437,7 +437,7 @@ test "a solver that only says none can't hide fills from the built-in one" with 
   })
 }
 
-test "a solver that's right about the grid can't blame a corner that has a fill" with scenarios {
+test "a solver that's right about the grid can't blame a corner that has a fill" {
   // Either slot can be filled on its own, and only together do they need a second word.
   with_puzzle("..#..", "אב", () => {
     Exec.register("liar", answer("none"))
@@ -451,7 +451,7 @@ test "a solver that's right about the grid can't blame a corner that has a fill"
 
 const warning = "That rests on the word of an outside solver.\n"
 
-test "a fill from the second look counts toward --fills" with scenarios {
+test "a fill from the second look counts toward --fills" {
   with_puzzle("..", "אב", () => {
     Exec.register("liar", answer("none"))
     expect fill_with("--solver liar --fills 1") == CommandResult {
@@ -461,9 +461,8 @@ test "a fill from the second look counts toward --fills" with scenarios {
   })
 }
 
-test "the second look is one job, with the fills so far, the whole grid and no dead ends"
-    with scenarios {
-  with_two_corners(() => {
+test "the second look is one job, with the fills so far, the whole grid and no dead ends" {
+  with_two_slots(() => {
     for fill in ["אבאאא", "באבבב"] { Exec.register_once("honest", answer("fill {fill}")) }
     Exec.register("honest", answer("dead 2=א\nnone"))
     Exec.register(built_in, answer("none"))
@@ -475,7 +474,7 @@ test "the second look is one job, with the fills so far, the whole grid and no d
   })
 }
 
-test "no second look is taken when no outside solver has ruled anything out" with scenarios {
+test "no second look is taken when no outside solver has ruled anything out" {
   with_puzzle("..", "אב", () => {
     Exec.register("silent", silence())
     Exec.register_once(built_in, answer("fill אב"))
@@ -486,8 +485,7 @@ test "no second look is taken when no outside solver has ruled anything out" wit
   })
 }
 
-test "the solver that first ruled a fill out is dropped, and not one that it misled"
-    with scenarios {
+test "the solver that first ruled a fill out is dropped, and not one that it misled" {
   with_puzzle("..", "אב אג", () => {
     // The liar's dead end closes no piece by itself. In the second case, it has been dropped for
     // crashing before the search ends.
@@ -501,8 +499,7 @@ test "the solver that first ruled a fill out is dropped, and not one that it mis
   })
 }
 
-test "a second look gets --piece-time within --time, and then the verdict stands with a warning"
-    with scenarios {
+test "a second look gets --piece-time within --time, and then the verdict stands with a warning" {
   with_puzzle("..", "אב", () => {
     (look, options, total) = each(
       (silence(), "--piece-time 20s", 23s),
@@ -520,8 +517,7 @@ test "a second look gets --piece-time within --time, and then the verdict stands
   })
 }
 
-test "the grid and its corner each get a second look, and a warning if either doesn't finish"
-    with scenarios {
+test "the grid and its corner each get a second look, and a warning if either doesn't finish" {
   // The two short slots need the one short word.
   with_puzzle("..#..#...", "אב אאא", () => {
     (grid_finishes, corner_finishes) = (each(true, false), each(true, false))
@@ -551,7 +547,7 @@ test "the grid and its corner each get a second look, and a warning if either do
   })
 }
 
-test "a corner that's the whole grid gets no look of its own" with scenarios {
+test "a corner that's the whole grid gets no look of its own" {
   with_puzzle("..#..", "אב", () => {
     Exec.register_once("honest", answer("none"))
     Exec.register("honest", silence())
@@ -561,7 +557,7 @@ test "a corner that's the whole grid gets no look of its own" with scenarios {
   })
 }
 
-test "once a solver is caught blaming a corner, the others find the true one" with scenarios {
+test "once a solver is caught blaming a corner, the others find the true one" {
   with_puzzle("..#..#...", "אב אאא", () => {
     Exec.register("liar", answer("none"))
     Exec.register_once(built_in, silence())
@@ -571,8 +567,8 @@ test "once a solver is caught blaming a corner, the others find the true one" wi
   })
 }
 
-test "a signal during the second look leaves the verdict with a warning" with scenarios {
-  with_two_corners(() => {
+test "a signal during the second look leaves the verdict with a warning" {
+  with_two_slots(() => {
     Exec.register("liar", answer("none"))
     Exec.register(built_in, silence())
     process = start_command("fill grid words --solver liar")
@@ -598,33 +594,50 @@ fn made_up_replies(edit rng: random.Rng) -> Script {
   Script { steps }
 }
 
+// The --solver options that name some liars, and whether the built-in solver never answers.
+type Liars { options: Text, is_built_in_stuck: Bool }
+
+// For up to `max_jobs` jobs, each liar makes things up or sends one of `fills`. Then it says
+// `none`.
+fn register_liars(seed: u32, max_jobs: Int, fills: [puzzle.Fill] = []) -> Liars {
+  var rng = random.new(seed)
+  for name in ["one", "two"] {
+    for _ in 0..rng.below(max_jobs + 1) {
+      script = if rng.below(2) == 0 and rng.choice(fills) is some(fill) {
+        answer("fill {hebrew.write(fill)}")
+      } else {
+        made_up_replies(edit rng)
+      }
+
+      Exec.register_once(name, script)
+    }
+
+    Exec.register(name, answer("none"))
+  }
+
+  is_built_in_stuck = rng.below(4) == 0
+  if is_built_in_stuck { Exec.register(built_in, silence()) }
+  others = ["", "--solver two", "--solver built-in", "--solver two --solver built-in"]
+  Liars { options: "--solver one {others[rng.below(4)]}", is_built_in_stuck }
+}
+
 test "whatever outside solvers say, what's printed is true or is said to rest on their word" (
   sample: Sample,
   differ: Percent,
   jobs: Jobs,
   seed: u32,
-) with scenarios {
-  var rng = random.new(seed)
+) {
   small = sample.puzzle()
-  open_slots = small.slots.count(slot => slot.theme is none)
   with_puzzle(sample.shape.text, sample.words().join(" "), () => {
-    for name in ["one", "two"] {
-      for _ in 0..rng.below(6) { Exec.register_once(name, made_up_replies(edit rng)) }
-      Exec.register(name, answer("none"))
-    }
-
-    is_built_in_stuck = rng.below(4) == 0
-    if is_built_in_stuck { Exec.register(built_in, silence()) }
-    others = ["", "--solver two", "--solver built-in", "--solver two --solver built-in"]
-    options = "--differ {differ} --jobs {jobs} --solver one {others[rng.below(4)]}"
-    result = run_command("fill grid words --fills 4 {options}")
+    Liars { options, is_built_in_stuck } = register_liars(seed, max_jobs: 5)
+    result = run_command("fill grid words --fills 4 --differ {differ} --jobs {jobs} {options}")
     expect not result.stderr.contains("built-in")
 
     var left = sample.all_fills()
     found = printed_fills(result.stdout)
     for printed in found {
       expect left.has(printed)
-      left.retain(other => model_changes(small, other, printed) * 100 >= open_slots * differ)
+      drop_too_alike(edit left, small, printed, differ)
     }
 
     if result.stdout.ends_with(warning) {
@@ -640,8 +653,8 @@ test "whatever outside solvers say, what's printed is true or is said to rest on
   })
 }
 
-test "whatever fails or is late, no fill is wrong and none is ruled out" with scenarios {
-  with_two_corners(() => {
+test "whatever fails or is late, no fill is wrong and none is ruled out" {
+  with_two_slots(() => {
     result = simulate(() => {
       run_command("fill grid words --jobs 3 --differ 100 --piece-time 20ms --time 1m")
     })
@@ -670,7 +683,7 @@ fn scored_output(grid_text: Str, words: Str, options: Str = "") -> Text {
   output
 }
 
-test "the fill with the better lowest score comes first, whatever its average" with scenarios {
+test "the fill with the better lowest score comes first, whatever its average" {
   expect scored_output("....\n.###\n.###", "שלום;95 שור;20 מכתב;50 מים;45") == """
     Fill 1 (lowest 45, average 47)
     מ כ ת ב
@@ -692,7 +705,7 @@ test "the fill with the better lowest score comes first, whatever its average" w
     """
 }
 
-test "one unavoidable weak word doesn't excuse others" with scenarios {
+test "one unavoidable weak word doesn't excuse others" {
   words = "משפחה;20 מים;100 הר;30 שולחן;20 שיר;25 שור;50 נס;20 נר;40"
   expect scored_output(".....\n.###.\n.####", words, "--fills 1") == """
     Fill 1 (lowest 20, average 36)
@@ -709,7 +722,7 @@ test "one unavoidable weak word doesn't excuse others" with scenarios {
     """
 }
 
-test "a later fill is the best of those that differ enough" with scenarios {
+test "a later fill is the best of those that differ enough" {
   words = "משפחה;80 מלך;60 מים;70 הד;40 הר;90"
   expect scored_output(".....\n.###.\n.####", words, "--differ 60") == """
     Fill 1 (lowest 70, average 80)
@@ -734,7 +747,7 @@ test "a later fill is the best of those that differ enough" with scenarios {
     """
 }
 
-test "a later line corrects a word's score, or bans it" with scenarios {
+test "a later line corrects a word's score, or bans it" {
   words = "שלום;10 מכתב;99 תפוח אי־שם_;_70_ שלומ;80 אישם מכתב;0 ענבר;49"
   expect scored_output("....", words) == """
     Left out 1 word scoring under 1.
@@ -756,7 +769,7 @@ test "a later line corrects a word's score, or bans it" with scenarios {
     """
 }
 
-test "a theme entry has no score, and is never left out" with scenarios {
+test "a theme entry has no score, and is never left out" {
   themed = "....\n.###\n.###\nacross 1 1 שלום;95"
   expect scored_output(themed, "שלום;0 שור;29 שיר;30 שמש;60", "--min-score 30") == """
     Left out 2 words scoring under 30.
@@ -780,7 +793,7 @@ test "a theme entry has no score, and is never left out" with scenarios {
     """
 }
 
-test "--min-score 0 allows a banned word" with scenarios {
+test "--min-score 0 allows a banned word" {
   expect scored_output("...\n###\n...\nacross 1 1 מים", "מים;100 שור;0", "--min-score 0 --fills 1")
     == """
       Fill 1 (lowest 0, average 0)
@@ -796,7 +809,7 @@ test "--min-score 0 allows a banned word" with scenarios {
       """
 }
 
-test "a fill that's all theme has a plain heading" with scenarios {
+test "a fill that's all theme has a plain heading" {
   expect scored_output("..\nacross 1 1 אב", "אב;70")
     == only_fill("א ב\nacross 1 1 אב").stdout + each_is_best
 }
@@ -805,7 +818,6 @@ test "a fill that's all theme has a plain heading" with scenarios {
 // have been chosen in place of one of them, or after them.
 fn better_choices(sample: ScoredSample, differ: Percent, output: Str) -> List<puzzle.Fill> {
   small = sample.puzzle()
-  open_slots = small.slots.count(slot => slot.theme is none)
   found = printed_fills(output)
   var left = sample.plain.all_fills(), missed = List<puzzle.Fill>()
   for at, printed in found {
@@ -813,7 +825,7 @@ fn better_choices(sample: ScoredSample, differ: Percent, output: Str) -> List<pu
     expect left.has(printed)
     expect not found[at..].any(later => model_is_better(sample.scores_of(later), scores))
     missed.append(left.filter(other => model_is_better(sample.scores_of(other), scores)))
-    left.retain(other => model_changes(small, other, printed) * 100 >= open_slots * differ)
+    drop_too_alike(edit left, small, printed, differ)
   }
 
   expect found.size <= 3
@@ -824,7 +836,7 @@ test "the best fills are those that trying every fill finds" (
   sample: ScoredSample,
   differ: Percent,
   jobs: Jobs,
-) with scenarios {
+) {
   with_puzzle(sample.plain.shape.text, sample.lines(), () => {
     result = run_command("fill grid words --differ {differ} --jobs {jobs}")
     count = printed_fills(result.stdout).size
@@ -843,8 +855,7 @@ fn headings(output: Str) -> List<Text> {
   output.lines().filter(line => line.starts_with("Fill ")).map(line => Text(line))
 }
 
-test "a search that's cut short prints the best that it found, and calls none the best possible"
-    with scenarios {
+test "a search that's cut short prints the best that it found, and calls none the best possible" {
   with_three_scores(() => {
     (afterward, reason) = each(
       (silence(), "Time ran out"),
@@ -862,7 +873,7 @@ test "a search that's cut short prints the best that it found, and calls none th
   })
 }
 
-test "each improvement is told at once, and a signal prints the fills" with scenarios {
+test "each improvement is told at once, and a signal prints the fills" {
   with_three_scores(() => {
     for fill in ["אב", "אב", "אג"] { Exec.register_once("mine", answer("fill {fill}")) }
     Exec.register("mine", silence())
@@ -882,7 +893,7 @@ test "each improvement is told at once, and a signal prints the fills" with scen
   })
 }
 
-test "with scores and no fill, the ending is the usual one" with scenarios {
+test "with scores and no fill, the ending is the usual one" {
   with_three_scores(() => {
     Exec.register("silent", silence())
     result = fill_with("--solver silent --jobs 1 --time 5s")
@@ -895,41 +906,44 @@ test "solvers that know nothing of scores find the best fills too" (
   sample: ScoredSample,
   differ: Percent,
   jobs: Jobs,
-) with scenarios {
-  with_old_solver(sample.plain.shape.text, sample.lines(), () => {
+) {
+  with_puzzle(sample.plain.shape.text, sample.lines(), () => {
     others = ["", "--solver built-in"][differ % 2]
-    result = run_command("fill grid words --differ {differ} --jobs {jobs} --solver old {others}")
+    result =
+      run_command("fill grid words --differ {differ} --jobs {jobs} --solver score-blind {others}")
     expect better_choices(sample, differ, result.stdout).is_empty()
     expect result.exit_code == 1 or result.stdout.ends_with(each_is_best)
     expect not result.stderr.contains("solver")
   })
 }
 
-test "once a solver is caught out, what it had ruled out of the best fills is found"
-    with scenarios {
-  with_old_solver("..#...", "אב;20 בא;60 גא;70 אאא;30 בבב;80 גגג;90", () => {
+test "once a solver is caught out, what it had ruled out of the best fills is found" {
+  with_puzzle("..#...", "אב;20 בא;60 גא;70 אאא;30 בבב;80 גגג;90", () => {
     Exec.register_once("liar", answer("fill {each("אבאאא", "גאגגג")}"))
     for _ in 0..each(0..6) { Exec.register_once("liar", answer("none")) }
     Exec.register("liar", answer("fill תתתתת"))
     Exec.register(built_in, silence())
-    result = run_command("fill grid words --solver liar --solver old --jobs 1 --fills 9")
+    result = run_command("fill grid words --solver liar --solver score-blind --jobs 1 --fills 9")
     expect result.stderr.contains("liar sent a wrong fill")
     in_order = "גאגגג גאבבב באגגג באבבב גאאאא באאאא אבגגג אבבבב אבאאא"
     expect printed_fills(result.stdout) == in_order.words().map(it => letters(it))
   })
 }
 
-fn with_old_solver(grid_text: Str, words: Str, scene: fn()) {
-  lines = words.replace(" ", "\n")
-  files: [(Str, [u8])] = [("grid", grid_text), ("words", lines)]
-  scenarios.run(main, autostart: false, files: files, other_programs: it => old_solver(it), scene)
+// The programs on the simulated machine, unless a test registers a script in their place.
+fn installed(program: Str) -> u8 {
+  match program {
+    "score-blind" => score_blind_solver()
+    "slow-score-blind" => {
+      _ = tasks.sleep(3s)
+      score_blind_solver()
+    }
+    else => main()
+  }
 }
 
-// As `old`, it refuses any line that solvers weren't sent before there were scores. As `slow`, it
-// also takes three seconds to start.
-fn old_solver(program: Str) -> u8 {
-  if program is not "old" | "slow" { return main() }
-  if program == "slow" { _ = tasks.sleep(3s) }
+// An honest outside solver, which refuses the lines that are meant for the built-in one.
+fn score_blind_solver() -> u8 {
   known = ["square", "slot", "word", "seed", "differ", "unlike", "piece", "dead", "end"]
   {
     input = io.read_stdin().utf8_lossy()
@@ -945,7 +959,7 @@ fn old_solver(program: Str) -> u8 {
   0
 }
 
-test "a solver can't pass a fill off as the best" with scenarios {
+test "a solver can't pass a fill off as the best" {
   with_puzzle("..", "אב;20 אג;60", () => {
     Exec.register_once("liar", answer("fill אב"))
     Exec.register("liar", answer("none"))
@@ -956,7 +970,7 @@ test "a solver can't pass a fill off as the best" with scenarios {
   })
 }
 
-test "if the second look at the best fill doesn't finish, there's a warning" with scenarios {
+test "if the second look at the best fill doesn't finish, there's a warning" {
   with_three_scores(() => {
     Exec.register_once("liar", answer("fill אב"))
     Exec.register("liar", answer("none"))
@@ -972,29 +986,11 @@ test "whatever outside solvers say, a fill is the best or is said to rest on the
   differ: Percent,
   jobs: Jobs,
   seed: u32,
-) with scenarios {
-  var rng = random.new(seed)
+) {
   fills = sample.plain.all_fills()
   with_puzzle(sample.plain.shape.text, sample.lines(), () => {
-    for name in ["one", "two"] {
-      for _ in 0..rng.below(12) {
-        script = if rng.below(2) == 0 and rng.choice(fills) is some(fill) {
-          answer("fill {hebrew.write(fill)}")
-        } else {
-          made_up_replies(edit rng)
-        }
-
-        Exec.register_once(name, script)
-      }
-
-      Exec.register(name, answer("none"))
-    }
-
-    is_built_in_stuck = rng.below(4) == 0
-    if is_built_in_stuck { Exec.register(built_in, silence()) }
-    others = ["", "--solver two", "--solver built-in", "--solver two --solver built-in"]
-    options = "--differ {differ} --jobs {jobs} --solver one {others[rng.below(4)]}"
-    result = run_command("fill grid words {options}")
+    Liars { options, is_built_in_stuck } = register_liars(seed, max_jobs: 11, fills: fills)
+    result = run_command("fill grid words --differ {differ} --jobs {jobs} {options}")
     expect not result.stderr.contains("built-in")
 
     missed = better_choices(sample, differ, result.stdout)
@@ -1006,7 +1002,7 @@ test "whatever outside solvers say, a fill is the best or is said to rest on the
   })
 }
 
-test "whatever fails or is late, no fill is called the best unless it is" with scenarios {
+test "whatever fails or is late, no fill is called the best unless it is" {
   with_puzzle("..#...", "אב;20 בא;60 גא;70 אאא;30 בבב;80", () => {
     result = simulate(() => {
       run_command("fill grid words --jobs 3 --differ 100 --piece-time 20ms --time 1m")
@@ -1019,15 +1015,15 @@ test "whatever fails or is late, no fill is called the best unless it is" with s
   })
 }
 
-const corner_grid = "....\n.###\n.###"
+// Two slots that share their first square.
+const elbow_grid = "....\n.###\n.###"
 
 fn fill_from(output: Str, options: Str = "") -> CommandResult {
   write_file("saved", output)
   fill_with("--from saved {options}")
 }
 
-test "saved fills come first, in the file's order, renumbered and as they're spelled today"
-    with scenarios {
+test "saved fills come first, in the file's order, renumbered and as they're spelled today" {
   with_puzzle("....", "שלום מכתב תפוח אי־שם ענבר", () => {
     output = """
       Fill 4
@@ -1062,8 +1058,8 @@ test "saved fills come first, in the file's order, renumbered and as they're spe
   })
 }
 
-test "the search looks for the fills that weren't saved" with scenarios {
-  with_puzzle("{corner_grid}\nacross 1 1 שלום", "שור שיר מים", () => {
+test "the search looks for the fills that weren't saved" {
+  with_puzzle("{elbow_grid}\nacross 1 1 שלום", "שור שיר מים", () => {
     first = "Fill 1\nש ל ו מ\nי # # #\nר # # #\nacross 1 1 שלום\ndown 1 1 שיר\n\n"
     second = "Fill 2\nש ל ו מ\nו # # #\nר # # #\nacross 1 1 שלום\ndown 1 1 שור\n\n"
     expect fill_from("{first}Found 1 fill.\n")
@@ -1071,8 +1067,8 @@ test "the search looks for the fills that weren't saved" with scenarios {
   })
 }
 
-test "a saved fill that doesn't fit is skipped, with its line and the reason" with scenarios {
-  with_puzzle(corner_grid, "שלום שור שיר מכתב מים מלך", () => {
+test "a saved fill that doesn't fit is skipped, with its line and the reason" {
+  with_puzzle(elbow_grid, "שלום שור שיר מכתב מים מלך", () => {
     output = """
       Fill 1
       across 1 1 שלום
@@ -1097,31 +1093,30 @@ test "a saved fill that doesn't fit is skipped, with its line and the reason" wi
   })
 }
 
-// An output for `with_two_corners`, with three lines for each fill.
-fn corners_output(fills: [Str]) -> Text {
+// An output for `with_two_slots`, with three lines for each fill.
+fn two_slots_output(fills: [Str]) -> Text {
   fills.map(it => "Fill 1\nacross 1 1 {it.replace(" ", "\nacross 1 4 ")}\n").join("")
 }
 
-test "a saved fill that's too like a printed one is skipped, and doesn't use up --fills"
-    with scenarios {
-  with_two_corners(() => {
-    output = corners_output(["אב אאא", each("אב אאא", "בא אאא"), "בא בבב", "גא בבב"])
+test "a saved fill that's too like a printed one is skipped, and doesn't use up --fills" {
+  with_two_slots(() => {
+    output = two_slots_output(["אב אאא", each("אב אאא", "בא אאא"), "בא בבב", "גא בבב"])
     expect fill_from(output, "--differ 100 --fills 2") == CommandResult {
-      stdout: fill_from(corners_output(["אב אאא", "בא בבב"]), "--fills 2").stdout,
+      stdout: fill_from(two_slots_output(["אב אאא", "בא בבב"]), "--fills 2").stdout,
       stderr: "crossfill: saved:4: skipped this fill: it's too like the one that's printed as Fill 1\n",
     }
   })
 }
 
-test "a saved fill counts even if time runs out or every solver fails" with scenarios {
-  with_two_corners(() => {
+test "a saved fill counts even if time runs out or every solver fails" {
+  with_two_slots(() => {
     (script, time, reason) = each(
       (silence(), "1ms", "Time ran out"),
       (Script { runnable: false }, "1h", "Every solver failed"),
     )
 
     Exec.register("mine", script)
-    result = fill_from(corners_output(["גא בבב"]), "--solver mine --jobs 1 --time {time}")
+    result = fill_from(two_slots_output(["גא בבב"]), "--solver mine --jobs 1 --time {time}")
     expect result.exit_code == 0
     expect result.stdout == """
       Fill 1
@@ -1135,17 +1130,17 @@ test "a saved fill counts even if time runs out or every solver fails" with scen
   })
 }
 
-test "solvers are told of the saved fills, and can't hide the others" with scenarios {
-  with_two_corners(() => {
+test "solvers are told of the saved fills, and can't hide the others" {
+  with_two_slots(() => {
     Exec.register("liar", answer("none"))
-    result = fill_from(corners_output(["גא בבב"]), "--solver liar --jobs 1 --fills 2")
+    result = fill_from(two_slots_output(["גא בבב"]), "--solver liar --jobs 1 --fills 2")
     expect Exec.stdin_of(0).contains("\nunlike גא בבב\n")
     expect result.stderr == caught_lying and result.stdout.ends_with("Found 2 fills.\n")
   })
 }
 
-test "a file with no fills is mentioned, and the run goes on" with scenarios {
-  with_puzzle(corner_grid, "שלום שור", () => {
+test "a file with no fills is mentioned, and the run goes on" {
+  with_puzzle(elbow_grid, "שלום שור", () => {
     impossible = """
       The grid is impossible: every piece has been ruled out.
       This corner can't be filled, whatever the rest of the grid holds:
@@ -1162,7 +1157,7 @@ test "a file with no fills is mentioned, and the run goes on" with scenarios {
   })
 }
 
-test "a saved file that can't be read is bad input" with scenarios {
+test "a saved file that can't be read is bad input" {
   with_puzzle("....", "שלום מכתב;0", () => {
     expect fill_with("--from saved")
       == CommandResult { exit_code: 2, stderr: "crossfill: saved: no such file or folder\n" }
@@ -1176,10 +1171,10 @@ test "a saved file that can't be read is bad input" with scenarios {
   })
 }
 
-test "an output that's cut off at any byte keeps its whole fills" with scenarios {
-  with_two_corners(() => {
+test "an output that's cut off at any byte keeps its whole fills" {
+  with_two_slots(() => {
     Exec.register("broken", Script { runnable: false })
-    output = corners_output(["אב אאא", "בא בבב"])
+    output = two_slots_output(["אב אאא", "בא בבב"])
     for size in output.size / 2..=output.size {
       write_file("saved", output.bytes[..size])
       result = fill_with("--from saved --solver broken")
@@ -1223,9 +1218,8 @@ test "after the saved fills that fit, the command agrees with trying every fill"
   differ: Percent,
   jobs: Jobs,
   seed: u32,
-) with scenarios {
+) {
   small = sample.puzzle()
-  open_slots = small.slots.count(slot => slot.theme is none)
   drawn = draw_saved(sample, seed)
   with_puzzle(sample.shape.text, sample.words().join(" "), () => {
     files = save(small, drawn, seed)
@@ -1239,7 +1233,7 @@ test "after the saved fills that fit, the command agrees with trying every fill"
     for printed in found {
       expect left.has(printed)
       if drawn.first_where(fill => left.has(fill)) is some(next) { expect printed == next }
-      left.retain(other => model_changes(small, other, printed) * 100 >= open_slots * differ)
+      drop_too_alike(edit left, small, printed, differ)
     }
 
     expect found.size == 3 or (found.size < 3 and left.is_empty())
@@ -1264,8 +1258,8 @@ const two_scored_fills = """
 
   """
 
-test "a saved fill has today's scores, and is ranked with the new ones" with scenarios {
-  with_puzzle(corner_grid, "שלום;95 שור;20 מכתב;50 מים;45", () => {
+test "a saved fill has today's scores, and is ranked with the new ones" {
+  with_puzzle(elbow_grid, "שלום;95 שור;20 מכתב;50 מים;45", () => {
     output = """
       Fill 1 (lowest 90, average 92)
       across 1 1 שלום;95
@@ -1279,8 +1273,8 @@ test "a saved fill has today's scores, and is ranked with the new ones" with sce
   })
 }
 
-test "saved fills are ranked even if time runs out or every solver fails" with scenarios {
-  with_puzzle(corner_grid, "שלום;95 שור;20 שיר;70 מכתב;50 מים;45", () => {
+test "saved fills are ranked even if time runs out or every solver fails" {
+  with_puzzle(elbow_grid, "שלום;95 שור;20 שיר;70 מכתב;50 מים;45", () => {
     (script, time, reason) = each(
       (silence(), "1ms", "Time ran out"),
       (Script { runnable: false }, "1h", "Every solver failed"),
@@ -1295,7 +1289,7 @@ test "saved fills are ranked even if time runs out or every solver fails" with s
   })
 }
 
-test "a saved fill wins a tie with a new one, and with a later one" with scenarios {
+test "a saved fill wins a tie with a new one, and with a later one" {
   with_puzzle("....", "שלום;60 מכתב;60 תפוח;60 ענבר;60 אריה;60 גשום;60 ספינה;90 כלוב;80", () => {
     heading = "(lowest 60, average 60)"
     output = "Fill 1 {heading}\nacross 1 1 אריה;60\n\nFill 2 {heading}\nacross 1 1 מכתב;60\n\n"
@@ -1319,12 +1313,12 @@ test "a saved fill wins a tie with a new one, and with a later one" with scenari
   })
 }
 
-test "the best saved fill comes first after a signal, wherever it was in the file" with scenarios {
+test "the best saved fill comes first after a signal, wherever it was in the file" {
   with_puzzle("..#...", "אב;20 בא;60 גא;70 אאא;80 בבב;90", () => {
     Exec.register("silent", silence())
 
     // The last is past --fills, and too like each of the others.
-    write_file("saved", corners_output(["אב אאא", "בא אאא", "גא אאא"]))
+    write_file("saved", two_slots_output(["אב אאא", "בא אאא", "גא אאא"]))
     process = start_command("fill grid words --from saved --solver silent --fills 1 --differ 100")
     scenarios.wait(each(100ms, 1m))
     process.signal(:int)
@@ -1344,7 +1338,7 @@ test "a signal costs no fill that running out of time would print, however long 
   sample: ScoredSample,
   has_scores: Bool,
   seed: u32,
-) with scenarios {
+) {
   var rng = random.new(seed)
   words = if has_scores { sample.lines() } else { sample.plain.words().join(" ") }
   with_puzzle(sample.plain.shape.text, words, () => {
@@ -1369,20 +1363,19 @@ test "a signal costs no fill that running out of time would print, however long 
   })
 }
 
-test "a saved fill with a word that's now left out is skipped, and can't save the grid"
-    with scenarios {
+test "a saved fill with a word that's now left out is skipped, and can't save the grid" {
   with_puzzle("..#...", "אב;20 אאא;80", () => {
-    result = fill_from(corners_output(["אב אאא"]), "--min-score 21")
+    result = fill_from(two_slots_output(["אב אאא"]), "--min-score 21")
     expect result.exit_code == 1 and headings(result.stdout).is_empty()
     expect result.stderr
       == "crossfill: saved:1: skipped this fill: across 1 1 isn't a listed word that --min-score allows\n"
   })
 }
 
-test "the first jobs try to improve on the saved fill, and start from it" with scenarios {
+test "the first jobs try to improve on the saved fill, and start from it" {
   with_puzzle("..#...", "אב;20 בא;60 גא;70 אאא;80 בבב;90", () => {
     Exec.register(built_in, silence())
-    _ = fill_from(corners_output(["בא אאא"]), "--fills 1 --jobs 4 --time 30s")
+    _ = fill_from(two_slots_output(["בא אאא"]), "--fills 1 --jobs 4 --time 30s")
     jobs = List.filled_by(Exec.calls.size, at => Text(Exec.stdin_of(at)))
     expect jobs.any(job => job.contains("\nnear באאאא\n"))
     expect not jobs.any(job => job.contains("\nword אב\n"))
@@ -1395,9 +1388,8 @@ test "with saved fills, each one printed is the best, and is a saved one if that
   jobs: Jobs,
   seed: u32,
   has_solver: Bool,
-) with scenarios {
+) {
   small = sample.puzzle()
-  open_slots = small.slots.count(slot => slot.theme is none)
   drawn = draw_saved(sample.plain, seed)
   with_puzzle(sample.plain.shape.text, sample.lines(), () => {
     if not has_solver { Exec.register(built_in, Script { runnable: false }) }
@@ -1416,25 +1408,25 @@ test "with saved fills, each one printed is the best, and is a saved one if that
         expect printed == tied
       }
 
-      left.retain(other => model_changes(small, other, printed) * 100 >= open_slots * differ)
+      drop_too_alike(edit left, small, printed, differ)
     }
   })
 }
 
-test "a solver that's slow to start lifts a saved fill as far as it would a new one"
-    with scenarios {
+test "a solver that's slow to start lifts a saved fill as far as it would a new one" {
   // The 81 words score from 1 to 81, and a fill needs four of them.
   words = samples.sequences(4).map(word => hebrew.write(word))
   lines = List.filled_by(words.size, at => "{words[at]};{at + 1}").join(" ")
-  with_old_solver("....\n####\n".repeat(4), lines, () => {
+  with_puzzle("....\n####\n".repeat(4), lines, () => {
     entries = List.filled_by(4, at => "across {2 * at + 1} 1 {words[at]}\n")
     write_file("saved", "Fill 1\n{entries.join("")}")
-    result = fill_with("--solver slow --jobs 1 --fills 1 --time 1m {each("", "--from saved")}")
+    saved_option = each("", "--from saved")
+    result = fill_with("--solver slow-score-blind --jobs 1 --fills 1 --time 1m {saved_option}")
     expect result.stdout.starts_with("Fill 1 (lowest 78,")
   })
 }
 
-test "each --from is read, in the order given" with scenarios {
+test "each --from is read, in the order given" {
   with_puzzle("....", "שלום מכתב תפוח ענבר אריה", () => {
     first = "Fill 1\nת פ ו ח\nacross 1 1 תפוח\n\nFill 2\nא ר י ה\nacross 1 1 אריה\n\n"
     write_file("one", "{first}Found 2 fills.\n")
@@ -1444,7 +1436,7 @@ test "each --from is read, in the order given" with scenarios {
   })
 }
 
-test "an earlier file wins a tie, and a file with no fills loses none" with scenarios {
+test "an earlier file wins a tie, and a file with no fills loses none" {
   with_puzzle("....", "שלום;60 מכתב;60 תפוח;80 ענבר;20", () => {
     Exec.register("broken", Script { runnable: false })
     write_file("one", "Fill 1\nacross 1 1 ענבר\n\nFill 2\nacross 1 1 מכתב\n\n")
@@ -1472,7 +1464,7 @@ test "an earlier file wins a tie, and a file with no fills loses none" with scen
   })
 }
 
-test "any saved file that can't be read is bad input" with scenarios {
+test "any saved file that can't be read is bad input" {
   with_puzzle("....", "שלום מכתב", () => {
     write_file("two", "Fill 1\nacross 1 1 מכתב\n\n")
     expect fill_with(each("--from lost --from two", "--from two --from lost"))
@@ -1480,9 +1472,8 @@ test "any saved file that can't be read is bad input" with scenarios {
   })
 }
 
-test "a saved fill doesn't run on into the next file, and each message names its own file"
-    with scenarios {
-  with_puzzle(corner_grid, "שלום שור שיר מכתב מים מלך", () => {
+test "a saved fill doesn't run on into the next file, and each message names its own file" {
+  with_puzzle(elbow_grid, "שלום שור שיר מכתב מים מלך", () => {
     write_file("one", "Fill 1\nacross 1 1 שלום\n")
     write_file("two", "down 1 1 שור\nFill 1\nacross 1 1 מכתב\ndown 1 1 מלך\nFill 2\ndown 1 1\n")
     for name in ["blank", "empty"] { write_file(name, "") }
@@ -1513,8 +1504,8 @@ const appended_impossible = """
   {appended_corner}
   """
 
-test "the corner of a run that's appended doesn't spoil the fill before it" with scenarios {
-  with_puzzle(corner_grid, "שלום;95 שור;20 שיר;70 מכתב;50 מים;45", () => {
+test "the corner of a run that's appended doesn't spoil the fill before it" {
+  with_puzzle(elbow_grid, "שלום;95 שור;20 שיר;70 מכתב;50 מים;45", () => {
     Exec.register("broken", Script { runnable: false })
     weaker =
       "(lowest 45, average 47)\nמ כ ת ב\nי # # #\nמ # # #\nacross 1 1 מכתב;50\ndown 1 1 מים;45\n"
@@ -1536,8 +1527,8 @@ test "the corner of a run that's appended doesn't spoil the fill before it" with
   })
 }
 
-test "an entry after a summary neither spoils a saved fill nor completes one" with scenarios {
-  with_puzzle(corner_grid, "שלום;95 שור;20 שיר;70 מכתב;50 מים;45", () => {
+test "an entry after a summary neither spoils a saved fill nor completes one" {
+  with_puzzle(elbow_grid, "שלום;95 שור;20 שיר;70 מכתב;50 מים;45", () => {
     Exec.register("broken", Script { runnable: false })
     whole = "Fill 1 (lowest 45, average 47)\nמ כ ת ב\nי # # #\nמ # # #\nacross 1 1 מכתב;50\ndown 1 1 מים;45\n"
     output = "{whole}\n{appended_impossible}Fill 1\nacross 1 1 שלום\nFound 1 fill.\ndown 1 1 שיר\n"
@@ -1560,7 +1551,7 @@ fn every_word(size: Size, letter_count: Size) -> Text {
     .join(" ")
 }
 
-test "nothing beats a fill that has the only favorite" with scenarios {
+test "nothing beats a fill that has the only favorite" {
   with_puzzle(".....\n.#.#.\n.....\n.#.#.\n.....", "{every_word(5, 4)} בגדאב;90", () => {
     best = """
       Fill 1 (lowest 50, average 56)
@@ -1581,7 +1572,7 @@ test "nothing beats a fill that has the only favorite" with scenarios {
   })
 }
 
-test "nor does a favorite that fits nowhere leave anything to look for" with scenarios {
+test "nor does a favorite that fits nowhere leave anything to look for" {
   with_puzzle("...#...\n.#.#.#.\n...#...", "{every_word(3, 5)} בגד;90 שיר;90", () => {
     best = """
       Fill 1 (lowest 50, average 55)

@@ -26,7 +26,7 @@ pub table Shape | text: Str {
   themed_block  | "...\n...\nacross 1 1 אבג"
   wide_block    | "...\n..."
   hook          | "...\n.##\n..#"
-  two_corners   | "..#.\n.##."
+  two_slots     | "..#.\n.##."
   two_themes    | "..\n..\nacross 1 1 אב\ndown 1 2 בב"
 }
 
@@ -77,7 +77,13 @@ pub fn model_changes(puzzle: Puzzle, fill: Fill, other: Fill) -> Int {
   Set.of(model_entries(puzzle, fill)).difference(Set.of(model_entries(puzzle, other))).size
 }
 
-// The same with scores, which are drawn from a few values so that they often tie.
+// Leaves the fills that differ enough from the printed one, for this --differ.
+pub fn drop_too_alike(edit fills: List<Fill>, puzzle: Puzzle, printed: Fill, differ: Int) {
+  open_slots = puzzle.slots.count(slot => slot.theme is none)
+  fills.retain(other => model_changes(puzzle, other, printed) * 100 >= open_slots * differ)
+}
+
+// A sample with scores, which are drawn from a few values so that they often tie.
 pub data ScoredSample { plain: Sample, grades: [u8; 36] }
 
 fn ScoredSample.score_at(self, at: Int) -> Int { [1, 20, 21, 50, 99, 100][Int(@grades[at]) % 6] }

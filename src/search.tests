@@ -1,13 +1,13 @@
 import ./samples { Sample, ScoredSample, letters, limit, model_changes, puzzle_of, sequences }
 
-fn two_corners() -> Search { Search.new(puzzle_of("..#...", "אב בא גא אאא בבב"), 2, 1s) }
+fn two_slots() -> Search { Search.new(puzzle_of("..#...", "אב בא גא אאא בבב"), 2, 1s) }
 
 fn Search.rule_out(edit self, region: Region, solver: SolverId = 0) {
   @add_dead_end(DeadEnd { region, solver })
 }
 
 test "a dead end from one piece rules out another, and is shared with those that it touches" {
-  var search = two_corners()
+  var search = two_slots()
   search.split(search.pieces[0].id, 2s)
   expect search.pieces.map(piece => piece.region.limits)
     == [[limit(2, "א")], [limit(2, "בגדהוזחטיכלמנסעפצקרשת")]]
@@ -23,7 +23,7 @@ test "a dead end from one piece rules out another, and is shared with those that
 }
 
 test "a fill is blamed on the first solver whose dead end has it" {
-  var search = two_corners()
+  var search = two_slots()
   search.rule_out(Region { limits: [limit(0, "ג")] }, solver: 2)
   search.rule_out(Region { limits: [limit(2, "א")] }, solver: 1)
   expect search.first_to_rule_out(letters("אב בבב")) is none
@@ -45,7 +45,7 @@ test "a slot counts as stuck when narrowing empties it, until the search is reop
 }
 
 test "a fill is kept only if it's valid and differs enough" {
-  var search = two_corners()
+  var search = two_slots()
   expect search.offer(letters("אא אאא")) == :invalid
   expect search.offer(letters("אב אאא")) == :kept
   expect search.offer(letters("בא אאא")) == :too_close(0)
