@@ -4,35 +4,13 @@ import random
 import server/scenarios { CommandResult, run_command, start_command, write_file }
 import ./hebrew
 import ./samples { Sample, ScoredSample, drop_too_alike, letters, model_changes, model_is_better }
+import ./command/helpers {
+  Jobs, answer, better_choices, built_in, caught_lying, draw_saved, each_is_best, elbow_grid,
+  example_grid, example_words, fill_from, fill_with, headings, only_fill, printed_fills, save,
+  silence, two_slots_output, warning, with_puzzle, with_three_scores, with_two_slots,
+}
 
 with scenarios
-
-const built_in = "/proc/self/exe"
-const example_grid: Str = embed "../example/grid.txt"
-const example_words: Str = embed "../example/words.txt"
-
-fn with_puzzle(grid_text: Str, words: Str, scene: fn()) {
-  lines = words.replace(" ", "\n")
-  files: [(Str, [u8])] = [("grid", grid_text), ("words", lines)]
-  scenarios.run(main, autostart: false, files: files, other_programs: it => installed(it), scene)
-}
-
-// The slots don't cross, so any of three short words goes with either of two long ones.
-fn with_two_slots(scene: fn()) { with_puzzle("..#...", "אב בא גא אאא בבב", scene) }
-
-// Leaves out the direction marks.
-fn fill_with(options: Str) -> CommandResult {
-  result = run_command("fill grid words {options}")
-  CommandResult { ..result, stdout: result.stdout.replace("\u{200f}", "") }
-}
-
-fn only_fill(lines: Str) -> CommandResult {
-  CommandResult { stdout: "Fill 1\n{lines}\n\nFound 1 fill. No other fill differs enough.\n" }
-}
-
-fn silence() -> Script { Script { steps: [:read_to_end, :sleep(24h)] } }
-
-fn answer(line: Str) -> Script { Script { steps: [:read_to_end, :stdout("{line}\n")] } }
 
 test "a fill keeps the theme, and crosses final letters with ordinary ones" {
   with_puzzle("....\n.##.\nacross 1 1 יד רם", "ים מן אב", () => {
@@ -128,20 +106,6 @@ test "a score, or a --min-score, that isn't from 0 to 100 is refused" {
     expect fill_with("--min-score {each(-1, 101)}").exit_code == 2
   })
 }
-
-fn printed_fills(output: Str) -> List<puzzle.Fill> {
-  output.split_text("Fill ").list()[1..].map(text => {
-    letters(
-      text.lines()
-        .filter(line => line.starts_with("\u{200f}"))
-        .join("")
-        .replace("\u{200f}", "")
-        .replace("#", "")
-    )
-  })
-}
-
-type Jobs = Int where 1 <= it <= 4
 
 test "the command agrees with trying every fill" (sample: Sample, differ: Percent, jobs: Jobs) {
   small = sample.puzzle()
@@ -415,8 +379,6 @@ test "a solver that's caught out over the corner loses its word on the grid" {
   })
 }
 
-const caught_lying = "crossfill: solver liar ruled out a fill, so it won't be used again\n"
-
 test "a solver that only says none can't make a good grid impossible" {
   with_puzzle(example_grid, example_words, () => {
     Exec.register("liar", answer(each("none", "dead")))
@@ -448,8 +410,6 @@ test "a solver that's right about the grid can't blame a corner that has a fill"
     }
   })
 }
-
-const warning = "That rests on the word of an outside solver.\n"
 
 test "a fill from the second look counts toward --fills" {
   with_puzzle("..", "אב", () => {
@@ -668,8 +628,6 @@ test "whatever fails or is late, no fill is wrong and none is ruled out" {
   })
 }
 
-const each_is_best = "Each is the best possible.\n"
-
 // Spaces in a line of the list are written as underscores.
 fn scored_output(grid_text: Str, words: Str, options: Str = "") -> Text {
   var output = ""
@@ -814,24 +772,6 @@ test "a fill that's all theme has a plain heading" {
     == only_fill("א ב\nacross 1 1 אב").stdout + each_is_best
 }
 
-// Checks that the printed fills are valid, varied and in order, and returns the ones that could
-// have been chosen in place of one of them, or after them.
-fn better_choices(sample: ScoredSample, differ: Percent, output: Str) -> List<puzzle.Fill> {
-  small = sample.puzzle()
-  found = printed_fills(output)
-  var left = sample.plain.all_fills(), missed = List<puzzle.Fill>()
-  for at, printed in found {
-    scores = sample.scores_of(printed)
-    expect left.has(printed)
-    expect not found[at..].any(later => model_is_better(sample.scores_of(later), scores))
-    missed.append(left.filter(other => model_is_better(sample.scores_of(other), scores)))
-    drop_too_alike(edit left, small, printed, differ)
-  }
-
-  expect found.size <= 3
-  if found.size < 3 { missed + left } else { missed }
-}
-
 test "the best fills are those that trying every fill finds" (
   sample: ScoredSample,
   differ: Percent,
@@ -846,13 +786,6 @@ test "the best fills are those that trying every fill finds" (
     expect result.stdout.contains("No other fill") == (0 < count < 3)
     expect not result.stderr.contains("solver")
   })
-}
-
-// One slot, so each word is a fill.
-fn with_three_scores(scene: fn()) { with_puzzle("..", "אב;20 אג;60 אד;70", scene) }
-
-fn headings(output: Str) -> List<Text> {
-  output.lines().filter(line => line.starts_with("Fill ")).map(line => Text(line))
 }
 
 test "a search that's cut short prints the best that it found, and calls none the best possible" {
@@ -930,35 +863,6 @@ test "once a solver is caught out, what it had ruled out of the best fills is fo
   })
 }
 
-// The programs on the simulated machine, unless a test registers a script in their place.
-fn installed(program: Str) -> u8 {
-  match program {
-    "score-blind" => score_blind_solver()
-    "slow-score-blind" => {
-      _ = tasks.sleep(3s)
-      score_blind_solver()
-    }
-    else => main()
-  }
-}
-
-// An honest outside solver, which refuses the lines that are meant for the built-in one.
-fn score_blind_solver() -> u8 {
-  known = ["square", "slot", "word", "seed", "differ", "unlike", "piece", "dead", "end"]
-  {
-    input = io.read_stdin().utf8_lossy()
-    if not input.lines().all(line => known.has(line.cut(' ').0)) { return 2 }
-    (board, job) = protocol.read_job(input)
-    solver.solve(board, protocol.Job { ..job, dead_ends: [] }, reply => {
-      if reply is :fill(_) | :no_fill { io.write_stdout(reply.write()) }
-    })
-  } catch _ {
-    return 1
-  }
-
-  0
-}
-
 test "a solver can't pass a fill off as the best" {
   with_puzzle("..", "אב;20 אג;60", () => {
     Exec.register_once("liar", answer("fill אב"))
@@ -1013,14 +917,6 @@ test "whatever fails or is late, no fill is called the best unless it is" {
       expect printed_fills(result.stdout) == [letters("גא בבב"), letters("בא אאא")]
     }
   })
-}
-
-// Two slots that share their first square.
-const elbow_grid = "....\n.###\n.###"
-
-fn fill_from(output: Str, options: Str = "") -> CommandResult {
-  write_file("saved", output)
-  fill_with("--from saved {options}")
 }
 
 test "saved fills come first, in the file's order, renumbered and as they're spelled today" {
@@ -1091,11 +987,6 @@ test "a saved fill that doesn't fit is skipped, with its line and the reason" {
         """,
     }
   })
-}
-
-// An output for `with_two_slots`, with three lines for each fill.
-fn two_slots_output(fills: [Str]) -> Text {
-  fills.map(it => "Fill 1\nacross 1 1 {it.replace(" ", "\nacross 1 4 ")}\n").join("")
 }
 
 test "a saved fill that's too like a printed one is skipped, and doesn't use up --fills" {
@@ -1182,35 +1073,6 @@ test "an output that's cut off at any byte keeps its whole fills" {
       expect headings(result.stdout).size == if size >= output.size - 1 { 2 } else { 1 }
     }
   })
-}
-
-// Letterings of a sample's grid in any order. Most are fills, and some of those come twice.
-fn draw_saved(sample: Sample, seed: u32) -> List<puzzle.Fill> {
-  var rng = random.new(seed)
-  fills = sample.all_fills()
-  letterings = samples.sequences(sample.puzzle().square_count)
-  List.filled_by(rng.below(8), _ => {
-    if rng.below(4) > 0 and rng.choice(fills) is some(fill) { return fill }
-    letterings[rng.below(letterings.size)]
-  })
-}
-
-// Spreads the fills over up to three files, in order, and returns the options that name those.
-fn save(small: Puzzle, fills: [puzzle.Fill], seed: u32) -> Text {
-  var rng = random.new(Int(seed) + 1)
-  names = ["saved", "more", "last"][..rng.between(1, 3)]
-  homes = fills.map(_ => rng.below(names.size)).sorted()
-  var outputs = List.filled(names.size, Text(""))
-  for index, fill in fills {
-    edit output = outputs[homes[index]]
-    output.add("Fill 1\n")
-    for at, word in samples.model_entries(small, fill) {
-      output.add("{small.slots[at].name()} {hebrew.write(word)}\n")
-    }
-  }
-
-  for at, name in names { write_file(name, outputs[at]) }
-  names.map(name => "--from {name}").join(" ")
 }
 
 test "after the saved fills that fit, the command agrees with trying every fill" (
