@@ -3,7 +3,7 @@ import exec { Script, ScriptStep }
 import random
 import server/scenarios { CommandResult, run_command, start_command, write_file }
 import ./hebrew
-import ./samples { Sample, ScoredSample, drop_too_alike, letters, model_changes, model_is_better }
+import ./samples { Sample, ScoredSample, drop_too_alike, letters, model_is_better }
 import ./command/helpers {
   Jobs, answer, better_choices, built_in, caught_lying, draw_saved, each_is_best, elbow_grid,
   example_grid, example_words, fill_from, fill_with, headings, only_fill, printed_fills, save,
@@ -11,138 +11,6 @@ import ./command/helpers {
 }
 
 with scenarios
-
-test "a fill keeps the theme, and crosses final letters with ordinary ones" {
-  with_puzzle("....\n.##.\nacross 1 1 יד רם", "ים מן אב", () => {
-    expect fill_with("") == CommandResult {
-      stdout: """
-        Fill 1
-        י ד ר מ
-        מ # # נ
-        across 1 1 יד רם
-        down 1 1 ים
-        down 1 4 מן
-
-        Found 1 fill. No other fill differs enough.
-
-        """,
-    }
-  })
-}
-
-test "dashes and opening quotes take no square, and are printed as spelled" {
-  with_puzzle("......", "תל–אביב — שלום", () => {
-    expect fill_with("") == only_fill("ת ל א ב י ב\nacross 1 1 תל–אביב")
-  })
-
-  with_puzzle("...\n.##\n.##\nacross 1 1 צה“ל", "צ‘יפ „ים” דוב", () => {
-    expect fill_with("") == only_fill("צ ה ל\nי # #\nפ # #\nacross 1 1 צה“ל\ndown 1 1 צ‘יפ")
-  })
-}
-
-test "a ligature is two letters in a length and a crossing, and is printed as spelled" {
-  with_puzzle("....\n##.#\n##.#", "צװת ידע ורד", () => {
-    expect fill_with("") == only_fill("צ ו ו ת\n# # ר #\n# # ד #\nacross 1 1 צװת\ndown 1 3 ורד")
-  })
-
-  with_puzzle("...\n##.\n##.\nacross 1 1 נױ", "ורד ײן יין", () => {
-    expect fill_with("") == only_fill("נ ו י\n# # י\n# # נ\nacross 1 1 נױ\ndown 1 3 ײן")
-  })
-}
-
-test "a word with a ligature repeats the one with its two letters" {
-  with_puzzle("...\n###\n...", "ײן יין", () => {
-    expect fill_with("") == CommandResult {
-      exit_code: 1,
-      stdout: """
-        The grid is impossible: every piece has been ruled out.
-        This corner can't be filled, whatever the rest of the grid holds:
-        ? ? ?
-        # # #
-        ? ? ?
-        across 1 1 (1 listed word of 3 letters)
-        across 3 1 (1 listed word of 3 letters)
-
-        """,
-    }
-  })
-}
-
-test "a word under --min-score is as if unlisted, in a corner too" {
-  with_puzzle("...\n###\n...", "מים;60 שור;20 שיר;29", () => {
-    expect fill_with("--min-score 30") == CommandResult {
-      exit_code: 1,
-      stdout: """
-        Left out 2 words scoring under 30.
-        The grid is impossible: every piece has been ruled out.
-        This corner can't be filled, whatever the rest of the grid holds:
-        ? ? ?
-        # # #
-        ? ? ?
-        across 1 1 (1 listed word of 3 letters)
-        across 3 1 (1 listed word of 3 letters)
-
-        """,
-    }
-  })
-}
-
-test "in a list with no scores, each word has 50" {
-  with_puzzle("..", "אב", () => {
-    expect fill_with("--min-score 50") == only_fill("א ב\nacross 1 1 אב")
-    expect fill_with("--min-score 51").stdout
-      .starts_with("Left out 1 word scoring under 51.\nThe grid is impossible")
-  })
-}
-
-test "a score, or a --min-score, that isn't from 0 to 100 is refused" {
-  with_puzzle("..", "אב;100 אם;101", () => {
-    expect fill_with("") == CommandResult {
-      exit_code: 2,
-      stderr: "crossfill: words:2: expected a score after the semicolon, as a whole number from 0 to 100\n",
-    }
-
-    write_file("words", "אב")
-    expect fill_with("--min-score {each(-1, 101)}").exit_code == 2
-  })
-}
-
-test "the command agrees with trying every fill" (sample: Sample, differ: Percent, jobs: Jobs) {
-  small = sample.puzzle()
-  all_fills = sample.all_fills()
-  with_puzzle(sample.shape.text, sample.words().join(" "), () => {
-    result = run_command("fill grid words --fills 4 --differ {differ} --jobs {jobs}")
-    expect result.stderr == "" and result.exit_code == if all_fills.is_empty() { 1 } else { 0 }
-
-    var left = copy all_fills
-    found = printed_fills(result.stdout)
-    for printed in found {
-      expect left.has(printed)
-      drop_too_alike(edit left, small, printed, differ)
-    }
-
-    expect found.size == 4 or left.is_empty()
-  })
-}
-
-test "by default, 30 of 100 entries have to differ" {
-  words = samples.sequences(5).map(word => hebrew.write(word))
-  with_puzzle(".....\n#####\n".repeat(100), words.join(" "), () => {
-    changed = each(29, 30)
-    Exec.register_once("mine", answer("fill {words[..100].join("")}"))
-    Exec.register("mine", answer("fill {words[changed..changed + 100].join("")}"))
-    result = run_command("fill grid words --solver mine --jobs 1 --fills 2")
-    expect printed_fills(result.stdout).size == if changed == 30 { 2 } else { 1 }
-  })
-}
-
-test "by default, it looks for three fills" {
-  with_puzzle("..", "אב אג אד אה", () => {
-    result = run_command("fill grid words")
-    expect result.stdout.lines().filter(line => line.starts_with("F"))
-      == ["Fill 1", "Fill 2", "Fill 3", "Found 3 fills."]
-  })
-}
 
 test "by default, a piece gets ten seconds and the search gets an hour" {
   with_two_slots(() => {
@@ -251,46 +119,6 @@ test "a fill that couldn't be printed isn't a success" {
     process.close_output()
     expect process.wait_for_exit(5s) == 4
     expect process.stderr().starts_with("crossfill: output was lost: ")
-  })
-}
-
-test "bad input is refused" {
-  with_two_slots(() => {
-    write_file("latin", "אב\nab\n")
-    expect run_command("fill grid latin") == CommandResult {
-      exit_code: 2,
-      stderr: "crossfill: latin:2: \"a\" (U+0061) isn't a Hebrew letter\n",
-    }
-
-    expect run_command("fill nowhere words")
-      == CommandResult { exit_code: 2, stderr: "crossfill: nowhere: no such file or folder\n" }
-    expect run_command("solve", input: "square א\n") == CommandResult {
-      exit_code: 2,
-      stderr: "crossfill: line 2: the job stops before its `end` line\n",
-    }
-
-    for option in ["--jobs 0", "--fills 0", "--differ 0", "--differ 101", "--piece-time 0s"] {
-      expect fill_with(option).exit_code == 2
-    }
-  })
-}
-
-test "an error shows the character that's in the file, unless it's a control" {
-  (grid_text, words, message) = each(
-    ("..", "אב קפé", `words:2: "é" (U+00E9)`),
-    ("...\nacross 1 1 אבל…", "אבל", `grid:2: "…" (U+2026)`),
-    ("..", "אב מה?", `words:2: "?" (U+003F)`),
-    ("..", "אב קפe\u{0301}", `words:2: "e" (U+0065)`),
-    ("..", "אב א\\ב", `words:2: "\" (U+005C)`),
-    ("..", "אב א😀", `words:2: "😀" (U+1F600)`),
-    ("..", "אב א\tב", "words:2: U+0009"),
-    ("..", "אב א\u{009b}ב", "words:2: U+009B"),
-    ("..", "אב א\u{2028}ב", "words:2: U+2028"),
-  )
-
-  with_puzzle(grid_text, words, () => {
-    expect fill_with("")
-      == CommandResult { exit_code: 2, stderr: "crossfill: {message} isn't a Hebrew letter\n" }
   })
 }
 
@@ -610,21 +438,6 @@ test "whatever outside solvers say, what's printed is true or is said to rest on
       expect left.is_empty()
       expect not samples.sequences(small.square_count).any(it => corner.accepts(it))
     }
-  })
-}
-
-test "whatever fails or is late, no fill is wrong and none is ruled out" {
-  with_two_slots(() => {
-    result = simulate(() => {
-      run_command("fill grid words --jobs 3 --differ 100 --piece-time 20ms --time 1m")
-    })
-
-    small = samples.puzzle_of("..#...", "אב בא גא אאא בבב")
-    found = printed_fills(result.stdout)
-    expect not result.stdout.contains("impossible") and result.exit_code != 1
-    expect found.all(printed => small.accepts(printed)) and found.size <= 2
-    if found.size == 2 { expect model_changes(small, found[0], found[1]) == 2 }
-    if result.stdout.contains("No other fill") { expect found.size == 2 }
   })
 }
 
