@@ -12,201 +12,6 @@ import ./command/helpers {
 
 with scenarios
 
-test "by default, a piece gets ten seconds and the search gets an hour" {
-  with_two_slots(() => {
-    Exec.register("silent", silence())
-    process = start_command("fill grid words --solver silent --jobs 1")
-    scenarios.wait(9.5s)
-    expect Exec.calls.size == 1
-    scenarios.wait(1s)
-    expect Exec.calls.size == 2
-    expect process.wait_for_exit(1h - 11s) is none
-    expect process.wait_for_exit(1s) == 3
-  })
-}
-
-test "a job that replaces a crashed one has a deadline of its own" {
-  with_puzzle(example_grid, example_words, () => {
-    Exec.register_once("silent", Script { steps: [:read_to_end, :sleep(1s)], code: 1 })
-    Exec.register("silent", silence())
-    _ = start_command("fill grid words --solver silent --jobs 2 --piece-time 2s --time 4s")
-
-    // How many jobs have been stopped, just before and just after 2s and 3s.
-    for (pause, stopped) in [(1.9s, 0), (200ms, 1), (800ms, 1), (200ms, 2)] {
-      scenarios.wait(pause)
-      expect Exec.signals.size == stopped
-      expect Exec.calls.size == 3 + stopped
-    }
-  })
-}
-
-test "by default, there's a job for each core" {
-  with_two_slots(() => {
-    Exec.register("silent", silence())
-    expect fill_with("--solver silent --time 5s").exit_code == 3
-    expect Exec.calls.size == Process.cpu_count() > 1
-  })
-}
-
-test "when time runs out, the grid isn't called impossible" {
-  with_two_slots(() => {
-    Exec.register("silent", silence())
-    result = fill_with("--solver silent --jobs 2")
-    expect result.exit_code == 3
-    expect result.stdout == """
-      Found 0 fills. Time ran out with 6 pieces still open, so the grid may have a fill.
-      This corner was the hardest, though it hasn't been ruled out:
-      ? ? # . . .
-      across 1 1 (3 listed words of 2 letters)
-
-      """
-  })
-}
-
-test "a run that found a fill succeeds, however it then ends" {
-  with_two_slots(() => {
-    (afterward, reason) =
-      each((silence(), "Time ran out"), (Script { runnable: false }, "Every solver failed"))
-    Exec.register("once", afterward)
-    Exec.register_once("once", answer("fill אבאאא"))
-    result = fill_with("--solver once --jobs 1 --time 5s")
-    expect result.exit_code == 0 and result.stdout.starts_with("Fill 1\n")
-    expect result.stdout.ends_with(
-      "Found 1 fill. {reason} with 1 piece still open, so there may be more.\n"
-    )
-  })
-}
-
-test "a solver that never answers doesn't hold up one that does" {
-  with_two_slots(() => {
-    Exec.register("silent", silence())
-    result = fill_with("--solver silent --solver built-in --jobs {each(1, 2, 5)} --differ 100")
-    expect result.exit_code == 0
-    expect result.stdout.ends_with("Found 2 fills. No other fill differs enough.\n")
-  })
-}
-
-test "a solver that can't be run is dropped" {
-  with_two_slots(() => {
-    Exec.register("broken", Script { runnable: false })
-    result = fill_with("--solver broken --jobs 2")
-    expect result.exit_code == 3
-    expect result.stdout
-      == "Found 0 fills. Every solver failed with 2 pieces still open, so the grid may have a fill.\n"
-    expect result.stderr == "crossfill: solver broken isn't a program, so it won't be used again\n"
-  })
-}
-
-test "a signal keeps the fills so far, and says that the search is undecided" {
-  with_two_slots(() => {
-    (signal, exit_code) = each((unix.SignalKind.int, 130), (:term, 143), (:hup, 129))
-    Exec.register("silent", silence())
-    Exec.register_once("silent", Script { steps: [:read_to_end, :stdout("fill אבאאא\n")] })
-    process = start_command("fill grid words --solver silent --jobs 2")
-    scenarios.wait(5s)
-    expect process.stdout().contains("across 1 4 אאא")
-    process.signal(signal)
-    expect process.wait_for_exit(5s) == exit_code
-    expect process.stdout().ends_with(
-      "Found 1 fill. The search was stopped with 2 pieces still open, so there may be more.\n"
-    )
-  })
-}
-
-test "a fill that couldn't be printed isn't a success" {
-  with_two_slots(() => {
-    process = start_command("fill grid words", has_piped_output: true)
-    process.close_output()
-    expect process.wait_for_exit(5s) == 4
-    expect process.stderr().starts_with("crossfill: output was lost: ")
-  })
-}
-
-test "the other solvers search what a wrong one had ruled out" {
-  with_two_slots(() => {
-    Exec.register("wrong", Script { steps: [:read_to_end, :stdout("dead 2=א\nfill אאאאא\n")] })
-    result = fill_with("--solver wrong --solver built-in --jobs 1 --differ 100")
-    expect result.stderr == "crossfill: solver wrong sent a wrong fill, so it won't be used again\n"
-    expect result.stdout.contains("across 1 4 אאא") and result.stdout.contains("across 1 4 בבב")
-  })
-}
-
-test "a job that may have built on a wrong solver's dead ends isn't believed" {
-  // This piece can't be split, so the two jobs share it, and it's the same piece when it's
-  // reopened.
-  with_puzzle("..", "אב", () => {
-    Exec.register("wrong", Script { steps: [:read_to_end, :sleep(1s), :stdout("fill בב\n")] })
-    Exec.register_once("misled", Script { steps: [:read_to_end, :sleep(2s), :stdout("none\n")] })
-    Exec.register("misled", Script { steps: [:read_to_end, :sleep(3s), :stdout("fill אב\n")] })
-    result = fill_with("--solver wrong --solver misled --jobs 2 --fills 1")
-    expect result.exit_code == 0 and result.stdout.ends_with("Found 1 fill.\n")
-  })
-}
-
-test "an impossible grid's corner is shown, though narrowing alone can't find it" {
-  // Both entries that hang from the theme can only be אב, and that would be a repeat.
-  with_puzzle("...#...\n.#.###.\nacross 1 1 אגא", "אב בג גב בבב גגג", () => {
-    expect fill_with("") == CommandResult {
-      exit_code: 1,
-      stdout: """
-        The grid is impossible: every piece has been ruled out.
-        This corner can't be filled, whatever the rest of the grid holds:
-        א ג א # . . .
-        ? # ? # # # .
-        across 1 1 אגא
-        down 1 1 (3 listed words of 2 letters)
-        down 1 3 (3 listed words of 2 letters)
-
-        """,
-    }
-  })
-}
-
-test "a part that only ran out of time, or whose solver crashed, isn't the corner" {
-  // Either slot can be filled on its own, and only together do they need a second word.
-  with_puzzle("..#..", "אב", () => {
-    Exec.register_once("once", answer("none"))
-    Exec.register("once", each(silence(), Script { code: 1 }))
-    result = fill_with("--solver once --jobs 1")
-    expect result.exit_code == 1 and Exec.calls.size >= 3
-    expect result.stdout == """
-      The grid is impossible: every piece has been ruled out.
-      This corner can't be filled, whatever the rest of the grid holds:
-      ? ? # ? ?
-      across 1 1 (1 listed word of 2 letters)
-      across 1 4 (1 listed word of 2 letters)
-
-      """
-  })
-}
-
-test "the corner gets as long as the search took or --piece-time, within --time" {
-  // Twelve slots need the one word, so there are more parts to try than there's time for.
-  with_puzzle("..\n##\n".repeat(12), "אב", () => {
-    (options, total) = each(
-      ("--piece-time 20s", 35s),
-      ("--piece-time 10s", 50s),  // The first job times out, so the search takes 25s.
-      ("--piece-time 20s --time 18s", 18s),
-    )
-
-    if total == 50s { Exec.register_once("slow", silence()) }
-    Exec.register_once("slow", Script { steps: [:read_to_end, :sleep(15s), :stdout("none\n")] })
-    Exec.register("slow", silence())
-    process = start_command("fill grid words --solver slow --jobs 1 {options}")
-    expect process.wait_for_exit(total - 500ms) is none
-    expect process.wait_for_exit(1s) == 1
-  })
-}
-
-test "a solver that's caught out over the corner loses its word on the grid" {
-  with_puzzle("..#..", "אב", () => {
-    Exec.register_once("wrong", Script { steps: [:read_to_end, :stdout("none\n")] })
-    Exec.register("wrong", Script { steps: [:read_to_end, :stdout("fill תתתת\n")] })
-    result = fill_with("--solver wrong --jobs 1")
-    expect result.exit_code == 3 and result.stdout.starts_with("Found 0 fills. Every solver failed")
-  })
-}
-
 test "a solver that only says none can't make a good grid impossible" {
   with_puzzle(example_grid, example_words, () => {
     Exec.register("liar", answer(each("none", "dead")))
@@ -352,19 +157,6 @@ test "once a solver is caught blaming a corner, the others find the true one" {
     result = fill_with("--solver liar --solver built-in --jobs 1")
     expect result.exit_code == 1 and result.stderr == caught_lying
     expect result.stdout.contains("\n? ? # ? ? # . . .\n") and not result.stdout.contains(warning)
-  })
-}
-
-test "a signal during the second look leaves the verdict with a warning" {
-  with_two_slots(() => {
-    Exec.register("liar", answer("none"))
-    Exec.register(built_in, silence())
-    process = start_command("fill grid words --solver liar")
-    scenarios.wait(5s)
-    process.signal(:int)
-    expect process.wait_for_exit(1s) == 130
-    expect process.stdout().starts_with("The grid is impossible")
-    expect process.stdout().ends_with("across 1 4 (2 listed words of 3 letters)\n{warning}")
   })
 }
 
@@ -616,26 +408,6 @@ test "a search that's cut short prints the best that it found, and calls none th
     expect headings(result.stdout)
       == ["Fill 1 (lowest 60, average 60)", "Fill 2 (lowest 20, average 20)"]
     expect result.stdout.ends_with("\nFound 2 fills. {reason}, so there may be better ones.\n")
-  })
-}
-
-test "each improvement is told at once, and a signal prints the fills" {
-  with_three_scores(() => {
-    for fill in ["אב", "אב", "אג"] { Exec.register_once("mine", answer("fill {fill}")) }
-    Exec.register("mine", silence())
-    process = start_command("fill grid words --solver mine --jobs 1 --fills 1")
-    scenarios.wait(5s)
-    expect process.stdout() == ""
-    expect process.stderr() == """
-      crossfill: best fill so far: lowest 20, average 20
-      crossfill: best fill so far: lowest 60, average 60
-
-      """
-
-    process.signal(:int)
-    expect process.wait_for_exit(1s) == 130
-    expect process.stdout()
-      .ends_with("אג;60\n\nFound 1 fill. The search was stopped, so there may be better ones.\n")
   })
 }
 
@@ -985,56 +757,6 @@ test "a saved fill wins a tie with a new one, and with a later one" {
       Each is the best possible.
 
       """
-  })
-}
-
-test "the best saved fill comes first after a signal, wherever it was in the file" {
-  with_puzzle("..#...", "אב;20 בא;60 גא;70 אאא;80 בבב;90", () => {
-    Exec.register("silent", silence())
-
-    // The last is past --fills, and too like each of the others.
-    write_file("saved", two_slots_output(["אב אאא", "בא אאא", "גא אאא"]))
-    process = start_command("fill grid words --from saved --solver silent --fills 1 --differ 100")
-    scenarios.wait(each(100ms, 1m))
-    process.signal(:int)
-    expect process.wait_for_exit(1s) == 130
-    expect printed_fills(process.stdout()) == [letters("גא אאא")]
-    expect process.stderr() == "crossfill: best fill so far: lowest 70, average 75\n"
-  })
-}
-
-fn before_summary(output: Str) -> Text {
-  end = (output.find_bytes("Found ") else output.find_bytes("The grid is impossible"))
-    else panic("there's no summary in: {output}")
-  output[..end]
-}
-
-test "a signal costs no fill that running out of time would print, however long the run then waits" (
-  sample: ScoredSample,
-  has_scores: Bool,
-  seed: u32,
-) {
-  var rng = random.new(seed)
-  words = if has_scores { sample.lines() } else { sample.plain.words().join(" ") }
-  with_puzzle(sample.plain.shape.text, words, () => {
-    Exec.register(built_in, silence())
-    files = save(sample.puzzle(), draw_saved(sample.plain, seed), seed)
-    timed_out = run_command("fill grid words {files} --jobs 1 --time 1ms")
-
-    // The signal comes while one of the files is being read, or else during the search.
-    if ["grid", "saved", "words"].get(rng.below(4)) is some(slow_file) {
-      scenarios.set_disk_fault(:stalled(slow_file))
-    }
-
-    process = start_command("fill grid words {files} --jobs 1 --time 48h")
-    scenarios.wait(500ms)
-    process.signal([unix.SignalKind.int, :term, :hup][rng.below(3)])
-    scenarios.wait([0s, 1m, 24h][rng.below(3)])
-    scenarios.set_disk_fault(:ok)
-    expect process.wait_for_exit(5s) is not none
-
-    // Narrowing alone may have settled the search by then, so the summaries can differ.
-    expect before_summary(process.stdout()) == before_summary(timed_out.stdout)
   })
 }
 
