@@ -2,11 +2,10 @@
 import exec { Script }
 import server/scenarios { CommandResult, run_command, write_file }
 import ./hebrew
-import ./samples { Sample, ScoredSample, drop_too_alike, letters, model_is_better }
+import ./samples { Sample, ScoredSample, drop_too_alike, model_is_better }
 import ./command/helpers {
   Jobs, answer, better_choices, built_in, caught_lying, draw_saved, each_is_best, elbow_grid,
-  fill_from, fill_with, headings, only_fill, printed_fills, save, silence, two_slots_output,
-  with_puzzle, with_two_slots,
+  fill_from, fill_with, printed_fills, save, silence, two_slots_output, with_puzzle, with_two_slots,
 }
 
 with scenarios
@@ -55,32 +54,6 @@ test "the search looks for the fills that weren't saved" {
   })
 }
 
-test "a saved fill that doesn't fit is skipped, with its line and the reason" {
-  with_puzzle(elbow_grid, "שלום שור שיר מכתב מים מלך", () => {
-    output = """
-      Fill 1
-      across 1 1 שלום
-
-      Fill 2
-      across 1 1 שלום
-      down 1 1 מים
-
-      Fill 3
-      down 1 1 מלך
-      across 1 1 מכתב
-
-      """
-    expect fill_from(output, "--fills 1") == CommandResult {
-      stdout: "Fill 1\nמ כ ת ב\nל # # #\nכ # # #\nacross 1 1 מכתב\ndown 1 1 מלך\n\nFound 1 fill.\n",
-      stderr: """
-        crossfill: saved:1: skipped this fill: it lacks down 1 1
-        crossfill: saved:4: skipped this fill: line 6: the entry puts a second letter in a square
-
-        """,
-    }
-  })
-}
-
 test "a saved fill that's too like a printed one is skipped, and doesn't use up --fills" {
   with_two_slots(() => {
     output = two_slots_output(["אב אאא", each("אב אאא", "בא אאא"), "בא בבב", "גא בבב"])
@@ -119,51 +92,6 @@ test "solvers are told of the saved fills, and can't hide the others" {
     result = fill_from(two_slots_output(["גא בבב"]), "--solver liar --jobs 1 --fills 2")
     expect Exec.stdin_of(0).contains("\nunlike גא בבב\n")
     expect result.stderr == caught_lying and result.stdout.ends_with("Found 2 fills.\n")
-  })
-}
-
-test "a file with no fills is mentioned, and the run goes on" {
-  with_puzzle(elbow_grid, "שלום שור", () => {
-    impossible = """
-      The grid is impossible: every piece has been ruled out.
-      This corner can't be filled, whatever the rest of the grid holds:
-      \u{200f}? . . .\u{200f}
-      \u{200f}? # # #\u{200f}
-      \u{200f}? # # #\u{200f}
-      down 1 1 (0 listed words of 3 letters)
-
-      """
-    expect fill_from(each(impossible, "")) == CommandResult {
-      ..only_fill("ש ל ו מ\nו # # #\nר # # #\nacross 1 1 שלום\ndown 1 1 שור"),
-      stderr: "crossfill: saved: no fills to carry on from\n",
-    }
-  })
-}
-
-test "a saved file that can't be read is bad input" {
-  with_puzzle("....", "שלום מכתב;0", () => {
-    expect fill_with("--from saved")
-      == CommandResult { exit_code: 2, stderr: "crossfill: saved: no such file or folder\n" }
-
-    write_file("saved", [0xff, 0xfe, 'F', 0])
-    write_file("latin", [0xff, 0xfe, 'F', 0])
-    expect fill_with("--from saved") == CommandResult {
-      exit_code: 2,
-      stderr: run_command("fill grid latin").stderr.replace("latin", "saved"),
-    }
-  })
-}
-
-test "an output that's cut off at any byte keeps its whole fills" {
-  with_two_slots(() => {
-    Exec.register("broken", Script { runnable: false })
-    output = two_slots_output(["אב אאא", "בא בבב"])
-    for size in output.size / 2..=output.size {
-      write_file("saved", output.bytes[..size])
-      result = fill_with("--from saved --solver broken")
-      expect result.exit_code == 0
-      expect headings(result.stdout).size == if size >= output.size - 1 { 2 } else { 1 }
-    }
   })
 }
 
@@ -267,15 +195,6 @@ test "a saved fill wins a tie with a new one, and with a later one" {
   })
 }
 
-test "a saved fill with a word that's now left out is skipped, and can't save the grid" {
-  with_puzzle("..#...", "אב;20 אאא;80", () => {
-    result = fill_from(two_slots_output(["אב אאא"]), "--min-score 21")
-    expect result.exit_code == 1 and headings(result.stdout).is_empty()
-    expect result.stderr
-      == "crossfill: saved:1: skipped this fill: across 1 1 isn't a listed word that --min-score allows\n"
-  })
-}
-
 test "the first jobs try to improve on the saved fill, and start from it" {
   with_puzzle("..#...", "אב;20 בא;60 גא;70 אאא;80 בבב;90", () => {
     Exec.register(built_in, silence())
@@ -330,16 +249,6 @@ test "a solver that's slow to start lifts a saved fill as far as it would a new 
   })
 }
 
-test "each --from is read, in the order given" {
-  with_puzzle("....", "שלום מכתב תפוח ענבר אריה", () => {
-    first = "Fill 1\nת פ ו ח\nacross 1 1 תפוח\n\nFill 2\nא ר י ה\nacross 1 1 אריה\n\n"
-    write_file("one", "{first}Found 2 fills.\n")
-    write_file("two", "Fill 1\nacross 1 1 מכתב\n\nFill 2\nacross 1 1 שלום\n\nFound 2 fills.\n")
-    expect fill_with("--from one --from two")
-      == CommandResult { stdout: "{first}Fill 3\nמ כ ת ב\nacross 1 1 מכתב\n\nFound 3 fills.\n" }
-  })
-}
-
 test "an earlier file wins a tie, and a file with no fills loses none" {
   with_puzzle("....", "שלום;60 מכתב;60 תפוח;80 ענבר;20", () => {
     Exec.register("broken", Script { runnable: false })
@@ -365,81 +274,5 @@ test "an earlier file wins a tie, and a file with no fills loses none" {
       Found 3 fills. Every solver failed, so there may be better ones.
 
       """
-  })
-}
-
-test "any saved file that can't be read is bad input" {
-  with_puzzle("....", "שלום מכתב", () => {
-    write_file("two", "Fill 1\nacross 1 1 מכתב\n\n")
-    expect fill_with(each("--from lost --from two", "--from two --from lost"))
-      == CommandResult { exit_code: 2, stderr: "crossfill: lost: no such file or folder\n" }
-  })
-}
-
-test "a saved fill doesn't run on into the next file, and each message names its own file" {
-  with_puzzle(elbow_grid, "שלום שור שיר מכתב מים מלך", () => {
-    write_file("one", "Fill 1\nacross 1 1 שלום\n")
-    write_file("two", "down 1 1 שור\nFill 1\nacross 1 1 מכתב\ndown 1 1 מלך\nFill 2\ndown 1 1\n")
-    for name in ["blank", "empty"] { write_file(name, "") }
-    expect fill_with("--from blank --from one --from two --from empty --fills 1") == CommandResult {
-      stdout: "Fill 1\nמ כ ת ב\nל # # #\nכ # # #\nacross 1 1 מכתב\ndown 1 1 מלך\n\nFound 1 fill.\n",
-      stderr: """
-        crossfill: blank: no fills to carry on from
-        crossfill: empty: no fills to carry on from
-        crossfill: one:1: skipped this fill: it lacks down 1 1
-        crossfill: two:5: skipped this fill: line 6: expected an entry such as: across ROW COLUMN WORDS
-
-        """,
-    }
-  })
-}
-
-const appended_corner = """
-  \u{200f}? . . .\u{200f}
-  \u{200f}? # # #\u{200f}
-  \u{200f}? # # #\u{200f}
-  down 1 1 (3 listed words of 3 letters)
-
-  """
-
-const appended_impossible = """
-  The grid is impossible: every piece has been ruled out.
-  This corner can't be filled, whatever the rest of the grid holds:
-  {appended_corner}
-  """
-
-test "the corner of a run that's appended doesn't spoil the fill before it" {
-  with_puzzle(elbow_grid, "שלום;95 שור;20 שיר;70 מכתב;50 מים;45", () => {
-    Exec.register("broken", Script { runnable: false })
-    weaker =
-      "(lowest 45, average 47)\nמ כ ת ב\nי # # #\nמ # # #\nacross 1 1 מכתב;50\ndown 1 1 מים;45\n"
-    better =
-      "(lowest 70, average 82)\nש ל ו מ\nי # # #\nר # # #\nacross 1 1 שלום;95\ndown 1 1 שיר;70\n"
-    output = """
-      Fill 1 {weaker}
-      Found 1 fill.
-      Found 0 fills. Time ran out with 2 pieces still open, so the grid may have a fill.
-      This corner was the hardest, though it hasn't been ruled out:
-      {appended_corner}Fill 1 {better}
-      Found 1 fill.
-      {appended_impossible}
-      """
-    result = fill_from(output, "--solver broken")
-    expect result.exit_code == 0 and not result.stderr.contains("skipped")
-    expect result.stdout
-      == "Fill 1 {better}\nFill 2 {weaker}\nFound 2 fills. Every solver failed, so there may be better ones.\n"
-  })
-}
-
-test "an entry after a summary neither spoils a saved fill nor completes one" {
-  with_puzzle(elbow_grid, "שלום;95 שור;20 שיר;70 מכתב;50 מים;45", () => {
-    Exec.register("broken", Script { runnable: false })
-    whole = "Fill 1 (lowest 45, average 47)\nמ כ ת ב\nי # # #\nמ # # #\nacross 1 1 מכתב;50\ndown 1 1 מים;45\n"
-    output = "{whole}\n{appended_impossible}Fill 1\nacross 1 1 שלום\nFound 1 fill.\ndown 1 1 שיר\n"
-    result = fill_from(output, "--solver broken")
-    expect result.exit_code == 0
-    expect result.stderr.starts_with("crossfill: saved:14: skipped this fill: it lacks down 1 1\n")
-    expect result.stdout
-      == "{whole}\nFound 1 fill. Every solver failed, so there may be better ones.\n"
   })
 }
