@@ -1,14 +1,33 @@
-// These tests run the real main on a simulated machine, where it starts itself as its solver.
+// How a run carries on from the saved fills that fit, first without scores and then with them.
 import exec { Script }
 import server/scenarios { CommandResult, run_command, write_file }
-import ./hebrew
-import ./samples { Sample, ScoredSample, drop_too_alike, model_is_better }
-import ./command/helpers {
+import /src/hebrew
+import /src/puzzle { Percent }
+import /src/samples { Sample, ScoredSample, drop_too_alike, model_is_better }
+import ./helpers {
   Jobs, answer, better_choices, built_in, caught_lying, draw_saved, each_is_best, elbow_grid,
   fill_from, fill_with, printed_fills, save, silence, two_slots_output, with_puzzle, with_two_slots,
 }
 
 with scenarios
+
+const two_scored_fills = """
+  Fill 1 (lowest 45, average 47)
+  מ כ ת ב
+  י # # #
+  מ # # #
+  across 1 1 מכתב;50
+  down 1 1 מים;45
+
+  Fill 2 (lowest 20, average 57)
+  ש ל ו מ
+  ו # # #
+  ר # # #
+  across 1 1 שלום;95
+  down 1 1 שור;20
+
+
+  """
 
 test "saved fills come first, in the file's order, renumbered and as they're spelled today" {
   with_puzzle("....", "שלום מכתב תפוח אי־שם ענבר", () => {
@@ -122,24 +141,6 @@ test "after the saved fills that fit, the command agrees with trying every fill"
   })
 }
 
-const two_scored_fills = """
-  Fill 1 (lowest 45, average 47)
-  מ כ ת ב
-  י # # #
-  מ # # #
-  across 1 1 מכתב;50
-  down 1 1 מים;45
-
-  Fill 2 (lowest 20, average 57)
-  ש ל ו מ
-  ו # # #
-  ר # # #
-  across 1 1 שלום;95
-  down 1 1 שור;20
-
-
-  """
-
 test "a saved fill has today's scores, and is ranked with the new ones" {
   with_puzzle(elbow_grid, "שלום;95 שור;20 מכתב;50 מים;45", () => {
     output = """
@@ -195,6 +196,34 @@ test "a saved fill wins a tie with a new one, and with a later one" {
   })
 }
 
+test "an earlier file wins a tie, and a file with no fills loses none" {
+  with_puzzle("....", "שלום;60 מכתב;60 תפוח;80 ענבר;20", () => {
+    Exec.register("broken", Script { runnable: false })
+    write_file("one", "Fill 1\nacross 1 1 ענבר\n\nFill 2\nacross 1 1 מכתב\n\n")
+    write_file("two", "Fill 1\nacross 1 1 שלום\n\nFill 2\nacross 1 1 תפוח\n\n")
+    write_file("blank", "")
+    result = fill_with("--from one --from two --from blank --solver broken")
+    expect result.exit_code == 0
+    expect result.stderr.starts_with("crossfill: blank: no fills to carry on from\n")
+    expect result.stdout == """
+      Fill 1 (lowest 80, average 80)
+      ת פ ו ח
+      across 1 1 תפוח;80
+
+      Fill 2 (lowest 60, average 60)
+      מ כ ת ב
+      across 1 1 מכתב;60
+
+      Fill 3 (lowest 60, average 60)
+      ש ל ו מ
+      across 1 1 שלום;60
+
+      Found 3 fills. Every solver failed, so there may be better ones.
+
+      """
+  })
+}
+
 test "the first jobs try to improve on the saved fill, and start from it" {
   with_puzzle("..#...", "אב;20 בא;60 גא;70 אאא;80 בבב;90", () => {
     Exec.register(built_in, silence())
@@ -202,6 +231,19 @@ test "the first jobs try to improve on the saved fill, and start from it" {
     jobs = List.filled_by(Exec.calls.size, at => Text(Exec.stdin_of(at)))
     expect jobs.any(job => job.contains("\nnear באאאא\n"))
     expect not jobs.any(job => job.contains("\nword אב\n"))
+  })
+}
+
+test "a solver that's slow to start lifts a saved fill as far as it would a new one" {
+  // The 81 words score from 1 to 81, and a fill needs four of them.
+  words = samples.sequences(4).map(word => hebrew.write(word))
+  lines = List.filled_by(words.size, at => "{words[at]};{at + 1}").join(" ")
+  with_puzzle("....\n####\n".repeat(4), lines, () => {
+    entries = List.filled_by(4, at => "across {2 * at + 1} 1 {words[at]}\n")
+    write_file("saved", "Fill 1\n{entries.join("")}")
+    saved_option = each("", "--from saved")
+    result = fill_with("--solver slow-score-blind --jobs 1 --fills 1 --time 1m {saved_option}")
+    expect result.stdout.starts_with("Fill 1 (lowest 78,")
   })
 }
 
@@ -233,46 +275,5 @@ test "with saved fills, each one printed is the best, and is a saved one if that
 
       drop_too_alike(edit left, small, printed, differ)
     }
-  })
-}
-
-test "a solver that's slow to start lifts a saved fill as far as it would a new one" {
-  // The 81 words score from 1 to 81, and a fill needs four of them.
-  words = samples.sequences(4).map(word => hebrew.write(word))
-  lines = List.filled_by(words.size, at => "{words[at]};{at + 1}").join(" ")
-  with_puzzle("....\n####\n".repeat(4), lines, () => {
-    entries = List.filled_by(4, at => "across {2 * at + 1} 1 {words[at]}\n")
-    write_file("saved", "Fill 1\n{entries.join("")}")
-    saved_option = each("", "--from saved")
-    result = fill_with("--solver slow-score-blind --jobs 1 --fills 1 --time 1m {saved_option}")
-    expect result.stdout.starts_with("Fill 1 (lowest 78,")
-  })
-}
-
-test "an earlier file wins a tie, and a file with no fills loses none" {
-  with_puzzle("....", "שלום;60 מכתב;60 תפוח;80 ענבר;20", () => {
-    Exec.register("broken", Script { runnable: false })
-    write_file("one", "Fill 1\nacross 1 1 ענבר\n\nFill 2\nacross 1 1 מכתב\n\n")
-    write_file("two", "Fill 1\nacross 1 1 שלום\n\nFill 2\nacross 1 1 תפוח\n\n")
-    write_file("blank", "")
-    result = fill_with("--from one --from two --from blank --solver broken")
-    expect result.exit_code == 0
-    expect result.stderr.starts_with("crossfill: blank: no fills to carry on from\n")
-    expect result.stdout == """
-      Fill 1 (lowest 80, average 80)
-      ת פ ו ח
-      across 1 1 תפוח;80
-
-      Fill 2 (lowest 60, average 60)
-      מ כ ת ב
-      across 1 1 מכתב;60
-
-      Fill 3 (lowest 60, average 60)
-      ש ל ו מ
-      across 1 1 שלום;60
-
-      Found 3 fills. Every solver failed, so there may be better ones.
-
-      """
   })
 }
