@@ -1,7 +1,6 @@
 // The corner that's reported when a grid is impossible.
 import exec { Script }
 import server/scenarios { CommandResult, start_command }
-import /src/samples { letters }
 import ./helpers { answer, fill_with, silence, with_puzzle }
 
 with scenarios

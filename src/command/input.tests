@@ -1,6 +1,5 @@
 // How the grid, the word list and the options are read, and what is refused.
 import server/scenarios { CommandResult, run_command, write_file }
-import /src/samples { letters }
 import ./helpers { fill_with, only_fill, with_puzzle, with_two_slots }
 
 with scenarios

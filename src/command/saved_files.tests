@@ -1,7 +1,6 @@
 // How the --from files are read, and which of their fills are skipped as not fitting.
 import exec { Script }
 import server/scenarios { CommandResult, run_command, write_file }
-import /src/samples { letters }
 import ./helpers {
   elbow_grid, fill_from, fill_with, headings, only_fill, two_slots_output, with_puzzle,
   with_two_slots,

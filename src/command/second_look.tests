@@ -4,7 +4,7 @@ import random
 import server/scenarios { CommandResult, run_command, start_command }
 import /src/hebrew
 import /src/puzzle { Fill, Percent, Puzzle }
-import /src/samples { Sample, ScoredSample, drop_too_alike, letters }
+import /src/samples { Sample, ScoredSample, drop_too_alike }
 import ./helpers {
   Jobs, answer, better_choices, built_in, caught_lying, each_is_best, example_grid, example_words,
   fill_with, headings, only_fill, printed_fills, silence, warning, with_puzzle, with_three_scores,

@@ -2,7 +2,6 @@
 import exec { Script }
 import unix
 import server/scenarios { start_command }
-import /src/samples { letters }
 import ./helpers {
   answer, example_grid, example_words, fill_with, silence, with_puzzle, with_two_slots,
 }
