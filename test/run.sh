@@ -104,6 +104,13 @@ expect_exit 3 fill_example --solver ./crash --solver ./missing --jobs 1
 expect_lines err 'was killed by signal 9' 3
 expect_lines err "wasn't found" 1
 
+# A grid whose only solver is missing is undecided, and no corner is blamed.
+printf '..\n' > grid
+printf 'אב\nאם\n' > words
+expect_exit 3 "$PROGRAM" fill grid words --solver ./missing --jobs 1
+echo 'Found 0 fills. Every solver failed with 1 piece still open, so the grid may have a fill.' | cmp - out
+expect_text err "wasn't found"
+
 # The first job stays on after its fill. The second waits until that one is gone, and then says so.
 printf '..\n' > grid
 printf 'אב\nאג\n' > words

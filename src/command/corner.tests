@@ -68,3 +68,36 @@ test "a solver that's caught out over the corner loses its word on the grid" {
     expect result.exit_code == 3 and result.stdout.starts_with("Found 0 fills. Every solver failed")
   })
 }
+
+test "two theme entries that repeat are the corner" {
+  with_puzzle("...\n###\n...\nacross 1 1 מים\nacross 3 1 מימ", "שור", () => {
+    expect fill_with("") == CommandResult {
+      exit_code: 1,
+      stdout: """
+        The grid is impossible: every piece has been ruled out.
+        This corner can't be filled, whatever the rest of the grid holds:
+        מ י מ
+        # # #
+        מ י מ
+        across 1 1 מים
+        across 3 1 מימ
+
+        """,
+    }
+  })
+}
+
+test "an empty word list makes the grid impossible, and isn't bad input" {
+  with_puzzle("...", "", () => {
+    expect fill_with("") == CommandResult {
+      exit_code: 1,
+      stdout: """
+        The grid is impossible: every piece has been ruled out.
+        This corner can't be filled, whatever the rest of the grid holds:
+        ? ? ?
+        across 1 1 (0 listed words of 3 letters)
+
+        """,
+    }
+  })
+}

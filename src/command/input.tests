@@ -138,3 +138,19 @@ test "an error shows the character that's in the file, unless it's a control" {
       == CommandResult { exit_code: 2, stderr: "crossfill: {message} isn't a Hebrew letter\n" }
   })
 }
+
+test "a byte-order mark, CR LF, spaces in a row, a Hebrew direction and points are all read" {
+  with_puzzle("\u{feff}. . . .\r\n. # # .\r\nמאוזן 1 1 יד רם\r\n", "יָם\r ---\r מן\r אב\r ", () => {
+    expect fill_with("")
+      == only_fill("י ד ר מ\nמ # # נ\nacross 1 1 יד רם\ndown 1 1 יָם\ndown 1 4 מן")
+  })
+}
+
+test "a white square that's in no slot is refused" {
+  with_puzzle("..#.", "אב", () => {
+    expect fill_with("") == CommandResult {
+      exit_code: 2,
+      stderr: "crossfill: grid:1: the white square in column 4 is in no entry\n",
+    }
+  })
+}

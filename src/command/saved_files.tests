@@ -57,6 +57,29 @@ test "a saved fill with a word that's now left out is skipped, and can't save th
   })
 }
 
+test "a saved fill with a word that's now banned is skipped, and the search finds another" {
+  with_puzzle("..#...", "אב;60 גן;90 שור;70 גן;0", () => {
+    expect fill_from("Fill 1\nacross 1 1 גן;90\nacross 1 4 שור;70\n\n") == CommandResult {
+      stdout: """
+        Left out 1 word scoring under 1.
+        Fill 1 (lowest 60, average 65)
+        א ב # ש ו ר
+        across 1 1 אב;60
+        across 1 4 שור;70
+
+        Found 1 fill. No other fill differs enough.
+        Each is the best possible.
+
+        """,
+      stderr: """
+        crossfill: saved:1: skipped this fill: across 1 1 isn't a listed word that --min-score allows
+        crossfill: best fill so far: lowest 60, average 65
+
+        """,
+    }
+  })
+}
+
 test "a file with no fills is mentioned, and the run goes on" {
   with_puzzle(elbow_grid, "שלום שור", () => {
     impossible = """

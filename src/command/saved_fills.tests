@@ -83,6 +83,29 @@ test "a saved fill that's too like a printed one is skipped, and doesn't use up 
   })
 }
 
+test "the search makes up for a saved fill that was too like another" {
+  with_puzzle("..#...", "אב גן שור מים", () => {
+    output = "Fill 1\nacross 1 1 אב\nacross 1 4 שור\n\nFill 2\nacross 1 1 גן\nacross 1 4 שור\n\n"
+    expect fill_from(output, "--differ 100") == CommandResult {
+      stdout: """
+        Fill 1
+        א ב # ש ו ר
+        across 1 1 אב
+        across 1 4 שור
+
+        Fill 2
+        ג נ # מ י מ
+        across 1 1 גן
+        across 1 4 מים
+
+        Found 2 fills. No other fill differs enough.
+
+        """,
+      stderr: "crossfill: saved:5: skipped this fill: it's too like the one that's printed as Fill 1\n",
+    }
+  })
+}
+
 test "a saved fill counts even if time runs out or every solver fails" {
   with_two_slots(() => {
     (script, time, reason) = each(

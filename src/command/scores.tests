@@ -291,3 +291,19 @@ test "nor does a favorite that fits nowhere leave anything to look for" {
     expect fill_from(best, "--fills 1").stdout == "{best}\nFound 1 fill.\n{each_is_best}"
   })
 }
+
+test "a favorite is placed only where its crossings can be filled" {
+  others = "בגדהוז".char_list()
+  plain = others.flat_map(second => others.map(third => "א{second}{third}")).join(" ")
+  expect scored_output("...\n.##", "{plain} שן שיר;90 מים;100 אב;70", "--fills 1") == """
+    Fill 1 (lowest 50, average 70)
+    ש י ר
+    נ # #
+    across 1 1 שיר;90
+    down 1 1 שן;50
+
+    Found 1 fill.
+    Each is the best possible.
+
+    """
+}
