@@ -17,40 +17,6 @@ fn replies_to(board: Board, job: Job) -> List<Reply> {
   replies
 }
 
-fn random_region(edit rng: random.Rng, square_count: Size, alphabet_size: u8) -> Region {
-  var limits = List<Limit>()
-  for _ in 0..rng.below(4) {
-    drawn = rng.bytes(alphabet_size).map(byte => Letter(byte % alphabet_size))
-    limits.push(Limit { square: rng.below(square_count), letters: LetterSet.of(drawn) })
-  }
-
-  Region { limits }
-}
-
-test "the solver agrees with trying every fill" (sample: Sample, seed: u32) {
-  small = sample.puzzle()
-  board = board_of(small) else return
-  var rng = random.new(seed), wanted = sample.all_fills()
-  var job = Job { seed, min_changes: rng.between(1, small.slots.size) }
-
-  // Each round asks for a fill that differs from all those before it.
-  for _ in 0..6 {
-    job.piece = random_region(edit rng, small.square_count, 3)
-    replies = replies_to(board, job)
-    for reply in replies {
-      if reply is :dead_end(dead_end) { expect not wanted.any(fill => dead_end.has(fill)) }
-    }
-
-    if replies.last() is some(:fill(found)) {
-      expect wanted.has(found) and job.piece.has(found)
-      job.earlier_fills.push(small.entries(found))
-      wanted.retain(fill => model_changes(small, fill, found) >= job.min_changes)
-    } else {
-      expect replies.last() == :no_fill and not wanted.any(fill => job.piece.has(fill))
-    }
-  }
-}
-
 // Runs the solver, and checks all that it says against the fills that it should be looking for.
 fn checked_replies(board: Board, job: Job, wanted: [Fill]) -> List<Reply> {
   replies = replies_to(board, job)
@@ -76,6 +42,32 @@ fn check_replies(replies: [Reply], job: Job, wanted: [Fill]) {
     expect wanted.has(found) and job.piece.has(found)
   } else {
     expect replies.last() == :no_fill and not wanted.any(fill => job.piece.has(fill))
+  }
+}
+
+fn random_region(edit rng: random.Rng, square_count: Size, alphabet_size: u8) -> Region {
+  var limits = List<Limit>()
+  for _ in 0..rng.below(4) {
+    drawn = rng.bytes(alphabet_size).map(byte => Letter(byte % alphabet_size))
+    limits.push(Limit { square: rng.below(square_count), letters: LetterSet.of(drawn) })
+  }
+
+  Region { limits }
+}
+
+test "the solver agrees with trying every fill" (sample: Sample, seed: u32) {
+  small = sample.puzzle()
+  board = board_of(small) else return
+  var rng = random.new(seed), wanted = sample.all_fills()
+  var job = Job { seed, min_changes: rng.between(1, small.slots.size) }
+
+  // Each round asks for a fill that differs from all those before it.
+  for _ in 0..6 {
+    job.piece = random_region(edit rng, small.square_count, 3)
+    if checked_replies(board, job, wanted).last() is some(:fill(found)) {
+      job.earlier_fills.push(small.entries(found))
+      wanted.retain(fill => model_changes(small, fill, found) >= job.min_changes)
+    }
   }
 }
 
@@ -119,6 +111,14 @@ fn random_words(edit rng: random.Rng, count: Size, size: Size, alphabet_size: u8
   }
 
   words.keys()
+}
+
+// A lettering of the grid that repeats no entry, to hide among other words.
+fn random_fill(edit rng: random.Rng, empty: Puzzle, alphabet_size: u8) -> Fill {
+  loop {
+    fill = rng.bytes(empty.square_count).map(byte => Letter(byte % alphabet_size))
+    if Set.of(empty.entries(fill)).size == empty.slots.size { return fill }
+  }
 }
 
 // Returns a square block that's as wide as the words, and all of its fills.
@@ -290,11 +290,7 @@ const newspaper_grid = """
 test "a fill that's hidden among other words is never ruled out" {
   var rng = random.new(each(0..12))
   empty = puzzle_of(newspaper_grid, "")
-  var hidden = Fill()
-  while hidden.is_empty() or Set.of(empty.entries(hidden)).size < empty.slots.size {
-    hidden = rng.bytes(empty.square_count).map(byte => Letter(byte % 6))
-  }
-
+  hidden = random_fill(edit rng, empty, 6)
   var words = empty.entries(hidden)
   for (count, size) in [(30, 3), (100, 4), (200, 5), (500, 6), (1500, 11)] {
     words.append(random_words(edit rng, count, size, 6))
@@ -384,11 +380,7 @@ test "favorites that fit a grid together are soon placed, however long the list"
   var rng = random.new(seed)
   grid_text = "...#.....#...\n...#.#.#.#...\n.......#.....\n#.###.###.#.#\n.....#.......\n"
   empty = puzzle_of(grid_text, "")
-  var hidden = Fill()
-  while hidden.is_empty() or Set.of(empty.entries(hidden)).size < empty.slots.size {
-    hidden = rng.bytes(empty.square_count).map(byte => Letter(byte % 12))
-  }
-
+  hidden = random_fill(edit rng, empty, 12)
   var entries = empty.entries(hidden)
   rng.shuffle(edit entries)
   words = [3, 5, 7].flat_map(size => random_words(edit rng, 300 * Size(size), Size(size), 12))
