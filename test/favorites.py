@@ -1,11 +1,8 @@
 #!/usr/bin/env python3
 """Runs the built program on plain lists that have a few favorite words appended."""
-import os
 import random
 
-# The grid, the list and the checks of a fill are those that large.py begins with.
-with open(os.path.join(os.path.dirname(__file__), "large.py"), encoding="utf-8") as file:
-    exec(file.read().split("\nwords = ")[0])
+from full_size import ALPHABET, GRID, checked_fills, fill, made_up_words, ordinary_forms
 
 
 def favorites_in(output):
@@ -22,8 +19,7 @@ for liked in [["תמונה;90"], ["תמונה;90", "משפחה;90"]]:
 
 # Five of these are known to fit together, from pinning them. This takes about half a minute.
 words = made_up_words(500_000)
-listed, THEME = {word.translate(ORDINARY) for word in words}, {}
 liked = "כמיאא השהה שההאא תהסוא פירן יהדוי ונירע נלרנו והאתי נמגחי".split()
 result = fill(GRID, words + [f"{word};90" for word in liked], "--time", "2m", "--jobs", "4")
-assert len(checked_fills(result.stdout, 30)) == 3, result.stdout
+assert len(checked_fills(result.stdout, ordinary_forms(words), theme={}, differ=30)) == 3, result.stdout
 assert min(favorites_in(result.stdout)) >= 5, favorites_in(result.stdout)
