@@ -45,15 +45,17 @@ fn narrow_slot(puzzle: Puzzle, slot: Slot, edit bounds: [LetterSet]) -> Bool {
   }
 
   pattern = pattern_of(slot, bounds)
-  used = if slot.theme is some(theme) {
-    letters_used([theme.word], pattern)
-  } else {
-    letters_used(puzzle.words.of_size(pattern.size), pattern)
-  }
-
+  used = with_words_for(puzzle, slot, words => letters_used(words, pattern))
   if used.any(letters => letters.is_empty()) { return false }
   for at, square in slot.squares { bounds[square] = used[at] }
   true
+}
+
+// Lends `use` the words that the slot may hold, whatever crosses it: its theme entry if it has one,
+// and otherwise the listed words of its size. Its candidates are those that fit its pattern.
+fn with_words_for<T: Owned>(puzzle: Puzzle, slot: Slot, use: fn([Word]) -> T) -> T {
+  theme = slot.theme else return use(puzzle.words.of_size(slot.squares.size))
+  use([theme.word])
 }
 
 // The letters that the words which fit the pattern have, at each position.
@@ -88,16 +90,37 @@ fn fits(word: [Letter], pattern: [LetterSet]) -> Bool {
   word.size == pattern.size and every at in 0..word.size { pattern[at].has(word[at]) }
 }
 
-// Visits each word that the slot may hold within the bounds.
+// Visits each of the slot's candidates within the bounds.
 pub fn each_candidate(puzzle: Puzzle, slot: Slot, bounds: [LetterSet], visit: fn(Word)) {
   pattern = pattern_of(slot, bounds)
-  if slot.theme is some(theme) {
-    if fits(theme.word, pattern) { visit(theme.word) }
-    return
+  with_words_for(puzzle, slot, words => {
+    for word in words {
+      if fits(word, pattern) { visit(word) }
+    }
+  })
+}
+
+// Adds each of the slot's candidates within the bounds.
+pub fn add_candidates(puzzle: Puzzle, slot: Slot, bounds: [LetterSet], edit words: Set<Word>) {
+  claim every word in old words { words.has(word) }
+  claim every fill: [Letter] {
+    if may_hold(puzzle.words, slot, entry_in(slot, fill)) and is_within(fill, bounds) {
+      words.has(entry_in(slot, fill))
+    }
   }
 
-  for word in puzzle.words.of_size(pattern.size) {
-    if fits(word, pattern) { visit(word) }
+  pattern = pattern_of(slot, bounds)
+  with_words_for(puzzle, slot, allowed => add_fitting(allowed, pattern, edit words))
+}
+
+fn add_fitting(words: [Word], pattern: [LetterSet], edit added: Set<Word>) {
+  claim every word in old added { added.has(word) }
+  claim every word in words {
+    if is_within(word, pattern) { added.has(word) }
+  }
+
+  for word in words {
+    if fits(word, pattern) and not added.has(word) { added.add(word) }
   }
 }
 
@@ -155,32 +178,4 @@ pub fn best_score(words: [Word], scores: [Int], slot: Slot, bounds: [LetterSet])
   }
 
   best
-}
-
-// Adds each word that the slot may hold within the bounds.
-pub fn add_candidates(puzzle: Puzzle, slot: Slot, bounds: [LetterSet], edit words: Set<Word>) {
-  claim every word in old words { words.has(word) }
-  claim every fill: [Letter] {
-    if may_hold(puzzle.words, slot, entry_in(slot, fill)) and is_within(fill, bounds) {
-      words.has(entry_in(slot, fill))
-    }
-  }
-
-  pattern = pattern_of(slot, bounds)
-  if slot.theme is some(theme) {
-    add_fitting([theme.word], pattern, edit words)
-  } else {
-    add_fitting(puzzle.words.of_size(pattern.size), pattern, edit words)
-  }
-}
-
-fn add_fitting(words: [Word], pattern: [LetterSet], edit added: Set<Word>) {
-  claim every word in old added { added.has(word) }
-  claim every word in words {
-    if is_within(word, pattern) { added.has(word) }
-  }
-
-  for word in words {
-    if fits(word, pattern) and not added.has(word) { added.add(word) }
-  }
 }
