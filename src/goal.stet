@@ -2,10 +2,7 @@
 // as lists are: at the first difference.
 import ./grid { Slot }
 import ./hebrew { Letter, Word }
-import ./letter_set { LetterSet }
-import ./narrowing
 import ./puzzle { Puzzle, entry_in, is_fill }
-import ./region { is_within }
 import ./word_list { Score, WordList, top_score }
 
 // The least that a fill's sorted scores may be. So `[]` takes any fill, `[90]` takes one with
@@ -17,7 +14,7 @@ pub spec fn scores_in(puzzle: Puzzle, fill: [Letter]) -> [Int] {
   slot_scores(puzzle.slots, puzzle.words, fill).sorted()
 }
 
-spec fn slot_scores(slots: [Slot], words: WordList, fill: [Letter]) -> [Int] {
+pub spec fn slot_scores(slots: [Slot], words: WordList, fill: [Letter]) -> [Int] {
   slots
     .filter(slot => slot.theme is none)
     .map(slot => Int(words.score(entry_in(slot, fill)) else 0))
@@ -43,7 +40,7 @@ pub fn scores_of(slots: [Slot], words: WordList, fill: [Letter]) -> List<Int> {
   open_slots(slots).map(slot => Int(score_in(words, slot, fill))).sorted()
 }
 
-fn open_slots(slots: [Slot]) -> List<Slot> { slots.filter(slot => slot.theme is none) }
+pub fn open_slots(slots: [Slot]) -> List<Slot> { slots.filter(slot => slot.theme is none) }
 
 fn score_in(words: WordList, slot: Slot, fill: [Letter]) -> Score {
   words.score(puzzle.entry(slot, fill)) else panic("a checked fill has only listed words")
@@ -93,121 +90,4 @@ proof fn keeps_wanted_fill(puzzle: Puzzle, strong: Puzzle, goal: [Int], fill: [L
   // The fill's lowest score is at least the goal's, so the cut takes none of its words.
   unsorted = slot_scores(puzzle.slots, puzzle.words, fill)
   prove slot_scores(strong.slots, strong.words, fill) == unsorted
-}
-
-// Whether the goal would be met if each slot could have its best candidate. No word may repeat, so
-// the scores also can't pass those of the best words that there are.
-pub fn is_in_reach(puzzle: Puzzle, goal: Goal, bounds: [LetterSet]) -> Bool {
-  claim every fill: [Letter] {
-    if is_wanted(puzzle, goal, fill) and is_within(fill, bounds) { result }
-  }
-
-  if goal.is_empty() { return true }
-  slots = open_slots(puzzle.slots)
-  words = narrowing.spare_words(puzzle, bounds)
-  supply = words.map(word => Int(puzzle.words.score(word) else 0))
-  best = slots.map(slot => narrowing.best_score(words, supply, slot, bounds))
-  prove every fill: [Letter] {
-    if is_fill(puzzle, fill) and is_within(fill, bounds) {
-      is_bounded_by(slot_scores(puzzle.slots, puzzle.words, fill), best, supply)
-    }
-  } by {
-    draws_on_words(puzzle, fill, words)
-  }
-
-  could_meet(goal, best, supply)
-}
-
-// Each score is at most its slot's best, and the supply has as many that reach any level.
-spec fn is_bounded_by(scores: [Int], best: [Int], supply: [Int]) -> Bool {
-  scores.size == best.size
-    and (every at in 0..scores.size { scores[at] <= best[at] })
-    and is_drawn_from(scores, supply)
-}
-
-spec fn is_drawn_from(scores: [Int], supply: [Int]) -> Bool {
-  scores.size <= supply.size and every level: Int {
-    scores.count(it => it > level) <= supply.count(it => it > level)
-  }
-}
-
-fn could_meet(goal: Goal, best: [Int], supply: [Int]) -> Bool {
-  claim every scores: [Int] {
-    if is_bounded_by(scores, best, supply) and scores.sorted() >= goal { result }
-  }
-
-  if supply.size < best.size { return false }
-  (by_slot, by_word) = (best.sorted(), supply.sorted())
-  unused = supply.size - best.size
-  ceiling = List.filled_by(best.size, at => min(by_slot[at], by_word[unused + at]))
-  prove every scores: [Int] {
-    if is_bounded_by(scores, best, supply) and scores.sorted() >= goal { ceiling >= goal }
-  } by {
-    sorting_keeps_order(scores, best)
-    top_of_supply_is_best(scores, supply)
-  }
-
-  ceiling >= goal
-}
-
-// A fill repeats no word, so each of its scores is that of a different one.
-proof fn draws_on_words(puzzle: Puzzle, fill: [Letter], words: [Word]) {
-  require is_fill(puzzle, fill)
-  require every slot in puzzle.slots { slot.theme is not none or words.has(entry_in(slot, fill)) }
-
-  spec supply = words.map(word => Int(puzzle.words.score(word) else 0))
-  claim is_drawn_from(slot_scores(puzzle.slots, puzzle.words, fill), supply)
-
-  open = puzzle.slots.filter(slot => slot.theme is none)
-  pigeonhole(open, slot => entry_in(slot, fill), words)
-  prove every level: Int {
-    slot_scores(puzzle.slots, puzzle.words, fill).count(it => it > level)
-      <= supply.count(it => it > level)
-  } by {
-    pigeonhole(
-      open.filter(slot => Int(puzzle.words.score(entry_in(slot, fill)) else 0) > level),
-      slot => entry_in(slot, fill),
-      words.filter(word => Int(puzzle.words.score(word) else 0) > level),
-    )
-  }
-}
-
-proof fn top_of_supply_is_best(scores: [Int], supply: [Int]) {
-  require is_drawn_from(scores, supply)
-
-  spec unused = supply.size - scores.size
-  claim every at in 0..scores.size { scores.sorted()[at] <= supply.sorted()[unused + at] } by {
-    level = supply.sorted()[unused + at]
-    low_and_high(scores, level)
-    low_and_high(supply, level)
-    place_by_count(scores.sorted(), at, level)
-    place_by_count(supply.sorted(), unused + at, level)
-  }
-}
-
-proof fn low_and_high(scores: [Int], level: Int) {
-  claim scores.count(it => it <= level) + scores.count(it => it > level) == scores.size
-}
-
-// Sorting keeps each place at least as high, since no more of `high` are under any given score.
-proof fn sorting_keeps_order(low: [Int], high: [Int]) {
-  require low.size == high.size, every at in 0..low.size { low[at] <= high[at] }
-
-  claim every at in 0..low.size { low.sorted()[at] <= high.sorted()[at] } by {
-    fewer_are_low(low, high, high.sorted()[at])
-    place_by_count(low.sorted(), at, high.sorted()[at])
-    place_by_count(high.sorted(), at, high.sorted()[at])
-  }
-}
-
-proof fn fewer_are_low(low: [Int], high: [Int], score: Int) {
-  require low.size == high.size, every at in 0..low.size { low[at] <= high[at] }
-
-  claim high.count(it => it <= score) <= low.count(it => it <= score)
-}
-
-proof fn place_by_count(scores: [Int], at: Int, score: Int) {
-  require scores.is_sorted(), 0 <= at < scores.size
-
-  claim (scores[at] <= score) == (scores.count(it => it <= score) > at)
 }

@@ -1,3 +1,6 @@
+import ./letter_set { LetterSet }
+import ./narrowing
+import ./reach { is_in_reach }
 import ./region { Region }
 import ./samples { ScoredSample, letters, model_is_better, puzzle_of }
 
@@ -26,21 +29,6 @@ test "just the better fills meet the goal of beating one" (sample: ScoredSample,
       expect without_weak_words(small, goal).accepts(fill) and is_in_reach(small, goal, bounds)
     }
   }
-}
-
-test "nothing better is in reach of a fill that has the best words that the list has" (
-  sample: ScoredSample,
-) {
-  small = sample.puzzle()
-  :open(bounds) = narrowing.narrow(small, Region {}) else return
-  themes = small.slots.filter_map(slot => slot.theme?.word)
-  listed = (small.words.of_size(2) + small.words.of_size(3)).filter(word => not themes.has(word))
-  best_words = listed.filter_map(word => small.words.score(word)).map(it => Int(it)).sorted()
-  expect not is_in_reach(
-    small,
-    beating(best_words.last_items(small.slots.size - themes.size)),
-    bounds,
-  )
 }
 
 test "nothing beats a fill that's all theme" {

@@ -2,12 +2,13 @@
 // It starts no solver and reads no clock, and nothing but its methods can rule a piece out.
 import ./crossing
 import ./fill_index { FillIndex }
-import ./goal { Goal, is_in_reach, is_wanted, without_weak_words }
+import ./goal { Goal, is_wanted, without_weak_words }
 import ./hebrew { Letter }
 import ./letter_set { LetterSet }
 import ./narrowing
 import ./pool { SolverId }
 import ./puzzle { Fill, Puzzle, changes, changes_are_mutual, is_fill }
+import ./reach { is_in_reach }
 import ./region { Region, is_in, is_within }
 
 pub type PieceId = distinct Int
