@@ -126,7 +126,7 @@ fn add_fitting(words: [Word], pattern: [LetterSet], edit added: Set<Word>) {
 
 // The listed words that some slot may hold within the bounds, each of them once. A theme entry
 // isn't among them, since it would be a repeat.
-pub fn spare_words(puzzle: Puzzle, bounds: [LetterSet]) -> List<Word> {
+pub fn usable_words(puzzle: Puzzle, bounds: [LetterSet]) -> List<Word> {
   claim every fill: [Letter] {
     every slot in puzzle.slots {
       if is_fill(puzzle, fill) and is_within(fill, bounds) and slot.theme is none {
@@ -161,20 +161,20 @@ fn fitting_any(list: WordList, patterns: [List<LetterSet>], taken: [Word]) -> Li
   })
 }
 
-// The highest score of one of these words that fits the slot within the bounds, or 0 if none does.
-pub fn best_score(words: [Word], scores: [Int], slot: Slot, bounds: [LetterSet]) -> Int {
-  require scores.size == words.size
+pub data ScoredWord { word: [Letter], score: Int }
 
+// The highest score of one of these words that fits the slot within the bounds, or 0 if none does.
+pub fn best_score(words: [ScoredWord], slot: Slot, bounds: [LetterSet]) -> Int {
   claim every fill: [Letter] {
-    every at, word in words {
-      if is_within(fill, bounds) and word == entry_in(slot, fill) { scores[at] <= result }
+    every it in words {
+      if is_within(fill, bounds) and it.word == entry_in(slot, fill) { it.score <= result }
     }
   }
 
   pattern = pattern_of(slot, bounds)
   var best = 0
-  for at, word in words {
-    if scores[at] > best and fits(word, pattern) { best = scores[at] }
+  for ScoredWord { word, score } in words {
+    if score > best and fits(word, pattern) { best = score }
   }
 
   best

@@ -4,7 +4,7 @@ part reach_lemmas
 import ./goal { Goal, is_wanted, open_slots, slot_scores }
 import ./hebrew { Letter, Word }
 import ./letter_set { LetterSet }
-import ./narrowing
+import ./narrowing { ScoredWord }
 import ./puzzle { Puzzle, entry_in, is_fill }
 import ./region { is_within }
 
@@ -17,9 +17,10 @@ pub fn is_in_reach(puzzle: Puzzle, goal: Goal, bounds: [LetterSet]) -> Bool {
 
   if goal.is_empty() { return true }
   slots = open_slots(puzzle.slots)
-  words = narrowing.spare_words(puzzle, bounds)
-  supply = words.map(word => Int(puzzle.words.score(word) else 0))
-  best = slots.map(slot => narrowing.best_score(words, supply, slot, bounds))
+  words = narrowing.usable_words(puzzle, bounds)
+  scored = words.map(word => ScoredWord { word, score: puzzle.words.score(word) else 0 })
+  supply = scored.map(it => it.score)
+  best = slots.map(slot => narrowing.best_score(scored, slot, bounds))
   prove every fill: [Letter] {
     if is_fill(puzzle, fill) and is_within(fill, bounds) {
       is_bounded_by(slot_scores(puzzle.slots, puzzle.words, fill), best, supply)
