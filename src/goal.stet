@@ -80,6 +80,10 @@ pub fn without_weak_words(puzzle: Puzzle, goal: Goal) -> Puzzle {
   strong
 }
 
+// Whether a solver has to know the scores to meet the goal. If the goal has only a lowest score,
+// any fill without the weak words meets it.
+pub fn needs_scores(goal: Goal) -> Bool { goal.size > 1 }
+
 proof fn keeps_wanted_fill(puzzle: Puzzle, strong: Puzzle, goal: [Int], fill: [Letter]) {
   require goal.size > 0, is_wanted(puzzle, goal, fill)
   require strong.slots == puzzle.slots, strong.square_count == puzzle.square_count

@@ -55,7 +55,10 @@ pub fn Pool.start(edit self, solver: SolverId) -> exec.StartResult {
   }
 }
 
-pub fn Pool.note_success(edit self, solver: SolverId) { @members[solver].failures_in_a_row = 0 }
+// For a job that answered, ran out of time or was no longer needed, none of which is a failure.
+pub fn Pool.end_row_of_failures(edit self, solver: SolverId) {
+  @members[solver].failures_in_a_row = 0
+}
 
 // `what` completes a sentence about the solver, such as "exited with code 1".
 pub fn Pool.note_failure(edit self, solver: SolverId, what: Str) {

@@ -54,12 +54,14 @@ type Race {
 pub spec fn was_reported(dead_end: DeadEnd) -> Bool {
   any reply_from(id, _, _) returned reply {
     any start_job(_, _, solver, started, _, job) returned _ {
-      started == id and solver == dead_end.solver and rules_out(reply, job.piece, dead_end.region)
+      started == id
+        and solver == dead_end.solver
+        and declares_dead(reply, job.piece, dead_end.region)
     }
   }
 }
 
-spec fn rules_out(reply: Reply?, piece: Region, region: Region) -> Bool {
+spec fn declares_dead(reply: Reply?, piece: Region, region: Region) -> Bool {
   (reply is some(:dead_end(sent)) and sent == region)
     or (reply is some(:no_fill) and piece == region)
 }
@@ -79,22 +81,22 @@ spec fn have_stopped_jobs_left(running: Map<JobId, Running>, earlier: Map<JobId,
   }
 }
 
-spec fn is_among(id: JobId, job: Running, earlier: Map<JobId, Running>) -> Bool {
+spec fn is_job_of(id: JobId, job: Running, earlier: Map<JobId, Running>) -> Bool {
   earlier.get(id) is some(same)
     and same.solver == job.solver
     and same.piece.region == job.piece.region
 }
 
 // No job has been added, or has had its solver or its piece changed.
-spec fn are_among(running: Map<JobId, Running>, earlier: Map<JobId, Running>) -> Bool {
-  every id, job in running { is_among(id, job, earlier) }
+spec fn has_only_jobs_of(running: Map<JobId, Running>, earlier: Map<JobId, Running>) -> Bool {
+  every id, job in running { is_job_of(id, job, earlier) }
 }
 
 // Whether this reply, from this one of the running jobs, reports the dead end.
 spec fn reports(running: Map<JobId, Running>, id: JobId, reply: Reply?, dead_end: DeadEnd) -> Bool {
   running.get(id) is some(job)
     and job.solver == dead_end.solver
-    and rules_out(reply, job.piece.region, dead_end.region)
+    and declares_dead(reply, job.piece.region, dead_end.region)
 }
 
 pub spec fn keeps_fills(search: Search, earlier: Search) -> Bool {
@@ -194,7 +196,7 @@ pub fn run<E>(
 }
 
 fn scores_on(board: Board, search: Search) -> List<Score> {
-  if search.goal.size <= 1 { return [] }
+  if not goal.needs_scores(search.goal) { return [] }
   board.words.map(word => goal.score_for_solver(search.puzzle, word))
 }
 
@@ -237,7 +239,7 @@ fn Race.start_jobs(edit self, edit pool: Pool) {
       and every region in job.dead_ends { search.dead_ends.any(it => it.region == region) }
   }
 
-  claim every id, job in @running { is_among(id, job, old @running) or was_started(id, job) }
+  claim every id, job in @running { is_job_of(id, job, old @running) or was_started(id, job) }
   claim @jobs_started >= old @jobs_started
   claim every id, _ in @running {
     (old @running).has(id) or old @jobs_started <= id < @jobs_started
@@ -303,7 +305,7 @@ fn start_job(
 fn Race.handle(edit self, take event: Event<JobId>, edit pool: Pool) {
   claim before reply_from(from, _, _) { (old @running).has(from) and not was_stopped(from) }
   claim keeps_fills(@search, old @search)
-  claim are_among(@running, old @running) and have_stopped_jobs_left(@running, old @running)
+  claim has_only_jobs_of(@running, old @running) and have_stopped_jobs_left(@running, old @running)
   claim every dead_end in @search.dead_ends {
     (old @search).dead_ends.has(dead_end)
       or any reply_from(from, _, _) returned reply { reports(old @running, from, reply, dead_end) }
@@ -319,7 +321,7 @@ fn Race.handle(edit self, take event: Event<JobId>, edit pool: Pool) {
 // An unfinished last line is never read. Half of a dead end would rule out more than the whole.
 fn Race.read_output(edit self, id: JobId, take output: List<u8>, edit pool: Pool) {
   claim keeps_fills(@search, old @search)
-  claim are_among(@running, old @running) and have_stopped_jobs_left(@running, old @running)
+  claim has_only_jobs_of(@running, old @running) and have_stopped_jobs_left(@running, old @running)
   claim every dead_end in @search.dead_ends {
     (old @search).dead_ends.has(dead_end)
       or any reply_from(from, _, _) returned reply { reports(old @running, from, reply, dead_end) }
@@ -327,7 +329,7 @@ fn Race.read_output(edit self, id: JobId, take output: List<u8>, edit pool: Pool
 
   var unread = output
   while edit @running.get(id) is some(job) {
-    invariant are_among(@running, old @running)
+    invariant has_only_jobs_of(@running, old @running)
     invariant keeps_fills(@search, old @search)
 
     solver = job.solver
@@ -358,7 +360,7 @@ fn reply_from(_id: JobId, line: Str, puzzle: Puzzle) -> Reply? {
 
 fn Race.handle_reply(edit self, id: JobId, reply: Reply, edit pool: Pool) {
   claim keeps_fills(@search, old @search)
-  claim are_among(@running, old @running)
+  claim has_only_jobs_of(@running, old @running)
   claim every dead_end in @search.dead_ends {
     (old @search).dead_ends.has(dead_end) or reports(old @running, id, reply, dead_end)
   }
@@ -399,7 +401,7 @@ fn Race.handle_fill(edit self, id: JobId, fill: Fill, edit pool: Pool) {
   }
 
   if not is_wrong {
-    pool.note_success(solver)
+    pool.end_row_of_failures(solver)
     return
   }
 
@@ -440,13 +442,13 @@ fn Race.stop_late_jobs(edit self, time: MonotonicTime, edit pool: Pool) {
     if @search.wants(fill) and is_open(fill, (old @search).pieces) { is_open(fill, @search.pieces) }
   }
 
-  claim are_among(@running, old @running) and have_stopped_jobs_left(@running, old @running)
+  claim has_only_jobs_of(@running, old @running) and have_stopped_jobs_left(@running, old @running)
 
   for id in @running.keys() {
     if @running[id].deadline > time or tasks.is_canceled() { continue }
     (solver, piece) = (@running[id].solver, @running[id].piece)
     @stop(id)
-    pool.note_success(solver)
+    pool.end_row_of_failures(solver)
 
     // With twice the time, the search gets on even if a solver is slow just to start.
     @search.split(piece.id, piece.time_limit * 2)
@@ -457,14 +459,14 @@ fn Race.stop_late_jobs(edit self, time: MonotonicTime, edit pool: Pool) {
 
 // Stops each job whose piece has been split or ruled out, or whose solver has been dropped.
 fn Race.stop_needless_jobs(edit self, edit pool: Pool) {
-  claim are_among(@running, old @running) and have_stopped_jobs_left(@running, old @running)
+  claim has_only_jobs_of(@running, old @running) and have_stopped_jobs_left(@running, old @running)
 
   for id in @running.keys() {
     solver = @running[id].solver
     piece_id = @running[id].piece.id
     if not pool.has(solver) or not @search.pieces.any(piece => piece.id == piece_id) {
       @stop(id)
-      pool.note_success(solver)
+      pool.end_row_of_failures(solver)
     }
   }
 }
