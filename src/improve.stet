@@ -7,7 +7,7 @@ import ./pool { Pool }
 import ./puzzle { Fill, Puzzle, is_fill }
 import ./race { Plan }
 import ./ranking { Ranking, is_first_as_good }
-import ./schedule { Ending, Schedule, Task }
+import ./schedule { Ending, Schedule, Task, Turn }
 import ./search { Search, are_varied, is_dead }
 import ./second_look { is_built_in_work, was_confirmed }
 import ./session { Interruption }
@@ -20,6 +20,9 @@ pub data Outcome {
 
 // Says that no fill meets the goal and differs enough from these fills.
 type Answer { goal: Goal, fills: List<Fill>, is_unconfirmed: Bool }
+
+// What's kept from one turn to the next.
+type Progress { ranking: Ranking, schedule: Schedule, answers: List<Answer> = [] }
 
 // Whether the fill, if it differs enough from those before this rank, would deserve it. The rank
 // after the last is for a fill that's missing.
@@ -115,82 +118,112 @@ pub fn run(
     }
   }
 
-  var ranking = Ranking.new(first.puzzle, first.min_changes, saved), answers = List<Answer>()
-  var turns = schedule
-  if ranking.best(1) is [best_saved] { on_best(best_saved) }
-  for fill in first.fills + first.spares { record(edit ranking, fill, on_best) }
+  var progress = Progress { ranking: Ranking.new(first.puzzle, first.min_changes, saved), schedule }
+  if progress.ranking.best(1) is [best_saved] { on_best(best_saved) }
+  for fill in first.fills + first.spares { record(edit progress.ranking, fill, on_best) }
   loop {
-    invariant every answer in answers { is_sound(answer, first) }
+    invariant every answer in progress.answers { is_sound(answer, first) }
 
-    fills = ranking.best(plan.fills)
-    goals = goals_for(first.puzzle, fills, plan.fills)
-    open = ranks_without(answers, goals, fills)
+    fills = progress.ranking.best(plan.fills)
+    open = open_ranks(first.puzzle, progress.answers, fills, plan.fills)
     if open.is_empty() {
-      confirmed = answers.filter(answer => not answer.is_unconfirmed)
-
       // A confirmed answer has a search with no open piece, and with only the built-in solver's
       // dead ends. So each fill that it wanted is in one of those.
-      prove every answer in confirmed {
+      prove every answer in progress.answers {
         every rank in 0..=fills.size {
           every fill: [Letter] {
-            if covers(first.puzzle, answer, fill, fills[..rank]) {
+            if not answer.is_unconfirmed and covers(first.puzzle, answer, fill, fills[..rank]) {
               was_ruled_out_by_built_in(first, fill, fills[..rank])
             }
           }
         }
       }
 
-      is_unconfirmed = not ranks_without(confirmed, goals, fills).is_empty()
-
-      // So each better choice only has to be matched with an answer that wanted it.
-      prove are_all_answered(first.puzzle, answers, fills, plan.fills)
-      prove is_unconfirmed or are_all_answered(first.puzzle, confirmed, fills, plan.fills)
-      return Outcome { fills, is_unconfirmed }
+      return Outcome { fills, is_unconfirmed: not progress.is_confirmed(fills, plan.fills) }
     }
 
-    started = Clock.monotonic()
-    if pool.is_empty() or not tasks.yield_now() or started >= deadline {
+    if pool.is_empty() or not tasks.yield_now() or Clock.monotonic() >= deadline {
       return Outcome { fills, cut_short: session.interruption(pool) }
     }
 
-    turn = turns.next(open, fills.map(fill => goal.scores(first.puzzle, fill)))
-    (rank, aim): (Size, Goal) = match turn.task {
-      :find => (fills.size, [])
-      :beat(rank) => (rank, goals[rank])
-      :lift(rank, lowest) => (rank, [lowest])
-    }
-
     times_caught = pool.times_caught
-    turn_plan = plan_for(turn.task, fills, plan)
-    question = Search.new(copy first.puzzle, first.min_changes, plan.piece_time, aim, fills[..rank])
-    search = tasks.limit_waits(min(turn.time, deadline - Clock.monotonic()), () => {
-      race.run(question, turn_plan, edit pool, found => {
-        record(edit ranking, found[found.size - 1], on_best)
-      })
-    })
-
-    for fill in search.spares { record(edit ranking, fill, on_best) }
-    ending = ending_of(search, turn_plan.fills)
-    turns.measure(ending, has_reply(search, rank))
-    turns.note(turn.task, Clock.monotonic() - started, ending)
-
-    // A lift that's ruled out only steers the schedule, so no verdict rests on it.
-    if search.pieces.is_empty() and turn.task is not :lift(_, _) {
-      finding = second_look.run(search, plan.piece_time, deadline, edit pool)
-      if finding is :refuted(fill) {
-        record(edit ranking, fill, on_best)
-      } else {
-        is_unconfirmed = finding is :unfinished
-        answers.push(Answer { goal: search.goal, fills: search.fills, is_unconfirmed })
-      }
+    if progress.take_turn(open, fills, plan, deadline, edit pool, on_best) is some(ruled_out) {
+      progress.take_second_look(ruled_out, plan, deadline, edit pool, on_best)
     }
 
-    // Once a solver has been caught out, nothing that was ruled out can stand.
-    if pool.times_caught > times_caught {
-      answers.clear()
-      turns.reopen()
-    }
+    if pool.times_caught > times_caught { progress.forget_answers() }
   }
+}
+
+// Races the solvers on the task that's next, and ranks what they find. Returns the search if it
+// ruled out every fill that would deserve one of the open ranks.
+fn Progress.take_turn(
+  edit self,
+  open: [Size],
+  fills: [Fill],
+  plan: Plan,
+  deadline: MonotonicTime,
+  edit pool: Pool,
+  on_best: fn(Fill),
+) -> Search? {
+  proved require every fill in fills { is_fill(@ranking.puzzle, fill) }
+  proved require are_varied(@ranking.puzzle, fills, @ranking.min_changes)
+
+  started = Clock.monotonic()
+  scores = fills.map(fill => goal.scores(@ranking.puzzle, fill))
+  Turn { task, time } = @schedule.next(open, scores)
+  (rank, aim): (Size, Goal) = match task {
+    :find => (fills.size, [])
+    :beat(rank) => (rank, beating(scores[rank]))
+    :lift(rank, lowest) => (rank, [lowest])
+  }
+
+  turn_plan = plan_for(task, fills, plan)
+  question =
+    Search.new(copy @ranking.puzzle, @ranking.min_changes, plan.piece_time, aim, fills[..rank])
+  search = tasks.limit_waits(min(time, deadline - Clock.monotonic()), () => {
+    race.run(question, turn_plan, edit pool, found => {
+      record(edit @ranking, found[found.size - 1], on_best)
+    })
+  })
+
+  for fill in search.spares { record(edit @ranking, fill, on_best) }
+  ending = ending_of(search, turn_plan.fills)
+  @schedule.measure(ending, has_reply(search, rank))
+  @schedule.note(task, Clock.monotonic() - started, ending)
+
+  // A lift that's ruled out only steers the schedule, so no verdict rests on it.
+  if search.pieces.is_empty() and task is not :lift(_, _) { search } else { none }
+}
+
+// The search becomes an answer, unless the second look finds a fill that it missed.
+fn Progress.take_second_look(
+  edit self,
+  search: Search,
+  plan: Plan,
+  deadline: MonotonicTime,
+  edit pool: Pool,
+  on_best: fn(Fill),
+) {
+  finding = second_look.run(search, plan.piece_time, deadline, edit pool)
+  if finding is :refuted(fill) {
+    record(edit @ranking, fill, on_best)
+  } else {
+    is_unconfirmed = finding is :unfinished
+    @answers.push(Answer { goal: search.goal, fills: search.fills, is_unconfirmed })
+  }
+}
+
+// Once a solver has been caught out, nothing that was ruled out can stand.
+fn Progress.forget_answers(edit self) {
+  @answers.clear()
+  @schedule.reopen()
+}
+
+// Whether the fills are settled even without the answers whose second look didn't finish.
+fn Progress.is_confirmed(self, fills: [Fill], wanted: Int) -> Bool {
+  confirmed = @answers.filter(answer => not answer.is_unconfirmed)
+  open_ranks(@ranking.puzzle, confirmed, fills, wanted).is_empty()
 }
 
 // Solvers start from the fill that's to be improved, or from the one before it. Only one piece of a
@@ -218,6 +251,13 @@ fn has_reply(search: Search, fills_given: Size) -> Bool {
 
 fn record(edit ranking: Ranking, fill: Fill, on_best: fn(Fill)) {
   if ranking.add(fill) { on_best(fill) }
+}
+
+// The ranks that some fill might still deserve. Once there are none, all is settled.
+fn open_ranks(puzzle: Puzzle, answers: [Answer], fills: [Fill], wanted: Int) -> List<Size> {
+  claim if result.is_empty() { are_all_answered(puzzle, answers, fills, wanted) }
+
+  ranks_without(answers, goals_for(puzzle, fills, wanted), fills)
 }
 
 // What it takes to earn each rank. If there are too few fills, any at all would earn the next one.
