@@ -38,6 +38,8 @@ pub fn Ranking.new(take puzzle: Puzzle, min_changes: Size, saved: [Fill] = []) -
 }
 
 // Returns true if the fill is better than any before it.
+// allow(slow-guard): The check reads just this fill's entries, as scoring it does anyway. It can't
+// be a `proved require`, since the prover can't carry one into the closure that `race.run` calls.
 pub fn Ranking.add(edit self, fill: Fill) -> Bool {
   require @puzzle.accepts(fill)
 
