@@ -4,10 +4,10 @@ import /src/grid { Square }
 import /src/hebrew { Letter, Word, letter_count }
 import /src/protocol { Board, Job }
 import /src/region { Limit, Region }
-import /src/word_list { Score }
 import ./candidates { Candidates, Shelf }
 import ./dead_ends { DeadEnds }
 import ./favorites { Favorites }
+import ./scoring { Floor, Span }
 import ./trail { Cause, Contradiction, Trail }
 
 // A position in a slot.
@@ -107,25 +107,18 @@ pub fn State.letter_counts(self, place: Place) -> [Int; letter_count] {
   @candidates[place.slot].letter_counts(@shelves[@slots[place.slot].size], place.at)
 }
 
-// Whether the goal can't be met unless another favorite is placed.
 pub fn State.needs_favorite(self) -> Bool {
-  favorites = @favorites else return false
-  best = @best_scores()
-  without_more = List.filled_by(@slots.size, slot => {
-    Int(max(min(best[slot], favorites.plain_score), @candidates[slot].worst_score(@shelf_of(slot))))
-  })
-
-  without_more.sorted() < @goal
+  @favorites is some(favorites) and scoring.needs_favorite(@goal, @spans(), favorites.plain_score)
 }
 
 fn State.follow_changes(edit self) {
   loop {
     @follow_letters()
-    @raise_floors()
+    @follow_goal()
     if @followed == @trail.changes.size { break }
   }
 
-  @count_favorites()
+  @check_favorites()
 }
 
 fn State.follow_letters(edit self) {
@@ -140,42 +133,31 @@ fn State.follow_letters(edit self) {
   }
 }
 
-// The goal allows only so many weak entries. Once that many slots have nothing better left, the
-// others have to do without words that are as weak.
-fn State.raise_floors(edit self) {
+// Takes away the words that are too weak for the goal.
+fn State.follow_goal(edit self) {
   if @goal.is_empty() { return }
-  best = @best_scores()
-  weakest_first = List.filled_by(@slots.size, slot => slot).sorted_by(slot => best[slot])
-  var matched = 0
-  while matched < @goal.size - 1 and best[weakest_first[matched]] == @goal[matched] { matched += 1 }
-  if best[weakest_first[matched]] < @goal[matched] { fail @blame(weakest_first[..matched + 1]) }
-
-  for at, slot in weakest_first {
-    floor = @goal[min(at, matched)]
-    if @candidates[slot].worst_score(@shelf_of(slot)) >= floor { continue }
-    weaker = weakest_first[..@goal.partition_point(score => score < floor)]
-    strong = @candidates[slot].at_least(@shelf_of(slot), floor)
-    @replace_candidates(slot, strong)
+  floors = scoring.floors(@goal, @spans()) catch e { fail @blame(e.slots) }
+  for Floor { slot, score, weaker } in floors {
+    @replace_candidates(slot, @candidates[slot].at_least(@shelf_of(slot), score))
     @floor_reasons[slot] = Frozen.of(@letters_in(weaker))
     @narrow(slot)
   }
 }
 
-// A favorite may be the best candidate of many slots, and only one of them can have it. This fails
-// if the goal is out of reach once that's counted.
-fn State.count_favorites(edit self) {
+// Fails if too few favorites can still be placed.
+fn State.check_favorites(edit self) {
   favorites = @favorites else return
-  best = @best_scores()
-  weak = List.filled_by(@slots.size, slot => slot).filter(it => best[it] < favorites.plain_score)
-  strong = favorites.in_reach(@trail.letters)
-  plain = List.filled(@slots.size - weak.size - strong.size, Int(favorites.plain_score))
-  if weak.map(slot => Int(best[slot])).sorted() + plain + strong >= @goal { return }
-  tags = @trail.state_of(favorites.tag_squares)
-  fail Contradiction { state: Region { limits: @blame(weak).state.limits + tags.limits } }
+  scoring.count_favorites(@goal, @spans(), favorites, @trail.letters) catch e {
+    tags = @trail.state_of(favorites.tag_squares)
+    fail Contradiction { state: Region { limits: @blame(e.slots).state.limits + tags.limits } }
+  }
 }
 
-fn State.best_scores(self) -> List<Score> {
-  List.filled_by(@slots.size, slot => @candidates[slot].best_score(@shelf_of(slot)))
+fn State.spans(self) -> List<Span> {
+  List.filled_by(@slots.size, slot => {
+    shelf = @shelf_of(slot)
+    Span { worst: @candidates[slot].worst_score(shelf), best: @candidates[slot].best_score(shelf) }
+  })
 }
 
 fn State.shelf_of(self, slot: Int) -> read Shelf { @shelves[@slots[slot].size] }
