@@ -5,7 +5,7 @@
 import /src/grid { Square }
 import /src/hebrew { Letter, Word, letter_count }
 import /src/letter_set { LetterSet, all_letters, no_letters }
-import /src/protocol { Board, Job }
+import /src/protocol { Board, Job, Reply }
 import /src/region { Limit }
 import /src/word_list { Score, top_score }
 
@@ -21,6 +21,7 @@ type Group { tag_squares: List<Square> = [], favorites: List<(Letter, Score)> = 
 pub type Favorites {
   pub readonly plain_score: Score,         // The favorites are the words that score more.
   pub readonly tag_squares: List<Square>,  // One for each slot, after the board's own squares.
+  board_size: Size,                        // How many squares the board has without them.
   tags: Map<Word, Letter>,
   groups: List<Group>,
 }
@@ -56,7 +57,13 @@ pub fn Favorites.new(board: Board, scores: [Score], plain_score: Score) -> Favor
     }
   }
 
-  Favorites { plain_score, tag_squares, tags, groups: groups.values() }
+  Favorites {
+    plain_score,
+    tag_squares,
+    board_size: board.squares.size,
+    tags,
+    groups: groups.values(),
+  }
 }
 
 // The same question with the tags added. Its fills are the same too, since a word has one tag.
@@ -71,6 +78,17 @@ pub fn Favorites.tagged(self, board: Board, job: Job) -> (Board, Job) {
 
   (Board { squares, slots, words: @with_tags(board.words) }, Job { ..job, earlier_fills, near })
 }
+
+// Nobody else knows of the tags, so a fill loses them, and a dead end that names one isn't sent.
+pub fn Favorites.untagged(self, take reply: Reply) -> Reply? {
+  match reply {
+    :fill(fill) => :fill(fill[..@board_size])
+    :dead_end(dead_end) if dead_end.limits.any(it => @is_tag(it.square)) => none
+    else => reply
+  }
+}
+
+pub fn Favorites.is_tag(self, square: Square) -> Bool { square >= @board_size }
 
 fn Favorites.tag_of(self, word: Word) -> Letter { @tags.get(word) else plain_tag }
 

@@ -1,6 +1,10 @@
 // The built-in solver. It guesses a letter at a time, and after a contradiction goes straight back
 // to the latest guess that had a part in it. It restarts at growing intervals, and then reports
 // the dead ends that sum up its work, so that little is lost if it's stopped.
+//
+// If the job has a goal, a fill's scores have to meet it too. Each guess then also takes away the
+// words that have become too weak (scoring.stet). If the list has favorites, the solver works on a
+// board with their tags, and guesses where they go before it guesses letters (favorites.stet).
 import random
 import /src/grid { Square }
 import /src/hebrew { Letter, letter_count }
@@ -40,18 +44,15 @@ pub fn solve<E>(board: Board, job: Job, send: fn(Reply) fails E) {
   }
 }
 
-// Nobody else knows of the tags, so no reply may name one.
 fn solve_with_tags<E>(board: Board, job: Job, plain_score: Score, send: fn(Reply) fails E) {
-  favorites = Favorites.new(board, job.scores, plain_score)
+  favorites = Frozen.of(Favorites.new(board, job.scores, plain_score))
   (tagged_board, tagged_job) = favorites.tagged(board, job)
-  answer(tagged_board, tagged_job, favorites, reply => match reply {
-    :fill(fill) => send(:fill(fill[..board.squares.size]))
-    :dead_end(dead_end) if dead_end.limits.any(it => it.square >= board.squares.size) => {}
-    else => send(reply)
+  answer(tagged_board, tagged_job, favorites, tagged => {
+    if favorites.untagged(tagged) is some(reply) { send(reply) }
   })
 }
 
-fn answer<E>(board: Board, job: Job, take favorites: Favorites?, send: fn(Reply) fails E) {
+fn answer<E>(board: Board, job: Job, take favorites: Frozen<Favorites>?, send: fn(Reply) fails E) {
   var solver = Solver {
     state: State.new(board, job, favorites),
     rng: random.new(job.seed),
@@ -172,7 +173,7 @@ fn Solver.choose_square(self) -> Square? {
 
   slot = try best
   undecided = @state.slots[slot].filter(square => {
-    is_tag = @state.favorites is some(favorites) and square == favorites.tag_squares[slot]
+    is_tag = @state.favorites is some(favorites) and favorites.is_tag(square)
     @state.trail.letters[square].count() >= 2 and not is_tag
   })
 

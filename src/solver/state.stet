@@ -24,8 +24,8 @@ pub type State {
   pub readonly places: List<List<Place>>,  // Where each square is.
   pub readonly trail: Trail,
   pub readonly candidates: List<Candidates>,
-  pub readonly stuck_counts: List<Int>,  // How many contradictions each slot has met.
-  pub readonly favorites: Favorites?,    // If there are any, the board has their tags.
+  pub readonly stuck_counts: List<Int>,        // How many contradictions each slot has met.
+  pub readonly favorites: Frozen<Favorites>?,  // If there are any, the board has their tags.
   shelves: Map<Size, Shelf>,
   dead_ends: DeadEnds,
   earlier_fills: List<Set<Word>>,
@@ -36,7 +36,7 @@ pub type State {
   followed: Int = 0,  // How many of the trail's changes have been followed up.
 }
 
-pub fn State.new(board: Board, job: Job, take favorites: Favorites? = none) -> State {
+pub fn State.new(board: Board, job: Job, take favorites: Frozen<Favorites>? = none) -> State {
   var shelves = Map<Size, Shelf>(), places = List.filled(board.squares.size, List<Place>())
   for slot, squares in board.slots {
     if not shelves.has(squares.size) {
