@@ -32,7 +32,7 @@ spec fn deserves(puzzle: Puzzle, fill: [Letter], fills: [Fill], rank: Int) -> Bo
 }
 
 // Whether this search wanted the fill if it differs enough from the earlier ones, and ruled it out.
-spec fn rules_out(search: Search, first: Search, fill: [Letter], earlier: [Fill]) -> Bool {
+spec fn rules_out(search: Search, first: Ranking, fill: [Letter], earlier: [Fill]) -> Bool {
   identical(search.puzzle, first.puzzle)
     and (search.fills.is_empty() or search.min_changes == first.min_changes)
     and are_among(search.fills, earlier)
@@ -40,7 +40,7 @@ spec fn rules_out(search: Search, first: Search, fill: [Letter], earlier: [Fill]
     and is_dead(fill, search.dead_ends)
 }
 
-spec fn was_ruled_out_by_built_in(first: Search, fill: [Letter], earlier: [Fill]) -> Bool {
+spec fn was_ruled_out_by_built_in(first: Ranking, fill: [Letter], earlier: [Fill]) -> Bool {
   any race.run(_, _, pool, _) returned search {
     rules_out(search, first, fill, earlier) and is_built_in_work(search, pool)
   }
@@ -65,7 +65,7 @@ spec fn are_among(fills: [Fill], others: [Fill]) -> Bool {
   every fill in fills { others.has(fill) }
 }
 
-spec fn is_sound(answer: Answer, first: Search) -> Bool {
+spec fn is_sound(answer: Answer, first: Ranking) -> Bool {
   (any race.run returned search {
     identical(search.puzzle, first.puzzle)
       and search.min_changes == first.min_changes
@@ -77,24 +77,25 @@ spec fn is_sound(answer: Answer, first: Search) -> Bool {
       or was_confirmed(first.puzzle, answer.goal, answer.fills, first.min_changes))
 }
 
-// Calls `on_best` with each fill that's better than any before it.
+// Calls `on_best` with the best fill to start from, and then with each that's better than any
+// before it.
 pub fn run(
-  first: Search,
-  saved: [Fill],
+  take start: Ranking,
   plan: Plan,
   take schedule: Schedule,
   deadline: MonotonicTime,
   edit pool: Pool,
   on_best: fn(Fill),
 ) -> Outcome {
+  spec first = old start
   claim every fill in result.fills { is_fill(first.puzzle, fill) }
   claim are_varied(first.puzzle, result.fills, first.min_changes)
   claim last Ranking.best(_, count) returned chosen
     and count == plan.fills
     and result.fills == chosen
 
-  // However soon it ends, the first fill is as good as each that was saved.
-  claim if plan.fills >= 1 { is_first_as_good(first.puzzle, result.fills, saved) }
+  // However soon it ends, the first fill is as good as each that it began with.
+  claim if plan.fills >= 1 { is_first_as_good(first.puzzle, result.fills, first.given) }
 
   // The fills are called the best possible only if solvers ruled out every better choice.
   claim if result.cut_short is none {
@@ -118,14 +119,13 @@ pub fn run(
     }
   }
 
-  var progress = Progress { ranking: Ranking.new(first.puzzle, first.min_changes, saved), schedule }
-  if progress.ranking.best(1) is [best_saved] { on_best(best_saved) }
-  for fill in first.fills + first.spares { record(edit progress.ranking, fill, on_best) }
+  var progress = Progress { ranking: start, schedule }
+  if progress.ranking.best(1) is [best] { on_best(best) }
   loop {
     invariant every answer in progress.answers { is_sound(answer, first) }
 
     fills = progress.ranking.best(plan.fills)
-    open = open_ranks(first.puzzle, progress.answers, fills, plan.fills)
+    open = open_ranks(progress.ranking.puzzle, progress.answers, fills, plan.fills)
     if open.is_empty() {
       // A confirmed answer has a search with no open piece, and with only the built-in solver's
       // dead ends. So each fill that it wanted is in one of those.

@@ -13,8 +13,9 @@ import ./pool { Pool, Program }
 import ./protocol
 import ./puzzle { Fill, Percent, Puzzle, is_fill }
 import ./race { Plan }
+import ./ranking { Ranking }
 import ./report
-import ./saved { Section }
+import ./saved { SavedFill, Section }
 import ./schedule { Schedule }
 import ./search { Search }
 import ./session
@@ -53,6 +54,11 @@ table Exit    | code: u8 {
 
 type BadInput { message: Text }
 
+// What's to be filled, as the files and the options give it.
+type Input { grid: Grid, puzzle: Puzzle, min_changes: Size, saved_fills: List<SavedFill> }
+  claim @puzzle.slots == @grid.slots and @puzzle.square_count == @grid.squares.size
+  claim every it in @saved_fills { is_fill(@puzzle, it.fill) }
+
 fn read<T: Owned>(file: cli.File, parse: fn(Str) -> T fails BadLine) -> T {
   text = io.read_text(file.path()) catch e { fail BadInput { message: "{e.unquoted()}" } }
   parse(text) catch e {
@@ -73,14 +79,18 @@ fn read_saved(file: cli.File) -> List<Section> {
   sections
 }
 
-fn read_files(
-  grid_file: cli.File,
-  words_file: cli.File,
-  options: Options,
-) -> (Grid, List<Section>, Frozen<WordList>) {
+// Says which words are left out, and which saved fills don't fit.
+fn read_input(grid_file: cli.File, words_file: cli.File, options: Options) -> Input {
   grid = read(grid_file, text => Grid.parse(text))
   sections = options.from.flat_map(file => read_saved(file))
-  (grid, sections, Frozen.of(read(words_file, text => WordList.parse(text))))
+  listed = Frozen.of(read(words_file, text => WordList.parse(text)))
+  words = word_list.at_least(listed, options.min_score)
+  left_out = listed.count() - words.count()
+  if left_out > 0 { print(report.left_out(left_out, options.min_score)) }
+
+  puzzle = Puzzle { square_count: grid.squares.size, slots: grid.slots, words }
+  saved_fills = saved.that_fit(puzzle, sections)
+  Input { grid, min_changes: puzzle.changes_for(options.differ), puzzle, saved_fills }
 }
 
 fn programs(names: [cli.Setting]) -> List<Program> {
@@ -88,161 +98,114 @@ fn programs(names: [cli.Setting]) -> List<Program> {
   names.map(name => if name.text() == "built-in" { Program.built_in } else { :outside(name) })
 }
 
-// Prints the fills, and then how the search ended. Without scores, each is printed as it's found.
+// Prints the fills, and then how the search ended.
 fn fill(grid_file: cli.File, words_file: cli.File, options: Options) -> Exit {
-  // A fill counts as a success however the search ended, and an open piece is never "impossible".
   claim if succeeds {
-    last session.run returned outcome
-      and (result is :filled) == (not outcome.search.fills.is_empty())
-      and (result is :impossible) == (outcome.verdict is :impossible)
-      and result is :filled | :impossible | :undecided
+    last saved.that_fit returned taken and has_ended_rightly(taken, result)
   }
 
-  // Only a fill of this grid, from this list, is ever printed.
-  claim before report.fill_text(grid, words, _, printed) {
-    is_fill(
-      Puzzle { square_count: grid.squares.size, slots: grid.slots, words: Frozen.of(words) },
-      printed,
-    )
+  // The options are obeyed.
+  claim before session.run(start) { is_as_asked(start.puzzle, start.min_changes, options) }
+  claim before improve.run(start, plan) {
+    is_as_asked(start.puzzle, start.min_changes, options) and plan.fills == options.fills
   }
 
-  // Fills are made from all the words that --min-score allows, and from no others.
-  claim before session.run(start, _, _, _, _) {
-    last WordList.parse returned listed and is_cut_at(start.puzzle.words, listed, options.min_score)
-  }
-
-  claim before report.fill_text(_, words, _, _) {
-    last WordList.parse returned listed and is_cut_at(words, listed, options.min_score)
-  }
-
-  // Better fills are looked for in that same puzzle, and are printed as they were chosen.
-  claim before improve.run(first, _, plan, _, _, _, _) {
-    plan.fills == options.fills
-      and last session.run(start, _, _, _, _) returned _
-      and identical(first.puzzle, start.puzzle)
-      and first.min_changes == start.min_changes
-  }
-
-  claim before report.fill_text(_, words, number, printed) {
-    not words.has_scores
-      or (last improve.run returned best and best.fills.get(number - 1) == printed)
-  }
-
+  claim before report.fill_text(_, words) { has_allowed_words(words, options) }
   claim before report.scored_summary(outcome, wanted) {
     wanted == options.fills and last improve.run returned best and best == outcome
-  }
-
-  // A saved fill that fits makes the run a success, with a Fill 1.
-  claim if succeeds {
-    last saved.that_fit returned taken
-      and (taken.is_empty() or (result is :filled and report.fill_text(number: 1) called))
-  }
-
-  // With scores, that's never worse than any of them.
-  claim before report.fill_text(_, words, number, printed) {
-    not words.has_scores
-      or number != 1
-      or (saved.that_fit called and every saved.that_fit(today, _) returned taken {
-        identical(today.words, Frozen.of(words))
-          and every it in taken { not is_better(today, it.fill, printed) }
-      })
-  }
-
-  // The search is asked for at least the share that the columnist chose.
-  claim before session.run(start, _, _, _, _) {
-    start.min_changes * 100 >= start.puzzle.slots.count(slot => slot.theme is none) * options.differ
-  }
-
-  // Nor for more, or "No other fill differs enough" could be false.
-  claim before session.run(start, _, _, _, _) {
-    start.min_changes == 1
-      or (start.min_changes - 1) * 100
-        < start.puzzle.slots.count(slot => slot.theme is none) * options.differ
-  }
-
-  // The verdict and the corner that are printed are the ones that the search came to.
-  claim before report.summary(_, verdict) {
-    last session.run returned outcome and outcome.verdict == verdict
-  }
-
-  claim before report.corner_text(_, _, verdict, corner) {
-    last session.run returned outcome and outcome.verdict == verdict and outcome.corner == corner
-  }
-
-  // The output ends with the warning if the outcome calls for it.
-  claim if succeeds {
-    last session.run returned outcome
-      and (not outcome.is_unconfirmed
-        or (last print(text) returned _ and text == report.unconfirmed))
-  }
-
-  claim if succeeds {
-    (every improve.run returned best { not best.is_unconfirmed })
-      or (last print(text) returned _ and text == report.unconfirmed)
   }
 
   deadline = Clock.monotonic() + options.time
 
   // Saved fills are printed even after a signal, and that takes all of the files.
-  (grid, sections, listed) = if options.from.is_empty() {
-    read_files(grid_file, words_file, options)
+  input = if options.from.is_empty() {
+    read_input(grid_file, words_file, options)
   } else {
-    tasks.uncanceled(forever, () => read_files(grid_file, words_file, options))
+    tasks.uncanceled(forever, () => read_input(grid_file, words_file, options))
   }
 
-  words = word_list.at_least(listed, options.min_score)
-  left_out = listed.count() - words.count()
-  if left_out > 0 { print(report.left_out(left_out, options.min_score)) }
-
-  puzzle = Puzzle { square_count: grid.squares.size, slots: grid.slots, words }
-  saved_fills = saved.that_fit(puzzle, sections)
-  var search = Search.new(puzzle, puzzle.changes_for(options.differ), options.piece_time)
-  plan = Plan {
-    fills: options.fills,
-    jobs: options.jobs else Process.cpu_count(),
-    piece_time: options.piece_time,
-  }
-
-  first_plan = Plan { ..plan, fills: if words.has_scores { 1 } else { plan.fills } }
-  saved.offer(edit search, saved_fills, first_plan.fills)
-  prove saved_fills.is_empty() or not search.fills.is_empty()
-  if not words.has_scores { print_fills(grid, words, search.fills) }
-
+  jobs = options.jobs else Process.cpu_count()
+  plan = Plan { fills: options.fills, jobs, piece_time: options.piece_time }
   var solvers = Pool.new(programs(options.solver))
-  started = Clock.monotonic()
-  outcome = session.run(search, first_plan, deadline, edit solvers, fills => {
+  if input.puzzle.words.has_scores {
+    fill_scored(input, plan, deadline, edit solvers)
+  } else {
+    fill_plain(input, plan, deadline, edit solvers)
+  }
+}
+
+// Prints the saved fills, and then each new one as it's found.
+fn fill_plain(input: Input, plan: Plan, deadline: MonotonicTime, edit solvers: Pool) -> Exit {
+  proved require plan.fills >= 1
+
+  claim if succeeds { has_ended_rightly(input.saved_fills, result) }
+
+  Input { grid, puzzle, min_changes, saved_fills } = input
+  var search = Search.new(puzzle, min_changes, plan.piece_time)
+  saved.offer(edit search, saved_fills, plan.fills)
+  prove saved_fills.is_empty() or not search.fills.is_empty()
+  print_fills(grid, puzzle.words, search.fills)
+  outcome = session.run(search, plan, deadline, edit solvers, fills => {
     prove is_fill(puzzle, fills[fills.size - 1])
-    if not words.has_scores {
-      print(report.fill_text(grid, words, fills.size, fills[fills.size - 1]))
+    print(report.fill_text(grid, puzzle.words, fills.size, fills[fills.size - 1]))
+  })
+
+  print_verdict(input, outcome)
+}
+
+// Improves on the saved fills, or else on the first that it finds, and prints the best at the end.
+fn fill_scored(input: Input, plan: Plan, deadline: MonotonicTime, edit solvers: Pool) -> Exit {
+  proved require plan.fills >= 1
+
+  claim if succeeds { has_ended_rightly(input.saved_fills, result) }
+
+  // Better fills are looked for in the same puzzle as the first, and only once there is a fill.
+  claim before session.run(start) { identical(start.puzzle, input.puzzle) }
+  claim before improve.run(start) {
+    identical(start.puzzle, input.puzzle) and not start.given.is_empty()
+  }
+
+  Input { grid, puzzle, min_changes, saved_fills } = input
+  var first_fills = saved_fills.map(it => it.fill), first_fill_time: Duration? = none
+  if first_fills.is_empty() {
+    search = Search.new(puzzle, min_changes, plan.piece_time)
+    started = Clock.monotonic()
+    outcome = session.run(search, Plan { ..plan, fills: 1 }, deadline, edit solvers, _ => {})
+    if outcome.search.fills.is_empty() { return print_verdict(input, outcome) }
+    prove not outcome.is_unconfirmed
+    (first_fills, first_fill_time) = (outcome.search.fills, Clock.monotonic() - started)
+  }
+
+  start = Ranking.new(puzzle, min_changes, first_fills)
+  schedule = Schedule.new(puzzle.words.levels(), first_fill_time, plan.piece_time)
+  best = improve.run(start, plan, schedule, deadline, edit solvers, better => {
+    if report.quality(grid.slots, puzzle.words, better) is some(note) {
+      Log.line("crossfill: best fill so far: {system.unquoted_line(note)}")
     }
   })
 
-  if words.has_scores and not outcome.search.fills.is_empty() {
-    first_fill_time = if saved_fills.is_empty() { Clock.monotonic() - started } else { none }
-    schedule = Schedule.new(words.levels(), first_fill_time, plan.piece_time)
-    earlier = saved_fills.map(it => it.fill)
-    best = improve.run(outcome.search, earlier, plan, schedule, deadline, edit solvers, better => {
-      if report.quality(grid.slots, words, better) is some(note) {
-        Log.line("crossfill: best fill so far: {system.unquoted_line(note)}")
-      }
-    })
+  prove every it in best.fills { is_fill(puzzle, it) }
+  prove not best.fills.is_empty()
+  print_fills(grid, puzzle.words, best.fills)
+  print_ending(report.scored_summary(best, plan.fills), best.is_unconfirmed)
+  :filled
+}
 
-    prove saved_fills.is_empty() or not best.fills.is_empty()
-    print_fills(grid, words, best.fills)
-    print(report.scored_summary(best, plan.fills))
-    if best.is_unconfirmed { print(report.unconfirmed) }
-    return :filled
-  }
-
-  print(report.summary(outcome.search, outcome.verdict))
+// Prints how the search ended, with any corner, and returns the exit code that goes with that.
+fn print_verdict(input: Input, outcome: session.Outcome) -> Exit {
+  var ending = report.summary(outcome.search, outcome.verdict)
   if not outcome.corner.is_empty() {
-    print(report.corner_text(grid, words, outcome.verdict, outcome.corner))
+    ending.add(report.corner_text(input.grid, input.puzzle.words, outcome.verdict, outcome.corner))
   }
 
-  if outcome.is_unconfirmed { print(report.unconfirmed) }
-
+  print_ending(ending, outcome.is_unconfirmed)
   if outcome.verdict is :impossible { return :impossible }
   if outcome.search.fills.is_empty() { :undecided } else { :filled }
+}
+
+fn print_ending(text: Str, is_unconfirmed: Bool) {
+  print(text)
+  if is_unconfirmed { print(report.unconfirmed) }
 }
 
 fn print_fills(grid: Grid, words: WordList, fills: [Fill]) {
@@ -288,4 +251,79 @@ fn main() -> u8 {
       io.Error(reason) => io.report(Exit.lost_output.code, "crossfill: output was lost: {reason}")
     }
   }
+}
+
+// The rest of this file never runs. It has the rules on what a run prints, and the terms that
+// `fill`'s claims use.
+
+// Only a fill of this grid, from this list, is ever printed.
+claim before report.fill_text(grid, words, _, printed) inside fill {
+  is_fill(
+    Puzzle { square_count: grid.squares.size, slots: grid.slots, words: Frozen.of(words) },
+    printed,
+  )
+}
+
+// With scores, the fills are printed as they were chosen.
+claim before report.fill_text(_, words, number, printed) inside fill {
+  not words.has_scores or (last improve.run returned best and best.fills.get(number - 1) == printed)
+}
+
+// And Fill 1 is never worse than a saved fill that fits.
+claim before report.fill_text(_, words, number, printed) inside fill {
+  not words.has_scores
+    or number != 1
+    or (saved.that_fit called and every saved.that_fit(today, _) returned taken {
+      identical(today.words, Frozen.of(words))
+        and every it in taken { not is_better(today, it.fill, printed) }
+    })
+}
+
+// The verdict and the corner that are printed are the ones that the search came to.
+claim before report.summary(_, verdict) inside fill {
+  last session.run returned outcome and outcome.verdict == verdict
+}
+
+claim before report.corner_text(_, _, verdict, corner) inside fill {
+  last session.run returned outcome and outcome.verdict == verdict and outcome.corner == corner
+}
+
+// Fills are made from all the words that --min-score allows, and from no others.
+spec fn has_allowed_words(words: WordList, options: Options) -> Bool {
+  last WordList.parse returned listed and is_cut_at(words, listed, options.min_score)
+}
+
+// A search has those words, and is asked for at least the share that the columnist chose. Nor is it
+// asked for more, or "No other fill differs enough" could be false.
+spec fn is_as_asked(puzzle: Puzzle, min_changes: Int, options: Options) -> Bool {
+  share = puzzle.slots.count(slot => slot.theme is none) * options.differ
+  has_allowed_words(puzzle.words, options)
+    and min_changes * 100 >= share
+    and (min_changes == 1 or (min_changes - 1) * 100 < share)
+}
+
+// A fill counts as a success however the search ended, and an open piece is never "impossible".
+spec fn is_exit_earned(exit: Exit) -> Bool {
+  (improve.run called and exit is :filled)
+    or (improve.run never called
+      and last session.run returned outcome
+      and (exit is :filled) == (not outcome.search.fills.is_empty())
+      and (exit is :impossible) == (outcome.verdict is :impossible)
+      and exit is :filled | :impossible | :undecided)
+}
+
+// A saved fill that fits makes the run a success, with a Fill 1.
+spec fn has_carried_on(saved_fills: [SavedFill], exit: Exit) -> Bool {
+  saved_fills.is_empty() or (exit is :filled and report.fill_text(number: 1) called)
+}
+
+// The output ends with the warning if an outcome calls for it.
+spec fn has_warned_if_needed() -> Bool {
+  (last print(text) returned _ and text == report.unconfirmed)
+    or ((every session.run returned outcome { not outcome.is_unconfirmed })
+      and every improve.run returned best { not best.is_unconfirmed })
+}
+
+spec fn has_ended_rightly(saved_fills: [SavedFill], exit: Exit) -> Bool {
+  is_exit_earned(exit) and has_carried_on(saved_fills, exit) and has_warned_if_needed()
 }

@@ -13,7 +13,7 @@ pub type Ranking {
   // hour, so each is behind a pointer, which is quick to move.
   found: List<Frozen<Found>> = [],
   seen: Set<Fill> = Set(),
-  pub readonly saved: ProofOnly<List<Fill>> = proof_only([]),
+  pub readonly given: ProofOnly<List<Fill>> = proof_only([]),  // The fills that it began with.
 }
   claim every it in @found {
     is_fill(@puzzle, it.fill) and it.scores == scores_in(@puzzle, it.fill)
@@ -24,16 +24,16 @@ pub type Ranking {
   claim every fill in @seen {
     any it in @found { it.fill == fill }
   }
-  claim every fill in @saved { @seen.has(fill) }
+  claim every fill in @given { @seen.has(fill) }
 
-// The saved fills count as found first, so they win ties.
-pub fn Ranking.new(take puzzle: Puzzle, min_changes: Size, saved: [Fill] = []) -> Ranking {
+// The given fills count as found first, so they win ties.
+pub fn Ranking.new(take puzzle: Puzzle, min_changes: Size, given: [Fill] = []) -> Ranking {
   claim identical(result.puzzle, old puzzle) and result.min_changes == min_changes
-  claim result.saved == saved
+  claim result.given == given
 
   var ranking = Ranking { puzzle, min_changes }
-  for fill in saved { _ = ranking.add(fill) }
-  ranking.saved = proof_only(saved)
+  for fill in given { _ = ranking.add(fill) }
+  ranking.given = proof_only(given)
   ranking
 }
 
@@ -69,7 +69,7 @@ pub fn Ranking.best(self, count: Int) -> List<Fill> {
   claim every fill in result { is_fill(@puzzle, fill) }
   claim are_varied(@puzzle, result, @min_changes)
   claim result.size <= max(count, 0)
-  claim if count >= 1 { is_first_as_good(@puzzle, result, @saved) }
+  claim if count >= 1 { is_first_as_good(@puzzle, result, @given) }
 
   // A fill that was found is passed over only for one that's as good and too like it, or because
   // there are enough that are as good.
