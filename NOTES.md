@@ -37,6 +37,7 @@ None.
 - A line that has only marks which take no square, such as `---`, counts as blank. A score on such a
   line is checked, and doesn't make the list a scored one.
 - A score is ASCII digits with no sign. If a line has a bad word and a bad score, the score is named.
+  A score on a theme line is checked, and then ignored.
 - A list is a scored one even if every word that has a score is left out. "Left out" counts words and
   not lines, including one that's also a theme entry.
 - Spellings with the same letters are one word, which is printed as the list first spells it. The
@@ -65,13 +66,17 @@ None.
 - Each question has a second look of its own, which settles no other: the grid, its corner unless
   that's the whole grid, each fill's being the best, and "No other fill differs enough". A look is
   taken as soon as its question is ruled out, so the grid's comes before the corner is searched for.
-- A look is one job, and isn't tried again. One that crashes, or that a signal stops, hasn't
-  finished. The warning is printed if any look that the verdict needs didn't finish, and everything
-  is reopened if any look finds a fill, even one of just the corner.
+- A look is one job, with no dead ends, and isn't tried again. It's taken even if `--solver` doesn't
+  name the built-in solver. One that crashes, or that a signal stops, hasn't finished, and the warning
+  is printed if any look that the verdict needs didn't finish.
+- If any look finds a fill, even one of just the corner, it's the solver that first ruled that fill
+  out that's dropped. A fill of the whole grid is kept like any other.
 
 ### Scores
 - Every valid fill counts among those that were found, even if it's no better or is too like
-  another. Of two that tie, the one that was found first comes first.
+  another. Of two that tie, the one that was found first comes first, and saved fills count as found
+  before any other.
+- A fill's heading has its lowest and average score, and each entry outside the theme has its own.
 - The first fill counts as an improvement, and gets its line on standard error. Of the saved fills,
   only the best gets that line.
 - A better fill may cost me a later one. The fills are always chosen best first, so a new best one
@@ -79,6 +84,8 @@ None.
   it once had, or than were saved.
 - The first fill gets all the time that it needs. The other missing ones get `--piece-time`, and then
   at least half of the time.
+- The solvers work on one fill at a time, in turns that double. Most of the time goes to raising the
+  weakest fill's lowest score.
 - A first turn lasts a second longer than the first fill took, and what a turn didn't settle is
   searched afresh in a longer one. If the first fill was saved, a first turn lasts a second, and until
   a solver has sent a fill, a dead end or `none`, that doubles with each turn that runs out, up to a
@@ -89,15 +96,21 @@ None.
   times as many words have as beat. If there's no such score, it seeks out none.
 
 ### Saved fills
-- A saved fill needs exactly one line for each slot, even a theme entry or one that its crossings
-  spell out. A bad score makes an entry unreadable.
-- Without scores, one that's skipped for being too like a printed one doesn't count toward `--fills`.
-  With scores it's ranked, since a better fill may push the other one out.
-- Every saved fill that doesn't fit is reported, even past `--fills`. "No fills" is only for a file
-  with no heading. A file that's named twice is read twice.
-- In a saved file, space and direction marks around a line don't count, a heading's number is ASCII
-  digits, and an entry is a line whose first word is `across`, `down`, `מאוזן` or `מאונך`.
-- A saved file that isn't UTF-8 is bad input, unless it was only cut off inside its last character.
+- A line that begins with `Fill` and a number starts a saved fill. One that begins with `Found ` or
+  `The grid is impossible` ends it, and so does the end of its file. In between, an entry is a line
+  whose first word is `across`, `down`, `מאוזן` or `מאונך`, and every other line is ignored. Space and
+  direction marks around a line don't count, and a heading's number is ASCII digits.
+- Entries are read as theme lines are, so a bad score makes one unreadable. Today's scores and
+  spellings count, and not the saved ones.
+- A saved fill fits if it keeps rule 1 today, and has exactly one line for each slot, even a theme
+  entry or one that its crossings spell out. Each that doesn't fit is reported with its file, the line
+  of its heading and the reason, even past `--fills`.
+- Saved fills are taken in the order of the files and then of their lines. A file that's named twice
+  is read twice.
+- Without scores, one that's too like a printed one for today's `--differ` is skipped, and doesn't
+  count toward `--fills`. With scores it's ranked, since a better fill may push the other one out.
+- A file with no heading is reported as having no fills, and the run goes on. One that can't be read
+  is bad input. So is one that isn't UTF-8, unless it was only cut off inside its last character.
 
 ### Signals
 - SIGTERM and SIGHUP stop the search as Ctrl-C does, and once it has printed, the command ends by

@@ -1,11 +1,35 @@
 // Which fills a list without scores gives, and how many.
-import server/scenarios { run_command }
+import server/scenarios { run_command, write_file }
 import /src/hebrew
 import /src/puzzle { Percent }
 import /src/samples { Sample, drop_too_alike, model_changes }
-import ./helpers { Jobs, answer, printed_fills, with_puzzle, with_two_slots }
+import ./helpers {
+  Jobs, answer, example_grid, fill_with, only_fill, printed_fills, with_puzzle, with_two_slots,
+}
 
 with scenarios
+
+const few_words: Str = embed "../../example/few-words.txt"
+
+test "README.md's example prints the fill that it shows" {
+  with_puzzle(example_grid, "", () => {
+    write_file("words", few_words)
+    expect fill_with("") == only_fill("""
+      מ ש פ ח ה
+      ע # ר # ג
+      י ר ח # ד
+      י # # ז ר
+      נ ה ר # ה
+      across 1 1 משפחה
+      across 3 1 ירח
+      across 4 4 זר
+      across 5 1 נהר
+      down 1 1 מעיין
+      down 1 3 פרח
+      down 1 5 הגדרה
+      """)
+  })
+}
 
 test "the command agrees with trying every fill" (sample: Sample, differ: Percent, jobs: Jobs) {
   small = sample.puzzle()

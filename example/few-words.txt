@@ -1,0 +1,9 @@
+בית ספר
+הגדרה
+זר
+ים
+ירח
+מעיין
+נהר
+פרח
+שלום
