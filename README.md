@@ -151,16 +151,19 @@ These promises are proved for every grid and list, once the files have been read
 solvers do.
 
 - Every fill that's printed keeps your theme entries, has a listed word in every other slot, and
-  repeats none. The search uses all the words that `--min-score` allows, and no others.
+  repeats none. Outside the theme, the search uses all the words that `--min-score` allows, and no
+  others.
 - Each final letter counts as its ordinary form, and no other two letters are confused. When a word
   is refused, the character that's blamed is one that you typed in it.
-- Any two of the chosen fills differ by at least `--differ`, and solvers aren't asked for more.
+- Any two of the chosen fills differ by at least `--differ`, rounded up to whole entries, and solvers
+  aren't asked for more than that.
 - With scores, the fills come best first. One that was ranked is passed over only if it's too like a
   chosen one that's as good, or if enough chosen ones are as good.
 - If a saved fill is accepted, you get a Fill 1, unless the run is killed or its output is lost. With
   scores, Fill 1 is no worse than any saved fill that was accepted.
 - Dividing the search loses no fill, and puts none in two pieces. A possible fill is ruled out only
-  when a solver says so, and never by a timeout or a crash.
+  when a solver says so, and never by a timeout or a crash. In a search for better fills, that's
+  promised of the ones that are good enough.
 - When a solver sends an invalid fill, the search that's under way forgets all that was ruled out.
 - You're told that the grid or its corner is impossible, that no other fill differs enough, or that
   each is the best possible, only when every fill that would show otherwise has been ruled out. That
